@@ -1,0 +1,59 @@
+// The links of one event. A chip is on a bib, and a bib is worn by a runner, so a reading counts
+// for whoever is at the end of that chain. Corrections change these links, and never a reading.
+import json { Json }
+import sql { Row }
+import ./event { Age, Code, Name }
+
+pub type RunnerId = Int where 1 <= it <= 999_999_999
+pub type Bib = Int where 1 <= it <= 999_999_999
+pub type Chip = Code
+
+// A checkpoint saw a chip at this time.
+pub data Reading is Json, Row { chip: Chip, checkpoint: Code, at: Moment }
+
+pub type Gender = female | male | nonbinary
+pub Gender is Json, Row
+
+pub data Runner is Row { name: Name, gender: Gender, age: Age, team: Name?, course: Code }
+
+// A chip's place on a bib. It counts from `since`, and up to but not at `until`.
+pub data Fitting is Row { bib: Bib, since: Moment? = none, until: Moment? = none }
+
+pub fn Fitting.covers(self, at: Moment) -> Bool {
+  (@since is not some(since) or since <= at) and (@until is not some(until) or at < until)
+}
+
+pub data Roster {
+  runners: Map<RunnerId, Runner> = Map(),
+  wearers: Map<Bib, RunnerId> = Map(),
+  fittings: Map<Chip, Fitting> = Map(),
+}
+
+// Returns the runner that a reading counts for, if any.
+pub fn Roster.owner(self, reading: Reading) -> RunnerId? {
+  fitting = try @fittings.get(reading.chip)
+  if fitting.covers(reading.at) { @wearers.get(fitting.bib) } else { none }
+}
+
+// Gives each runner their readings. Someone who has none is left out.
+pub fn Roster.share_out(self, readings: [Reading]) -> Map<RunnerId, List<Reading>> {
+  claim every id: RunnerId {
+    (result.get(id) else []) == readings.filter(reading => @owner(reading) == id)
+  }
+
+  // No reading counts for two runners.
+  claim every one, ones in result {
+    every other, others in result { one == other or not ones.any(reading => others.has(reading)) }
+  }
+
+  var shares = Map<RunnerId, List<Reading>>()
+  for done, reading in readings {
+    invariant every id: RunnerId {
+      (shares.get(id) else []) == readings[..done].filter(each => @owner(each) == id)
+    }
+
+    if @owner(reading) is some(id) { shares.get_or_insert(id, []).push(reading) }
+  }
+
+  shares
+}

@@ -1,0 +1,37 @@
+// A small event, for the tests of every module.
+import json
+import ./event { Event }
+import ./roster { Fitting, Gender, Reading, Roster, Runner, RunnerId }
+
+pub const city_marathon: Str = embed "city_marathon.json"
+
+pub fn sample_event() -> Event { json.decode<Event>(city_marathon) }
+
+pub fn after_gun(elapsed: Duration) -> Moment { Moment.from_seconds(1_803_888_000) + elapsed }
+
+expect after_gun(0s) == sample_event().starts_at
+
+pub fn seen(chip: Str, checkpoint: Str, elapsed: Duration) -> Reading {
+  Reading { chip, checkpoint, at: after_gun(elapsed) }
+}
+
+pub fn entrant(name: Str, gender: Gender, age: Int, team: Text? = none) -> Runner {
+  Runner { name, gender, age, team, course: "marathon" }
+}
+
+// The first runner is number 1, with bib 101 and chip "c1", and so on.
+pub fn roster_of(runners: [Runner]) -> Roster {
+  var roster = Roster {}
+  for index, runner in runners {
+    id = RunnerId(index + 1)
+    roster.runners[id] = runner
+    roster.wearers[100 + id] = id
+    roster.fittings["c{id}"] = Fitting { bib: 100 + id }
+  }
+
+  roster
+}
+
+pub fn spouses() -> Roster {
+  roster_of([entrant("Ann", :female, 34), entrant("Bo", :male, 36)])
+}
