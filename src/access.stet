@@ -1,12 +1,16 @@
 // Who is calling, and which rows they may reach. A statement takes each table from one of these
 // functions. One timing company runs the service, so its people share all of its events.
 
+import error
 import json { Json }
 import keys
 import sql { Row }
 import server/auth
+import server/db { Tx }
 import server/http { Staff }
 import server/tables
+import server/verbs
+import ./event { Event }
 
 // ## Callers
 
@@ -17,6 +21,9 @@ pub Role is Json
 pub Role is Row
 
 pub type Admin = Staff<Text>
+pub type Crew = verbs.HasRole<Text, 1>  // Referees and admins may do what the crew does.
+
+expect Int(Role.crew) == 1
 
 // The first migration adds this account.
 const admin_id: Str = "1"
@@ -60,3 +67,53 @@ Events is tables.Shared {
 }
 
 pub fn events_for_admin(_: Admin) -> sql.Writable<Events, sql.Everyone> { Events.rows() }
+
+data EventRow is Row { id: Int, setup: json.AsText<Event> }
+
+// An event that exists. Its rows are reached through this.
+pub check OpenEvent { pub readonly id: Int, pub readonly setup: Event }
+
+pub fn open_event(edit tx: Tx, id: Int) -> OpenEvent {
+  found = error.found(tx.find<EventRow>(Events.rows(), id))
+  OpenEvent { id, setup: found.setup.value }
+}
+
+// An event whose links nobody else can change until this transaction ends. Only this can write
+// them, so what a handler has worked out from the links is still true when it commits.
+pub check LockedEvent { pub readonly event: OpenEvent }
+
+pub fn lock_event(edit tx: Tx, id: Int) -> LockedEvent {
+  found = error.found(tx.find_for_update<EventRow>(Events.rows(), id))
+  LockedEvent { event: OpenEvent { id, setup: found.setup.value } }
+}
+
+pub type Runners {}
+Runners is tables.Shared { name = "runner" }
+
+pub fn OpenEvent.runners(self) -> sql.Rows<Runners> {
+  Runners.rows().where("event_id = {@id}").read_only()
+}
+
+pub fn LockedEvent.runners(self) -> sql.Writable<Runners, sql.Everyone> {
+  Runners.rows().restrict_to("event_id = {@event.id}")
+}
+
+pub type Bibs {}
+Bibs is tables.Shared { name = "bib" }
+
+pub fn OpenEvent.bibs(self) -> sql.Rows<Bibs> { Bibs.rows().where("event_id = {@id}").read_only() }
+
+pub fn LockedEvent.bibs(self) -> sql.Writable<Bibs, sql.Everyone> {
+  Bibs.rows().restrict_to("event_id = {@event.id}")
+}
+
+pub type Chips {}
+Chips is tables.Shared { name = "chip" }
+
+pub fn OpenEvent.chips(self) -> sql.Rows<Chips> {
+  Chips.rows().where("event_id = {@id}").read_only()
+}
+
+pub fn LockedEvent.chips(self) -> sql.Writable<Chips, sql.Everyone> {
+  Chips.rows().restrict_to("event_id = {@event.id}")
+}

@@ -23,5 +23,34 @@ pub Migrations is db.Schema {
         """,
     ),
     db.step("create_event", "create table event (id bigserial primary key, setup jsonb not null)"),
+    db.step(
+      "create_roster",
+      """
+        create table runner (
+          event_id bigint not null references event,
+          id bigint not null,
+          name text not null,
+          gender text not null,
+          age bigint not null,
+          team text,
+          course text not null,
+          primary key (event_id, id));
+        create table bib (
+          event_id bigint not null,
+          bib bigint not null,
+          runner_id bigint not null,
+          primary key (event_id, bib),
+          foreign key (event_id, runner_id) references runner);
+        create index bib_by_runner on bib (event_id, runner_id);
+        create table chip (
+          event_id bigint not null,
+          chip text collate "C" not null,
+          bib bigint not null,
+          since timestamptz,
+          until timestamptz,
+          primary key (event_id, chip),
+          foreign key (event_id, bib) references bib)
+        """,
+    ),
   ]
 }

@@ -56,3 +56,7 @@ pub data Event {
 }
 
 pub Event is Json { is_saved = true }
+
+pub fn Event.course(self, name: Str) -> read Course? {
+  @courses.first_where(course => course.name == name)
+}

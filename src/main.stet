@@ -12,10 +12,12 @@ import ./access { Role }
 import ./accounts
 import ./database
 import ./event_routes
+import ./runner_routes
 
 fn add_routes(edit router: http.Router<Text>) {
   accounts.add_routes(edit router)
   event_routes.add_routes(edit router)
+  runner_routes.add_routes(edit router)
   router.health("/healthz", () => true)
 }
 
@@ -34,9 +36,9 @@ fn main() {
   // Check the settings first, since a migration can't be undone.
   http_config.validate(host)
 
-  // Transactions behave as if they ran one at a time, across all copies of the server. So what a
-  // handler has checked is still true when it commits.
-  var opened = db.open_from_settings(db.all_serializable())
+  // Changes to an event's links take turns by `access.lock_event`. A correction takes long enough
+  // to work out that a crew's serializable transactions would keep running each other again.
+  var opened = db.open_from_settings(db.all_read_committed())
   opened.migrate<database.Migrations>()
 
   // Up to four cores serve requests. They share what's created above, and the database's

@@ -1,9 +1,11 @@
 // These tests run the real server beside an empty database, on a simulated network and clock.
 import json
 import keys { FakeKeys }
+import tasks
 import server/db { Schema }
-import server/scenarios { TestClient, anonymous, as_user }
+import server/scenarios { Reply, TestClient, anonymous, as_user }
 import server/test_db
+import ./samples { city_marathon }
 
 with scenarios
 
@@ -30,8 +32,6 @@ fn hire(name: Str, role: Role) -> TestClient {
 
 // ## Accounts and events
 
-const city_marathon: Str = embed "city_marathon.json"
-
 test "only an admin hands out tokens, and a new token ends the last one" {
   with_server(() => {
     crew = hire("cy", :crew)
@@ -57,5 +57,64 @@ test "an event that makes no sense is refused" {
     }
 
     expect admin().post("/events", city_marathon).int_at("id") == 1
+  })
+}
+
+// ## Runners
+
+fn entry(name: Str, gender: Str, bib: Int, chip: Str, course: Str = "marathon") -> Text {
+  json.object()
+    .put("name", name)
+    .put("gender", gender)
+    .put("age", 35)
+    .put("course", course)
+    .put("bib", bib)
+    .put("chips", [chip])
+    .finish()
+}
+
+fn register(client: TestClient, entries: [Text]) -> Reply {
+  client.post("/events/1/runners", `{"runners":[` + entries.join(",") + "]}")
+}
+
+// Sets up event 1, where Ann is runner 1 with bib 101 and chip c1, and Bo is runner 2 with bib 102
+// and chip c2. Returns a member of its crew.
+fn open_marathon() -> TestClient {
+  crew = hire("cy", :crew)
+  expect admin().post("/events", city_marathon).status() == 201
+  spouses = [entry("Ann", "female", 101, "c1"), entry("Bo", "male", 102, "c2")]
+  expect register(crew, spouses).json_at("ids") == "[1,2]"
+  crew
+}
+
+test "a registration with a taken bib or chip, or an unknown course, adds nobody" {
+  with_server(() => {
+    crew = open_marathon()
+    di = entry("Di", "female", 103, "c3")
+    for (other, code) in [
+      (entry("Ed", "male", 101, "c4"), "bib_taken"),
+      (entry("Ed", "male", 103, "c4"), "bib_taken"),
+      (entry("Ed", "male", 104, "c1"), "chip_taken"),
+      (entry("Ed", "male", 104, "c3"), "chip_taken"),
+      (entry("Ed", "male", 104, "c4", course: "ultra"), "unknown_course"),
+    ] {
+      expect register(crew, [di, other]).text_at("code") == code
+    }
+
+    expect crew.get("/events/1/runners").int_at("items.size") == 2
+    expect crew.get("/events/1/runners?bib=102").text_at("items.0.name") == "Bo"
+    expect crew.get("/events/2/runners").status() == 404
+  })
+}
+
+test "desks that register at once get different ids, and only one gets a bib that both want" {
+  with_server(() => {
+    crew = open_marathon()
+    statuses = tasks.map_index(3, i => {
+      register(crew, [entry("Di", "female", [103, 103, 104][i], "d{i}")]).status()
+    })
+
+    expect statuses.sorted() == [201, 201, 409]
+    expect crew.get("/events/1/runners").int_at("items.3.id") == 4
   })
 }
