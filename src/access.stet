@@ -11,6 +11,7 @@ import server/http { Staff }
 import server/tables
 import server/verbs
 import ./event { Event }
+import ./roster { Reading }
 
 // ## Callers
 
@@ -116,4 +117,34 @@ pub fn OpenEvent.chips(self) -> sql.Rows<Chips> {
 
 pub fn LockedEvent.chips(self) -> sql.Writable<Chips, sql.Everyone> {
   Chips.rows().restrict_to("event_id = {@event.id}")
+}
+
+pub type Readings {}
+
+Readings is tables.Shared {
+  name = "reading"
+  fixed = ["event_id", "chip", "checkpoint", "at"]
+}
+
+pub fn OpenEvent.readings(self) -> sql.Rows<Readings> {
+  Readings.rows().where("event_id = {@id}").read_only()
+}
+
+data ReadingRow is Row { event_id: Int, reading: Reading }
+
+// Stores those that are new, and returns how many that was. This is the only write to readings. It
+// takes no lock on the event, so a checkpoint never waits for a correction.
+pub fn OpenEvent.add_readings(self, edit tx: Tx, readings: [Reading]) -> Int {
+  var rows = readings.map(reading => ReadingRow { event_id: @id, reading })
+
+  // In one order, so that batches which overlap can't deadlock.
+  rows.sort_by(each => (each.reading.chip[..], each.reading.checkpoint[..], each.reading.at))
+  tx.insert_all_new_and_count(Readings.rows(), "event_id, chip, checkpoint, at", rows)
+}
+
+pub type Tallies {}
+Tallies is tables.Shared { name = "tally" }
+
+pub fn OpenEvent.tally(self) -> sql.Writable<Tallies, sql.Everyone> {
+  Tallies.rows().restrict_to("event_id = {@id}")
 }

@@ -1,5 +1,6 @@
 // The tables, and the rules that the database itself keeps.
 import server/db
+import server/db_rules
 import server/idempotency_sql
 
 pub type Migrations {}
@@ -52,5 +53,19 @@ pub Migrations is db.Schema {
           foreign key (event_id, bib) references bib)
         """,
     ),
+    db.step(
+      "create_reading",
+      """
+        create table reading (
+          event_id bigint not null references event,
+          chip text collate "C" not null,
+          checkpoint text collate "C" not null,
+          at timestamptz not null,
+          primary key (event_id, chip, checkpoint, at));
+        create table tally (event_id bigint primary key references event, readings bigint not null)
+        """,
+    ),
+    db_rules.on_update("reading_is_never_edited", "reading", "false"),
+    db_rules.on_delete("reading_is_never_deleted", "reading", "false"),
   ]
 }

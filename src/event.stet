@@ -60,3 +60,7 @@ pub Event is Json { is_saved = true }
 pub fn Event.course(self, name: Str) -> read Course? {
   @courses.first_where(course => course.name == name)
 }
+
+pub fn Course.has(self, checkpoint: Str) -> Bool {
+  @stops.any(stop => stop.checkpoint == checkpoint)
+}

@@ -12,12 +12,14 @@ import ./access { Role }
 import ./accounts
 import ./database
 import ./event_routes
+import ./reading_routes
 import ./runner_routes
 
 fn add_routes(edit router: http.Router<Text>) {
   accounts.add_routes(edit router)
   event_routes.add_routes(edit router)
   runner_routes.add_routes(edit router)
+  reading_routes.add_routes(edit router)
   router.health("/healthz", () => true)
 }
 

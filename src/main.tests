@@ -1,11 +1,14 @@
 // These tests run the real server beside an empty database, on a simulated network and clock.
+import error
 import json
 import keys { FakeKeys }
 import tasks
+import time
 import server/db { Schema }
 import server/scenarios { Reply, TestClient, anonymous, as_user }
 import server/test_db
-import ./samples { city_marathon }
+import ./roster { Reading }
+import ./samples { city_marathon, seen }
 
 with scenarios
 
@@ -116,5 +119,70 @@ test "desks that register at once get different ids, and only one gets a bib tha
 
     expect statuses.sorted() == [201, 201, 409]
     expect crew.get("/events/1/runners").int_at("items.3.id") == 4
+  })
+}
+
+// ## Readings
+
+fn send(client: TestClient, readings: [Reading]) -> Reply {
+  client.post("/events/1/readings", json.object().put("readings", readings).finish())
+}
+
+test "a reading is stored once, however many readers send it, and even for a stray chip" {
+  with_server(() => {
+    (crew, mat) = (open_marathon(), hire("mat", :reader))
+    batch = [seen("c1", "10k", 50m), seen("stray", "10k", 51m), seen("c1", "10k", 50m)]
+    added = tasks.map_index(3, _ => send(mat, batch).int_at("added"))
+    expect added.sorted() == [0, 0, 2]
+    expect crew.get("/events/1/readings").json_at("items") == json.encode(batch[..2])
+    expect crew.get("/events/1/readings?chip=c1").json_at("items") == json.encode(batch[..1])
+    expect crew.get("/events/1/readings?unlinked=true").json_at("items") == json.encode(batch[1..2])
+  })
+}
+
+test "a batch with an unknown checkpoint, or past the event's quota, stores nothing" {
+  with_server(() => {
+    crew = open_marathon()
+    first = seen("c1", "10k", 50m)
+    expect send(crew, [first, seen("c1", "11k", 55m)]).text_at("code") == "unknown_checkpoint"
+    with Db = test_db.of_scene() { _ = db.execute("insert into tally values (1, 2999999)") }
+    expect send(crew, [first, seen("c2", "10k", 55m)]).text_at("code") == "event_full"
+    expect send(crew, [first]).int_at("added") == 1
+  })
+}
+
+test "a reader with a wild clock has its readings kept as they were sent" {
+  with_server(() => {
+    crew = open_marathon()
+    batch = [
+      "0000-01-01T00:00:00Z", "1970-01-01T00:00:00.000001Z", "9999-12-31T23:59:59.999999Z",
+    ].map(at => Reading { chip: "c1", checkpoint: "10k", at: time.parse(at) else panic("a time") })
+
+    expect send(crew, batch).int_at("added") == 3
+    expect crew.get("/events/1/readings").json_at("items") == json.encode(batch)
+  })
+}
+
+test "the database refuses to edit or delete a reading" {
+  with_server(() => {
+    crew = open_marathon()
+    batch = [seen("c1", "10k", 50m)]
+    _ = send(crew, batch)
+    with Db = test_db.of_scene() {
+      expect db.execute("update reading set chip = 'c2'") fails error.Error { .. }
+      expect db.execute("delete from reading") fails error.Error { .. }
+    }
+
+    expect crew.get("/events/1/readings").json_at("items") == json.encode(batch)
+  })
+}
+
+test "a late entry can't bring a chip that's been read since the gun" {
+  with_server(() => {
+    crew = open_marathon()
+    _ = send(crew, [seen("tested", "start", -1h), seen("running", "start", 0s)])
+    expect register(crew, [entry("Di", "female", 103, "running")]).text_at("code")
+      == "chip_already_read"
+    expect register(crew, [entry("Di", "female", 103, "tested")]).status() == 201
   })
 }

@@ -7,7 +7,7 @@ import server/http { Created }
 import server/owned
 import server/row
 import server/verbs { Verbs }
-import ./access { Crew, LockedEvent }
+import ./access { Crew, OpenEvent }
 import ./event { Age, Code, Name }
 import ./roster { Bib, Chip, Fitting, Gender, Runner, RunnerId }
 import ./saved { BibRow, ChipRow, RunnerRow }
@@ -68,7 +68,23 @@ fn register(_: Crew, edit tx: Tx, event_id: Int, new: Registration) -> Created<R
     fail error.conflict("A chip is put on two bibs.", code: "chip_taken")
   }
 
+  check_unread(edit tx, locked.event, chips.map(added => added.chip))
   Created(Registered { ids: runners.map(added => added.id) })
+}
+
+// Otherwise a late entry could pick up readings, and an award, with no referee looking.
+fn check_unread(edit tx: Tx, event: OpenEvent, chips: [Chip]) {
+  read_chip = tx.one<Text>("""
+    select chip from {event.readings()}
+    where chip = any({chips}) and at >= {event.setup.starts_at} limit 1
+    """)
+
+  if read_chip is not none {
+    fail error.conflict(
+      "A chip has been read since the gun. Register without it, and assign it by a correction.",
+      code: "chip_already_read",
+    )
+  }
 }
 
 data Listed is Json, Row {
