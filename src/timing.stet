@@ -1,0 +1,236 @@
+// Turns one runner's readings into a time, and says what's implausible about them. The readings
+// may come in any order.
+import json { Json }
+import ./event { Code, Course, Meters, SecondsPerKm, Stop }
+import ./roster { Reading }
+
+// A mat often reads a chip several times as it passes, so a visit has a first and a last reading.
+pub data Split is Json { checkpoint: Code, meters: Meters, first: Moment, last: Moment }
+
+pub type ProblemKind = out_of_order | impossible_pace
+
+// A stretch between two checkpoints that can't have been run as the readings say.
+pub data Problem {
+  kind: ProblemKind,
+  from: Code,
+  to: Code,
+  meters: Int,
+  left_at: Moment,
+  reached_at: Moment,
+}
+
+pub data Timing is Json {
+  time_ms: Int?,  // None until the runner finishes.
+  problems: List<Problem>,
+  missed: List<Code>,      // Checkpoints with no reading, before one that has a reading.
+  off_course: List<Code>,  // Checkpoints that saw the runner, and aren't on their course.
+}
+
+// A mat can miss a chip, and someone who drops to a shorter race may pass the longer one's mats. So
+// those two are worth a look, but aren't problems.
+pub fn Timing.is_flagged(self) -> Bool {
+  not (@problems.is_empty() and @missed.is_empty() and @off_course.is_empty())
+}
+
+pub fn time_run(course: Course, gun: Moment, readings: [Reading]) -> Timing {
+  claim result.problems.is_empty() == is_plausible(course, gun, readings)
+
+  Timing {
+    time_ms: net_time(course, gun, readings).map(time => time.ms()),
+    problems: find_problems(course, gun, readings),
+    missed: missed_checkpoints(course, splits_of(course, gun, readings)),
+    off_course: off_course_checkpoints(course, gun, readings),
+  }
+}
+
+pub fn splits_of(course: Course, gun: Moment, readings: [Reading]) -> List<Split> {
+  course.stops.filter_map(stop => split_at(stop, gun, readings))
+}
+
+// ## Plausibility
+
+// Whichever two readings a referee picks from a run with no problems, they're in the course's
+// order, and far enough apart in time.
+pub proof fn no_problem_is_overlooked(
+  course: Course,
+  gun: Moment,
+  readings: [Reading],
+  near: Size,
+  far: Size,
+  first: Reading,
+  second: Reading,
+) {
+  require near < far < course.stops.size, readings.has(first), readings.has(second)
+  require first.checkpoint == course.stops[near].checkpoint and first.at >= gun
+  require second.checkpoint == course.stops[far].checkpoint and second.at >= gun
+
+  claim if time_run(course, gun, readings).problems.is_empty() {
+    first.at < second.at
+      and (second.at - first.at).ms()
+        >= (course.stops[far].meters - course.stops[near].meters) * course.fastest_pace
+  }
+}
+
+spec fn is_at(reading: Reading, stop: Stop, gun: Moment) -> Bool {
+  reading.checkpoint == stop.checkpoint and reading.at >= gun
+}
+
+// The latest time, in microseconds, at which someone could leave the start and be at this distance
+// at this time.
+spec fn latest_start(at: Moment, meters: Int, pace: Int) -> Int {
+  at.micros() - meters * pace * 1000
+}
+
+// Every reading can be reached from the gun, and from each reading that's earlier on the course,
+// without beating the course's fastest pace.
+pub spec fn is_plausible(course: Course, gun: Moment, readings: [Reading]) -> Bool {
+  every at in 0..course.stops.size { is_reachable(course, gun, readings, at) }
+}
+
+spec fn is_reachable(course: Course, gun: Moment, readings: [Reading], at: Int) -> Bool {
+  stop = course.stops.get(at) else return true
+  every reading in readings {
+    if is_at(reading, stop, gun) {
+      is_free_by(
+        course,
+        gun,
+        readings,
+        at,
+        latest_start(reading.at, stop.meters, course.fastest_pace),
+      )
+    }
+  }
+}
+
+// Neither the gun nor a reading at the first `count` stops calls for a later start than this one.
+spec fn is_free_by(
+  course: Course,
+  gun: Moment,
+  readings: [Reading],
+  count: Int,
+  start: Int,
+) -> Bool {
+  gun.micros() <= start and every at in 0..min(count, course.stops.size) {
+    every reading in readings {
+      if is_at(reading, course.stops[at], gun) {
+        latest_start(reading.at, course.stops[at].meters, course.fastest_pace) <= start
+      }
+    }
+  }
+}
+
+fn split_at(stop: Stop, gun: Moment, readings: [Reading]) -> Split? {
+  claim (result is none) == not readings.any(reading => is_at(reading, stop, gun))
+  claim if result is some(split) {
+    split.checkpoint == stop.checkpoint
+      and split.meters == stop.meters
+      and readings.any(reading => is_at(reading, stop, gun) and reading.at == split.first)
+      and readings.any(reading => is_at(reading, stop, gun) and reading.at == split.last)
+      and every reading in readings {
+        if is_at(reading, stop, gun) { split.first <= reading.at <= split.last }
+      }
+  }
+
+  times = readings.filter_map(reading => {
+    if reading.checkpoint == stop.checkpoint and reading.at >= gun {
+      some(reading.at)
+    } else {
+      none
+    }
+  })
+
+  Split {
+    checkpoint: stop.checkpoint,
+    meters: stop.meters,
+    first: try times.min(),
+    last: try times.max(),
+  }
+}
+
+fn problem_between(from: Split, to: Split, pace: SecondsPerKm) -> Problem? {
+  meters = to.meters - from.meters
+
+  // Seconds for each kilometer are milliseconds for each meter.
+  if to.first - from.last >= Duration.from_ms(meters * pace) { return none }
+  Problem {
+    kind: if to.first < from.last { :out_of_order } else { :impossible_pace },
+    from: from.checkpoint,
+    to: to.checkpoint,
+    meters,
+    left_at: from.last,
+    reached_at: to.first,
+  }
+}
+
+fn find_problems(course: Course, gun: Moment, readings: [Reading]) -> List<Problem> {
+  claim result.is_empty() == is_plausible(course, gun, readings)
+
+  var problems = List<Problem>()
+  var previous = Split { checkpoint: course.stops[0].checkpoint, meters: 0, first: gun, last: gun }
+  for done, stop in course.stops {
+    invariant problems.is_empty() == every at in 0..done { is_reachable(course, gun, readings, at) }
+    invariant if problems.is_empty() {
+      is_free_by(
+        course,
+        gun,
+        readings,
+        done,
+        latest_start(previous.last, previous.meters, course.fastest_pace),
+      )
+    }
+
+    invariant (previous.meters == 0 and previous.last == gun) or any at in 0..done {
+      course.stops[at].meters == previous.meters
+        and readings.any(
+          reading => is_at(reading, course.stops[at], gun) and reading.at == previous.last
+        )
+    }
+
+    split = split_at(stop, gun, readings) else continue
+    if problem_between(previous, split, course.fastest_pace) is some(problem) {
+      problems.push(problem)
+    }
+
+    previous = split
+  }
+
+  problems
+}
+
+fn missed_checkpoints(course: Course, splits: [Split]) -> List<Code> {
+  furthest = splits.last() else return []
+  course.stops
+    .filter(
+      stop => stop.meters < furthest.meters and not splits.any(split => split.meters == stop.meters)
+    )
+    .map(stop => stop.checkpoint)
+}
+
+fn off_course_checkpoints(course: Course, gun: Moment, readings: [Reading]) -> List<Code> {
+  var found = List<Code>()
+  for reading in readings {
+    if reading.at >= gun and not course.has(reading.checkpoint) {
+      found.push_unique(reading.checkpoint)
+    }
+  }
+
+  found.sorted()
+}
+
+// ## Time
+
+// From the last reading at the start to the first at the finish. Someone whom the start's mat
+// missed is timed from the gun, which never flatters them.
+fn net_time(course: Course, gun: Moment, readings: [Reading]) -> Duration? {
+  claim if result is some(time) { time >= 0s }
+
+  finished_at = (try split_at(course.stops[course.stops.size - 1], gun, readings)).first
+  var started_at = gun
+  for reading in readings {
+    if reading.checkpoint == course.stops[0].checkpoint and started_at < reading.at < finished_at {
+      started_at = reading.at
+    }
+  }
+
+  finished_at - started_at
+}
