@@ -64,3 +64,15 @@ pub fn Event.course(self, name: Str) -> read Course? {
 pub fn Course.has(self, checkpoint: Str) -> Bool {
   @stops.any(stop => stop.checkpoint == checkpoint)
 }
+
+// Returns a name such as "under 30", "30-39" or "40+".
+pub fn Event.age_group(self, age: Age) -> Text {
+  youngest = @age_groups.last_where(first_age => first_age <= age)
+  next = @age_groups.first_where(first_age => first_age > age)
+  match (youngest, next) {
+    (none, none) => "all ages"
+    (none, some(limit)) => "under {limit}"
+    (some(first), some(limit)) => "{first}-{limit - 1}"
+    (some(first), none) => "{first}+"
+  }
+}

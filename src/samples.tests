@@ -35,3 +35,9 @@ pub fn roster_of(runners: [Runner]) -> Roster {
 pub fn spouses() -> Roster {
   roster_of([entrant("Ann", :female, 34), entrant("Bo", :male, 36)])
 }
+
+// A marathon at an even pace, from the gun.
+pub fn marathon_run(chip: Str, time: Duration) -> List<Reading> {
+  sample_event().courses[0].stops
+    .map(stop => seen(chip, stop.checkpoint, time * stop.meters / 42_195))
+}
