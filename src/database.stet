@@ -67,5 +67,6 @@ pub Migrations is db.Schema {
     ),
     db_rules.on_update("reading_is_never_edited", "reading", "false"),
     db_rules.on_delete("reading_is_never_deleted", "reading", "false"),
+    db.step("index_chip_by_bib", "create index chip_by_bib on chip (event_id, bib)"),
   ]
 }

@@ -13,6 +13,7 @@ import ./accounts
 import ./database
 import ./event_routes
 import ./reading_routes
+import ./result_routes
 import ./runner_routes
 
 fn add_routes(edit router: http.Router<Text>) {
@@ -20,6 +21,7 @@ fn add_routes(edit router: http.Router<Text>) {
   event_routes.add_routes(edit router)
   runner_routes.add_routes(edit router)
   reading_routes.add_routes(edit router)
+  result_routes.add_routes(edit router)
   router.health("/healthz", () => true)
 }
 

@@ -8,7 +8,7 @@ import server/db { Schema }
 import server/scenarios { Reply, TestClient, anonymous, as_user }
 import server/test_db
 import ./roster { Reading }
-import ./samples { city_marathon, seen }
+import ./samples { city_marathon, marathon_run, seen }
 
 with scenarios
 
@@ -184,5 +184,41 @@ test "a late entry can't bring a chip that's been read since the gun" {
     expect register(crew, [entry("Di", "female", 103, "running")]).text_at("code")
       == "chip_already_read"
     expect register(crew, [entry("Di", "female", 103, "tested")]).status() == 201
+  })
+}
+
+// ## Results
+
+test "results follow the readings as they arrive, in any order" {
+  with_server(() => {
+    crew = open_marathon()
+    _ = send(crew, [seen("c2", "finish", 3h)])
+    expect crew.get("/events/1/results?flagged=true").text_at("results.0.name") == "Bo"
+    expect crew.get("/events/1/runners/2").json_at("timing.missed") == `["start","10k","30k"]`
+
+    _ = send(crew, marathon_run("c1", 4h) + marathon_run("c2", 3h))
+    results = crew.get("/events/1/results?course=marathon")
+    expect results.text_at("results.1.name") == "Ann" and results.int_at("results.1.place") == 2
+    expect results.int_at("results.1.time_ms") == (4h).ms()
+    expect crew.get("/events/1/results?flagged=true").int_at("results.size") == 0
+    expect crew.get("/events/1/results?course=half").int_at("results.size") == 0
+    expect crew.get("/events/1/results?course=ultra").status() == 404
+
+    ann = crew.get("/events/1/runners/1")
+    expect ann.int_at("splits.size") == 4 and ann.int_at("chips.c1.bib") == 101
+    expect crew.get("/events/1/runners/3").status() == 404
+  })
+}
+
+test "events that use the same bibs and chips are kept apart" {
+  with_server(() => {
+    crew = open_marathon()
+    _ = admin().post("/events", city_marathon)
+    di = entry("Di", "female", 101, "c1")
+    _ = send(crew, marathon_run("c1", 4h))
+    expect crew.post("/events/2/runners", `{"runners":[` + di + "]}").json_at("ids") == "[1]"
+    expect crew.get("/events/2/runners/1").int_at("splits.size") == 0
+    expect not crew.get("/events/2/results").contains("time_ms")
+    expect crew.get("/events/1/results").int_at("results.size") == 2
   })
 }

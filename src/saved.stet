@@ -1,7 +1,40 @@
 // An event's roster, as rows.
 import sql { Row }
-import ./roster { Bib, Chip, Fitting, Runner, RunnerId }
+import server/db { Tx }
+import ./access { OpenEvent }
+import ./results { Race }
+import ./roster { Bib, Chip, Fitting, Reading, Roster, Runner, RunnerId }
 
 pub data RunnerRow is Row { event_id: Int, id: RunnerId, runner: Runner }
 pub data BibRow is Row { event_id: Int, bib: Bib, runner_id: RunnerId }
 pub data ChipRow is Row { event_id: Int, chip: Chip, fitting: Fitting }
+
+fn roster_from(runners: [RunnerRow], bibs: [BibRow], chips: [ChipRow]) -> Roster {
+  Roster {
+    runners: Map.of(runners, each => (each.id, each.runner)),
+    wearers: Map.of(bibs, each => (each.bib, each.runner_id)),
+    fittings: Map.of(chips, each => (each.chip, each.fitting)),
+  }
+}
+
+// The readings come in one statement, so a batch that's arriving is either all there or all absent.
+pub fn load_race(edit tx: Tx, event: OpenEvent) -> Race {
+  runners = tx.all<RunnerRow>("select * from {event.runners()} order by id")
+  bibs = tx.all<BibRow>("select * from {event.bibs()} order by bib")
+  chips = tx.all<ChipRow>("select * from {event.chips()} order by chip")
+  readings = tx.all<Reading>("select chip, checkpoint, at from {event.readings()}")
+  Race { event: event.setup, roster: roster_from(runners, bibs, chips), readings }
+}
+
+// Like `load_race`, with only one runner, their links and the readings of their chips.
+pub fn load_runner(edit tx: Tx, event: OpenEvent, id: RunnerId) -> Race {
+  runners = tx.all<RunnerRow>("select * from {event.runners()} where id = {id}")
+  bibs = tx.all<BibRow>("select * from {event.bibs()} where runner_id = {id} order by bib")
+  numbers = bibs.map(each => each.bib)
+  chips = tx.all<ChipRow>("select * from {event.chips()} where bib = any({numbers}) order by chip")
+  codes = chips.map(each => each.chip)
+  readings =
+    tx.all<Reading>("select chip, checkpoint, at from {event.readings()} where chip = any({codes})")
+
+  Race { event: event.setup, roster: roster_from(runners, bibs, chips), readings }
+}

@@ -1,0 +1,60 @@
+// The results, as they stand.
+import error
+import json { Json }
+import server/db { Tx }
+import server/http
+import server/verbs { Verbs }
+import ./access { Crew }
+import ./event { Code }
+import ./results { Standing }
+import ./roster { Bib, Chip, Fitting, Runner, RunnerId }
+import ./saved
+import ./timing { Split, Timing }
+
+// The limits for a route that loads a whole event.
+pub const whole_event = http.Options { cpu: 30s, memory: 2 << 30 }
+
+pub fn add_routes(edit router: http.Router<Text>) {
+  router.query("GET /events/:event_id/runners/:id", show_runner)
+  router.with(whole_event, group => group.query("GET /events/:event_id/results", show_results))
+}
+
+data RunnerView is Json {
+  id: RunnerId,
+  runner: Runner,
+  bibs: List<Bib>,
+  chips: Map<Chip, Fitting>,
+  splits: List<Split>,
+  timing: Timing,
+}
+
+fn show_runner(_: Crew, edit tx: Tx, event_id: Int, id: RunnerId) -> RunnerView {
+  race = saved.load_runner(edit tx, access.open_event(edit tx, event_id), id)
+  runner = error.found(race.roster.runners.get(id))
+  course = results.course_of(race.event, runner)
+  readings = race.readings.filter(reading => race.roster.owner(reading) == id)
+  RunnerView {
+    id,
+    runner,
+    bibs: race.roster.wearers.keys(),
+    chips: race.roster.fittings,
+    splits: timing.splits_of(course, race.event.starts_at, readings),
+    timing: timing.time_run(course, race.event.starts_at, readings),
+  }
+}
+
+data Filter is http.Query { course: Code? = none, flagged: Bool = false }
+data Results is Json { results: List<Standing> }
+
+// This has no pages, since each would rebuild everything, and places would move between them.
+fn show_results(_: Crew, edit tx: Tx, event_id: Int, filter: Filter) -> Results {
+  event = access.open_event(edit tx, event_id)
+  if filter.course is some(name) and event.setup.course(name) is none { fail error.not_found() }
+
+  race = saved.load_race(edit tx, event)
+  timings = results.time_everyone(race.event, race.roster, race.readings)
+  var lines = results.standings(race.event, race.roster, timings)
+  if filter.course is some(name) { lines.retain(line => line.course == name) }
+  if filter.flagged { lines.retain(line => line.is_flagged) }
+  Results { results: lines }
+}
