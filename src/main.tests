@@ -204,6 +204,9 @@ test "results follow the readings as they arrive, in any order" {
     expect crew.get("/events/1/results?course=half").int_at("results.size") == 0
     expect crew.get("/events/1/results?course=ultra").status() == 404
 
+    awards = crew.get("/events/1/awards")
+    expect awards.int_at("awards.size") == 2 and awards.text_at("awards.1.category") == "male 30-39"
+
     ann = crew.get("/events/1/runners/1")
     expect ann.int_at("splits.size") == 4 and ann.int_at("chips.c1.bib") == 101
     expect crew.get("/events/1/runners/3").status() == 404

@@ -1,10 +1,11 @@
-// The results, as they stand.
+// The results and the awards, as they stand.
 import error
 import json { Json }
 import server/db { Tx }
 import server/http
 import server/verbs { Verbs }
 import ./access { Crew }
+import ./awards { Award }
 import ./event { Code }
 import ./results { Standing }
 import ./roster { Bib, Chip, Fitting, Runner, RunnerId }
@@ -16,7 +17,10 @@ pub const whole_event = http.Options { cpu: 30s, memory: 2 << 30 }
 
 pub fn add_routes(edit router: http.Router<Text>) {
   router.query("GET /events/:event_id/runners/:id", show_runner)
-  router.with(whole_event, group => group.query("GET /events/:event_id/results", show_results))
+  router.with(whole_event, group => {
+    group.query("GET /events/:event_id/results", show_results)
+    group.query("GET /events/:event_id/awards", show_awards)
+  })
 }
 
 data RunnerView is Json {
@@ -51,10 +55,15 @@ fn show_results(_: Crew, edit tx: Tx, event_id: Int, filter: Filter) -> Results 
   event = access.open_event(edit tx, event_id)
   if filter.course is some(name) and event.setup.course(name) is none { fail error.not_found() }
 
-  race = saved.load_race(edit tx, event)
-  timings = results.time_everyone(race.event, race.roster, race.readings)
-  var lines = results.standings(race.event, race.roster, timings)
+  var lines = saved.load_race(edit tx, event).standings()
   if filter.course is some(name) { lines.retain(line => line.course == name) }
   if filter.flagged { lines.retain(line => line.is_flagged) }
   Results { results: lines }
+}
+
+data Awards is Json { awards: List<Award> }
+
+fn show_awards(_: Crew, edit tx: Tx, event_id: Int) -> Awards {
+  race = saved.load_race(edit tx, access.open_event(edit tx, event_id))
+  Awards { awards: awards.awards_for(race.event, race.standings()) }
 }

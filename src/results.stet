@@ -8,6 +8,10 @@ import ./timing { Timing }
 // All that the results depend on.
 pub data Race { event: Event, roster: Roster, readings: List<Reading> }
 
+pub fn Race.standings(self) -> List<Standing> {
+  standings(@event, @roster, time_everyone(@event, @roster, @readings))
+}
+
 pub fn course_of(event: Event, runner: Runner) -> read Course {
   event.course(runner.course) else panic("a runner is only ever put on one of the event's courses")
 }
