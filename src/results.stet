@@ -16,6 +16,22 @@ pub fn course_of(event: Event, runner: Runner) -> read Course {
   event.course(runner.course) else panic("a runner is only ever put on one of the event's courses")
 }
 
+pub spec fn has_plausible_run(
+  event: Event,
+  roster: Roster,
+  readings: [Reading],
+  id: RunnerId,
+) -> Bool {
+  opaque
+  runner = roster.runners.get(id) else return false
+  course = event.courses.first_where(each => each.name == runner.course) else return false
+  timing.is_plausible(
+    course,
+    event.starts_at,
+    readings.filter(reading => roster.owner(reading) == id),
+  )
+}
+
 pub fn time_everyone(event: Event, roster: Roster, readings: [Reading]) -> Map<RunnerId, Timing> {
   claim every id: RunnerId { result.has(id) == roster.runners.has(id) }
 
@@ -28,9 +44,17 @@ pub fn time_everyone(event: Event, roster: Roster, readings: [Reading]) -> Map<R
     )
   }
 
+  claim every id, run in result {
+    run.problems.is_empty() == has_plausible_run(event, roster, readings, id)
+  }
+
   shares = roster.share_out(readings)
   var timings = Map<RunnerId, Timing>()
   for id, runner in roster.runners {
+    invariant every done, run in timings {
+      run.problems.is_empty() == has_plausible_run(event, roster, readings, done)
+    }
+
     timings[id] = timing.time_run(course_of(event, runner), event.starts_at, shares.get(id) else [])
   }
 

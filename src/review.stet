@@ -1,0 +1,143 @@
+// What a correction would do to the results, and whether a referee has to accept it first.
+import codec
+import json { Json }
+import sha256
+import ./awards { Award }
+import ./event { Name }
+import ./results { Race, has_plausible_run }
+import ./roster { Roster, RunnerId }
+import ./timing { Problem, Timing }
+
+// `after` is none for an entry that's merged into another.
+pub data Retiming { runner_id: RunnerId, name: Name, before: Timing, after: Timing? }
+pub data NewProblem { runner_id: RunnerId, problem: Problem }
+
+// An award whose winner, place, time or flag changes is both withdrawn and granted.
+pub data Review is Json {
+  retimed: List<Retiming>,
+  new_problems: List<NewProblem>,
+  awards_withdrawn: List<Award>,
+  awards_granted: List<Award>,
+}
+
+pub fn Review.changes_awards(self) -> Bool {
+  not (@awards_withdrawn.is_empty() and @awards_granted.is_empty())
+}
+
+pub fn Review.needs_referee(self) -> Bool { not @new_problems.is_empty() or @changes_awards() }
+
+// Stands for what a referee is asked to accept. It leaves out `retimed`, so that a runner's
+// progress along the course doesn't send the referee back to look again.
+pub fn Review.digest(self) -> Text {
+  codec.hex(sha256.sha256(json.encode(Review { ..self, retimed: [] })))
+}
+
+fn timings_under(race: Race, roster: Roster) -> Map<RunnerId, Timing> {
+  results.time_everyone(race.event, roster, race.readings)
+}
+
+fn awards_under(race: Race, roster: Roster, timings: Map<RunnerId, Timing>) -> List<Award> {
+  awards.awards_for(race.event, results.standings(race.event, roster, timings))
+}
+
+// Compares the race as it is with the race under the corrected roster.
+pub fn review(race: Race, corrected: Roster) -> Review {
+  // The referee is shown exactly the problems that a runner would have, and doesn't have now.
+  claim every shown: NewProblem {
+    result.new_problems.has(shown)
+      == is_new(shown, timings_under(race, race.roster), timings_under(race, corrected))
+  }
+
+  // The referee is shown exactly the awards that would differ.
+  claim every award: Award {
+    is_held = awards_under(race, race.roster, timings_under(race, race.roster)).has(award)
+    would_be_held = awards_under(race, corrected, timings_under(race, corrected)).has(award)
+    result.awards_withdrawn.has(award) == (is_held and not would_be_held)
+      and result.awards_granted.has(award) == (would_be_held and not is_held)
+  }
+
+  // Without a referee, nobody whose run was plausible ends up with one that isn't.
+  claim every id, _ in corrected.runners {
+    if not result.needs_referee()
+        and race.roster.runners.has(id)
+        and has_plausible_run(race.event, race.roster, race.readings, id) {
+      has_plausible_run(race.event, corrected, race.readings, id)
+    }
+  }
+
+  before = timings_under(race, race.roster)
+  after = timings_under(race, corrected)
+  awards_before = awards_under(race, race.roster, before)
+  awards_after = awards_under(race, corrected, after)
+  Review {
+    retimed: retimed(race.roster, before, after),
+    new_problems: new_problems(before, after),
+    awards_withdrawn: missing_from(awards_after, awards_before),
+    awards_granted: missing_from(awards_before, awards_after),
+  }
+}
+
+fn retimed(
+  roster: Roster,
+  before: Map<RunnerId, Timing>,
+  after: Map<RunnerId, Timing>,
+) -> List<Retiming> {
+  before.filter_map((runner_id, was) => {
+    if after.get(runner_id) == was { return none }
+    Retiming {
+      runner_id,
+      name: roster.runners[runner_id].name,
+      before: was,
+      after: after.get(runner_id),
+    }
+  })
+}
+
+spec fn has_problem(timings: Map<RunnerId, Timing>, shown: NewProblem) -> Bool {
+  timings.get(shown.runner_id) is some(run) and run.problems.has(shown.problem)
+}
+
+spec fn is_new(
+  shown: NewProblem,
+  before: Map<RunnerId, Timing>,
+  after: Map<RunnerId, Timing>,
+) -> Bool {
+  has_problem(after, shown) and not has_problem(before, shown)
+}
+
+fn new_problems(before: Map<RunnerId, Timing>, after: Map<RunnerId, Timing>) -> List<NewProblem> {
+  claim every shown: NewProblem { result.has(shown) == is_new(shown, before, after) }
+  claim every id, run in after {
+    if result.is_empty() and before.get(id) is some(was) and was.problems.is_empty() {
+      run.problems.is_empty()
+    }
+  }
+
+  var found = List<NewProblem>()
+  for runner_id, run in after {
+    invariant every shown: NewProblem {
+      found.has(shown) == (is_new(shown, before, after) and not _rest.has(shown.runner_id))
+    }
+
+    found += run.problems
+      .filter(problem => not (before.get(runner_id) is some(was) and was.problems.has(problem)))
+      .map(problem => NewProblem { runner_id, problem })
+  }
+
+  prove every id, run in after {
+    if run.problems.first() is some(problem) {
+      has_problem(after, NewProblem { runner_id: id, problem })
+    }
+  }
+
+  found
+}
+
+fn missing_from(these: [Award], awards: [Award]) -> List<Award> {
+  claim every award: Award {
+    result.has(award) == (awards.has(award) and not these.has(award))
+  }
+
+  known = Set.of(these)
+  awards.filter(award => not known.has(award))
+}
