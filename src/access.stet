@@ -7,7 +7,8 @@ import keys
 import sql { Row }
 import server/auth
 import server/db { Tx }
-import server/http { Staff }
+import server/http { SignedIn, Staff }
+import server/row_ids
 import server/tables
 import server/verbs
 import ./event { Event }
@@ -45,6 +46,10 @@ pub fn sign_in(request: http.SignInRequest, admin_token: keys.Key) -> auth.SignI
     owner = Accounts.whole().find_by_token<TokenOwner>("token_hash", hash) else return :unknown
     :found("{owner.id}", Int(owner.role))
   })
+}
+
+pub fn account_id(caller: SignedIn<Text>) -> Int {
+  caller.id.to_int() else panic("sign_in gives each caller their account's id")
 }
 
 // ## Tables
@@ -91,8 +96,9 @@ pub fn lock_event(edit tx: Tx, id: Int) -> LockedEvent {
 pub type Runners {}
 Runners is tables.Shared { name = "runner" }
 
+// An entry that was merged into another keeps its row, so that its id is never used again.
 pub fn OpenEvent.runners(self) -> sql.Rows<Runners> {
-  Runners.rows().where("event_id = {@id}").read_only()
+  Runners.rows().where("event_id = {@id} and not is_merged").read_only()
 }
 
 pub fn LockedEvent.runners(self) -> sql.Writable<Runners, sql.Everyone> {
@@ -147,4 +153,24 @@ Tallies is tables.Shared { name = "tally" }
 
 pub fn OpenEvent.tally(self) -> sql.Writable<Tallies, sql.Everyone> {
   Tallies.rows().restrict_to("event_id = {@id}")
+}
+
+pub type Corrections {}
+
+Corrections is tables.Shared {
+  name = "correction"
+  fixed = ["event_id", "change"]
+}
+
+pub Corrections is row_ids.Table {
+  Key = Int
+  fn column() -> row_ids.Column { Corrections.whole().ids_in("id") }
+}
+
+pub fn OpenEvent.corrections(self) -> sql.Rows<Corrections> {
+  Corrections.rows().where("event_id = {@id}").read_only()
+}
+
+pub fn LockedEvent.corrections(self) -> sql.Writable<Corrections, sql.Everyone> {
+  Corrections.rows().restrict_to("event_id = {@event.id}")
 }

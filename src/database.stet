@@ -68,5 +68,27 @@ pub Migrations is db.Schema {
     db_rules.on_update("reading_is_never_edited", "reading", "false"),
     db_rules.on_delete("reading_is_never_deleted", "reading", "false"),
     db.step("index_chip_by_bib", "create index chip_by_bib on chip (event_id, bib)"),
+    db.step(
+      "create_correction",
+      """
+        alter table runner add is_merged boolean not null default false;
+        create table correction (
+          id bigserial primary key,
+          event_id bigint not null references event,
+          change jsonb not null,
+          status text not null,
+          was_implausible boolean not null,
+          changed_awards boolean not null,
+          recorded_by bigint not null references account,
+          recorded_at timestamptz not null default now(),
+          decided_by bigint references account,
+          decided_at timestamptz,
+          constraint waits_if_it_has_to
+            check ((status = 'applied') = not (was_implausible or changed_awards)),
+          constraint decided_by_someone
+            check ((status in ('accepted', 'rejected')) = (decided_by is not null)));
+        create index correction_by_event on correction (event_id, id)
+        """,
+    ),
   ]
 }

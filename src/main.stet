@@ -10,6 +10,7 @@ import server/db { Db, Tx }
 import server/http
 import ./access { Role }
 import ./accounts
+import ./correction_routes
 import ./database
 import ./event_routes
 import ./reading_routes
@@ -22,6 +23,7 @@ fn add_routes(edit router: http.Router<Text>) {
   runner_routes.add_routes(edit router)
   reading_routes.add_routes(edit router)
   result_routes.add_routes(edit router)
+  correction_routes.add_routes(edit router)
   router.health("/healthz", () => true)
 }
 

@@ -225,3 +225,89 @@ test "events that use the same bibs and chips are kept apart" {
     expect crew.get("/events/1/results").int_at("results.size") == 2
   })
 }
+
+// ## Corrections
+
+const swap_spouses: Str = `{"type":"swap_bibs","a":101,"b":102}`
+
+fn correct(client: TestClient, key: Str, change: Str) -> Reply {
+  client.with_header("idempotency-key", key)
+    .post("/events/1/corrections", `{"change":` + change + "}")
+}
+
+fn bibs_of(client: TestClient, runner_id: Int) -> Text {
+  client.get("/events/1/runners/{runner_id}").json_at("bibs")
+}
+
+test "a swap, a new chip and a drop to the half all apply at once during the race" {
+  with_server(() => {
+    crew = open_marathon()
+    _ = send(crew, [seen("c2", "start", 1m), seen("spare", "start", 2m), seen("spare", "10k", 1h)])
+    for index, change in [
+      swap_spouses,
+      `{"type":"replace_chip","broken":"c2","spare":"spare","at":"2027-03-01T08:30:00Z"}`,
+      `{"type":"change_course","runner_id":1,"course":"half"}`,
+    ] {
+      expect correct(crew, "{index}", change).text_at("status") == "applied"
+    }
+
+    _ = send(crew, [seen("c2", "finish", 100m), seen("spare", "finish", 121m)])
+    award = crew.get("/events/1/awards")
+    expect award.text_at("awards.0.winner") == "Ann" and award.text_at("awards.0.course") == "half"
+    expect award.int_at("awards.0.time_ms") == (2h).ms() and award.int_at("awards.size") == 1
+    expect crew.get("/events/1/readings").int_at("items.size") == 5
+    expect crew.get("/events/1/corrections/1").text_at("change.type") == "swap_bibs"
+    expect crew.get("/events/1/corrections?status=applied").int_at("items.size") == 3
+  })
+}
+
+test "a merged entry gives up its bibs and readings, and its id isn't used again" {
+  with_server(() => {
+    crew = open_marathon()
+    _ = send(crew, [seen("c1", "start", 1m), seen("c2", "10k", 1h)])
+    merge = `{"type":"merge_entries","keep":1,"duplicate":2}`
+    expect correct(crew, "first", merge).text_at("status") == "applied"
+    expect correct(crew, "second", merge).text_at("code") == "unknown_runner"
+    expect bibs_of(crew, 1) == "[101,102]"
+    expect crew.get("/events/1/runners/1").int_at("splits.size") == 2
+    expect crew.get("/events/1/runners/2").status() == 404
+    expect crew.get("/events/1/results").int_at("results.size") == 1
+    expect register(crew, [entry("Di", "female", 103, "c3")]).json_at("ids") == "[3]"
+  })
+}
+
+test "an implausible correction waits, and changes nothing" {
+  with_server(() => {
+    crew = open_marathon()
+    _ = send(crew, [seen("c1", "start", 0s), seen("stray", "10k", 10m)])
+    before = crew.get("/events/1/runners/1").body
+    held = correct(crew, "k", `{"type":"assign_chip","chip":"stray","bib":101}`)
+    expect held.text_at("status") == "pending" and held.json_at("was_implausible") == "true"
+    expect crew.get("/events/1/runners/1").body == before
+  })
+}
+
+test "a swap that's sent again isn't undone, whatever fails" {
+  set_time_limit(5m)
+  with_server(() => {
+    crew = open_marathon()
+    expect crew.post("/events/1/corrections", `{"change":` + swap_spouses + "}").status() == 400
+    _ = simulate(() => correct(crew, "k", swap_spouses))
+    expect correct(crew, "k", swap_spouses).status() == 201
+    expect bibs_of(crew, 1) == "[102]" and bibs_of(crew, 2) == "[101]"
+    expect crew.get("/events/1/corrections").int_at("items.size") == 1
+  })
+}
+
+test "corrections that are made at once, while readings arrive, take turns" {
+  with_server(() => {
+    crew = open_marathon()
+    statuses = tasks.map_index(6, i => {
+      if i < 4 { return correct(crew, "{i}", swap_spouses).status() }
+      send(crew, [seen("c{i - 3}", "start", 1m)]).status()
+    })
+
+    expect statuses == [201, 201, 201, 201, 200, 200]
+    expect bibs_of(crew, 1) == "[101]" and bibs_of(crew, 2) == "[102]"
+  })
+}

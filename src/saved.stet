@@ -1,7 +1,8 @@
 // An event's roster, as rows.
 import sql { Row }
 import server/db { Tx }
-import ./access { OpenEvent }
+import ./access { LockedEvent, OpenEvent }
+import ./permit { Permit }
 import ./results { Race }
 import ./roster { Bib, Chip, Fitting, Reading, Roster, Runner, RunnerId }
 
@@ -37,4 +38,35 @@ pub fn load_runner(edit tx: Tx, event: OpenEvent, id: RunnerId) -> Race {
     tx.all<Reading>("select chip, checkpoint, at from {event.readings()} where chip = any({codes})")
 
   Race { event: event.setup, roster: roster_from(runners, bibs, chips), readings }
+}
+
+// Writes the rows that a correction changes.
+pub fn save_roster(edit tx: Tx, locked: LockedEvent, permit: Permit) {
+  (before, after) = (permit.before, permit.after)
+  for id, was in before.runners {
+    match after.runners.get(id) {
+      none => tx.must_change("update {locked.runners()} set is_merged = true where id = {id}")
+      some(runner) => if runner.course != was.course {
+        tx.must_change("update {locked.runners()} set course = {runner.course} where id = {id}")
+      }
+    }
+  }
+
+  for bib, wearer in after.wearers {
+    if before.wearers.get(bib) != wearer {
+      tx.must_change("update {locked.bibs()} set runner_id = {wearer} where bib = {bib}")
+    }
+  }
+
+  for chip, fitting in before.fittings {
+    if after.fittings.get(chip) != fitting {
+      tx.must_change("delete from {locked.chips()} where chip = {chip}")
+    }
+  }
+
+  for chip, fitting in after.fittings {
+    if before.fittings.get(chip) != fitting {
+      tx.insert(locked.chips(), ChipRow { event_id: locked.event.id, chip, fitting })
+    }
+  }
 }

@@ -1,0 +1,105 @@
+// The crew records corrections. Each is applied at once, or waits for a referee.
+import error
+import json { Json }
+import sql { Row }
+import server/db { Page, Tx }
+import server/http { Created }
+import server/owned
+import server/row
+import server/row_ids { Id }
+import server/verbs { Verbs }
+import ./access { Corrections, Crew }
+import ./change { Change, Refusal }
+import ./permit
+import ./result_routes { whole_event }
+import ./results { Race }
+import ./roster { Roster }
+import ./saved
+
+pub fn add_routes(edit router: http.Router<Text>) {
+  router.query("GET /events/:event_id/corrections", list_corrections)
+  router.query("GET /events/:event_id/corrections/:id", show_correction)
+  router.with(whole_event, group => {
+    // A retried swap would undo the first, so a client has to say which requests are retries.
+    group.change("POST /events/:event_id/corrections", record, key: :required)
+  })
+}
+
+// `applied` is without a referee, and `accepted` is by one.
+type Status = applied | pending | accepted | rejected
+Status is Json, Row
+
+data Correction is Json, Row {
+  id: Id<Corrections>,
+  change: json.AsText<Change>,
+  status: Status,
+
+  // Why it had to wait, as things stood when it was recorded.
+  was_implausible: Bool,
+  changed_awards: Bool,
+  recorded_by: Int,
+  recorded_at: Moment,
+  decided_by: Int?,
+  decided_at: Moment?,
+}
+
+// The change is part of this row, and has no id of its own.
+Correction is row_ids.Searchable { skip change }
+
+table explain(refusal: Refusal) -> error.Sentence {
+  :unknown_bib    => "No runner has that bib."
+  :unknown_chip   => "That chip isn't on a bib."
+  :unknown_runner => "The event has no such runner, or their entry was merged into another."
+  :unknown_course => "The event has no such course."
+  :named_twice    => "It names the same one twice."
+  :chip_taken     => "The spare chip is already on a bib."
+  :bad_period     => "The chip wouldn't be on the bib at that time."
+}
+
+fn try_change(race: Race, proposed: Change) -> Roster {
+  change.corrected(race.event, race.roster, proposed) catch refusal {
+    fail error.conflict(explain(refusal), code: "{refusal}")
+  }
+}
+
+data NewCorrection is Json { change: Change }
+
+fn record(crew: Crew, edit tx: Tx, event_id: Int, new: NewCorrection) -> Created<Correction> {
+  locked = access.lock_event(edit tx, event_id)
+  race = saved.load_race(edit tx, locked.event)
+  corrected = try_change(race, new.change)
+  (status, was_implausible, changed_awards) = match permit.without_referee(race, corrected) {
+    :allowed(allowed) => {
+      saved.save_roster(edit tx, locked, allowed)
+      (Status.applied, false, false)
+    }
+    :held(review) => (Status.pending, not review.new_problems.is_empty(), review.changes_awards())
+  }
+
+  Created(row.required(tx.execute_one<Correction>("""
+    insert into {locked.corrections()}
+      (event_id, change, status, was_implausible, changed_awards, recorded_by)
+    values ({event_id}, {json.AsText(new.change)}, {status}, {was_implausible}, {changed_awards},
+      {access.account_id(crew.caller)})
+    returning *
+    """)))
+}
+
+data Filter is http.Query { status: Status? = none }
+
+fn list_corrections(
+  _: Crew,
+  edit tx: Tx,
+  event_id: Int,
+  filter: Filter,
+  paging: owned.Wanted<1000>,
+) -> Page<Correction> {
+  var rows = access.open_event(edit tx, event_id).corrections()
+  if filter.status is some(status) { rows = rows.where("status = {status}") }
+  tx.page<Correction>(rows, "id", paging.page())
+}
+
+fn show_correction(_: Crew, edit tx: Tx, event_id: Int, id: Int) -> Correction {
+  rows = access.open_event(edit tx, event_id).corrections()
+  error.found(tx.find<Correction>(rows, id))
+}
