@@ -27,6 +27,18 @@ pub type Crew = verbs.HasRole<Text, 1>  // Referees and admins may do what the c
 
 expect Int(Role.crew) == 1
 
+// An admin outranks a referee, but doesn't decide for one.
+pub check Referee { pub readonly account_id: Int }
+
+pub Referee is verbs.Caller<Text> {
+  checks = ["reader", "crew", "admin"]
+  role = Int(Role.referee)
+  fn admit(take by: SignedIn<Text>, _given: (), edit _tx: verbs.NoDatabase) -> Referee {
+    if by.role != Int(Role.referee) { fail error.forbidden("Only a referee may do that.") }
+    Referee { account_id: account_id(by) }
+  }
+}
+
 // The first migration adds this account.
 const admin_id: Str = "1"
 

@@ -8,11 +8,12 @@ import server/owned
 import server/row
 import server/row_ids { Id }
 import server/verbs { Verbs }
-import ./access { Corrections, Crew }
+import ./access { Corrections, Crew, LockedEvent, OpenEvent, Referee }
 import ./change { Change, Refusal }
 import ./permit
 import ./result_routes { whole_event }
 import ./results { Race }
+import ./review { Review }
 import ./roster { Roster }
 import ./saved
 
@@ -22,7 +23,11 @@ pub fn add_routes(edit router: http.Router<Text>) {
   router.with(whole_event, group => {
     // A retried swap would undo the first, so a client has to say which requests are retries.
     group.change("POST /events/:event_id/corrections", record, key: :required)
+    group.query("GET /events/:event_id/corrections/:id/review", show_review)
+    group.change("POST /events/:event_id/corrections/:id/accept", accept)
   })
+
+  router.change("POST /events/:event_id/corrections/:id/reject", reject)
 }
 
 // `applied` is without a referee, and `accepted` is by one.
@@ -102,4 +107,62 @@ fn list_corrections(
 fn show_correction(_: Crew, edit tx: Tx, event_id: Int, id: Int) -> Correction {
   rows = access.open_event(edit tx, event_id).corrections()
   error.found(tx.find<Correction>(rows, id))
+}
+
+// ## Referees
+
+fn pending_change(edit tx: Tx, event: OpenEvent, id: Int) -> Change {
+  correction = error.found(tx.find<Correction>(event.corrections(), id))
+  if correction.status != :pending {
+    fail error.conflict("That correction isn't waiting for a referee.", code: "not_pending")
+  }
+
+  correction.change.value
+}
+
+data ReviewView is Json { change: Change, review: Review, digest: Text }
+
+// Readings and other corrections keep arriving, so this is worked out afresh each time.
+fn show_review(_: Crew, edit tx: Tx, event_id: Int, id: Int) -> ReviewView {
+  event = access.open_event(edit tx, event_id)
+  proposed = pending_change(edit tx, event, id)
+  race = saved.load_race(edit tx, event)
+  effects = review.review(race, try_change(race, proposed))
+  ReviewView { change: proposed, digest: effects.digest(), review: effects }
+}
+
+data Acceptance is Json { digest: Text }
+
+fn accept(referee: Referee, edit tx: Tx, event_id: Int, id: Int, seen: Acceptance) -> Correction {
+  locked = access.lock_event(edit tx, event_id)
+  proposed = pending_change(edit tx, locked.event, id)
+  race = saved.load_race(edit tx, locked.event)
+  corrected = try_change(race, proposed)
+  allowed = permit.by_referee(referee, race, corrected, seen.digest) else fail error.conflict(
+    "That isn't what this correction would do now. Read its review again.",
+    code: "review_changed",
+  )
+
+  saved.save_roster(edit tx, locked, allowed)
+  decide(referee, edit tx, locked, id, :accepted)
+}
+
+fn reject(referee: Referee, edit tx: Tx, event_id: Int, id: Int) -> Correction {
+  locked = access.lock_event(edit tx, event_id)
+  _ = pending_change(edit tx, locked.event, id)
+  decide(referee, edit tx, locked, id, :rejected)
+}
+
+fn decide(
+  referee: Referee,
+  edit tx: Tx,
+  locked: LockedEvent,
+  id: Int,
+  status: Status,
+) -> Correction {
+  row.required(tx.execute_one<Correction>("""
+    update {locked.corrections()}
+    set status = {status}, decided_by = {referee.account_id}, decided_at = now()
+    where id = {id} returning *
+    """))
 }

@@ -90,5 +90,11 @@ pub Migrations is db.Schema {
         create index correction_by_event on correction (event_id, id)
         """,
     ),
+    db_rules.on_update("decision_is_final", "correction", "old.status = 'pending'"),
+    db_rules.on_update(
+      "referee_decides",
+      "correction",
+      "exists (select 1 from account where account.id = new.decided_by and role = 'referee')",
+    ),
   ]
 }

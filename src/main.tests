@@ -311,3 +311,121 @@ test "corrections that are made at once, while readings arrive, take turns" {
     expect bibs_of(crew, 1) == "[101]" and bibs_of(crew, 2) == "[102]"
   })
 }
+
+// ## Referees
+
+fn review_of(client: TestClient, id: Int) -> Reply {
+  client.get("/events/1/corrections/{id}/review")
+}
+
+fn accept(client: TestClient, id: Int, seen_review: Reply) -> Reply {
+  body = json.object().put("digest", seen_review.text_at("digest")).finish()
+  client.post("/events/1/corrections/{id}/accept", body)
+}
+
+fn reject(client: TestClient, id: Int) -> Reply {
+  client.post("/events/1/corrections/{id}/reject", "")
+}
+
+// Ann and Bo have finished in each other's bibs, and correction 1 waits to swap them back.
+fn finish_swapped() -> (TestClient, TestClient) {
+  crew = open_marathon()
+  _ = send(crew, marathon_run("c1", 3h) + marathon_run("c2", 4h))
+  expect correct(crew, "swap", swap_spouses).text_at("status") == "pending"
+  (crew, hire("ref", :referee))
+}
+
+test "a referee sees the awards that a swap would change, and a second swap restores them" {
+  with_server(() => {
+    (crew, referee) = finish_swapped()
+    original = (crew.get("/events/1/results").body, crew.get("/events/1/awards").json_at("awards"))
+    shown = review_of(referee, 1)
+    expect shown.json_at("review.awards_withdrawn") == original.1
+    expect accept(referee, 1, shown).text_at("status") == "accepted"
+    expect crew.get("/events/1/awards").json_at("awards") == shown.json_at("review.awards_granted")
+    expect crew.get("/events/1/results").text_at("results.0.name") == "Bo"
+
+    id = correct(crew, "again", swap_spouses).int_at("id")
+    expect accept(referee, id, review_of(referee, id)).status() == 200
+    expect (crew.get("/events/1/results").body, crew.get("/events/1/awards").json_at("awards"))
+      == original
+  })
+}
+
+test "only a referee decides, and only once" {
+  with_server(() => {
+    (crew, referee) = finish_swapped()
+    shown = review_of(referee, 1)
+    for other in [crew, admin(), hire("mat", :reader)] {
+      expect accept(other, 1, shown).status() == 403 and reject(other, 1).status() == 403
+    }
+
+    with Db = test_db.of_scene() {
+      expect db.execute(
+        "update correction set status = 'accepted', decided_by = 2"
+      ) fails error.Error { .. }
+    }
+
+    expect reject(referee, 1).text_at("status") == "rejected"
+    expect accept(referee, 1, shown).text_at("code") == "not_pending"
+    with Db = test_db.of_scene() {
+      expect db.execute("update correction set status = 'accepted'") fails error.Error { .. }
+    }
+
+    expect bibs_of(crew, 1) == "[101]"
+  })
+}
+
+test "a referee has to look again if a new reading changes what's at stake" {
+  with_server(() => {
+    (crew, referee) = finish_swapped()
+    stale = review_of(referee, 1)
+    _ = send(crew, [seen("c2", "finish", 239m)])
+    expect accept(referee, 1, stale).text_at("code") == "review_changed"
+    expect bibs_of(crew, 1) == "[101]"
+    expect accept(referee, 1, review_of(referee, 1)).status() == 200
+  })
+}
+
+test "referees who accept one swap at once, or two copies of it, don't undo each other" {
+  with_server(() => {
+    (crew, referee) = finish_swapped()
+    copy_id = correct(crew, "the same swap", swap_spouses).int_at("id")
+    shown = review_of(referee, 1)
+    statuses = tasks.map_index(3, i => accept(referee, [1, 1, copy_id][i], shown).status())
+    expect statuses.sorted() == [200, 409, 409] and bibs_of(crew, 1) == "[102]"
+  })
+}
+
+test "an implausible correction applies once it's accepted, and the runner stays flagged" {
+  with_server(() => {
+    (crew, referee) = (open_marathon(), hire("ref", :referee))
+    _ = send(crew, [seen("c1", "30k", 2h), seen("c1", "finish", 3h), seen("c2", "10k", 150m)])
+    _ = correct(crew, "merge", `{"type":"merge_entries","keep":1,"duplicate":2}`)
+    _ = correct(crew, "drop", `{"type":"change_course","runner_id":1,"course":"half"}`)
+    _ = correct(crew, "other merge", `{"type":"merge_entries","keep":2,"duplicate":1}`)
+    shown = review_of(referee, 1)
+    expect shown.text_at("review.new_problems.0.problem.kind") == "out_of_order"
+    expect accept(referee, 1, shown).status() == 200
+    expect crew.get("/events/1/runners/1").int_at("timing.problems.size") == 1
+
+    // What can no longer be done can still be rejected.
+    expect accept(referee, 3, shown).text_at("code") == "unknown_runner"
+    expect reject(referee, 3).status() == 200
+    expect crew.get("/events/1/corrections?status=pending").int_at("items.size") == 1
+  })
+}
+
+test "an acceptance is saved whole or not at all, whatever fails" {
+  set_time_limit(5m)
+  with_server(() => {
+    (crew, referee) = finish_swapped()
+    shown = review_of(referee, 1)
+    reply = simulate(() => accept(referee, 1, shown))
+    is_accepted = crew.get("/events/1/corrections/1").text_at("status") == "accepted"
+    expect is_accepted or reply.end is not :status(200)
+    expect (bibs_of(crew, 1) == "[102]") == is_accepted
+    expect accept(referee, 1, shown).status() == if is_accepted { 409 } else { 200 }
+    expect bibs_of(crew, 1) == "[102]" and bibs_of(crew, 2) == "[101]"
+  })
+}

@@ -1,4 +1,5 @@
 // A roster can only be saved with a Permit, and only this module can make one.
+import ./access { Referee }
 import ./results { Race }
 import ./review { Review }
 import ./roster { Roster }
@@ -17,4 +18,20 @@ pub fn without_referee(take race: Race, take corrected: Roster) -> Verdict {
   effects = review.review(race, corrected)
   if effects.needs_referee() { return :held(effects) }
   :allowed(Permit { before: race.roster, after: corrected })
+}
+
+// Returns none unless the correction would still do what the referee was shown.
+pub fn by_referee(
+  _: Referee,
+  take race: Race,
+  take corrected: Roster,
+  seen_digest: Str,
+) -> Permit? {
+  claim (result is not none) == (review.review(old race, old corrected).digest() == seen_digest)
+  claim if result is some(permit) {
+    identical(permit.before, (old race).roster) and identical(permit.after, old corrected)
+  }
+
+  if review.review(race, corrected).digest() != seen_digest { return none }
+  Permit { before: race.roster, after: corrected }
 }
