@@ -7,8 +7,11 @@ import time
 import server/db { Schema }
 import server/scenarios { Reply, TestClient, anonymous, as_user }
 import server/test_db
+import ./awards { Award }
+import ./model { Model }
+import ./results { Standing }
 import ./roster { Reading }
-import ./samples { city_marathon, marathon_run, seen }
+import ./samples { after_gun, city_marathon, marathon_run, seen }
 
 with scenarios
 
@@ -427,5 +430,126 @@ test "an acceptance is saved whole or not at all, whatever fails" {
     expect (bibs_of(crew, 1) == "[102]") == is_accepted
     expect accept(referee, 1, shown).status() == if is_accepted { 409 } else { 200 }
     expect bibs_of(crew, 1) == "[102]" and bibs_of(crew, 2) == "[101]"
+  })
+}
+
+// ## Against a plain model
+
+type Minute = Int where -10 <= it <= 300
+type Checkpoint = Int where 0 <= it <= 3
+
+type Step =
+  | sighting(model.ChipId, Checkpoint, Minute)
+  | whole_run(model.ChipId, model.Hour)
+  | accepted(model.Fix)
+  | rejected(model.Fix)
+
+type Steps = List<Step> where it.size <= 14
+
+fn as_json(fix: model.Fix) -> Text {
+  of_type = json.object()
+  fields = match fix {
+    :swap_bibs(a, b) => of_type.put("type", "swap_bibs").put("a", 100 + a).put("b", 100 + b)
+    :swap_chips(a, b) => of_type.put("type", "swap_chips").put("a", "c{a}").put("b", "c{b}")
+    :replace_chip(broken, spare, hour) => of_type
+      .put("type", "replace_chip")
+      .put("broken", "c{broken}")
+      .put("spare", "c{spare}")
+      .put("at", after_gun(1h * hour))
+    :assign_chip(chip, bib) =>
+      of_type.put("type", "assign_chip").put("chip", "c{chip}").put("bib", 100 + bib)
+    :remove_chip(chip) => of_type.put("type", "remove_chip").put("chip", "c{chip}")
+    :change_course(id, is_half) => of_type
+      .put("type", "change_course")
+      .put("runner_id", id)
+      .put("course", if is_half { "half" } else { "marathon" })
+    :merge_entries(keep, duplicate) =>
+      of_type.put("type", "merge_entries").put("keep", keep).put("duplicate", duplicate)
+  }
+
+  fields.finish()
+}
+
+fn take_reads(mat: TestClient, edit plain: Model, reads: [model.Read]) {
+  batch = reads.map(each => seen("c{each.chip}", each.checkpoint, 1m * each.minute))
+  expect send(mat, batch).status() == 200
+  plain.reads.extend(reads)
+}
+
+fn take_fix(referee: TestClient, edit plain: Model, key: Str, fix: model.Fix, accepts: Bool) {
+  reply = correct(referee, key, as_json(fix))
+  expect reply.status() == if plain.fixed(fix) is none { 409 } else { 201 }
+  next = plain.fixed(fix) else return
+
+  // The model leaves open whether a run that was already implausible has a new problem.
+  is_held = reply.text_at("status") == "pending"
+  implausible = next.entered.filter(id => not next.is_plausible(id))
+  changes_awards = next.awards() != plain.awards()
+  if changes_awards or implausible.any(id => plain.is_plausible(id)) { expect is_held }
+  if not changes_awards and implausible.is_empty() { expect not is_held }
+
+  id = reply.int_at("id")
+  if is_held {
+    decision = if accepts {
+      accept(referee, id, review_of(referee, id))
+    } else {
+      reject(referee, id)
+    }
+
+    expect decision.status() == 200
+  }
+
+  if accepts or not is_held { plain = next }
+}
+
+fn expect_same(client: TestClient, plain: Model) {
+  lines = json.decode<List<Standing>>(client.get("/events/1/results").json_at("results"))
+  expect lines
+      .map(line => {
+        "{line.runner_id} {line.course} {line.time_ms else -1} {line.place else 0} {line.age_group_place else 0} {line.is_flagged}"
+      })
+      .sorted()
+    == plain.results()
+
+  given = json.decode<List<Award>>(client.get("/events/1/awards").json_at("awards"))
+  expect given
+      .map(award => {
+        "{award.course} {award.category} {award.place} {award.runner_ids} {award.time_ms} {award.is_flagged}"
+      })
+      .sorted()
+    == plain.awards()
+}
+
+test "the server agrees with a plain model" (steps: Steps) {
+  set_time_limit(5m)
+  with_server(() => {
+    referee = hire("ref", :referee)
+    _ = admin().post("/events", city_marathon)
+    for index, (gender, team) in model.people {
+      runner = entry("Runner", gender, 101 + index, "c{index + 1}")
+        .replace(`"age"`, "\"team\":\"{team}\",\"age\"")
+      expect register(referee, [runner]).status() == 201
+    }
+
+    checkpoints = ["start", "10k", "30k", "finish"]
+    var plain = Model {}
+    for index, step in steps {
+      match step {
+        :sighting(chip, at, minute) => take_reads(referee, edit plain, [
+          model.Read { chip, checkpoint: checkpoints[at], minute },
+        ])
+        :whole_run(chip, hours) => take_reads(referee, edit plain, [0, 1, 2, 3].map(at => {
+          model.Read {
+            chip,
+            checkpoint: checkpoints[at],
+            minute: (hours + 1) * [0, 15, 42, 60][at],
+          }
+        }))
+        :accepted(fix) => take_fix(referee, edit plain, "{index}", fix, accepts: true)
+        :rejected(fix) => take_fix(referee, edit plain, "{index}", fix, accepts: false)
+      }
+
+      expect_same(referee, plain)
+    }
   })
 }

@@ -1,0 +1,161 @@
+// A slow, plain version of the service for the sample event, to compare the server with. It's
+// written from README.md and NOTES.md, and calls none of the server's code. Times are in minutes
+// after the gun.
+
+pub type Id = Int where 1 <= it <= 4      // Runner n starts with bib 100 + n and chip cn.
+pub type ChipId = Int where 1 <= it <= 6  // The last two are spares.
+
+pub type Fix =
+  | swap_bibs(Id, Id)
+  | swap_chips(ChipId, ChipId)
+  | replace_chip(ChipId, ChipId, Hour)
+  | assign_chip(ChipId, Id)
+  | remove_chip(ChipId)
+  | change_course(Id, Bool)
+  | merge_entries(Id, Id)
+
+pub type Hour = Int where 0 <= it <= 4
+
+// Each runner's gender and team. All of them are 35.
+pub const people: [(Str, Str)] = [
+  ("female", "Red"),
+  ("female", "Red"),
+  ("female", "Blue"),
+  ("male", "Red"),
+]
+
+pub data Worn { chip: Int, bib: Int, since: Int = -999, until: Int = 999 }
+pub data Read { chip: Int, checkpoint: Text, minute: Int }
+
+pub data Model {
+  entered: List<Int> = [1, 2, 3, 4],
+  in_half: List<Int> = [],
+  wearers: List<Int> = [1, 2, 3, 4],  // By bib.
+  worn: List<Worn> = [1, 2, 3, 4].map(n => Worn { chip: n, bib: n }),
+  reads: List<Read> = [],
+}
+
+// Returns none if the fix makes no sense.
+pub fn Model.fixed(self, fix: Fix) -> Model? {
+  var next = self
+  match fix {
+    :swap_bibs(a, b) => {
+      if a == b { return none }
+      next.wearers.swap(a - 1, b - 1)
+    }
+    :swap_chips(a, b) => {
+      if @worn.count(each => each.chip == a or each.chip == b) != 2 { return none }
+      for edit each in next.worn {
+        if each.chip == a or each.chip == b { each.chip = a + b - each.chip }
+      }
+    }
+    :replace_chip(broken, spare, hour) => {
+      at = try @worn.find_where(
+        each => each.chip == broken and each.since <= hour * 60 < each.until
+      )
+      if @worn.any(each => each.chip == spare) { return none }
+      next.worn[at].until = hour * 60
+      next.worn.push(Worn { ..@worn[at], chip: spare, since: hour * 60 })
+    }
+    :assign_chip(chip, bib) =>
+      next.worn = @worn.filter(each => each.chip != chip) + [Worn { chip, bib }]
+    :remove_chip(chip) => _ = next.worn.remove(try @worn.find_where(each => each.chip == chip))
+    :change_course(id, is_half) => {
+      if not @entered.has(id) { return none }
+      next.in_half.retain(other => other != id)
+      if is_half { next.in_half.push(id) }
+    }
+    :merge_entries(keep, duplicate) => {
+      if keep == duplicate or not @entered.has(keep) or not @entered.has(duplicate) { return none }
+      next.entered.retain(id => id != duplicate)
+      next.wearers = @wearers.map(id => if id == duplicate { Int(keep) } else { id })
+    }
+  }
+
+  next
+}
+
+fn Model.reads_of(self, id: Int) -> List<Read> {
+  @reads.filter(
+    each => each.minute >= 0 and @worn.any(worn => {
+      worn.chip == each.chip
+        and @wearers[worn.bib - 1] == id
+        and worn.since <= each.minute < worn.until
+    })
+  )
+}
+
+fn Model.course(self, id: Int) -> Text {
+  if @in_half.has(id) { "half" } else { "marathon" }
+}
+
+fn Model.stops(self, id: Int) -> Map<Text, Int> {
+  if @in_half.has(id) {
+    return Map.of_pairs([("start", 0), ("10k", 10_000), ("finish", 21_098)])
+  }
+
+  Map.of_pairs([("start", 0), ("10k", 10_000), ("30k", 30_000), ("finish", 42_195)])
+}
+
+// Tries every pair of readings.
+pub fn Model.is_plausible(self, id: Int) -> Bool {
+  stops = @stops(id)
+  points = @reads_of(id)
+      .filter_map(each => stops.get(each.checkpoint).map(meters => (meters, each.minute)))
+    + [(0, 0)]
+  points.all(a => points.all(b => a.0 >= b.0 or (b.1 - a.1) * 60_000 >= (b.0 - a.0) * 150))
+}
+
+fn Model.is_flagged(self, id: Int) -> Bool {
+  (stops, places) = (@stops(id), @reads_of(id).map(each => each.checkpoint))
+  furthest = places.filter_map(place => stops.get(place)).max() else 0
+  not @is_plausible(id)
+    or places.any(place => not stops.has(place))
+    or stops.any((place, meters) => meters < furthest and not places.has(place))
+}
+
+fn Model.time(self, id: Int) -> Int? {
+  reads = @reads_of(id)
+  finish = try reads.filter(each => each.checkpoint == "finish").map(each => each.minute).min()
+  starts = reads.filter(each => each.checkpoint == "start" and each.minute < finish)
+  (finish - (starts.map(each => each.minute).max() else 0)) * 60_000
+}
+
+// Returns 0 for someone who hasn't finished.
+fn Model.place(self, id: Int, is_by_gender: Bool) -> Int {
+  time = @time(id) else return 0
+  1 + @entered.count(other => {
+    @course(other) == @course(id)
+      and @time(other) is some(theirs)
+      and theirs < time
+      and (not is_by_gender or people[other - 1].0 == people[id - 1].0)
+  })
+}
+
+pub fn Model.results(self) -> List<Text> {
+  @entered.map(
+    id => "{id} {@course(id)} {@time(id) else -1} {@place(id, false)} {@place(id, true)} {@is_flagged(id)}"
+  )
+}
+
+pub fn Model.awards(self) -> List<Text> {
+  var awards = @entered.filter(id => 1 <= @place(id, true) <= 2).map(id => {
+    "{@course(id)} {people[id - 1].0} 30-39 {@place(id, true)} [{id}] {@time(id) else -1} {@is_flagged(id)}"
+  })
+
+  // Only Red has enough runners for a team.
+  for course in ["half", "marathon"] {
+    scorers = @entered
+      .filter(id => people[id - 1].1 == "Red" and @course(id) == course and @time(id) is not none)
+      .sorted_by(id => @time(id) else -1)
+
+    if scorers.size >= 2 {
+      best = scorers[..2]
+      awards.push(
+        "{course} teams 1 {best} {best.sum(id => @time(id) else -1)} {best.any(id => @is_flagged(id))}"
+      )
+    }
+  }
+
+  awards.sorted()
+}
