@@ -4,7 +4,9 @@ import json
 import keys { FakeKeys }
 import tasks
 import time
+import server/access_test { Customer }
 import server/db { Schema }
+import server/request_search
 import server/scenarios { Reply, TestClient, anonymous, as_user }
 import server/test_db
 import ./awards { Award }
@@ -552,4 +554,69 @@ test "the server agrees with a plain model" (steps: Steps) {
       expect_same(referee, plain)
     }
   })
+}
+
+// ## Every route
+
+// Sends each route a request that works, for the two tests below to copy and vary.
+fn set_up_staff(name: Str) -> Customer {
+  (referee, crew) = (hire("{name}'s referee", :referee), hire("{name}'s crew", :crew))
+  mat = hire("{name}'s mat", :reader)
+  setup = city_marathon.replace(`"half",`, `"half", "fastest_pace": 140,`)
+  event = "/events/{admin().post("/events", setup).int_at("id")}"
+  runners = [entry(name, "female", 101, "c1"), entry("{name}'s spouse", "male", 102, "c2")]
+  _ = crew.post("{event}/runners", `{"runners":[` + runners.join(",") + "]}")
+  _ = mat.post("{event}/readings", json.object().put("readings", marathon_run("c1", 3h)).finish())
+
+  ids = ["a", "b", "c", "d"].map(key => {
+    crew.with_header("idempotency-key", key)
+      .post("{event}/corrections", `{"change":` + swap_spouses + "}")
+      .int_at("id")
+  })
+
+  digest = referee.get("{event}/corrections/{ids[0]}/review").text_at("digest")
+  _ = referee.post(
+    "{event}/corrections/{ids[0]}/accept",
+    json.object().put("digest", digest).finish(),
+  )
+  _ = referee.post("{event}/corrections/{ids[1]}/reject", "")
+  _ = crew.post(
+    "{event}/runners",
+    `{"runners":[` + entry("{name}'s twin", "male", 103, "c3") + "]}",
+  )
+  for fix in [
+    model.Fix.swap_chips(1, 2),
+    :replace_chip(3, 5, 1),
+    :assign_chip(6, 3),
+    :remove_chip(6),
+    :change_course(3, true),
+    :merge_entries(2, 3),
+  ] {
+    _ = crew.with_header("idempotency-key", "{fix}")
+      .post("{event}/corrections", `{"change":` + as_json(fix) + "}")
+  }
+
+  Customer {
+    people: [referee, crew, mat],
+    staff: [admin()],
+    staff_only: ["/accounts/*"],
+    refused: [
+      (mat, "/events/* except /events/:event_id/readings"),
+      (mat, "GET /events/:event_id/readings"),
+      (referee, "POST /events"),
+      (crew, "POST /events"),
+      (crew, "POST /events/:event_id/corrections/:id/accept"),
+      (crew, "POST /events/:event_id/corrections/:id/reject"),
+    ],
+  }
+}
+
+test "each route refuses the roles that it isn't for" {
+  set_time_limit(5m)
+  access_test.run(with_server, set_up_staff, [:shared("/*")])
+}
+
+test "no request makes the server panic or answer 500" (seed: request_search.Seed) {
+  set_time_limit(5m)
+  request_search.run(with_server, seed, set_up_staff)
 }

@@ -5,7 +5,9 @@ import ./roster { Fitting, Gender, Reading, Roster, Runner, RunnerId }
 
 pub const city_marathon: Str = embed "city_marathon.json"
 
-pub fn sample_event() -> Event { json.decode<Event>(city_marathon) }
+pub fn sample_event() -> Event {
+  json.try_decode<Event>(city_marathon) else panic("the sample is a valid event")
+}
 
 pub fn after_gun(elapsed: Duration) -> Moment { Moment.from_seconds(1_803_888_000) + elapsed }
 
