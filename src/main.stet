@@ -45,6 +45,9 @@ fn main() {
   // Changes to an event's links take turns by `access.lock_event`. A correction takes long enough
   // to work out that a crew's serializable transactions would keep running each other again.
   var opened = db.open_from_settings(db.all_read_committed())
+
+  // A large event's correction is worked out between two statements, for longer than the usual 3 s.
+  opened.idle_transaction_timeout = 30s
   opened.migrate<database.Migrations>()
 
   // Up to four cores serve requests. They share what's created above, and the database's

@@ -3,11 +3,12 @@ import error
 import json { Json }
 import server/db { Tx }
 import server/http
+import server/slots
 import server/verbs { Verbs }
 import ./access { Crew }
 import ./awards { Award }
 import ./event { Code }
-import ./results { Standing }
+import ./results { Race, Standing }
 import ./roster { Bib, Chip, Fitting, Runner, RunnerId }
 import ./saved
 import ./timing { Split, Timing }
@@ -18,8 +19,8 @@ pub const whole_event = http.Options { cpu: 30s, memory: 2 << 30 }
 pub fn add_routes(edit router: http.Router<Text>) {
   router.query("GET /events/:event_id/runners/:id", show_runner)
   router.with(whole_event, group => {
-    group.query("GET /events/:event_id/results", show_results)
-    group.query("GET /events/:event_id/awards", show_awards)
+    group.read("GET /events/:event_id/results", show_results)
+    group.read("GET /events/:event_id/awards", show_awards)
   })
 }
 
@@ -51,19 +52,34 @@ data Filter is http.Query { course: Code? = none, flagged: Bool = false }
 data Results is Json { results: List<Standing> }
 
 // This has no pages, since each would rebuild everything, and places would move between them.
-fn show_results(_: Crew, edit tx: Tx, event_id: Int, filter: Filter) -> Results {
-  event = access.open_event(edit tx, event_id)
-  if filter.course is some(name) and event.setup.course(name) is none { fail error.not_found() }
+fn show_results(_: Crew, request: http.Request, event_id: Int, filter: Filter) -> Results {
+  rebuild(request, event_id, race => {
+    if filter.course is some(name) and race.event.course(name) is none { fail error.not_found() }
 
-  var lines = saved.load_race(edit tx, event).standings()
-  if filter.course is some(name) { lines.retain(line => line.course == name) }
-  if filter.flagged { lines.retain(line => line.is_flagged) }
-  Results { results: lines }
+    var lines = race.standings()
+    if filter.course is some(name) { lines.retain(line => line.course == name) }
+    if filter.flagged { lines.retain(line => line.is_flagged) }
+    Results { results: lines }
+  })
 }
 
 data Awards is Json { awards: List<Award> }
 
-fn show_awards(_: Crew, edit tx: Tx, event_id: Int) -> Awards {
-  race = saved.load_race(edit tx, access.open_event(edit tx, event_id))
-  Awards { awards: awards.awards_for(race.event, race.standings()) }
+fn show_awards(_: Crew, request: http.Request, event_id: Int) -> Awards {
+  rebuild(request, event_id, race => Awards {
+    awards: awards.awards_for(race.event, race.standings()),
+  })
+}
+
+// Only two run at once, so that a crowd who refresh the results can't take the connections, the
+// cores and the memory that readings and corrections need.
+fn rebuild<R: Copy + Owned>(
+  request: http.Request,
+  event_id: Int,
+  work: pure fn(Race) -> R fails error.Error,
+) -> R {
+  slots.run_when_free("rebuilds", () => 2, 20s, () => {
+    race = db.snapshot(tx => saved.load_race(edit tx, access.open_event(edit tx, event_id)))
+    request.compute(() => work(race))
+  }) else fail error.unavailable("too many results are being rebuilt", code: "busy")
 }

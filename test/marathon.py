@@ -1,7 +1,8 @@
 #!/usr/bin/env python3
 """Runs a big city marathon through the built program, and prints how long each part takes.
 
-Its arguments are the number of runners and the number of checkpoints.
+Its arguments are the number of runners, the number of checkpoints, and the fastest possible pace.
+A pace of 3600 makes every stretch of every run a problem, which is the most work for the server.
 """
 import json
 import os
@@ -14,7 +15,8 @@ from concurrent.futures import ThreadPoolExecutor
 from contextlib import contextmanager
 from datetime import datetime, timedelta, timezone
 
-RUNNERS, CHECKPOINTS = map(int, sys.argv[1:] or (50_000, 10))
+RUNNERS, CHECKPOINTS, PACE = map(int, sys.argv[1:] or (50_000, 10, 150))
+IS_IMPLAUSIBLE = PACE == 3600
 GUN = datetime(2027, 4, 18, 8, tzinfo=timezone.utc)
 ADMIN = secrets.token_hex(16)
 STOPS = [
@@ -72,7 +74,7 @@ def reading(bib, stop):
 
 def run_marathon():
     reader, crew, referee = hire("reader"), hire("crew"), hire("referee")
-    courses = [{"name": "marathon", "stops": STOPS}]
+    courses = [{"name": "marathon", "stops": STOPS, "fastest_pace": PACE}]
     setup = {"name": "Big City", "starts_at": GUN.isoformat(), "courses": courses}
     event = f"/events/{call(ADMIN, '/events', setup)['id']}"
 
@@ -102,7 +104,7 @@ def run_marathon():
     with timed("results"):
         original = call(crew, f"{event}/results")["results"]
     assert [(line["place"], line["time_ms"], line["is_flagged"]) for line in original] == [
-        (bib, time_ms(bib), False) for bib in range(1, RUNNERS + 1)
+        (bib, time_ms(bib), IS_IMPLAUSIBLE) for bib in range(1, RUNNERS + 1)
     ]
     with timed("one runner"):
         assert len(call(crew, f"{event}/runners/{RUNNERS}")["splits"]) == CHECKPOINTS
@@ -126,7 +128,7 @@ def run_marathon():
 
     with timed("four swaps at once, at the back of the field"), ThreadPoolExecutor(4) as pool:
         swaps = pool.map(lambda _: swap(RUNNERS - 1, RUNNERS)["status"], range(4))
-        assert list(swaps) == ["applied"] * 4
+        assert list(swaps) == ["pending" if IS_IMPLAUSIBLE else "applied"] * 4
     assert call(crew, f"{event}/results")["results"] == original
 
 
