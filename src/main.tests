@@ -596,6 +596,11 @@ fn set_up_staff(name: Str) -> Customer {
       .post("{event}/corrections", `{"change":` + as_json(fix) + "}")
   }
 
+  for list in ["runners", "readings", "corrections"] {
+    next = crew.get("{event}/{list}?limit=1").text_at("next")
+    expect crew.get("{event}/{list}?after={next}").int_at("items.size") > 0
+  }
+
   Customer {
     people: [referee, crew, mat],
     staff: [admin()],
