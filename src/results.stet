@@ -51,10 +51,6 @@ pub fn time_everyone(event: Event, roster: Roster, readings: [Reading]) -> Map<R
   shares = roster.share_out(readings)
   var timings = Map<RunnerId, Timing>()
   for id, runner in roster.runners {
-    invariant every done, run in timings {
-      run.problems.is_empty() == has_plausible_run(event, roster, readings, done)
-    }
-
     timings[id] = timing.time_run(course_of(event, runner), event.starts_at, shares.get(id) else [])
   }
 

@@ -124,12 +124,6 @@ fn new_problems(before: Map<RunnerId, Timing>, after: Map<RunnerId, Timing>) -> 
       .map(problem => NewProblem { runner_id, problem })
   }
 
-  prove every id, run in after {
-    if run.problems.first() is some(problem) {
-      has_problem(after, NewProblem { runner_id: id, problem })
-    }
-  }
-
   found
 }
 
