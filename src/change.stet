@@ -55,6 +55,16 @@ pub fn corrected(event: Event, roster: Roster, change: Change) -> Roster {
     }
   }
 
+  // Any two bibs can be swapped, and each then has the other's runner.
+  claim if change is :swap_bibs(swap) {
+    succeeds == (swap.a != swap.b and roster.wearers.has(swap.a) and roster.wearers.has(swap.b))
+  }
+
+  claim if succeeds and change is :swap_bibs(swap) {
+    result.wearers.get(swap.a) == roster.wearers.get(swap.b)
+      and result.wearers.get(swap.b) == roster.wearers.get(swap.a)
+  }
+
   var changed = roster
   match change {
     :swap_bibs(swap) => swap_bibs(edit changed, swap)
@@ -73,13 +83,6 @@ pub fn corrected(event: Event, roster: Roster, change: Change) -> Roster {
 
 // Each runner wore the other's bib, from the start.
 fn swap_bibs(edit roster: Roster, swap: BibSwap) {
-  claim succeeds
-    == (swap.a != swap.b and (old roster).wearers.has(swap.a) and (old roster).wearers.has(swap.b))
-  claim if succeeds {
-    roster.wearers.get(swap.a) == (old roster).wearers.get(swap.b)
-      and roster.wearers.get(swap.b) == (old roster).wearers.get(swap.a)
-  }
-
   if swap.a == swap.b { fail Refusal.named_twice }
   wearer_of_a = roster.wearers.get(swap.a) else fail Refusal.unknown_bib
   wearer_of_b = roster.wearers.get(swap.b) else fail Refusal.unknown_bib

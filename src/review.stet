@@ -65,6 +65,14 @@ pub fn review(race: Race, corrected: Roster) -> Review {
     }
   }
 
+  // Without a referee, nobody wins or loses an award.
+  claim every award: Award {
+    if not result.needs_referee() {
+      awards_under(race, corrected, timings_under(race, corrected)).has(award)
+        == awards_under(race, race.roster, timings_under(race, race.roster)).has(award)
+    }
+  }
+
   before = timings_under(race, race.roster)
   after = timings_under(race, corrected)
   awards_before = awards_under(race, race.roster, before)
