@@ -15,3 +15,34 @@
 5. Swapping the same two bibs twice restores the original results.
 6. Swapping bibs, changing course or combining duplicate entries loses nobody's readings.
 7. A correction is applied once at most, even if it's sent again or two people act at the same time.
+
+## Other rules
+
+**Events and entries**
+- One timing company runs the service, so every account reaches every event. Nothing is public.
+- An event's setup can't be changed, and nor can a runner's name, gender, age or team. `age` is their age on race day.
+- A course passes each checkpoint once. Laps, or one mat as both start and finish, aren't supported.
+- Chips, checkpoints and courses are compared exactly, case included.
+- A registration or a batch of readings is stored whole or not at all.
+- A chip that's been read since the gun can't come with a registration. It has to be assigned by a correction, so that it's reviewed.
+
+**Readings and times**
+- A reading that's sent again is stored once. One for an unknown chip is kept, and one for an unknown checkpoint is refused.
+- Readings from before the event's `starts_at`, its first gun, are kept but don't count.
+- A time runs from the last start reading before the finish to the first finish reading, in whole milliseconds. With no such start reading it runs from `starts_at`, even for a later wave.
+- Every reading counts toward order and pace, so walking back over an earlier mat is a problem. `assign_chip` with `since` or `until` leaves such readings out.
+- A missed checkpoint, or a reading on another course, flags a runner but doesn't call for a referee.
+
+**Awards**
+- Equal times share a place and its award, and the next place is skipped.
+- Age group awards are by course and gender. The overall winner keeps theirs.
+- A team's time is the sum of its fastest `team_size` finishers on one course, of any gender. With fewer it has none. Case and spacing in its name are ignored, and the lower runner id scores in a tie.
+- An award counts as changed if its winner, place, scorers, time or flag does.
+
+**Corrections**
+- A swap or a change of course covers the whole race, including readings that are still to come.
+- A chip is on one bib for one period, so it can't be handed from one runner to another during a race.
+- A merge keeps the details and course of the entry that's kept, and gives it the other's bibs. To undo one, register the runner again and assign their chips.
+- A problem that a runner already has, with the same stretch and times, doesn't hold up a correction.
+- A pending correction applies to the links as they are when it's accepted. If it no longer can, it stays pending until it's rejected.
+- A referee may accept a correction that they recorded.

@@ -1,3 +1,89 @@
 # Swapped Bibs and Chips
 
-A race timing service, on Postgres. It repairs the links among runners, bibs and chips, and rebuilds the results from checkpoint readings that are never edited.
+A race timing service: an HTTP API on Postgres. A chip is on a bib, and a bib is worn by a runner. The crew corrects those links while readings arrive, and the results are rebuilt from readings that are never edited. A correction waits for a referee if it gives a runner checkpoints that are out of order or an impossible pace, or if it changes an award. NOTES.md has the finer rules.
+
+## Running it
+
+Postgres 14 or later has to be installed. This runs the service on a development database:
+
+    stet build
+    export ADMIN_TOKEN=$(openssl rand -hex 16)
+    kit/bin/with-database tmp/main &
+
+To ship it, build with `stet release`, and set `DATABASE_URL` and `ADMIN_TOKEN`. It listens on `HOST` and `PORT`, which are 127.0.0.1 and 8080 unless you set them, and `HOSTS` lists the names that it answers to.
+
+Once it's ready, this has Ann and Bo finish in each other's bibs, and puts that right:
+
+    call() { curl -s "127.0.0.1:8080$2" -H "Authorization: Bearer $1" "${@:3}"; echo; }
+    field() { python3 -c "import json, sys; print(json.load(sys.stdin)['$1'])"; }
+    hire() {
+      id=$(call $ADMIN_TOKEN /accounts --json "{\"name\": \"$1\", \"role\": \"$2\"}" | field id)
+      call $ADMIN_TOKEN /accounts/$id/token -X POST | field token
+    }
+    CREW=$(hire Cy crew) REFEREE=$(hire Rae referee)
+
+    call $ADMIN_TOKEN /events --json @src/city_marathon.json
+    call $CREW /events/1/runners --json '{"runners": [
+      {"name": "Ann", "gender": "female", "age": 34, "course": "half", "bib": 101, "chips": ["c1"]},
+      {"name": "Bo", "gender": "male", "age": 36, "course": "half", "bib": 102, "chips": ["c2"], "team": "Harriers"}]}'
+    call $CREW /events/1/readings --json '{"readings": [
+      {"chip": "c1", "checkpoint": "finish", "at": "2027-03-01T09:50:00Z"},
+      {"chip": "c2", "checkpoint": "finish", "at": "2027-03-01T09:30:00Z"}]}'
+
+    call $CREW /events/1/corrections -H 'Idempotency-Key: first' --json '{"change": {"type": "swap_bibs", "a": 101, "b": 102}}'
+    call $REFEREE /events/1/corrections/1/review
+    DIGEST=$(call $REFEREE /events/1/corrections/1/review | field digest)
+    call $REFEREE /events/1/corrections/1/accept --json "{\"digest\": \"$DIGEST\"}"
+    call $CREW /events/1/awards
+
+## Routes
+
+Each account is a `reader` (a checkpoint's device), `crew`, a `referee` or an `admin`. Referees and admins may do all that the crew does. `…` stands for `/events/:event_id`.
+
+| Route | Who | What |
+|-|-|-|
+| `POST /accounts` | admin | Adds an account with a `name` and a `role` |
+| `POST /accounts/:id/token` | admin | Issues its token, and ends the last one |
+| `POST /events` | admin | Sets up an event, as in src/city_marathon.json |
+| `GET …` | crew | The event's setup |
+| `POST …/runners` | crew | Registers up to 1,000 runners, and returns their ids |
+| `GET …/runners?bib=` | crew | Lists runners |
+| `GET …/runners/:id` | crew | One runner's bibs, chips, splits and problems |
+| `POST …/readings` | any account | Stores up to 5,000 readings |
+| `GET …/readings?chip=&unlinked=` | crew | Lists raw readings. `unlinked=true` finds chips that are on no bib |
+| `GET …/results?course=&flagged=` | crew | Times and places |
+| `GET …/awards` | crew | Age group and team awards |
+| `POST …/corrections` | crew | Records a `change`, as `applied` or `pending`. It needs an `Idempotency-Key` header |
+| `GET …/corrections?status=`, `GET …/corrections/:id` | crew | What was corrected, by whom and when |
+| `GET …/corrections/:id/review` | crew | The times, problems and awards that a pending one would change now, and a `digest` |
+| `POST …/corrections/:id/accept` | referee only | Applies it, given that `digest`. It's 409 if the problems or awards at stake have changed |
+| `POST …/corrections/:id/reject` | referee only | Rejects it |
+
+Filters are optional. Lists of runners, readings and corrections come in pages: pass a reply's `next` as `after`.
+
+| A change's `type` | Its fields | What happened |
+|-|-|-|
+| `swap_bibs` | `a`, `b` | Two runners wore each other's bibs |
+| `swap_chips` | `a`, `b` | Two chips were on each other's bibs |
+| `replace_chip` | `broken`, `spare`, `at` | A spare took over at that time |
+| `assign_chip` | `chip`, `bib`, and optionally `since` and `until` | The chip was on this bib, and no other |
+| `remove_chip` | `chip` | The chip was on nobody's bib |
+| `change_course` | `runner_id`, `course` | A runner moved to another race |
+| `merge_entries` | `keep`, `duplicate` | Two runner ids are one person |
+
+An event's `age_groups` are the ages at which a group begins (20, 30 and so on to 70, unless given). `award_places` and `team_size` are 3 unless given. A course's `fastest_pace` is in seconds for each kilometer, and is 150 unless given.
+
+## How sure it is
+
+**Proved,** of the functions that work on a roster and its readings:
+- No reading counts for two runners. Each runner is timed from exactly the readings that the links give them.
+- Swapping the same two bibs twice, in either order, restores every time, place and flag.
+- A run has no problems exactly when each of its readings can be reached from the gun, and from every reading earlier on the course, at a possible pace.
+- A correction that's allowed without a referee makes no plausible run implausible, and changes no award. A review lists exactly the new problems and the awards that would differ, and an acceptance is allowed only with that review's digest.
+- A reading that counted for someone still does after a swap of bibs, a change of course or a merge. Replacing a chip moves no reading from before the exchange.
+
+**Checked by the database on every write:** a reading can't be updated or deleted, and a pending correction can be decided only once, by a referee's account.
+
+**Only tested:** working out times, places and awards; what the digest covers; loading and saving the links; the routes and roles; and that a correction is applied once despite retries, crashes and people acting at once. The server is also compared with a plain model, on generated readings and corrections.
+
+**Size.** Results aren't stored, so a correction or a request for results reads the whole event. On four cores that takes about 0.6 s with 50,000 runners and 500,000 readings (test/marathon.py). At an event's quotas of 100,000 entries and 3,000,000 readings it takes up to 4 s, and the server used 2.4 GB (slow/largest.sh). An event's corrections take turns.

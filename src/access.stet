@@ -151,7 +151,7 @@ pub fn OpenEvent.readings(self) -> sql.Rows<Readings> {
 data ReadingRow is Row { event_id: Int, reading: Reading }
 
 // Stores those that are new, and returns how many that was. This is the only write to readings. It
-// takes no lock on the event, so a checkpoint never waits for a correction.
+// takes no lock on the event, so a batch doesn't queue behind corrections.
 pub fn OpenEvent.add_readings(self, edit tx: Tx, readings: [Reading]) -> Int {
   var rows = readings.map(reading => ReadingRow { event_id: @id, reading })
 
