@@ -1,11 +1,5 @@
 # Notes
 
-## Open questions about the spec
-
-- **Does every correction wait for a referee?** The spec says that an implausible one does, and that referees see award changes first. So one waits if it gives a runner a new order or pace problem, or changes an award. Any other applies at once.
-- **Does an implausible result get a place and an award?** Here it does, and is flagged on both. A referee's approval would mean little otherwise, and the spec has no disqualification.
-- **What if readings that arrive later make an applied correction implausible?** It stays applied, and the runner is flagged.
-
 ## Rules that must always hold
 
 1. A raw reading is never edited or deleted.
@@ -35,11 +29,14 @@
 
 **Awards**
 - Equal times share a place and its award, and the next place is skipped.
+- An implausible result keeps its place and award, and is flagged on both.
 - Age group awards are by course and gender. The overall winner keeps theirs.
 - A team's time is the sum of its fastest `team_size` finishers on one course, of any gender. With fewer it has none. Case and spacing in its name are ignored, and the lower runner id scores in a tie.
 - An award counts as changed if its winner, place, scorers, time or flag does.
 
 **Corrections**
+- A correction waits for a referee if it brings a new order or pace problem, or changes an award. Any other applies at once.
+- An applied correction that later readings make implausible stays applied, and the runner is flagged.
 - A swap or a change of course covers the whole race, including readings that are still to come.
 - A chip is on one bib for one period, so it can't be handed from one runner to another during a race.
 - A merge keeps the details and course of the entry that's kept, and gives it the other's bibs. To undo one, register the runner again and assign their chips.
