@@ -620,8 +620,8 @@ test "the server agrees with a plain model" (steps: Steps) {
   with_server(() => {
     referee = hire("ref", :referee)
     _ = admin().post("/events", city_marathon)
-    for index, (gender, team) in model.people {
-      runner = with_team(entry("Runner", gender, 101 + index, "c{index + 1}"), team)
+    for index, (gender, _, spelling) in model.people {
+      runner = with_team(entry("Runner", gender, 101 + index, "c{index + 1}"), spelling)
       expect register(referee, [runner]).status() == 201
     }
 

@@ -16,12 +16,12 @@ pub type Fix =
 
 pub type Hour = Int where 0 <= it <= 4
 
-// Each runner's gender and team. All of them are 35.
-pub const people: [(Str, Str)] = [
-  ("female", "Red"),
-  ("female", "Red"),
-  ("female", "Blue"),
-  ("male", "Red"),
+// Each runner's gender, their team, and how they type its name. All of them are 35.
+pub const people: [(Str, Str, Str)] = [
+  ("female", "Red", "Red Star"),
+  ("female", "Red", "REDSTAR"),
+  ("female", "Blue", "Blue Star"),
+  ("male", "Red", " red\u{a0}\tstar"),
 ]
 
 pub data Worn { chip: Int, bib: Int, since: Int = -999, until: Int = 999 }
