@@ -45,6 +45,10 @@ data Score {
   is_flagged: Bool = false,
 }
 
+// Runners type their team's name themselves, so case and whitespace don't tell teams apart. The
+// whitespace goes first, or it could keep `name_key` from joining a letter to its accent.
+fn team_key(name: Str) -> Text { unicode.name_key(unicode.words(name).join("")) }
+
 // Returns the score of each team that has enough finishers on this course.
 fn team_scores(event: Event, course: Str, standings: [Standing]) -> List<Score> {
   var scores = Map<Text, Score>()
@@ -53,8 +57,7 @@ fn team_scores(event: Event, course: Str, standings: [Standing]) -> List<Score> 
     team = line.team else continue
     time_ms = line.time_ms else continue
 
-    // Runners type their team's name themselves.
-    edit score = scores.get_or_insert(unicode.name_key(team), Score { team })
+    edit score = scores.get_or_insert(team_key(team), Score { team })
     if score.runner_ids.size < event.team_size {
       score.runner_ids.push(line.runner_id)
       score.time_ms += time_ms

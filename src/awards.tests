@@ -135,3 +135,18 @@ test "any whitespace is ignored anywhere in a name, even between a letter and it
     }
   }
 }
+
+// Case and whitespace are as Unicode has them, with no rules for one language.
+test are_one_team {
+  "Straße", "STRASSE"                  => true
+  "Νέος Δρόμος", "ΝΈΟΣΔΡΌΜΟΣ"          => true
+  "Işık", "IŞIK"                       => false
+  "İzmir", "izmir"                     => false
+  "RoadRunners", "Road\u{200b}Runners" => false
+}
+
+// A Greek iota subscript folds to a whole iota, and an accent moves in front of it.
+test "spacing is ignored even where it decides which letter an accent is on" {
+  expect are_one_team("ᾳ \u{301}", "ᾳ\u{301}") and are_one_team("αι \u{301}", "αί")
+  expect not are_one_team("ᾳ\u{301}", "αί")
+}
