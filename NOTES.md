@@ -1,5 +1,9 @@
 # Notes
 
+## Open questions about the spec
+
+- **Should a team's name follow Turkish capitals?** Case goes by Unicode's default folding, which pairs `I` with `i`. So `Işık` and `IŞIK` are two teams, as are `İzmir` and `izmir`. Joining them would also join names that differ by a dot, such as `Kır` and `Kir`, and accents are meant to tell teams apart.
+
 ## Rules that must always hold
 
 1. A raw reading is never edited or deleted.
@@ -9,6 +13,7 @@
 5. Swapping the same two bibs twice restores the original results.
 6. Swapping bibs, changing course or combining duplicate entries loses nobody's readings.
 7. A correction is applied once at most, even if it's sent again or two people act at the same time.
+8. How runners space or capitalize their team's name never changes a team's scorers, time or place, or which team wins an award.
 
 ## Other rules
 
@@ -31,7 +36,8 @@
 - Equal times share a place and its award, and the next place is skipped.
 - An implausible result keeps its place and award, and is flagged on both.
 - Age group awards are by course and gender. The overall winner keeps theirs.
-- A team's time is the sum of its fastest `team_size` finishers on one course, of any gender. With fewer it has none. Case and spacing in its name are ignored, and the lower runner id scores in a tie.
+- A team's time is the sum of its fastest `team_size` finishers on one course, of any gender. With fewer it has none. The lower runner id scores in a tie, and counts as the faster.
+- Whitespace is taken out of a team's name before case and accents are compared, so an accent that's typed after a space is on the letter before it.
 - An award counts as changed if its winner, place, scorers, time or flag does.
 
 **Corrections**

@@ -73,6 +73,12 @@ Filters are optional. Lists of runners, readings and corrections come in pages: 
 
 An event's `age_groups` are the ages at which a group begins (20, 30 and so on to 70, unless given). `award_places` and `team_size` are 3 unless given. A course's `fastest_pace` is in seconds for each kilometer, and is 150 unless given.
 
+## Team names
+
+Two names are one team if they differ only in case or in whitespace, wherever it is, and even if one has none. So `Road Runners`, `road RUNNERS` and `RoadRunners` score together. Whitespace is whatever Unicode counts as such, including tabs and no-break spaces. A runner's team is shown as they typed it, and an award shows the spelling of its fastest scorer.
+
+Punctuation and accents tell teams apart, as in `Road-Runners` and `Róad Runners`. So does a zero-width space (U+200B), since Unicode doesn't count it as whitespace. Case follows no one language, so the Turkish `ı` and `İ` match neither `i` nor `I`. Nothing flags names that nearly match.
+
 ## How sure it is
 
 **Proved,** of the functions that work on a roster and its readings:
@@ -84,6 +90,6 @@ An event's `age_groups` are the ages at which a group begins (20, 30 and so on t
 
 **Checked by the database on every write:** a reading can't be updated or deleted, and a pending correction can be decided only once, by a referee's account.
 
-**Only tested:** working out times, places and awards; what the digest covers; loading and saving the links; the routes and roles; and that a correction is applied once despite retries, crashes and people acting at once. The server is also compared with a plain model, on generated readings and corrections.
+**Only tested:** working out times, places and awards, including which names are one team; what the digest covers; loading and saving the links; the routes and roles; and that a correction is applied once despite retries, crashes and people acting at once. The server is also compared with a plain model, on generated readings and corrections.
 
 **Size.** Results aren't stored, so a correction or a request for results reads the whole event. On four cores that takes about 0.6 s with 50,000 runners and 500,000 readings (test/marathon.py). At an event's quotas of 100,000 entries and 3,000,000 readings it takes up to 4 s, and the server used 2.4 GB (slow/largest.sh). An event's corrections take turns.
