@@ -7,7 +7,7 @@ import time
 import server/access_test { Customer }
 import server/db { Schema }
 import server/request_search
-import server/scenarios { Reply, TestClient, anonymous, as_user }
+import server/scenarios { Reply, TestClient, anonymous, as_user, wait }
 import server/test_db
 import ./awards { Award }
 import ./model { Model }
@@ -298,6 +298,10 @@ test "a swap that's sent again isn't undone, whatever fails" {
     crew = open_marathon()
     expect crew.post("/events/1/corrections", `{"change":` + swap_spouses + "}").status() == 400
     _ = simulate(() => correct(crew, "k", swap_spouses))
+
+    // A transaction whose connection went silent keeps its key until Postgres ends it, after main's
+    // `idle_transaction_timeout`. A repeat that comes sooner may be told to try again.
+    wait(30s)
     expect correct(crew, "k", swap_spouses).status() == 201
     expect bibs_of(crew, 1) == "[102]" and bibs_of(crew, 2) == "[101]"
     expect crew.get("/events/1/corrections").int_at("items.size") == 1
