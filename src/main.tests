@@ -659,7 +659,8 @@ fn set_up_staff(name: Str) -> Customer {
   (referee, crew) = (hire("{name}'s referee", :referee), hire("{name}'s crew", :crew))
   mat = hire("{name}'s mat", :reader)
   setup = city_marathon.replace(`"half",`, `"half", "fastest_pace": 140,`)
-  event = "/events/{admin().post("/events", setup).int_at("id")}"
+  event_id = admin().post("/events", setup).int_at("id")
+  event = "/events/{event_id}"
   runners = [entry(name, "female", 101, "c1"), entry("{name}'s spouse", "male", 102, "c2")]
   _ = crew.post("{event}/runners", `{"runners":[` + runners.join(",") + "]}")
   _ = mat.post("{event}/readings", json.object().put("readings", marathon_run("c1", 3h)).finish())
@@ -676,10 +677,25 @@ fn set_up_staff(name: Str) -> Customer {
     json.object().put("digest", digest).finish(),
   )
   _ = referee.post("{event}/corrections/{ids[1]}/reject", "")
-  _ = crew.post(
-    "{event}/runners",
-    `{"runners":[` + entry("{name}'s twin", "male", 103, "c3") + "]}",
-  )
+
+  // The role test makes up a change of each kind, which only works if what it names exists. It
+  // swaps the chips "101" and "102", and merges runner 73, who is added here as a plain row.
+  late = [
+    entry("{name}'s twin", "male", 103, "c3"),
+    entry("{name}'s aunt", "female", 104, "101"),
+    entry("{name}'s friend", "nonbinary", 105, "102"),
+  ]
+
+  expect crew.post("{event}/runners", `{"runners":[` + late.join(",") + "]}").status() == 201
+  with Db = test_db.of_scene() {
+    _ = db.execute("""
+      insert into runner (event_id, id, name, gender, age, course)
+      values ({event_id}, 73, {name}, 'male', 35, 'half')
+      """) catch _ {
+      panic("the event has no runner 73 yet")
+    }
+  }
+
   for fix in [
     model.Fix.swap_chips(1, 2),
     :replace_chip(3, 5, 1),
@@ -688,8 +704,10 @@ fn set_up_staff(name: Str) -> Customer {
     :change_course(3, true),
     :merge_entries(2, 3),
   ] {
-    _ = crew.with_header("idempotency-key", "{fix}")
+    recorded = crew.with_header("idempotency-key", "{fix}")
       .post("{event}/corrections", `{"change":` + as_json(fix) + "}")
+
+    expect recorded.status() == 201
   }
 
   for list in ["runners", "readings", "corrections"] {
