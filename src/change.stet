@@ -2,7 +2,7 @@
 import json { Json }
 import ./event { Code, Event }
 import ./results { Race }
-import ./roster { Bib, Chip, Fitting, Reading, Roster, RunnerId }
+import ./roster { Bib, Chip, Fitting, Reading, Roster, Runner, RunnerId }
 
 pub data BibSwap { a: Bib, b: Bib }
 pub data ChipSwap { a: Chip, b: Chip }
@@ -45,7 +45,117 @@ pub spec fn is_connected(event: Event, roster: Roster) -> Bool {
     }
 }
 
+// ## What each change means
+
+spec fn makes_sense(event: Event, roster: Roster, change: Change) -> Bool {
+  match change {
+    :swap_bibs(swap) =>
+      swap.a != swap.b and roster.wearers.has(swap.a) and roster.wearers.has(swap.b)
+    :swap_chips(swap) =>
+      swap.a != swap.b and roster.fittings.has(swap.a) and roster.fittings.has(swap.b)
+    :replace_chip(exchange) => roster.fittings.get(exchange.broken) is some(fitting)
+      and fitting.covers(exchange.at)
+      and not roster.fittings.has(exchange.spare)
+    :assign_chip(given) => roster.wearers.has(given.bib)
+      and (given.since is not some(since) or given.until is not some(until) or since < until)
+    :remove_chip(removal) => roster.fittings.has(removal.chip)
+    :change_course(transfer) => roster.runners.has(transfer.runner_id)
+      and event.courses.any(course => course.name == transfer.course)
+    :merge_entries(merge) => merge.keep != merge.duplicate
+      and roster.runners.has(merge.keep)
+      and roster.runners.has(merge.duplicate)
+  }
+}
+
+// Where a chip is after a change.
+spec fn fitting_after(roster: Roster, change: Change, chip: Chip) -> Fitting? {
+  match change {
+    :swap_chips(swap) if chip == swap.a => roster.fittings.get(swap.b)
+    :swap_chips(swap) if chip == swap.b => roster.fittings.get(swap.a)
+    :replace_chip(exchange) if chip == exchange.broken => Fitting {
+      ..try roster.fittings.get(exchange.broken),
+      until: exchange.at,
+    }
+    :replace_chip(exchange) if chip == exchange.spare => Fitting {
+      ..try roster.fittings.get(exchange.broken),
+      since: exchange.at,
+    }
+    :assign_chip(given) if chip == given.chip => Fitting {
+      bib: given.bib,
+      since: given.since,
+      until: given.until,
+    }
+    :remove_chip(removal) if chip == removal.chip => none
+    else => roster.fittings.get(chip)
+  }
+}
+
+// Who wears a bib after a change.
+spec fn wearer_after(roster: Roster, change: Change, bib: Bib) -> RunnerId? {
+  match change {
+    :swap_bibs(swap) if bib == swap.a => roster.wearers.get(swap.b)
+    :swap_bibs(swap) if bib == swap.b => roster.wearers.get(swap.a)
+    :merge_entries(merge) if roster.wearers.get(bib) == merge.duplicate => merge.keep
+    else => roster.wearers.get(bib)
+  }
+}
+
+// A runner's entry after a change.
+spec fn entry_after(roster: Roster, change: Change, id: RunnerId) -> Runner? {
+  match change {
+    :change_course(transfer) if id == transfer.runner_id => Runner {
+      ..try roster.runners.get(id),
+      course: transfer.course,
+    }
+    :merge_entries(merge) if id == merge.duplicate => none
+    else => roster.runners.get(id)
+  }
+}
+
+spec fn carries(roster: Roster, id: RunnerId, chip: Chip) -> Bool {
+  roster.fittings.get(chip) is some(fitting) and roster.wearers.get(fitting.bib) == id
+}
+
+// The change names this runner, one of their bibs or one of their chips.
+spec fn concerns(roster: Roster, change: Change, id: RunnerId) -> Bool {
+  match change {
+    :swap_bibs(swap) => roster.wearers.get(swap.a) == id or roster.wearers.get(swap.b) == id
+    :swap_chips(swap) => carries(roster, id, swap.a) or carries(roster, id, swap.b)
+    :replace_chip(exchange) => carries(roster, id, exchange.broken)
+    :assign_chip(given) => carries(roster, id, given.chip) or roster.wearers.get(given.bib) == id
+    :remove_chip(removal) => carries(roster, id, removal.chip)
+    :change_course(transfer) => id == transfer.runner_id
+    :merge_entries(merge) => id == merge.keep or id == merge.duplicate
+  }
+}
+
+// ## Making a change
+
 pub fn corrected(event: Event, roster: Roster, change: Change) -> Roster {
+  claim succeeds == makes_sense(event, roster, change)
+  claim if succeeds {
+    every chip: Chip {
+      result.fittings.get(chip) == fitting_after(roster, change, chip)
+    }
+  }
+
+  claim if succeeds {
+    every bib: Bib { result.wearers.get(bib) == wearer_after(roster, change, bib) }
+  }
+
+  claim if succeeds {
+    every id: RunnerId { result.runners.get(id) == entry_after(roster, change, id) }
+  }
+
+  // A bystander keeps their entry, and neither gains nor loses a reading.
+  claim every id: RunnerId {
+    if succeeds and not concerns(roster, change, id) {
+      result.runners.get(id) == roster.runners.get(id) and every reading: Reading {
+        (result.owner(reading) == id) == (roster.owner(reading) == id)
+      }
+    }
+  }
+
   claim if succeeds and is_connected(event, roster) { is_connected(event, result) }
 
   // Only a change to chips can take a reading out of the results.
