@@ -35,10 +35,19 @@ pub fn Timing.is_flagged(self) -> Bool {
 pub fn time_run(course: Course, gun: Moment, readings: [Reading]) -> Timing {
   claim result.problems.is_empty() == is_plausible(course, gun, readings)
 
+  claim result.time_ms == time_due(course, gun, readings).map(time => time.ms())
+
+  // A time with no problems is never faster than the course allows.
+  claim if result.time_ms is some(time) and result.problems.is_empty() {
+    time >= finish_of(course).meters * course.fastest_pace
+  }
+
+  claim result.is_flagged() == is_worth_a_look(course, gun, readings)
+
   Timing {
     time_ms: net_time(course, gun, readings).map(time => time.ms()),
     problems: find_problems(course, gun, readings),
-    missed: missed_checkpoints(course, splits_of(course, gun, readings)),
+    missed: missed_checkpoints(course, gun, readings),
     off_course: off_course_checkpoints(course, gun, readings),
   }
 }
@@ -197,7 +206,46 @@ fn find_problems(course: Course, gun: Moment, readings: [Reading]) -> List<Probl
   problems
 }
 
-fn missed_checkpoints(course: Course, splits: [Split]) -> List<Code> {
+// ## Flags
+
+spec fn was_seen(stop: Stop, gun: Moment, readings: [Reading]) -> Bool {
+  readings.any(reading => is_at(reading, stop, gun))
+}
+
+spec fn skips_a_stop(course: Course, gun: Moment, readings: [Reading]) -> Bool {
+  any near in course.stops {
+    not was_seen(near, gun, readings)
+      and any far in course.stops { near.meters < far.meters and was_seen(far, gun, readings) }
+  }
+}
+
+spec fn leaves_course(course: Course, gun: Moment, readings: [Reading]) -> Bool {
+  any reading in readings {
+    reading.at >= gun and every stop in course.stops { stop.checkpoint != reading.checkpoint }
+  }
+}
+
+pub spec fn is_worth_a_look(course: Course, gun: Moment, readings: [Reading]) -> Bool {
+  not is_plausible(course, gun, readings)
+    or skips_a_stop(course, gun, readings)
+    or leaves_course(course, gun, readings)
+}
+
+fn missed_checkpoints(course: Course, gun: Moment, readings: [Reading]) -> List<Code> {
+  claim result.is_empty() == not skips_a_stop(course, gun, readings)
+
+  splits = splits_of(course, gun, readings)
+  prove every stop in course.stops {
+    was_seen(stop, gun, readings) == splits.any(split => split.meters == stop.meters)
+  }
+
+  prove every split in splits {
+    any stop in course.stops {
+      stop.meters == split.meters and was_seen(stop, gun, readings)
+    }
+  }
+
+  prove every split in splits { split.meters <= splits[splits.size - 1].meters }
   furthest = splits.last() else return []
   course.stops
     .filter(
@@ -207,6 +255,8 @@ fn missed_checkpoints(course: Course, splits: [Split]) -> List<Code> {
 }
 
 fn off_course_checkpoints(course: Course, gun: Moment, readings: [Reading]) -> List<Code> {
+  claim result.is_empty() == not leaves_course(course, gun, readings)
+
   var found = List<Code>()
   for reading in readings {
     if reading.at >= gun and not course.has(reading.checkpoint) {
@@ -219,14 +269,36 @@ fn off_course_checkpoints(course: Course, gun: Moment, readings: [Reading]) -> L
 
 // ## Time
 
+spec fn finish_of(course: Course) -> Stop { course.stops[course.stops.size - 1] }
+
+spec fn times_at(stop: Stop, gun: Moment, readings: [Reading]) -> [Moment] {
+  readings.filter(reading => is_at(reading, stop, gun)).map(reading => reading.at)
+}
+
+spec fn time_due(course: Course, gun: Moment, readings: [Reading]) -> Duration? {
+  finish = try times_at(finish_of(course), gun, readings).min()
+  start = times_at(course.stops[0], gun, readings).filter(at => at < finish).max() else gun
+  finish - start
+}
+
 // From the last reading at the start to the first at the finish. Someone whom the start's mat
 // missed is timed from the gun, which never flatters them.
 fn net_time(course: Course, gun: Moment, readings: [Reading]) -> Duration? {
   claim if result is some(time) { time >= 0s }
+  claim result == time_due(course, gun, readings)
 
   finished_at = (try split_at(course.stops[course.stops.size - 1], gun, readings)).first
   var started_at = gun
-  for reading in readings {
+  for done, reading in readings {
+    invariant gun <= started_at <= finished_at
+    invariant started_at == gun or any start in readings {
+      is_at(start, course.stops[0], gun) and start.at == started_at and started_at < finished_at
+    }
+
+    invariant every start in readings[..done] {
+      if is_at(start, course.stops[0], gun) and start.at < finished_at { start.at <= started_at }
+    }
+
     if reading.checkpoint == course.stops[0].checkpoint and started_at < reading.at < finished_at {
       started_at = reading.at
     }
