@@ -76,3 +76,11 @@ pub fn Event.age_group(self, age: Age) -> Text {
     (some(first), none) => "{first}+"
   }
 }
+
+// Places go by a group's name, so two ages have to share one just if no group begins between them.
+pub proof fn groups_part_at_their_first_ages(event: Event, younger: Age, older: Age) {
+  require younger <= older
+
+  claim (event.age_group(younger) == event.age_group(older))
+    == not event.age_groups.any(first_age => younger < first_age <= older)
+}
