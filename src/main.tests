@@ -396,6 +396,27 @@ test "a referee has to look again if a new reading changes what's at stake" {
   })
 }
 
+test "a referee has to look again if only the new problems have changed" {
+  with_server(() => {
+    (crew, referee) = (open_marathon(), hire("ref", :referee))
+    _ = send(crew, [seen("stray", "10k", 10m)])
+    _ = correct(crew, "k", `{"type":"assign_chip","chip":"stray","bib":101}`)
+    stale = review_of(referee, 1)
+    _ = send(crew, [seen("stray", "30k", 5m)])
+    shown = review_of(referee, 1)
+    for (reply, problems) in [(stale, 1), (shown, 2)] {
+      expect reply.int_at("review.new_problems.size") == problems
+      expect reply.json_at("review.awards_withdrawn") == "[]"
+      expect reply.json_at("review.awards_granted") == "[]"
+    }
+
+    expect accept(referee, 1, stale).text_at("code") == "review_changed"
+    expect crew.get("/events/1/runners/1").int_at("splits.size") == 0
+    expect accept(referee, 1, shown).status() == 200
+    expect crew.get("/events/1/runners/1").int_at("timing.problems.size") == 2
+  })
+}
+
 test "referees who accept one swap at once, or two copies of it, don't undo each other" {
   with_server(() => {
     (crew, referee) = finish_swapped()

@@ -26,10 +26,30 @@ pub fn Review.changes_awards(self) -> Bool {
 
 pub fn Review.needs_referee(self) -> Bool { not @new_problems.is_empty() or @changes_awards() }
 
-// Stands for what a referee is asked to accept. It leaves out `retimed`, so that a runner's
-// progress along the course doesn't send the referee back to look again.
-pub fn Review.digest(self) -> Text {
-  codec.hex(sha256.sha256(json.encode(Review { ..self, retimed: [] })))
+// What a referee is asked to accept. It leaves out `retimed`, so that a runner's progress along the
+// course doesn't send the referee back to look again.
+fn Review.stakes(self) -> Review { Review { ..self, retimed: [] } }
+
+pub fn Review.digest(self) -> Text { codec.hex(sha256.sha256(json.encode(@stakes()))) }
+
+pub spec fn have_same_stakes(one: Review, other: Review) -> Bool {
+  one.new_problems == other.new_problems
+    and one.awards_withdrawn == other.awards_withdrawn
+    and one.awards_granted == other.awards_granted
+}
+
+// Two reviews share a digest just if they show the same problems and awards, or else someone has
+// found two texts with the same SHA-256. The texts differ because they can be read back.
+pub proof fn digest_stands_for_the_stakes(one: Review, other: Review) {
+  claim if have_same_stakes(one, other) { one.digest() == other.digest() }
+  claim if one.digest() == other.digest() {
+    sha256.sha256(json.encode(one.stakes())) == sha256.sha256(json.encode(other.stakes()))
+  }
+
+  claim if json.encode(one.stakes()) == json.encode(other.stakes()) {
+    json.try_decode<Review>(json.encode(one.stakes())) == one.stakes()
+      and have_same_stakes(one, other)
+  }
 }
 
 fn timings_under(race: Race, roster: Roster) -> Map<RunnerId, Timing> {
