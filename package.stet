@@ -8,3 +8,7 @@ limits src/main.stet
   // One file says which rows a statement can reach. Plain SQL can reach any.
   only src/access may use server/tables
   nobody may use db.unchecked
+
+  // One file writes an event's links, and it asks for a permit.
+  only src/saved may use src/access.LockedEvent.runners, src/access.LockedEvent.bibs
+  only src/saved may use src/access.LockedEvent.chips

@@ -192,6 +192,32 @@ test "a late entry can't bring a chip that's been read since the gun" {
   })
 }
 
+test "one chip that's been read stops a whole registration, wherever it is in it" {
+  with_server(() => {
+    crew = open_marathon()
+    _ = send(crew, [seen("d1", "start", -1h), seen("e2", "start", -1h), seen("e2", "finish", 3h)])
+    di = entry("Di", "female", 103, "d1")
+    ed = entry("Ed", "male", 104, "e1")
+    expect register(crew, [di, ed.replace(`["e1"]`, `["e1","e2"]`)]).text_at("code")
+      == "chip_already_read"
+    expect register(crew, [di, ed]).json_at("ids") == "[3,4]"
+    expect crew.get("/events/1/awards").json_at("awards") == "[]"
+  })
+}
+
+test "a finisher's chip can't be registered to someone else, even once it's on no bib" {
+  with_server(() => {
+    (crew, referee) = (open_marathon(), hire("ref", :referee))
+    _ = send(crew, marathon_run("c1", 3h))
+    di = entry("Di", "female", 103, "c1")
+    expect register(crew, [di]).text_at("code") == "chip_taken"
+    _ = correct(crew, "k", `{"type":"remove_chip","chip":"c1"}`)
+    expect accept(referee, 1, review_of(referee, 1)).status() == 200
+    expect register(crew, [di]).text_at("code") == "chip_already_read"
+    expect crew.get("/events/1/awards").json_at("awards") == "[]"
+  })
+}
+
 // ## Results
 
 test "results follow the readings as they arrive, in any order" {

@@ -1,5 +1,6 @@
-// A roster can only be saved with a Permit, and only this module can make one.
+// Links can only be saved with a permit, and only this module can make one.
 import ./access { Referee }
+import ./entries
 import ./results { Race }
 import ./review { Review }
 import ./roster { Roster }
@@ -34,4 +35,15 @@ pub fn by_referee(
 
   if review.review(race, corrected).digest() != seen_digest { return none }
   Permit { before: race.roster, after: corrected }
+}
+
+pub check EntryPermit { pub readonly newcomers: Roster }
+
+// Otherwise a late entry could pick up readings, and an award, with no referee looking.
+pub fn for_entries(race: Race, take newcomers: Roster) -> EntryPermit {
+  claim succeeds == entries.are_new(race, old newcomers)
+  claim if succeeds { identical(result.newcomers, old newcomers) }
+
+  if entries.find_clash(race, newcomers) is some(clash) { fail clash }
+  EntryPermit { newcomers }
 }

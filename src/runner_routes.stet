@@ -5,12 +5,13 @@ import sql { Row }
 import server/db { Page, Tx }
 import server/http { Created }
 import server/owned
-import server/row
 import server/verbs { Verbs }
-import ./access { Crew, OpenEvent }
+import ./access { Crew }
+import ./entries { Clash }
 import ./event { Age, Code, Name }
-import ./roster { Bib, Chip, Fitting, Gender, Runner, RunnerId }
-import ./saved { BibRow, ChipRow, RunnerRow }
+import ./permit
+import ./roster { Bib, Chip, Fitting, Gender, Roster, Runner, RunnerId }
+import ./saved
 
 pub fn add_routes(edit router: http.Router<Text>) {
   router.change("POST /events/:event_id/runners", register)
@@ -43,49 +44,42 @@ fn register(_: Crew, edit tx: Tx, event_id: Int, new: Registration) -> Created<R
     fail error.bad_request("The event has no such course.", code: "unknown_course")
   }
 
-  last_id = row.required(tx.one<Int>("select coalesce(max(id), 0) from {locked.runners()}"))
+  last_id = saved.last_runner_id(edit tx, locked)
   if last_id > max_runners - new.runners.size {
     fail error.conflict("An event can have {max_runners} entries.", code: "event_full")
   }
 
-  var runners = List<RunnerRow>(), bibs = List<BibRow>(), chips = List<ChipRow>()
-  for index, entry in new.runners {
+  newcomers = numbered_after(last_id, new.runners)
+  race = saved.load_clashes(edit tx, locked.event, newcomers)
+  allowed = permit.for_entries(race, newcomers) catch clash { fail refuse(clash) }
+  saved.save_entries(edit tx, locked, allowed)
+  Created(Registered { ids: allowed.newcomers.runners.keys() })
+}
+
+fn numbered_after(last_id: Int, runners: [Entry]) -> Roster {
+  var newcomers = Roster {}
+  for index, entry in runners {
     id = RunnerId(last_id + 1 + index)
     Entry { name, gender, age, team, course, bib, .. } = entry
-    runners.push(RunnerRow { event_id, id, runner: Runner { name, gender, age, team, course } })
-    bibs.push(BibRow { event_id, bib, runner_id: id })
+    newcomers.runners[id] = Runner { name, gender, age, team, course }
+    if newcomers.wearers.has(bib) { fail refuse(:bib_taken) }
+    newcomers.wearers[bib] = id
     for chip in entry.chips {
-      chips.push(ChipRow { event_id, chip, fitting: Fitting { bib } })
+      if newcomers.fittings.has(chip) { fail refuse(:chip_taken) }
+      newcomers.fittings[chip] = Fitting { bib }
     }
   }
 
-  _ = tx.insert_all(locked.runners(), runners)
-  if tx.insert_all_new_and_count(locked.bibs(), "event_id, bib", bibs) < bibs.size {
-    fail error.conflict("A bib is given to two runners.", code: "bib_taken")
-  }
-
-  if tx.insert_all_new_and_count(locked.chips(), "event_id, chip", chips) < chips.size {
-    fail error.conflict("A chip is put on two bibs.", code: "chip_taken")
-  }
-
-  check_unread(edit tx, locked.event, chips.map(added => added.chip))
-  Created(Registered { ids: runners.map(added => added.id) })
+  newcomers
 }
 
-// Otherwise a late entry could pick up readings, and an award, with no referee looking.
-fn check_unread(edit tx: Tx, event: OpenEvent, chips: [Chip]) {
-  read_chip = tx.one<Text>("""
-    select chip from {event.readings()}
-    where chip = any({chips}) and at >= {event.setup.starts_at} limit 1
-    """)
-
-  if read_chip is not none {
-    fail error.conflict(
-      "A chip has been read since the gun. Register without it, and assign it by a correction.",
-      code: "chip_already_read",
-    )
-  }
+table explain(clash: Clash) -> error.Sentence {
+  :bib_taken         => "A bib is given to two runners."
+  :chip_taken        => "A chip is put on two bibs."
+  :chip_already_read => "A chip has been read since the gun. Register without it, and assign it by a correction."
 }
+
+fn refuse(clash: Clash) -> error.Error { error.conflict(explain(clash), code: "{clash}") }
 
 data Listed is Json, Row {
   id: RunnerId,

@@ -1,14 +1,15 @@
-// An event's roster, as rows.
+// An event's roster, as rows. No other module may write them, and each write here takes a permit.
 import sql { Row }
 import server/db { Tx }
+import server/row
 import ./access { LockedEvent, OpenEvent }
-import ./permit { Permit }
+import ./permit { EntryPermit, Permit }
 import ./results { Race }
 import ./roster { Bib, Chip, Fitting, Reading, Roster, Runner, RunnerId }
 
-pub data RunnerRow is Row { event_id: Int, id: RunnerId, runner: Runner }
-pub data BibRow is Row { event_id: Int, bib: Bib, runner_id: RunnerId }
-pub data ChipRow is Row { event_id: Int, chip: Chip, fitting: Fitting }
+data RunnerRow is Row { event_id: Int, id: RunnerId, runner: Runner }
+data BibRow is Row { event_id: Int, bib: Bib, runner_id: RunnerId }
+data ChipRow is Row { event_id: Int, chip: Chip, fitting: Fitting }
 
 fn roster_from(runners: [RunnerRow], bibs: [BibRow], chips: [ChipRow]) -> Roster {
   Roster {
@@ -38,6 +39,41 @@ pub fn load_runner(edit tx: Tx, event: OpenEvent, id: RunnerId) -> Race {
     tx.all<Reading>("select chip, checkpoint, at from {event.readings()} where chip = any({codes})")
 
   Race { event: event.setup, roster: roster_from(runners, bibs, chips), readings }
+}
+
+// Like `load_race`, with only what these newcomers could clash with: their bibs and chips, if those
+// are in use, and one reading of their chips since the gun, if there's any.
+pub fn load_clashes(edit tx: Tx, event: OpenEvent, newcomers: Roster) -> Race {
+  (numbers, codes) = (newcomers.wearers.keys(), newcomers.fittings.keys())
+  bibs = tx.all<BibRow>("select * from {event.bibs()} where bib = any({numbers})")
+  chips = tx.all<ChipRow>("select * from {event.chips()} where chip = any({codes})")
+  readings = tx.all<Reading>("""
+    select chip, checkpoint, at from {event.readings()}
+    where chip = any({codes}) and at >= {event.setup.starts_at} limit 1
+    """)
+
+  Race { event: event.setup, roster: roster_from([], bibs, chips), readings }
+}
+
+// Counts merged entries too. It's 0 if there are no entries.
+pub fn last_runner_id(edit tx: Tx, locked: LockedEvent) -> Int {
+  row.required(tx.one<Int>("select coalesce(max(id), 0) from {locked.runners()}"))
+}
+
+pub fn save_entries(edit tx: Tx, locked: LockedEvent, permit: EntryPermit) {
+  (event_id, new) = (locked.event.id, permit.newcomers)
+  _ = tx.insert_all(
+    locked.runners(),
+    new.runners.map((id, runner) => RunnerRow { event_id, id, runner }),
+  )
+  _ = tx.insert_all(
+    locked.bibs(),
+    new.wearers.map((bib, runner_id) => BibRow { event_id, bib, runner_id }),
+  )
+  _ = tx.insert_all(
+    locked.chips(),
+    new.fittings.map((chip, fitting) => ChipRow { event_id, chip, fitting }),
+  )
 }
 
 // Writes the rows that a correction changes.

@@ -44,6 +44,11 @@ pub fn time_run(course: Course, gun: Moment, readings: [Reading]) -> Timing {
 
   claim result.is_flagged() == is_worth_a_look(course, gun, readings)
 
+  // Chip tests and warm-ups alone give nobody a time or a flag.
+  claim if every reading in readings { reading.at < gun } {
+    result.time_ms is none and not result.is_flagged()
+  }
+
   Timing {
     time_ms: net_time(course, gun, readings).map(time => time.ms()),
     problems: find_problems(course, gun, readings),
