@@ -71,7 +71,7 @@ data NewCorrection is Json { change: Change }
 
 fn record(crew: Crew, edit tx: Tx, event_id: Int, new: NewCorrection) -> Created<Correction> {
   locked = access.lock_event(edit tx, event_id)
-  race = saved.load_race(edit tx, locked.event)
+  race = saved.load_locked(edit tx, locked)
   corrected = try_change(race, new.change)
   (status, was_implausible, changed_awards) = match permit.without_referee(race, corrected) {
     :allowed(allowed) => {
@@ -136,7 +136,7 @@ data Acceptance is Json { digest: Text }
 fn accept(referee: Referee, edit tx: Tx, event_id: Int, id: Int, seen: Acceptance) -> Correction {
   locked = access.lock_event(edit tx, event_id)
   proposed = pending_change(edit tx, locked.event, id)
-  race = saved.load_race(edit tx, locked.event)
+  race = saved.load_locked(edit tx, locked)
   corrected = try_change(race, proposed)
   allowed = permit.by_referee(referee, race, corrected, seen.digest) else fail error.conflict(
     "That isn't what this correction would do now. Read its review again.",

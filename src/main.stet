@@ -13,9 +13,40 @@ import ./accounts
 import ./correction_routes
 import ./database
 import ./event_routes
+import ./permit
 import ./reading_routes
 import ./result_routes
 import ./runner_routes
+import ./saved
+
+// A permit is only as good as the race that it was judged on. So in every route, that's what was
+// last loaded under the event's lock.
+claim before permit.without_referee(race, _) inside db.change {
+  last saved.load_locked returned loaded and identical(loaded, race)
+}
+
+claim before permit.by_referee(_, race, _, _) inside db.change {
+  last saved.load_locked returned loaded and identical(loaded, race)
+}
+
+claim before permit.for_entries(race, newcomers) inside db.change {
+  last saved.load_clashes(_, _, asked_about) returned loaded
+    and identical(loaded, race)
+    and identical(asked_about, newcomers)
+}
+
+// It's then saved to the event that was loaded.
+claim before saved.save_roster(_, locked, allowed) inside db.change {
+  last saved.load_locked(_, source) returned loaded
+    and identical(source, locked)
+    and identical(allowed.before, loaded.roster)
+}
+
+claim before saved.save_entries(_, locked, allowed) inside db.change {
+  last saved.load_clashes(_, source, asked_about) returned _
+    and identical(source, locked)
+    and identical(allowed.newcomers, asked_about)
+}
 
 fn add_routes(edit router: http.Router<Text>) {
   accounts.add_routes(edit router)

@@ -50,7 +50,7 @@ fn register(_: Crew, edit tx: Tx, event_id: Int, new: Registration) -> Created<R
   }
 
   newcomers = numbered_after(last_id, new.runners)
-  race = saved.load_clashes(edit tx, locked.event, newcomers)
+  race = saved.load_clashes(edit tx, locked, newcomers)
   allowed = permit.for_entries(race, newcomers) catch clash { fail refuse(clash) }
   saved.save_entries(edit tx, locked, allowed)
   Created(Registered { ids: allowed.newcomers.runners.keys() })

@@ -28,6 +28,9 @@ pub fn load_race(edit tx: Tx, event: OpenEvent) -> Race {
   Race { event: event.setup, roster: roster_from(runners, bibs, chips), readings }
 }
 
+// Loads a race whose links can't change before a correction is saved.
+pub fn load_locked(edit tx: Tx, locked: LockedEvent) -> Race { load_race(edit tx, locked.event) }
+
 // Like `load_race`, with only one runner, their links and the readings of their chips.
 pub fn load_runner(edit tx: Tx, event: OpenEvent, id: RunnerId) -> Race {
   runners = tx.all<RunnerRow>("select * from {event.runners()} where id = {id}")
@@ -41,9 +44,10 @@ pub fn load_runner(edit tx: Tx, event: OpenEvent, id: RunnerId) -> Race {
   Race { event: event.setup, roster: roster_from(runners, bibs, chips), readings }
 }
 
-// Like `load_race`, with only what these newcomers could clash with: their bibs and chips, if those
+// Like `load_locked`, with only what the newcomers could clash with: their bibs and chips, if those
 // are in use, and one reading of their chips since the gun, if there's any.
-pub fn load_clashes(edit tx: Tx, event: OpenEvent, newcomers: Roster) -> Race {
+pub fn load_clashes(edit tx: Tx, locked: LockedEvent, newcomers: Roster) -> Race {
+  event = locked.event
   (numbers, codes) = (newcomers.wearers.keys(), newcomers.fittings.keys())
   bibs = tx.all<BibRow>("select * from {event.bibs()} where bib = any({numbers})")
   chips = tx.all<ChipRow>("select * from {event.chips()} where chip = any({codes})")
