@@ -92,4 +92,6 @@ Punctuation and accents tell teams apart, as in `Road-Runners` and `Róad Runner
 
 **Only tested:** working out times, places and awards, including which names are one team; what the digest covers; loading and saving the links; the routes and roles; and that a correction is applied once despite retries, crashes and people acting at once. The server is also compared with a plain model, on generated readings and corrections.
 
-**Size.** Results aren't stored, so a correction or a request for results reads the whole event. On four cores that takes about 0.6 s with 50,000 runners and 500,000 readings (test/marathon.py). At an event's quotas of 100,000 entries and 3,000,000 readings it takes 3 to 5 s, and the server used 2.4 GB (slow/largest.sh). An event's corrections take turns.
+**Size.** Results aren't stored, so a correction or a request for results reads the whole event. On four cores that takes 0.6 to 1 s with 50,000 runners and 500,000 readings (test/marathon.py). At an event's quotas of 100,000 entries and 3,000,000 readings it has taken from 3 to 11 s, depending on the machine, and the server used 2.4 GB (slow/largest.sh).
+
+**Waiting.** An event's corrections, decisions and registrations take turns, so the last of several waits for all the others. One that's still waiting after 2 minutes gets 503, has changed nothing, and can be sent again. Readings need no turn, but each request that waits for one holds one of the server's 16 database connections (`SQL_POOL`). Two requests for results or awards run at once, and another that has waited 20 s gets 503.

@@ -27,7 +27,9 @@ pub fn add_routes(edit router: http.Router<Text>) {
     group.change("POST /events/:event_id/corrections/:id/accept", accept)
   })
 
-  router.change("POST /events/:event_id/corrections/:id/reject", reject)
+  router.with(http.Options { time_limit: access.turn_time_limit }, group => {
+    group.change("POST /events/:event_id/corrections/:id/reject", reject)
+  })
 }
 
 // `applied` is without a referee, and `accepted` is by one.

@@ -486,6 +486,62 @@ test "an acceptance is saved whole or not at all, whatever fails" {
   })
 }
 
+// ## Taking turns
+
+// Keeps event 1 locked for this long, as a queue of large corrections would.
+fn hold_event(time: Duration) {
+  var connection = test_db.of_scene()
+  connection.idle_transaction_timeout = none
+  with Db = connection {
+    db.bulk_transaction(tx => {
+      _ = tx.one<Int>("select id from event where id = 1 for no key update")
+      _ = Timer.sleep(time)
+    })
+  }
+}
+
+// Starts `count` calls a second into `hold_event`, and returns their statuses.
+fn statuses_behind_lock(
+  time: Duration,
+  count: Int,
+  call: concurrent fn(Int) -> Reply,
+) -> List<Int> {
+  tasks.map_index(count + 1, i => {
+    if i == count {
+      hold_event(time)
+      return 0
+    }
+
+    wait(1s)
+    call(i).status()
+  })[..count]
+}
+
+test "changes to links wait out a long queue, and readings don't wait at all" {
+  with_server(() => {
+    (crew, referee) = finish_swapped()
+    shown = review_of(referee, 1)
+    to_reject = correct(crew, "again", swap_spouses).int_at("id")
+    (desk, judge) = (crew.with_timeout(5m), referee.with_timeout(5m))
+    expect statuses_behind_lock(110s, 5, i => match i {
+      0 => correct(desk, "spare", `{"type":"assign_chip","chip":"spare","bib":101}`)
+      1 => register(desk, [entry("Di", "female", 103, "c3")])
+      2 => accept(judge, 1, shown)
+      3 => reject(judge, to_reject)
+      else => send(crew.with_timeout(1s), [seen("stray", "10k", 1h)])
+    }) == [201, 201, 200, 200, 200]
+  })
+}
+
+test "a correction whose turn doesn't come is refused, and can be sent again" {
+  with_server(() => {
+    crew = open_marathon().with_timeout(5m)
+    expect statuses_behind_lock(130s, 1, _ => correct(crew, "k", swap_spouses)) == [503]
+    expect bibs_of(crew, 1) == "[101]"
+    expect correct(crew, "k", swap_spouses).int_at("id") == 1 and bibs_of(crew, 1) == "[102]"
+  })
+}
+
 // ## Teams
 
 const five_km: Str = `

@@ -14,7 +14,10 @@ import ./roster { Bib, Chip, Fitting, Gender, Roster, Runner, RunnerId }
 import ./saved
 
 pub fn add_routes(edit router: http.Router<Text>) {
-  router.change("POST /events/:event_id/runners", register)
+  router.with(http.Options { time_limit: access.turn_time_limit }, group => {
+    group.change("POST /events/:event_id/runners", register)
+  })
+
   router.query("GET /events/:event_id/runners", list_runners)
 }
 
