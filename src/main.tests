@@ -318,6 +318,29 @@ test "an implausible correction waits, and changes nothing" {
   })
 }
 
+test "a chip that's assigned for a period counts from its first moment, and not at its last" {
+  with_server(() => {
+    crew = open_marathon()
+    _ = send(crew, [1h - 1us, 1h, 2h - 1us, 2h].map(elapsed => seen("stray", "10k", elapsed)))
+    (since, until) = (`,"since":"2027-03-01T09:00:00Z"`, `,"until":"2027-03-01T11:00:00+01:00"`)
+    assign = `{"type":"assign_chip","chip":"stray","bib":101`
+    for index, (period, first, last) in [
+      (since + until, 1h, 2h - 1us),
+      (since + "", 1h, 2h),
+      (until + "", 1h - 1us, 2h - 1us),
+      ("", 1h - 1us, 2h),
+    ] {
+      expect correct(crew, "{index}", assign + period + "}").text_at("status") == "applied"
+      ann = crew.get("/events/1/runners/1")
+      expect ann.json_at("splits.0.first") == json.encode(after_gun(first))
+      expect ann.json_at("splits.0.last") == json.encode(after_gun(last))
+    }
+
+    never_on = assign + since + since.replace("since", "until") + "}"
+    expect correct(crew, "empty", never_on).text_at("code") == "bad_period"
+  })
+}
+
 test "a swap that's sent again isn't undone, whatever fails" {
   set_time_limit(5m)
   with_server(() => {
@@ -469,6 +492,21 @@ test "an implausible correction applies once it's accepted, and the runner stays
     expect accept(referee, 3, shown).text_at("code") == "unknown_runner"
     expect reject(referee, 3).status() == 200
     expect crew.get("/events/1/corrections?status=pending").int_at("items.size") == 1
+  })
+}
+
+test "a period that waits for a referee is kept, and leaves out a walk back over the start" {
+  with_server(() => {
+    (crew, referee) = (open_marathon(), hire("ref", :referee))
+    _ = send(crew, marathon_run("c1", 3h) + [seen("c1", "start", 4h)])
+    expect crew.get("/events/1/awards").json_at("awards.0.is_flagged") == "true"
+    until_finished = `{"type":"assign_chip","chip":"c1","bib":101,"until":"2027-03-01T11:30:00Z"}`
+    expect correct(crew, "k", until_finished).text_at("status") == "pending"
+    expect accept(referee, 1, review_of(referee, 1)).status() == 200
+    award = crew.get("/events/1/awards")
+    expect award.json_at("awards.0.is_flagged") == "false"
+      and award.int_at("awards.0.time_ms") == (3h).ms()
+    expect crew.get("/events/1/readings").int_at("items.size") == 5
   })
 }
 
@@ -658,8 +696,12 @@ fn as_json(fix: model.Fix) -> Text {
       .put("broken", "c{broken}")
       .put("spare", "c{spare}")
       .put("at", after_gun(1h * hour))
-    :assign_chip(chip, bib) =>
-      of_type.put("type", "assign_chip").put("chip", "c{chip}").put("bib", 100 + bib)
+    :assign_chip(chip, bib, since, until) => of_type
+      .put("type", "assign_chip")
+      .put("chip", "c{chip}")
+      .put("bib", 100 + bib)
+      .put("since", since.map(hour => after_gun(1h * hour)))
+      .put("until", until.map(hour => after_gun(1h * hour)))
     :remove_chip(chip) => of_type.put("type", "remove_chip").put("chip", "c{chip}")
     :change_course(id, is_half) => of_type
       .put("type", "change_course")
@@ -802,7 +844,7 @@ fn set_up_staff(name: Str) -> Customer {
   for fix in [
     model.Fix.swap_chips(1, 2),
     :replace_chip(3, 5, 1),
-    :assign_chip(6, 3),
+    :assign_chip(6, 3, 1, 2),
     :remove_chip(6),
     :change_course(3, true),
     :merge_entries(2, 3),

@@ -9,7 +9,7 @@ pub type Fix =
   | swap_bibs(Id, Id)
   | swap_chips(ChipId, ChipId)
   | replace_chip(ChipId, ChipId, Hour)
-  | assign_chip(ChipId, Id)
+  | assign_chip(ChipId, Id, Hour?, Hour?)  // With its `since` and `until`.
   | remove_chip(ChipId)
   | change_course(Id, Bool)
   | merge_entries(Id, Id)
@@ -57,8 +57,11 @@ pub fn Model.fixed(self, fix: Fix) -> Model? {
       next.worn[at].until = hour * 60
       next.worn.push(Worn { ..@worn[at], chip: spare, since: hour * 60 })
     }
-    :assign_chip(chip, bib) =>
-      next.worn = @worn.filter(each => each.chip != chip) + [Worn { chip, bib }]
+    :assign_chip(chip, bib, from, to) => {
+      (since, until) = (from.map(hour => hour * 60) else -999, to.map(hour => hour * 60) else 999)
+      if until <= since { return none }
+      next.worn = @worn.filter(each => each.chip != chip) + [Worn { chip, bib, since, until }]
+    }
     :remove_chip(chip) => _ = next.worn.remove(try @worn.find_where(each => each.chip == chip))
     :change_course(id, is_half) => {
       if not @entered.has(id) { return none }
