@@ -1,4 +1,5 @@
-import ./roster { Reading, Runner }
+import ./event { Age }
+import ./roster { Gender, Reading, Runner }
 import ./samples { entrant, marathon_run, roster_of, sample_event }
 
 // The sample event awards two places, and scores two runners for a team.
@@ -47,6 +48,39 @@ test "a team scores its fastest on one course, however they spell it, and needs 
 
   expect awards.filter(award => award.contains("teams"))
     == ["marathon teams 1 Harriers [3, 2]", "marathon teams 2 Striders [4, 5]"]
+}
+
+// ## Age groups
+
+type AgeNearAnEdge = Age where 28 <= it <= 41
+
+data Finisher { gender: Gender, age: AgeNearAnEdge, is_in_half: Bool, hours: Hours }
+
+fn Finisher.course(self) -> Text {
+  if @is_in_half { "half" } else { "marathon" }
+}
+
+fn Finisher.category(self) -> Text {
+  "{@gender.name} " + if @age < 30 { "under 30" } else if @age < 40 { "30-39" } else { "40+" }
+}
+
+test "each age group's fastest are awarded, in order of course, category, place and id" (
+  field: List<Finisher>,
+) {
+  var due = List<(Text, Text, Int, Int)>()
+  for index, one in field {
+    rivals =
+      field.filter(other => other.course() == one.course() and other.category() == one.category())
+    place = 1 + rivals.count(rival => rival.hours < one.hours)
+    if place <= 2 { due.push((one.course(), one.category(), place, index + 1)) }
+  }
+
+  given = awards_after(field.map(one => {
+    (Runner { ..entrant("Runner", one.gender, one.age), course: one.course() }, 1h * one.hours)
+  }))
+
+  expect given.map(award => "{award.course} {award.category} {award.place} {award.runner_ids}")
+    == due.sorted().map(((course, category, place, id)) => "{course} {category} {place} [{id}]")
 }
 
 // ## However a team's name is typed

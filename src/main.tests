@@ -70,11 +70,18 @@ test "an event that makes no sense is refused" {
 
 // ## Runners
 
-fn entry(name: Str, gender: Str, bib: Int, chip: Str, course: Str = "marathon") -> Text {
+fn entry(
+  name: Str,
+  gender: Str,
+  bib: Int,
+  chip: Str,
+  course: Str = "marathon",
+  age: Int = 35,
+) -> Text {
   json.object()
     .put("name", name)
     .put("gender", gender)
-    .put("age", 35)
+    .put("age", age)
     .put("course", course)
     .put("bib", bib)
     .put("chips", [chip])
@@ -764,18 +771,18 @@ fn expect_same(client: TestClient, plain: Model) {
     == plain.awards()
 }
 
-test "the server agrees with a plain model" (steps: Steps) {
+test "the server agrees with a plain model" (ages: [model.Age; 4], steps: Steps) {
   set_time_limit(5m)
   with_server(() => {
     referee = hire("ref", :referee)
     _ = admin().post("/events", city_marathon)
     for index, (gender, _, spelling) in model.people {
-      runner = with_team(entry("Runner", gender, 101 + index, "c{index + 1}"), spelling)
-      expect register(referee, [runner]).status() == 201
+      runner = entry("Runner", gender, 101 + index, "c{index + 1}", age: ages[index].years)
+      expect register(referee, [with_team(runner, spelling)]).status() == 201
     }
 
     checkpoints = ["start", "10k", "30k", "finish"]
-    var plain = Model {}
+    var plain = Model { ages }
     for index, step in steps {
       match step {
         :sighting(chip, at, minute) => take_reads(referee, edit plain, [

@@ -16,7 +16,7 @@ pub type Fix =
 
 pub type Hour = Int where 0 <= it <= 4
 
-// Each runner's gender, their team, and how they type its name. All of them are 35.
+// Each runner's gender, their team, and how they type its name.
 pub const people: [(Str, Str, Str)] = [
   ("female", "Red", "Red Star"),
   ("female", "Red", "REDSTAR"),
@@ -24,10 +24,19 @@ pub const people: [(Str, Str, Str)] = [
   ("male", "Red", " red\u{a0}\tstar"),
 ]
 
+// The ages on either side of each edge between the sample's groups.
+pub table Age | years: Int | group: Str {
+  twenty_nine | 29         | "under 30"
+  thirty      | 30         | "30-39"
+  thirty_nine | 39         | "30-39"
+  forty       | 40         | "40+"
+}
+
 pub data Worn { chip: Int, bib: Int, since: Int = -999, until: Int = 999 }
 pub data Read { chip: Int, checkpoint: Text, minute: Int }
 
 pub data Model {
+  ages: [Age; 4],
   entered: List<Int> = [1, 2, 3, 4],
   in_half: List<Int> = [],
   wearers: List<Int> = [1, 2, 3, 4],  // By bib.
@@ -124,14 +133,16 @@ fn Model.time(self, id: Int) -> Int? {
   (finish - (starts.map(each => each.minute).max() else 0)) * 60_000
 }
 
+fn Model.category(self, id: Int) -> Text { "{people[id - 1].0} {@ages[id - 1].group}" }
+
 // Returns 0 for someone who hasn't finished.
-fn Model.place(self, id: Int, is_by_gender: Bool) -> Int {
+fn Model.place(self, id: Int, is_by_category: Bool) -> Int {
   time = @time(id) else return 0
   1 + @entered.count(other => {
     @course(other) == @course(id)
       and @time(other) is some(theirs)
       and theirs < time
-      and (not is_by_gender or people[other - 1].0 == people[id - 1].0)
+      and (not is_by_category or @category(other) == @category(id))
   })
 }
 
@@ -143,7 +154,7 @@ pub fn Model.results(self) -> List<Text> {
 
 pub fn Model.awards(self) -> List<Text> {
   var awards = @entered.filter(id => 1 <= @place(id, true) <= 2).map(id => {
-    "{@course(id)} {people[id - 1].0} 30-39 {@place(id, true)} [{id}] {@time(id) else -1} {@is_flagged(id)}"
+    "{@course(id)} {@category(id)} {@place(id, true)} [{id}] {@time(id) else -1} {@is_flagged(id)}"
   })
 
   // Only Red has enough runners for a team.
