@@ -762,45 +762,94 @@ fn expect_same(client: TestClient, plain: Model) {
       .sorted()
     == plain.results()
 
-  given = json.decode<List<Award>>(client.get("/events/1/awards").json_at("awards"))
-  expect given
-      .map(award => {
-        "{award.course} {award.category} {award.place} {award.runner_ids} {award.time_ms} {award.is_flagged}"
-      })
-      .sorted()
-    == plain.awards()
+  expect awards_at(client.get("/events/1/awards"), "awards") == plain.awards()
+}
+
+fn awards_at(reply: Reply, path: Str) -> List<Text> {
+  json.decode<List<Award>>(reply.json_at(path))
+    .map(award => {
+      "{award.course} {award.category} {award.place} {award.runner_ids} {award.time_ms} {award.is_flagged}"
+    })
+    .sorted()
+}
+
+// Sets up event 1 with the model's runners, and returns a referee.
+fn open_like(plain: Model) -> TestClient {
+  referee = hire("ref", :referee)
+  _ = admin().post("/events", city_marathon)
+  for index, (gender, _, spelling) in model.people {
+    runner = entry("Runner", gender, 101 + index, "c{index + 1}", age: plain.ages[index].years)
+    expect register(referee, [with_team(runner, spelling)]).status() == 201
+  }
+
+  referee
+}
+
+fn take_step(referee: TestClient, edit plain: Model, key: Str, step: Step) {
+  checkpoints = ["start", "10k", "30k", "finish"]
+  match step {
+    :sighting(chip, at, minute) =>
+      take_reads(referee, edit plain, [model.Read { chip, checkpoint: checkpoints[at], minute }])
+    :whole_run(chip, hours) => take_reads(referee, edit plain, [0, 1, 2, 3].map(at => {
+      model.Read { chip, checkpoint: checkpoints[at], minute: (hours + 1) * [0, 15, 42, 60][at] }
+    }))
+    :accepted(fix) => take_fix(referee, edit plain, key, fix, accepts: true)
+    :rejected(fix) => take_fix(referee, edit plain, key, fix, accepts: false)
+  }
 }
 
 test "the server agrees with a plain model" (ages: [model.Age; 4], steps: Steps) {
   set_time_limit(5m)
   with_server(() => {
-    referee = hire("ref", :referee)
-    _ = admin().post("/events", city_marathon)
-    for index, (gender, _, spelling) in model.people {
-      runner = entry("Runner", gender, 101 + index, "c{index + 1}", age: ages[index].years)
-      expect register(referee, [with_team(runner, spelling)]).status() == 201
-    }
-
-    checkpoints = ["start", "10k", "30k", "finish"]
     var plain = Model { ages }
+    referee = open_like(plain)
     for index, step in steps {
-      match step {
-        :sighting(chip, at, minute) => take_reads(referee, edit plain, [
-          model.Read { chip, checkpoint: checkpoints[at], minute },
-        ])
-        :whole_run(chip, hours) => take_reads(referee, edit plain, [0, 1, 2, 3].map(at => {
-          model.Read {
-            chip,
-            checkpoint: checkpoints[at],
-            minute: (hours + 1) * [0, 15, 42, 60][at],
-          }
-        }))
-        :accepted(fix) => take_fix(referee, edit plain, "{index}", fix, accepts: true)
-        :rejected(fix) => take_fix(referee, edit plain, "{index}", fix, accepts: false)
-      }
-
+      take_step(referee, edit plain, "{index}", step)
       expect_same(referee, plain)
     }
+  })
+}
+
+type FewSteps = List<Step> where it.size <= 3
+
+// The awards that would be withdrawn, and those that would be granted.
+fn awards_at_stake(now: Model, next: Model) -> (List<Text>, List<Text>) {
+  (held, due) = (now.awards(), next.awards())
+  (held.filter(award => not due.has(award)), due.filter(award => not held.has(award)))
+}
+
+test "whatever happens after a review, accepting it moves just the awards that it showed, or none" (
+  ages: [model.Age; 4],
+  hours: [model.Hour; 4],
+  fix: model.Fix,
+  meanwhile: FewSteps,
+) {
+  set_time_limit(5m)
+  with_server(() => {
+    var plain = Model { ages }
+    referee = open_like(plain)
+    for index, time in hours {
+      take_step(referee, edit plain, "", :whole_run(index + 1, time))
+    }
+
+    at_review = plain.fixed(fix) else return
+    if correct(referee, "first", as_json(fix)).text_at("status") != "pending" { return }
+    shown = review_of(referee, 1)
+    stakes =
+      (awards_at(shown, "review.awards_withdrawn"), awards_at(shown, "review.awards_granted"))
+    expect stakes == awards_at_stake(plain, at_review)
+
+    for index, step in meanwhile { take_step(referee, edit plain, "{index}", step) }
+    status = accept(referee, 1, shown).status()
+    if plain.fixed(fix) is some(next) and awards_at_stake(plain, next) == stakes {
+      // The model leaves open whether an implausible run has the same problems as it had.
+      if at_review.is_all_plausible() and next.is_all_plausible() { expect status == 200 }
+      if status == 200 { plain = next } else { expect status == 409 }
+    } else {
+      expect status == 409
+    }
+
+    expect_same(referee, plain)
   })
 }
 

@@ -118,6 +118,8 @@ pub fn Model.is_plausible(self, id: Int) -> Bool {
   points.all(a => points.all(b => a.0 >= b.0 or (b.1 - a.1) * 60_000 >= (b.0 - a.0) * 150))
 }
 
+pub fn Model.is_all_plausible(self) -> Bool { @entered.all(id => @is_plausible(id)) }
+
 fn Model.is_flagged(self, id: Int) -> Bool {
   (stops, places) = (@stops(id), @reads_of(id).map(each => each.checkpoint))
   furthest = places.filter_map(place => stops.get(place)).max() else 0
