@@ -48,4 +48,5 @@
 - A merge keeps the details and course of the entry that's kept, and gives it the other's bibs. To undo one, register the runner again and assign their chips.
 - A problem that a runner already has, with the same stretch and times, doesn't hold up a correction.
 - A pending correction applies to the links as they are when it's accepted. If it no longer can, it stays pending until it's rejected.
+- An account's `Idempotency-Key` stays with its correction for good. A repeat gets the first reply for a day, and after that the correction as it now stands. The same change under another key, or from another account, is a new correction.
 - A referee may accept a correction that they recorded.

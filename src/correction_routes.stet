@@ -1,6 +1,8 @@
 // The crew records corrections. Each is applied at once, or waits for a referee.
+import codec
 import error
 import json { Json }
+import sha256
 import sql { Row }
 import server/db { Page, Tx }
 import server/http { Created }
@@ -70,9 +72,31 @@ fn try_change(race: Race, proposed: Change) -> Roster {
 }
 
 data NewCorrection is Json { change: Change }
+data Sent is http.Header { idempotency_key: Text }
 
-fn record(crew: Crew, edit tx: Tx, event_id: Int, new: NewCorrection) -> Created<Correction> {
+fn record(
+  crew: Crew,
+  edit tx: Tx,
+  event_id: Int,
+  sent: Sent,
+  new: NewCorrection,
+) -> Created<Correction> {
   locked = access.lock_event(edit tx, event_id)
+  account_id = access.account_id(crew.caller)
+
+  // The library forgets a key after a day, so a correction keeps its own. It's hashed, since it may
+  // be too long for an index.
+  key_hash = codec.hex(sha256.sha256(sent.idempotency_key))
+  earlier = tx.one<Correction>("""
+    select * from {locked.corrections()}
+    where recorded_by = {account_id} and key_hash = {key_hash}
+    """)
+
+  if earlier is some(first) {
+    if first.change.value == new.change { return Created(first) }
+    fail error.conflict("That key was used for another correction.", code: "key_reused")
+  }
+
   race = saved.load_locked(edit tx, locked)
   corrected = try_change(race, new.change)
   (status, was_implausible, changed_awards) = match permit.without_referee(race, corrected) {
@@ -85,9 +109,9 @@ fn record(crew: Crew, edit tx: Tx, event_id: Int, new: NewCorrection) -> Created
 
   Created(row.required(tx.execute_one<Correction>("""
     insert into {locked.corrections()}
-      (event_id, change, status, was_implausible, changed_awards, recorded_by)
+      (event_id, change, status, was_implausible, changed_awards, recorded_by, key_hash)
     values ({event_id}, {json.AsText(new.change)}, {status}, {was_implausible}, {changed_awards},
-      {access.account_id(crew.caller)})
+      {account_id}, {key_hash})
     returning *
     """)))
 }

@@ -96,5 +96,13 @@ pub Migrations is db.Schema {
       "correction",
       "exists (select 1 from account where account.id = new.decided_by and role = 'referee')",
     ),
+    db.step("add_correction_key", "alter table correction add key_hash text"),
+    db.step(
+      "index_correction_by_key",
+      """
+        create unique index concurrently if not exists correction_by_key
+        on correction (event_id, recorded_by, key_hash)
+        """,
+    ),
   ]
 }

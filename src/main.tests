@@ -364,6 +364,37 @@ test "a swap that's sent again isn't undone, whatever fails" {
   })
 }
 
+test "a swap that's sent again isn't undone, however much later" {
+  later = each(1h, 25h, 24h * 400)
+  with_server(() => {
+    crew = open_marathon()
+    first = correct(crew, "k", swap_spouses).body
+    wait(later)
+    expect correct(crew, "k", `{"type":"remove_chip","chip":"c1"}`).text_at("code") == "key_reused"
+    expect tasks
+      .map_index(3, _ => correct(crew, "k", swap_spouses))
+      .all(reply => reply.body == first)
+    expect bibs_of(crew, 1) == "[102]"
+
+    // A key is its account's own.
+    expect correct(hire("dee", :crew), "k", swap_spouses).int_at("id") == 2
+    with Db = test_db.of_scene() {
+      expect db.execute("""
+        insert into correction
+          (event_id, change, status, was_implausible, changed_awards, recorded_by, key_hash)
+        select event_id, change, status, false, false, recorded_by, key_hash from correction
+        """) fails error.Error { .. }
+    }
+  })
+}
+
+test "a key may be longer than a row of an index" {
+  with_server(() => {
+    key = List.filled_by(2000, n => "{n * n}").join("")
+    expect correct(open_marathon(), key, swap_spouses).status() == 201
+  })
+}
+
 test "corrections that are made at once, while readings arrive, take turns" {
   with_server(() => {
     crew = open_marathon()
