@@ -9,10 +9,28 @@ import ./timing { Timing }
 pub data Race { event: Event, roster: Roster, readings: List<Reading> }
 
 pub fn Race.standings(self) -> List<Standing> {
+  claim is_permutation(result.map(line => line.runner_id), @roster.runners.keys())
+  claim every line in result { is_placed(line, result) }
+  claim is_fastest_first(result)
+
+  // A line's time and flag come from that runner's own readings, on their own course.
+  claim every line in result {
+    own = @readings.filter(reading => @roster.owner(reading) == line.runner_id)
+    @roster.runners.get(line.runner_id) is some(runner)
+      and describes(
+        line,
+        @event,
+        runner,
+        timing.time_run(course_of(@event, runner), @event.starts_at, own),
+      )
+  }
+
   standings(@event, @roster, time_everyone(@event, @roster, @readings))
 }
 
 pub fn course_of(event: Event, runner: Runner) -> read Course {
+  claim result.name == runner.course and event.courses.has(result)
+
   event.course(runner.course) else panic("a runner is only ever put on one of the event's courses")
 }
 

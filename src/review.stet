@@ -60,6 +60,18 @@ fn awards_under(race: Race, roster: Roster, timings: Map<RunnerId, Timing>) -> L
   awards.awards_for(race.event, results.standings(race.event, roster, timings))
 }
 
+// The awards that a review compares are those that the race would then be given.
+pub proof fn reviews_go_by_the_real_awards(race: Race, roster: Roster) {
+  spec corrected = Race { ..race, roster }
+  claim if corrected.standings() returns lines {
+    if awards.awards_for(race.event, lines) returns given {
+      if awards_under(race, roster, timings_under(race, roster)) returns compared {
+        compared == given
+      }
+    }
+  }
+}
+
 // Compares the race as it is with the race under the corrected roster.
 pub fn review(race: Race, corrected: Roster) -> Review {
   // The referee is shown exactly the problems that a runner would have, and doesn't have now.
