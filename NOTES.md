@@ -2,6 +2,7 @@
 
 ## Open questions about the spec
 
+- **Should readings wait while a correction is worked out?** They don't, so a correction is judged on the readings that were stored when its turn began, and those that arrive in the second or so before it's saved (up to 11 s at the quotas) count as later. The results end up as if the correction had come first. But this falls short of rules 3 and 4 for someone who looks in between: if Ann's chip finishes in that time, they can see her win, and then see a swap with no referee give the award to Bo. Locking the event's `tally` row in `saved.load_locked` should close that, but every batch of readings would then queue behind corrections, which the design avoids.
 - **Should a team's name follow Turkish capitals?** Case goes by Unicode's default folding, which pairs `I` with `i`. So `Işık` and `IŞIK` are two teams, as are `İzmir` and `izmir`. Joining them would also join names that differ by a dot, such as `Kır` and `Kir`, and accents are meant to tell teams apart.
 
 ## Rules that must always hold

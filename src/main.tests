@@ -2,6 +2,7 @@
 import error
 import json
 import keys { FakeKeys }
+import sql
 import tasks
 import time
 import server/access_test { Customer }
@@ -564,19 +565,19 @@ test "an acceptance is saved whole or not at all, whatever fails" {
 
 // ## Taking turns
 
-// Keeps event 1 locked for this long, as a queue of large corrections would.
-fn hold_event(time: Duration) {
+fn hold_lock(row: sql.Statement<Int>, time: Duration) {
   var connection = test_db.of_scene()
   connection.idle_transaction_timeout = none
   with Db = connection {
     db.bulk_transaction(tx => {
-      _ = tx.one<Int>("select id from event where id = 1 for no key update")
+      _ = tx.one<Int>(row)
       _ = Timer.sleep(time)
     })
   }
 }
 
-// Starts `count` calls a second into `hold_event`, and returns their statuses.
+// Keeps event 1 locked for this long, as a queue of large corrections would. It starts `count`
+// calls a second into that, and returns their statuses.
 fn statuses_behind_lock(
   time: Duration,
   count: Int,
@@ -584,7 +585,7 @@ fn statuses_behind_lock(
 ) -> List<Int> {
   tasks.map_index(count + 1, i => {
     if i == count {
-      hold_event(time)
+      hold_lock("select id from event where id = 1 for no key update", time)
       return 0
     }
 
@@ -615,6 +616,24 @@ test "a correction whose turn doesn't come is refused, and can be sent again" {
     expect statuses_behind_lock(130s, 1, _ => correct(crew, "k", swap_spouses)) == [503]
     expect bibs_of(crew, 1) == "[101]"
     expect correct(crew, "k", swap_spouses).int_at("id") == 1 and bibs_of(crew, 1) == "[102]"
+  })
+}
+
+// This is the first open question in NOTES.md. A locked bib stops the swap just before it's saved.
+test "readings that arrive while a correction is worked out count as later than it" {
+  with_server(() => {
+    crew = open_marathon()
+    _ = tasks.map_index(3, i => {
+      wait(1s * i)
+      match i {
+        0 => hold_lock("select bib from bib where bib = 101 for no key update", 3s)
+        1 => expect correct(crew, "k", swap_spouses).text_at("status") == "applied"
+        else => expect send(crew.with_timeout(500ms), marathon_run("c1", 3h)).int_at("added") == 4
+      }
+    })
+
+    awards = crew.get("/events/1/awards")
+    expect awards.int_at("awards.size") == 1 and awards.text_at("awards.0.winner") == "Bo"
   })
 }
 
