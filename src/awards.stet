@@ -28,7 +28,14 @@ pub fn awards_for(event: Event, standings: [Standing]) -> List<Award> {
   )
 
   var awards = standings.filter_map(line => age_group_award(event, line))
-  for course in event.courses {
+  spec by_age = awards
+  for done, course in event.courses {
+    // The proof is found without this, but only by a long search.
+    invariant awards
+      == by_age + event.courses[..done].flat_map(
+        each => team_awards(event, each.name, team_scores(event, each.name, standings).values())
+      )
+
     awards += team_awards(event, course.name, team_scores(event, course.name, standings).values())
   }
 
