@@ -81,16 +81,20 @@ Punctuation and accents tell teams apart, as in `Road-Runners` and `Róad Runner
 
 ## How sure it is
 
-**Proved,** of the functions that work on a roster and its readings:
-- No reading counts for two runners. Each runner is timed from exactly the readings that the links give them.
-- Swapping the same two bibs twice, in either order, restores every time, place and flag.
-- A run has no problems exactly when each of its readings can be reached from the gun, and from every reading earlier on the course, at a possible pace.
-- A correction that's allowed without a referee makes no plausible run implausible, and changes no award. A review lists exactly the new problems and the awards that would differ, and an acceptance is allowed only with that review's digest.
-- A reading that counted for someone still does after a swap of bibs, a change of course or a merge. Replacing a chip moves no reading from before the exchange.
+**Proved,** of the functions that work on a roster and its readings, whenever they return:
+- **Links.** No reading counts for two runners. Each runner is timed from exactly the readings that the links give them. Following one reading from its chip and period to a runner (`Roster.owner`) is only tested.
+- **Changes.** Each of the seven kinds is refused just when it makes no sense, and otherwise makes exactly the links that it's meant to. A runner keeps their entry and their readings unless the change names them, their bib or their chip. A reading that counted for someone still does after a swap of bibs, a change of course or a merge, and replacing a chip moves no reading from before the exchange. Swapping the same two bibs twice, in either order, restores every time, place and flag. The reason that a refusal gives is only tested.
+- **Times.** A time runs from the last start reading before the finish, or else the gun, to the first finish reading. A run has no problems exactly when each of its readings can be reached from the gun, and from every reading earlier on the course, at a possible pace. It's flagged exactly when it has a problem, skips a checkpoint or leaves its course. Which problems and checkpoints are then listed is only tested.
+- **Places.** Every runner has one line in the results. A finisher's place is one more than the number who were faster on their course, and likewise within their gender and age group. Two ages share a group exactly when no group begins between them. A group's name, and the order of courses and of awards, are only tested.
+- **Awards.** Each runner or team whose place earns an award gets it once, and nobody else gets one. A team is scored from its fastest finishers on a course, if it has enough. Which names are one team is only tested.
+- **Reviews.** A correction that's allowed without a referee makes no plausible run implausible, and changes no award. A review lists exactly the new problems and the awards that would differ, and an acceptance is allowed just with that review's digest. Two reviews have the same digest just if they show the same problems and awards, barring a collision of SHA-256. The times that a review shows, and that a harmless correction doesn't wait, are only tested.
+- **Registration.** A permit to register is given just when the bibs and chips are free, and the chips haven't been read since the gun. Such runners start with no time and no flag, and change nobody else's. That they change no award, and the queries that find those bibs, chips and readings, are only tested.
 
-**Checked by the database on every write:** a reading can't be updated or deleted, and a pending correction can be decided only once, by a referee's account.
+**Proved of every route:** links are saved only with a permit, which was judged on what the route had loaded from that event under its lock. The compiler keeps other modules from writing them. A reading that arrives between the load and the save isn't in that judgment (see the first question in NOTES.md).
 
-**Only tested:** working out times, places and awards, including which names are one team; what the digest covers; loading and saving the links; the routes and roles; and that a correction is applied once despite retries, crashes and people acting at once. The server is also compared with a plain model, on generated readings and corrections.
+**Checked by the database on every write:** a reading can't be updated or deleted, a chip is on one bib and a bib on one runner, an account's key records one correction in an event, and a pending correction can be decided only once, by a referee's account.
+
+**Only tested,** besides the above: what the SQL loads and saves; that a route applies the change that was sent, and replies with what was worked out; the roles; and that a correction is applied once despite retries, crashes and people acting at once. The server is also compared with a plain model, on generated ages, readings and corrections, and on acceptances that come after the race has moved on.
 
 **Size.** Results aren't stored, so a correction or a request for results reads the whole event. On four cores that takes 0.6 to 1 s with 50,000 runners and 500,000 readings (test/marathon.py). At an event's quotas of 100,000 entries and 3,000,000 readings it has taken from 3 to 11 s, depending on the machine, and the server used 2.4 GB (slow/largest.sh).
 
