@@ -549,6 +549,27 @@ test "a period that waits for a referee is kept, and leaves out a walk back over
   })
 }
 
+test "a walk back over the start doesn't hide another reading that's out of order" {
+  with_server(() => {
+    (crew, referee) = (open_marathon(), hire("ref", :referee))
+    _ = register(crew, [entry("Di", "female", 103, "c3"), entry("Flo", "female", 104, "c4")])
+    _ = send(crew, marathon_run("c3", 150m) + marathon_run("c4", 160m))
+    _ = send(crew, marathon_run("c1", 5h) + [seen("c1", "start", 6h), seen("stray", "start", 100m)])
+
+    // Ann passed 10k after 71 minutes, so she can't have started after 100. She wins nothing.
+    held = correct(crew, "k", `{"type":"assign_chip","chip":"stray","bib":101}`)
+    expect held.text_at("status") == "pending" and held.json_at("was_implausible") == "true"
+    expect crew.get("/events/1/runners/1").int_at("timing.time_ms") == (5h).ms()
+
+    shown = review_of(referee, 1)
+    expect shown.int_at("review.new_problems.size") == 1
+    expect shown.text_at("review.new_problems.0.problem.kind") == "out_of_order"
+    expect shown.json_at("review.new_problems.0.problem.left_at") == json.encode(after_gun(100m))
+    expect accept(referee, 1, shown).status() == 200
+    expect crew.get("/events/1/runners/1").int_at("timing.time_ms") == (200m).ms()
+  })
+}
+
 test "an acceptance is saved whole or not at all, whatever fails" {
   set_time_limit(5m)
   with_server(() => {
