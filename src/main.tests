@@ -803,12 +803,19 @@ fn take_fix(referee: TestClient, edit plain: Model, key: Str, fix: model.Fix, ac
   expect reply.status() == if plain.fixed(fix) is none { 409 } else { 201 }
   next = plain.fixed(fix) else return
 
-  // The model leaves open whether a run that was already implausible has a new problem.
-  is_held = reply.text_at("status") == "pending"
+  // The model leaves open whether an implausible run that changes, but gets no new suspect read,
+  // has a new problem.
+  has_new_problem = reply.json_at("was_implausible") == "true"
   implausible = next.entered.filter(id => not next.is_plausible(id))
-  changes_awards = next.awards() != plain.awards()
-  if changes_awards or implausible.any(id => plain.is_plausible(id)) { expect is_held }
-  if not changes_awards and implausible.is_empty() { expect not is_held }
+  if implausible.any(
+    id => not Set.of(plain.suspect_reads(id)).has_all(Set.of(next.suspect_reads(id)))
+  ) {
+    expect has_new_problem
+  }
+
+  if implausible.all(id => next.has_same_run(plain, id)) { expect not has_new_problem }
+  is_held = reply.text_at("status") == "pending"
+  expect is_held == (has_new_problem or next.awards() != plain.awards())
 
   id = reply.int_at("id")
   if is_held {

@@ -109,13 +109,34 @@ fn Model.stops(self, id: Int) -> Map<Text, Int> {
   Map.of_pairs([("start", 0), ("10k", 10_000), ("30k", 30_000), ("finish", 42_195)])
 }
 
+// Each point is a distance and a minute.
+fn can_follow(a: (Int, Int), b: (Int, Int)) -> Bool {
+  a.0 >= b.0 or (b.1 - a.1) * 60_000 >= (b.0 - a.0) * 150
+}
+
 // Tries every pair of readings.
 pub fn Model.is_plausible(self, id: Int) -> Bool {
   stops = @stops(id)
   points = @reads_of(id)
       .filter_map(each => stops.get(each.checkpoint).map(meters => (meters, each.minute)))
     + [(0, 0)]
-  points.all(a => points.all(b => a.0 >= b.0 or (b.1 - a.1) * 60_000 >= (b.0 - a.0) * 150))
+  points.all(a => points.all(b => can_follow(a, b)))
+}
+
+// The reads that are one of a pair which can't both be right.
+pub fn Model.suspect_reads(self, id: Int) -> List<Read> {
+  stops = @stops(id)
+  reads = @reads_of(id).filter(each => stops.has(each.checkpoint))
+  points = reads.map(each => (stops[each.checkpoint], each.minute)) + [(0, 0)]
+  reads.filter(each => {
+    point = (stops[each.checkpoint], each.minute)
+    points.any(other => not (can_follow(point, other) and can_follow(other, point)))
+  })
+}
+
+// The runner has the same course and the same reads in both.
+pub fn Model.has_same_run(self, other: Model, id: Int) -> Bool {
+  @course(id) == other.course(id) and @reads_of(id) == other.reads_of(id)
 }
 
 pub fn Model.is_all_plausible(self) -> Bool { @entered.all(id => @is_plausible(id)) }

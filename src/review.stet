@@ -5,7 +5,7 @@ import sha256
 import ./awards { Award }
 import ./event { Name }
 import ./results { Race, has_plausible_run }
-import ./roster { Roster, RunnerId }
+import ./roster { Reading, Roster, RunnerId }
 import ./timing { Problem, Timing }
 
 // `after` is none for an entry that's merged into another.
@@ -72,6 +72,21 @@ pub proof fn reviews_go_by_the_real_awards(race: Race, roster: Roster) {
   }
 }
 
+// Under this roster, the reading counts for this runner, and can't be squared with their run.
+spec fn is_suspect_for(race: Race, roster: Roster, id: RunnerId, reading: Reading) -> Bool {
+  runner = roster.runners.get(id) else return false
+  course = race.event.courses.first_where(each => each.name == runner.course) else return false
+  own = race.readings.filter(each => roster.owner(each) == id)
+  roster.owner(reading) == id and timing.is_suspect(course, race.event.starts_at, own, reading)
+}
+
+spec fn gains_a_suspect_reading(race: Race, corrected: Roster, id: RunnerId) -> Bool {
+  any reading in race.readings {
+    is_suspect_for(race, corrected, id, reading)
+      and not is_suspect_for(race, race.roster, id, reading)
+  }
+}
+
 // Compares the race as it is with the race under the corrected roster.
 pub fn review(race: Race, corrected: Roster) -> Review {
   // The referee is shown exactly the problems that a runner would have, and doesn't have now.
@@ -94,6 +109,14 @@ pub fn review(race: Race, corrected: Roster) -> Review {
         and race.roster.runners.has(id)
         and has_plausible_run(race.event, race.roster, race.readings, id) {
       has_plausible_run(race.event, corrected, race.readings, id)
+    }
+  }
+
+  // However implausible a run already is, no more of its readings become out of order or too fast
+  // without a referee, who is shown a problem of that runner's.
+  claim every id: RunnerId {
+    if gains_a_suspect_reading(race, corrected, id) {
+      result.needs_referee() and result.new_problems.any(shown => shown.runner_id == id)
     }
   }
 

@@ -133,6 +133,23 @@ spec fn is_free_by(
   }
 }
 
+// This reading is out of order with another, or is too soon after the gun or too close to another
+// for the course's fastest pace.
+pub spec fn is_suspect(course: Course, gun: Moment, readings: [Reading], reading: Reading) -> Bool {
+  any here in course.stops {
+    start = latest_start(reading.at, here.meters, course.fastest_pace)
+    is_at(reading, here, gun)
+      and (start < gun.micros() or any there in course.stops {
+        any other in readings {
+          its_start = latest_start(other.at, there.meters, course.fastest_pace)
+          is_at(other, there, gun)
+            and ((there.meters < here.meters and start < its_start)
+              or (here.meters < there.meters and its_start < start))
+        }
+      })
+  }
+}
+
 fn split_at(stop: Stop, gun: Moment, readings: [Reading]) -> Split? {
   claim (result is none) == not readings.any(reading => is_at(reading, stop, gun))
   claim if result is some(split) {
