@@ -47,7 +47,7 @@
 - A swap or a change of course covers the whole race, including readings that are still to come.
 - A chip is on one bib for one period, so it can't be handed from one runner to another during a race.
 - A merge keeps the details and course of the entry that's kept, and gives it the other's bibs. To undo one, register the runner again and assign their chips.
-- A problem that a runner already has, with the same stretch and times, doesn't hold up a correction.
+- A problem that a runner already has, with the same stretch and times, doesn't hold up a correction. But one more of their readings being out of order or too fast is a new problem, even if a worse one hides it from the runner's own list. The review then shows the earliest, unless it has another new problem of theirs.
 - A pending correction applies to the links as they are when it's accepted. If it no longer can, it stays pending until it's rejected.
 - An account's `Idempotency-Key` stays with its correction for good. A repeat gets the first reply for a day, and after that the correction as it now stands. The same change under another key, or from another account, is a new correction.
 - A referee may accept a correction that they recorded.

@@ -87,7 +87,7 @@ Punctuation and accents tell teams apart, as in `Road-Runners` and `Róad Runner
 - **Times.** A time runs from the last start reading before the finish, or else the gun, to the first finish reading. A run has no problems exactly when each of its readings can be reached from the gun, and from every reading earlier on the course, at a possible pace. It's flagged exactly when it has a problem, skips a checkpoint or leaves its course. Which problems and checkpoints are then listed is only tested.
 - **Places.** Every runner has one line in the results. A finisher's place is one more than the number who were faster on their course, and likewise within their gender and age group. Two ages share a group exactly when no group begins between them. A group's name, and the order of courses and of awards, are only tested.
 - **Awards.** Each runner or team whose place earns an award gets it once, and nobody else gets one. A team is scored from its fastest finishers on a course, if it has enough. Which names are one team is only tested.
-- **Reviews.** A correction that's allowed without a referee makes no plausible run implausible, and changes no award. A review lists exactly the new problems and the awards that would differ, and an acceptance is allowed just with that review's digest. Two reviews have the same digest just if they show the same problems and awards, barring a collision of SHA-256. The times that a review shows, and that a harmless correction doesn't wait, are only tested.
+- **Reviews.** A correction that's allowed without a referee changes no award, and leaves no runner with a reading that's out of order or too fast, unless it already was for them. A review lists exactly the awards that would differ. It lists each new problem, and no others but for a runner who would get such a reading. An acceptance is allowed just with that review's digest. Two reviews have the same digest just if they show the same problems and awards, barring a collision of SHA-256. The times that a review shows, which problem it shows for such a reading, and that a harmless correction doesn't wait, are only tested.
 - **Registration.** A permit to register is given just when the bibs and chips are free, and the chips haven't been read since the gun. Such runners start with no time and no flag, and change nobody else's. That they change no award, and the queries that find those bibs, chips and readings, are only tested.
 
 **Proved of every route:** links are saved only with a permit, which was judged on what the route had loaded from that event under its lock. The compiler keeps other modules from writing them. A reading that arrives between the load and the save isn't in that judgment (see the first question in NOTES.md).

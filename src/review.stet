@@ -89,10 +89,17 @@ spec fn gains_a_suspect_reading(race: Race, corrected: Roster, id: RunnerId) -> 
 
 // Compares the race as it is with the race under the corrected roster.
 pub fn review(race: Race, corrected: Roster) -> Review {
-  // The referee is shown exactly the problems that a runner would have, and doesn't have now.
+  // The referee is shown each problem that a runner would have, and doesn't have now. Any other
+  // that's shown is that of a reading which would become suspect.
   claim every shown: NewProblem {
-    result.new_problems.has(shown)
-      == is_new(shown, timings_under(race, race.roster), timings_under(race, corrected))
+    if is_new(shown, timings_under(race, race.roster), timings_under(race, corrected)) {
+      result.new_problems.has(shown)
+    }
+  }
+
+  claim every shown in result.new_problems {
+    is_new(shown, timings_under(race, race.roster), timings_under(race, corrected))
+      or gains_a_suspect_reading(race, corrected, shown.runner_id)
   }
 
   // The referee is shown exactly the awards that would differ.
@@ -134,7 +141,7 @@ pub fn review(race: Race, corrected: Roster) -> Review {
   awards_after = awards_under(race, corrected, after)
   Review {
     retimed: retimed(race.roster, before, after),
-    new_problems: new_problems(before, after),
+    new_problems: with_hidden_problems(race, corrected, new_problems(before, after)),
     awards_withdrawn: missing_from(awards_after, awards_before),
     awards_granted: missing_from(awards_before, awards_after),
   }
@@ -188,6 +195,114 @@ fn new_problems(before: Map<RunnerId, Timing>, after: Map<RunnerId, Timing>) -> 
   }
 
   found
+}
+
+// A worse problem that a runner already has can hide a new one from their `Timing`. This adds one
+// such for each runner who has no other new problem.
+fn with_hidden_problems(
+  race: Race,
+  corrected: Roster,
+  take found: List<NewProblem>,
+) -> List<NewProblem> {
+  claim every shown in old found { result.has(shown) }
+  claim every shown in result {
+    (old found).has(shown) or gains_a_suspect_reading(race, corrected, shown.runner_id)
+  }
+
+  claim every id: RunnerId {
+    if gains_a_suspect_reading(race, corrected, id) { result.any(shown => shown.runner_id == id) }
+  }
+
+  affected = affected_runners(race.roster, corrected)
+  prove every id: RunnerId {
+    if not affected.has(id) { not gains_a_suspect_reading(race, corrected, id) }
+  } by {
+    the_unaffected_gain_no_suspect(race, corrected, id)
+  }
+
+  for done, runner_id in affected {
+    invariant every id in affected[..done] {
+      if gains_a_suspect_reading(race, corrected, id) { found.any(shown => shown.runner_id == id) }
+    }
+
+    if found.any(shown => shown.runner_id == runner_id) { continue }
+    if first_new_suspect(race, corrected, runner_id) is some(problem) {
+      found.push(NewProblem { runner_id, problem })
+    }
+  }
+
+  found
+}
+
+// Those who would have another course, or may gain a reading. It spares a search of everyone's.
+fn affected_runners(roster: Roster, corrected: Roster) -> List<RunnerId> {
+  claim every id, runner in corrected.runners { result.has(id) or roster.runners.get(id) == runner }
+  claim every reading: Reading {
+    if corrected.owner(reading) is some(id) { result.has(id) or roster.owner(reading) == id }
+  }
+
+  moved = corrected.runners.filter_map((id, runner) => if roster.runners.get(id) != runner {
+    some(id)
+  } else {
+    none
+  })
+
+  refitted = corrected.fittings.filter_map((chip, fitting) => {
+    id = try corrected.wearers.get(fitting.bib)
+    if roster.fittings.get(chip) != fitting or roster.wearers.get(fitting.bib) != id {
+      some(id)
+    } else {
+      none
+    }
+  })
+
+  Set.of(moved + refitted).keys()
+}
+
+proof fn the_unaffected_gain_no_suspect(race: Race, corrected: Roster, id: RunnerId) {
+  require not corrected.runners.has(id) or race.roster.runners.get(id) == corrected.runners.get(id)
+  require every reading: Reading {
+    if corrected.owner(reading) == id { race.roster.owner(reading) == id }
+  }
+
+  claim not gains_a_suspect_reading(race, corrected, id)
+
+  spec before = race.readings.filter(each => race.roster.owner(each) == id)
+  spec after = race.readings.filter(each => corrected.owner(each) == id)
+  prove every course in race.event.courses {
+    every reading in race.readings {
+      if timing.is_suspect(course, race.event.starts_at, after, reading) {
+        timing.is_suspect(course, race.event.starts_at, before, reading)
+      }
+    }
+  } by {
+    timing.fewer_readings_are_no_worse(course, race.event.starts_at, before, after, reading)
+  }
+}
+
+// Returns a problem of the runner's earliest reading that would become suspect.
+fn first_new_suspect(race: Race, corrected: Roster, id: RunnerId) -> Problem? {
+  claim (result is not none) == gains_a_suspect_reading(race, corrected, id)
+
+  known = Set.of(suspects_under(race, race.roster, id))
+  new = suspects_under(race, corrected, id).filter(reading => not known.has(reading))
+  first = try new.min_by(reading => (reading.at, reading.checkpoint[..]))
+  (course, gun) = (results.course_of(race.event, corrected.runners[id]), race.event.starts_at)
+  own = race.readings.filter(reading => corrected.owner(reading) == id)
+  prove new.has(first) and is_suspect_for(race, corrected, id, first)
+  proof timing.every_suspect_has_a_problem(course, gun, own, first)
+  timing.problem_of(course, gun, timing.splits_of(course, gun, own), first)
+}
+
+fn suspects_under(race: Race, roster: Roster, id: RunnerId) -> List<Reading> {
+  claim every reading: Reading {
+    result.has(reading)
+      == (race.readings.has(reading) and is_suspect_for(race, roster, id, reading))
+  }
+
+  runner = roster.runners.get(id) else return []
+  own = race.readings.filter(reading => roster.owner(reading) == id)
+  timing.suspects(results.course_of(race.event, runner), race.event.starts_at, own)
 }
 
 fn missing_from(these: [Award], awards: [Award]) -> List<Award> {

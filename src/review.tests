@@ -68,3 +68,38 @@ test "the digest changes with a new problem alone, and with whose it is and when
   expect reviews.all(each => not each.changes_awards())
   expect Set.of(reviews.map(each => each.digest())).size == reviews.size
 }
+
+test "a problem that a runner already has doesn't hide one on the same stretch, or beyond it" {
+  stray: Change = :assign_chip(Assignment { chip: "stray", bib: 101 })
+  walked_back = [seen("c1", "start", 0s), seen("c1", "10k", 1h), seen("c1", "start", 2h)]
+  for (reading, problems) in [
+    (seen("stray", "start", 35m), ""),
+    (seen("stray", "start", 35m + 1us), "1 impossible_pace"),
+    (seen("stray", "start", 61m), "1 out_of_order"),
+    (seen("stray", "30k", 119m), "1 out_of_order"),
+    (seen("stray", "30k", 195m), ""),
+    (seen("stray", "30k", -1m), ""),
+  ] {
+    expect review_of(walked_back + [reading], stray).described().join(", ") == problems
+  }
+}
+
+test "a change of course shows a problem that an old one would hide" {
+  var race = Race {
+    event: sample_event(),
+    roster: spouses(),
+    readings: [seen("c1", "10k", 5m), seen("c1", "finish", 90m)],
+  }
+
+  race.roster.runners[1].course = "half"
+  shown = review(race, spouses()).new_problems
+  expect shown.map(each => (each.problem.from, each.problem.to)) == [("start", "finish")]
+}
+
+test "the hidden problem that's shown is the earliest, in whatever order the readings come" {
+  stray: Change = :assign_chip(Assignment { chip: "stray", bib: 101 })
+  readings = [seen("c1", "10k", 10m), seen("stray", "10k", 20m), seen("stray", "10k", 15m)]
+  shown = review_of(readings, stray)
+  expect shown.new_problems.map(each => each.problem.reached_at) == [after_gun(15m)]
+  expect review_of(readings.reversed(), stray).digest() == shown.digest()
+}

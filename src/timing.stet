@@ -137,16 +137,29 @@ spec fn is_free_by(
 // for the course's fastest pace.
 pub spec fn is_suspect(course: Course, gun: Moment, readings: [Reading], reading: Reading) -> Bool {
   any here in course.stops {
-    start = latest_start(reading.at, here.meters, course.fastest_pace)
     is_at(reading, here, gun)
-      and (start < gun.micros() or any there in course.stops {
-        any other in readings {
-          its_start = latest_start(other.at, there.meters, course.fastest_pace)
-          is_at(other, there, gun)
-            and ((there.meters < here.meters and start < its_start)
-              or (here.meters < there.meters and its_start < start))
-        }
-      })
+      and (latest_start(reading.at, here.meters, course.fastest_pace) < gun.micros()
+        or any there in course.stops {
+          clashes(course, gun, readings, here.meters, reading.at, there)
+        })
+  }
+}
+
+// Nobody could be at this distance at this time, and also make one of the readings at that stop.
+spec fn clashes(
+  course: Course,
+  gun: Moment,
+  readings: [Reading],
+  meters: Int,
+  at: Moment,
+  there: Stop,
+) -> Bool {
+  start = latest_start(at, meters, course.fastest_pace)
+  any other in readings {
+    its_start = latest_start(other.at, there.meters, course.fastest_pace)
+    is_at(other, there, gun)
+      and ((there.meters < meters and start < its_start)
+        or (meters < there.meters and its_start < start))
   }
 }
 
@@ -193,11 +206,15 @@ fn problem_between(from: Split, to: Split, pace: SecondsPerKm) -> Problem? {
   }
 }
 
+fn lone_split(stop: Stop, at: Moment) -> Split {
+  Split { checkpoint: stop.checkpoint, meters: stop.meters, first: at, last: at }
+}
+
 fn find_problems(course: Course, gun: Moment, readings: [Reading]) -> List<Problem> {
   claim result.is_empty() == is_plausible(course, gun, readings)
 
   var problems = List<Problem>()
-  var previous = Split { checkpoint: course.stops[0].checkpoint, meters: 0, first: gun, last: gun }
+  var previous = lone_split(course.stops[0], gun)
   for done, stop in course.stops {
     invariant problems.is_empty() == every at in 0..done { is_reachable(course, gun, readings, at) }
     invariant if problems.is_empty() {
@@ -226,6 +243,96 @@ fn find_problems(course: Course, gun: Moment, readings: [Reading]) -> List<Probl
   }
 
   problems
+}
+
+// A run's `problems` name only the worst pair of readings on each stretch. This returns all of the
+// readings that are at fault.
+pub fn suspects(course: Course, gun: Moment, readings: [Reading]) -> List<Reading> {
+  claim every reading: Reading {
+    result.has(reading) == (readings.has(reading) and is_suspect(course, gun, readings, reading))
+  }
+
+  splits = splits_of(course, gun, readings)
+  prove every reading in readings {
+    (problem_of(course, gun, splits, reading) is not none)
+      == is_suspect(course, gun, readings, reading)
+  } by {
+    every_suspect_has_a_problem(course, gun, readings, reading)
+  }
+
+  readings.filter(reading => problem_of(course, gun, splits, reading) is not none)
+}
+
+// Returns a problem that this reading has with the run whose splits these are.
+pub fn problem_of(course: Course, gun: Moment, splits: [Split], reading: Reading) -> Problem? {
+  if reading.at < gun { return none }
+  stop = try course.stops.first_where(each => each.checkpoint == reading.checkpoint)
+  here = lone_split(stop, reading.at)
+  splits.filter_map(there => problem_either_way(here, there, course.fastest_pace)).first()
+    else problem_between(lone_split(course.stops[0], gun), here, course.fastest_pace)
+}
+
+fn problem_either_way(one: Split, other: Split, pace: SecondsPerKm) -> Problem? {
+  if one.meters < other.meters { return problem_between(one, other, pace) }
+  if other.meters < one.meters { problem_between(other, one, pace) } else { none }
+}
+
+proof fn splits_show_clashes(
+  course: Course,
+  gun: Moment,
+  readings: [Reading],
+  stop: Stop,
+  at: Moment,
+  there: Stop,
+) {
+  claim clashes(course, gun, readings, stop.meters, at, there)
+    == (split_at(there, gun, readings) is some(split)
+      and problem_either_way(lone_split(stop, at), split, course.fastest_pace) is not none)
+}
+
+pub proof fn every_suspect_has_a_problem(
+  course: Course,
+  gun: Moment,
+  readings: [Reading],
+  reading: Reading,
+) {
+  claim (problem_of(course, gun, splits_of(course, gun, readings), reading) is not none)
+    == is_suspect(course, gun, readings, reading)
+
+  if course.stops.first_where(each => each.checkpoint == reading.checkpoint) is some(stop) {
+    prove every each in course.stops {
+      if each.checkpoint == reading.checkpoint { each == stop }
+    }
+
+    spec here = lone_split(stop, reading.at)
+    prove every there in course.stops {
+      clashes(course, gun, readings, stop.meters, reading.at, there)
+        == (split_at(there, gun, readings) is some(split)
+          and problem_either_way(here, split, course.fastest_pace) is not none)
+    } by {
+      splits_show_clashes(course, gun, readings, stop, reading.at, there)
+    }
+
+    prove (any there in course.stops {
+      clashes(course, gun, readings, stop.meters, reading.at, there)
+    })
+      == any split in splits_of(course, gun, readings) {
+        problem_either_way(here, split, course.fastest_pace) is not none
+      }
+  }
+}
+
+// Taking readings away makes no other one suspect.
+pub proof fn fewer_readings_are_no_worse(
+  course: Course,
+  gun: Moment,
+  all: [Reading],
+  fewer: [Reading],
+  reading: Reading,
+) {
+  require every each in fewer { all.has(each) }
+
+  claim if is_suspect(course, gun, fewer, reading) { is_suspect(course, gun, all, reading) }
 }
 
 // ## Flags
