@@ -586,12 +586,13 @@ test "an acceptance is saved whole or not at all, whatever fails" {
 
 // ## Taking turns
 
-fn hold_lock(row: sql.Statement<Int>, time: Duration) {
+fn hold_lock(lock: sql.Statement, time: Duration) {
   var connection = test_db.of_scene()
   connection.idle_transaction_timeout = none
   with Db = connection {
     db.bulk_transaction(tx => {
-      _ = tx.one<Int>(row)
+      tx.execute(lock)
+      _ = tx.one<Int>("select 1")  // A write is only sent with the next read.
       _ = Timer.sleep(time)
     })
   }
@@ -637,6 +638,49 @@ test "a correction whose turn doesn't come is refused, and can be sent again" {
     expect statuses_behind_lock(130s, 1, _ => correct(crew, "k", swap_spouses)) == [503]
     expect bibs_of(crew, 1) == "[101]"
     expect correct(crew, "k", swap_spouses).int_at("id") == 1 and bibs_of(crew, 1) == "[102]"
+  })
+}
+
+// Holds up 30 of these calls with a lock, which is more than the server has connections. Expects a
+// mat to be answered at once meanwhile, and returns the calls' statuses.
+fn crowd_behind(
+  lock: sql.Statement,
+  mat: TestClient,
+  call: concurrent fn(Int) -> Reply,
+) -> List<Int> {
+  tasks.map_index(32, i => {
+    if i == 31 {
+      hold_lock(lock, 10s)
+    } else if i == 30 {
+      wait(5s)
+      expect send(mat.with_timeout(1s), [seen("stray", "10k", 1h)]).end is :status(200)
+    } else {
+      wait(1s)
+      return call(i).status()
+    }
+
+    0
+  })[..30]
+}
+
+test "a long queue of corrections doesn't keep readings out" {
+  with_server(() => {
+    crew = open_marathon()
+    statuses = crowd_behind(
+      "select id from event where id = 1 for no key update",
+      crew,
+      i => correct(crew, "{i}", swap_spouses),
+    )
+    expect statuses.all(status => status == 201) and bibs_of(crew, 1) == "[101]"
+  })
+}
+
+// The lock makes each review as slow to load as a large event's.
+test "a crowd who read a review don't keep readings out" {
+  with_server(() => {
+    (crew, _) = finish_swapped()
+    statuses = crowd_behind("lock table bib", crew, _ => review_of(crew, 1))
+    expect statuses.all(status => status == 200)
   })
 }
 
