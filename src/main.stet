@@ -8,6 +8,7 @@ import system
 import server/config
 import server/db { Db, Tx }
 import server/http
+import server/slots
 import ./access { Role }
 import ./accounts
 import ./correction_routes
@@ -47,6 +48,11 @@ claim before saved.save_entries(_, locked, allowed) inside db.change {
     and identical(source, locked)
     and identical(allowed.newcomers, asked_about)
 }
+
+// A request holds a connection while it waits for an event's lock or loads a whole event. So it
+// needs a slot for that, or a crowd of them would take the connections that readings need.
+claim before access.lock_event(_, _) inside slots.run_when_free { true }
+claim before saved.load_race(_, _) inside slots.run_when_free { true }
 
 fn add_routes(edit router: http.Router<Text>) {
   accounts.add_routes(edit router)
