@@ -100,10 +100,6 @@ pub fn open_event(edit tx: Tx, id: Int) -> OpenEvent {
 // them, so what a handler has worked out from the links is still true when it commits.
 pub check LockedEvent { pub readonly event: OpenEvent }
 
-// The time limit of a route that locks an event. A large event's correction holds the lock for
-// several seconds, so a few of those would use up the usual 30 s.
-pub const turn_time_limit = 2m
-
 pub fn lock_event(edit tx: Tx, id: Int) -> LockedEvent {
   found = error.found(tx.find_for_update<EventRow>(Events.rows(), id))
   LockedEvent { event: OpenEvent { id, setup: found.setup.value } }

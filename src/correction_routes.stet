@@ -9,6 +9,7 @@ import server/http { Created }
 import server/owned
 import server/row
 import server/row_ids { Id }
+import server/slots
 import server/verbs { Verbs }
 import ./access { Corrections, Crew, LockedEvent, OpenEvent, Referee }
 import ./change { Change, Refusal }
@@ -18,20 +19,19 @@ import ./results { Race }
 import ./review { Review }
 import ./roster { Roster }
 import ./saved
+import ./turns
 
 pub fn add_routes(edit router: http.Router<Text>) {
   router.query("GET /events/:event_id/corrections", list_corrections)
   router.query("GET /events/:event_id/corrections/:id", show_correction)
   router.with(whole_event, group => {
     // A retried swap would undo the first, so a client has to say which requests are retries.
-    group.change("POST /events/:event_id/corrections", record, key: :required)
-    group.query("GET /events/:event_id/corrections/:id/review", show_review)
-    group.change("POST /events/:event_id/corrections/:id/accept", accept)
+    turns.change(edit group, "POST /events/:event_id/corrections", record, key: :required)
+    group.read("GET /events/:event_id/corrections/:id/review", show_review)
+    turns.change(edit group, "POST /events/:event_id/corrections/:id/accept", accept)
   })
 
-  router.with(http.Options { time_limit: access.turn_time_limit }, group => {
-    group.change("POST /events/:event_id/corrections/:id/reject", reject)
-  })
+  turns.change(edit router, "POST /events/:event_id/corrections/:id/reject", reject)
 }
 
 // `applied` is without a referee, and `accepted` is by one.
@@ -148,13 +148,18 @@ fn pending_change(edit tx: Tx, event: OpenEvent, id: Int) -> Change {
 
 data ReviewView is Json { change: Change, review: Review, digest: Text }
 
-// Readings and other corrections keep arriving, so this is worked out afresh each time.
-fn show_review(_: Crew, edit tx: Tx, event_id: Int, id: Int) -> ReviewView {
-  event = access.open_event(edit tx, event_id)
-  proposed = pending_change(edit tx, event, id)
-  race = saved.load_race(edit tx, event)
-  effects = review.review(race, try_change(race, proposed))
-  ReviewView { change: proposed, digest: effects.digest(), review: effects }
+// Readings and other corrections keep arriving, so this is worked out afresh each time. Reviews
+// have slots of their own, so that a referee doesn't wait behind a crowd who refresh the results.
+fn show_review(_: Crew, request: http.Request, event_id: Int, id: Int) -> ReviewView {
+  slots.run_when_free("reviews", () => 2, 1m, () => {
+    (proposed, race) = db.snapshot(tx => {
+      event = access.open_event(edit tx, event_id)
+      (pending_change(edit tx, event, id), saved.load_race(edit tx, event))
+    })
+
+    effects = request.compute(() => review.review(race, try_change(race, proposed)))
+    ReviewView { change: proposed, digest: effects.digest(), review: effects }
+  }) else fail error.unavailable("too many reviews are being worked out", code: "busy")
 }
 
 data Acceptance is Json { digest: Text }

@@ -12,13 +12,10 @@ import ./results { Race, Standing }
 import ./roster { Bib, Chip, Fitting, Runner, RunnerId }
 import ./saved
 import ./timing { Split, Timing }
+import ./turns
 
 // The limits for a route that loads a whole event.
-pub const whole_event = http.Options {
-  cpu: 30s,
-  memory: 2 << 30,
-  time_limit: access.turn_time_limit,
-}
+pub const whole_event = http.Options { cpu: 30s, memory: 2 << 30, time_limit: turns.time_limit }
 
 pub fn add_routes(edit router: http.Router<Text>) {
   router.query("GET /events/:event_id/runners/:id", show_runner)

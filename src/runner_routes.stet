@@ -12,12 +12,10 @@ import ./event { Age, Code, Name }
 import ./permit
 import ./roster { Bib, Chip, Fitting, Gender, Roster, Runner, RunnerId }
 import ./saved
+import ./turns
 
 pub fn add_routes(edit router: http.Router<Text>) {
-  router.with(http.Options { time_limit: access.turn_time_limit }, group => {
-    group.change("POST /events/:event_id/runners", register)
-  })
-
+  turns.change(edit router, "POST /events/:event_id/runners", register)
   router.query("GET /events/:event_id/runners", list_runners)
 }
 

@@ -1,0 +1,57 @@
+// Changes to an event's links take turns. They queue here, before they take a connection, so that a
+// long queue leaves the connections to readings. It's still `access.lock_event` that keeps them
+// apart, since another copy of the server has a queue of its own.
+import error
+import json
+import type_parts
+import server/db { Tx }
+import server/http { Input }
+import server/marks
+import server/repeats
+import server/row_ids
+import server/slots
+import server/verbs { Caller, Outcome }
+
+// A large event's correction takes several seconds, so a few of those would use up the usual 30 s.
+pub const time_limit = 2m
+
+// Like `router.change`, for a route that locks the event that's named by its `:event_id`.
+pub fn change<W: Caller<Text>, A: record of Input, O: row_ids.Searchable + Outcome of db.Recorded>(
+  edit router: http.Router<Text>,
+  route: Route<W, A>,
+  handler: pure fn(W, edit Tx, ..A) -> O fails error.Error | json.Error allowing marks.InTx,
+  key: repeats.Use = :optional,
+) {
+  from handler
+
+  key_use = router.use_of_keys<O>(key)
+  router.with(http.Options { time_limit }, group => group.writes(route.planned, call => {
+    event_id = call.sent().param_int("event_id")
+    sent_key = repeats.key_sent(call, key_use)
+    slots.run_when_free("links of event {event_id}", () => 1, time_limit, () => {
+      verbs.change_once<http.Router<Text>, W, A, O>(call, sent_key, key_use, (caller, tx) => {
+        handler(caller, edit tx, ..call.inputs<A>())
+      })
+    }) else fail error.unavailable("the event's turn didn't come", code: "busy")
+  }))
+}
+
+// A method and a path, which are checked against the handler as a `verbs.Route` is.
+pub type Route<W: Caller<Text>, A> { planned: read http.Planned<http.Writes, W.By> }
+
+pub Route<W: Caller<Text>, A: record of Input> is FromLiteral<()> {
+  fn plan(pieces: [Str], _known: [type_parts.Nothing?]) -> http.Planned<http.Writes, W.By>
+      fails type_parts.Refused {
+    http.plan<http.Writes, Text, W.By>(
+      pieces[0],
+      W.checks,
+      http.taken_by<A>,
+      http.taken_by<W.Given>,
+      W.role,
+    )
+  }
+
+  fn fill(plan: http.Planned<http.Writes, W.By>, .._holes: ()) -> Route<W, A> {
+    Route { planned: plan }
+  }
+}
