@@ -98,4 +98,4 @@ Punctuation and accents tell teams apart, as in `Road-Runners` and `Róad Runner
 
 **Size.** Results aren't stored, so a correction or a request for results reads the whole event. On four cores that takes 0.6 to 1 s with 50,000 runners and 500,000 readings (test/marathon.py). At an event's quotas of 100,000 entries and 3,000,000 readings it has taken from 3 to 11 s, depending on the machine, and the server used 2.4 GB (slow/largest.sh).
 
-**Waiting.** An event's corrections, decisions and registrations take turns, so the last of several waits for all the others. One that's still waiting after 2 minutes gets 503, has changed nothing, and can be sent again. Readings need no turn, and an event's queue uses only one of the server's 16 database connections (`SQL_POOL`). Two requests for results or awards run at once, and another that has waited 20 s gets 503. Two reviews run at once too, and another waits for up to a minute.
+**Waiting.** An event's corrections, decisions and registrations take turns, so the last of several waits for all the others. One that's still waiting after 2 minutes gets 503, has changed nothing, and can be sent again. Readings need no turn, and an event's queue uses only one of the server's 16 database connections (`SQL_POOL`). Two requests for results or awards run at once, and so do two reviews. Another that has waited a minute gets 503.

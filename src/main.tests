@@ -684,6 +684,21 @@ test "a crowd who read a review don't keep readings out" {
   })
 }
 
+test "a request for awards waits a minute for those ahead of it, and is then refused" {
+  (ahead, third) = each((55s, 200), (65s, 503))
+  with_server(() => {
+    crew = open_marathon().with_timeout(5m)
+    statuses = tasks.map_index(4, i => {
+      wait(1s * i)
+      if i > 0 { return crew.get("/events/1/awards").status() }
+      hold_lock("lock table bib", ahead)
+      0
+    })
+
+    expect statuses[1..] == [200, 200, third]
+  })
+}
+
 // This is the first open question in NOTES.md. A locked bib stops the swap just before it's saved.
 test "readings that arrive while a correction is worked out count as later than it" {
   with_server(() => {

@@ -79,7 +79,7 @@ fn rebuild<R: Copy + Owned>(
   event_id: Int,
   work: pure fn(Race) -> R fails error.Error,
 ) -> R {
-  slots.run_when_free("rebuilds", () => 2, 20s, () => {
+  slots.run_when_free("rebuilds", () => 2, 1m, () => {
     race = db.snapshot(tx => saved.load_race(edit tx, access.open_event(edit tx, event_id)))
     request.compute(() => work(race))
   }) else fail error.unavailable("too many results are being rebuilt", code: "busy")
