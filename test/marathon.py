@@ -132,6 +132,25 @@ def run_marathon():
     assert call(crew, f"{event}/results")["results"] == original
 
 
+def leave_a_chip_on_the_mat():
+    """A runner hands in their chip, and the finish reads it 30 times a second all day."""
+    crew, count = hire("crew"), 1_000_000
+    courses = [{"name": "marathon", "stops": [STOPS[0], STOPS[-1]]}]
+    setup = {"name": "Small Town", "starts_at": GUN.isoformat(), "courses": courses}
+    event = f"/events/{call(ADMIN, '/events', setup)['id']}"
+    call(crew, f"{event}/runners", {"runners": [entry(1)]})
+
+    def send(ticks):
+        times = [GUN + timedelta(hours=3, milliseconds=33 * tick) for tick in ticks]
+        batch = [{**reading(1, STOPS[-1]), "at": at.isoformat()} for at in times]
+        return call(crew, f"{event}/readings", {"readings": batch})["added"]
+
+    with ThreadPoolExecutor(4) as pool:
+        assert sum(pool.map(send, in_batches(count, 5000))) == count
+    with timed(f"one runner, with {count} readings"):
+        assert call(crew, f"{event}/runners/1")["timing"]["time_ms"] == 3 * 3_600_000 + 33
+
+
 def wait_until_ready(server):
     for _ in range(600):
         assert server.poll() is None, "the server stopped"
@@ -146,5 +165,6 @@ with subprocess.Popen([os.environ["PROGRAM"]], env={**os.environ, "ADMIN_TOKEN":
     try:
         wait_until_ready(server)
         run_marathon()
+        leave_a_chip_on_the_mat()
     finally:
         server.terminate()
