@@ -18,8 +18,9 @@ import ./turns
 pub const whole_event = http.Options { cpu: 30s, memory: 2 << 30, time_limit: turns.time_limit }
 
 pub fn add_routes(edit router: http.Router<Text>) {
-  router.query("GET /events/:event_id/runners/:id", show_runner)
   router.with(whole_event, group => {
+    // A chip that's left on a mat can have most of an event's readings.
+    group.query("GET /events/:event_id/runners/:id", show_runner)
     group.read("GET /events/:event_id/results", show_results)
     group.read("GET /events/:event_id/awards", show_awards)
   })
