@@ -137,11 +137,17 @@ pub fn review(race: Race, corrected: Roster) -> Review {
 
   before = timings_under(race, race.roster)
   after = timings_under(race, corrected)
+  prove every id, run in after {
+    if run.problems.is_empty() { not gains_a_suspect_reading(race, corrected, id) }
+  } by {
+    the_plausible_gain_no_suspect(race, corrected, id)
+  }
+
   awards_before = awards_under(race, race.roster, before)
   awards_after = awards_under(race, corrected, after)
   Review {
     retimed: retimed(race.roster, before, after),
-    new_problems: with_hidden_problems(race, corrected, new_problems(before, after)),
+    new_problems: with_hidden_problems(race, corrected, after, new_problems(before, after)),
     awards_withdrawn: missing_from(awards_after, awards_before),
     awards_granted: missing_from(awards_before, awards_after),
   }
@@ -202,8 +208,13 @@ fn new_problems(before: Map<RunnerId, Timing>, after: Map<RunnerId, Timing>) -> 
 fn with_hidden_problems(
   race: Race,
   corrected: Roster,
+  after: Map<RunnerId, Timing>,
   take found: List<NewProblem>,
 ) -> List<NewProblem> {
+  proved require every id, run in after {
+    if run.problems.is_empty() { not gains_a_suspect_reading(race, corrected, id) }
+  }
+
   claim every shown in old found { result.has(shown) }
   claim every shown in result {
     (old found).has(shown) or gains_a_suspect_reading(race, corrected, shown.runner_id)
@@ -225,6 +236,7 @@ fn with_hidden_problems(
       if gains_a_suspect_reading(race, corrected, id) { found.any(shown => shown.runner_id == id) }
     }
 
+    if after.get(runner_id) is some(run) and run.problems.is_empty() { continue }
     if found.any(shown => shown.runner_id == runner_id) { continue }
     if first_new_suspect(race, corrected, runner_id) is some(problem) {
       found.push(NewProblem { runner_id, problem })
@@ -257,6 +269,22 @@ fn affected_runners(roster: Roster, corrected: Roster) -> List<RunnerId> {
   })
 
   Set.of(moved + refitted).keys()
+}
+
+proof fn the_plausible_gain_no_suspect(race: Race, corrected: Roster, id: RunnerId) {
+  claim if has_plausible_run(race.event, corrected, race.readings, id) {
+    not gains_a_suspect_reading(race, corrected, id)
+  } by {
+    unfold has_plausible_run(race.event, corrected, race.readings, id)
+  }
+
+  spec own = race.readings.filter(each => corrected.owner(each) == id)
+  prove every course in race.event.courses {
+    timing.is_plausible(course, race.event.starts_at, own)
+      == not own.any(reading => timing.is_suspect(course, race.event.starts_at, own, reading))
+  } by {
+    timing.plausible_runs_have_no_suspect(course, race.event.starts_at, own)
+  }
 }
 
 proof fn the_unaffected_gain_no_suspect(race: Race, corrected: Roster, id: RunnerId) {

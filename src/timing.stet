@@ -322,6 +322,11 @@ pub proof fn every_suspect_has_a_problem(
   }
 }
 
+pub proof fn plausible_runs_have_no_suspect(course: Course, gun: Moment, readings: [Reading]) {
+  claim is_plausible(course, gun, readings)
+    == not readings.any(reading => is_suspect(course, gun, readings, reading))
+}
+
 // Taking readings away makes no other one suspect.
 pub proof fn fewer_readings_are_no_worse(
   course: Course,
