@@ -227,8 +227,6 @@ fn with_hidden_problems(
   affected = affected_runners(race.roster, corrected)
   prove every id: RunnerId {
     if not affected.has(id) { not gains_a_suspect_reading(race, corrected, id) }
-  } by {
-    the_unaffected_gain_no_suspect(race, corrected, id)
   }
 
   for done, runner_id in affected {
@@ -274,8 +272,6 @@ fn affected_runners(roster: Roster, corrected: Roster) -> List<RunnerId> {
 proof fn the_plausible_gain_no_suspect(race: Race, corrected: Roster, id: RunnerId) {
   claim if has_plausible_run(race.event, corrected, race.readings, id) {
     not gains_a_suspect_reading(race, corrected, id)
-  } by {
-    unfold has_plausible_run(race.event, corrected, race.readings, id)
   }
 
   spec own = race.readings.filter(each => corrected.owner(each) == id)
@@ -284,27 +280,6 @@ proof fn the_plausible_gain_no_suspect(race: Race, corrected: Roster, id: Runner
       == not own.any(reading => timing.is_suspect(course, race.event.starts_at, own, reading))
   } by {
     timing.plausible_runs_have_no_suspect(course, race.event.starts_at, own)
-  }
-}
-
-proof fn the_unaffected_gain_no_suspect(race: Race, corrected: Roster, id: RunnerId) {
-  require not corrected.runners.has(id) or race.roster.runners.get(id) == corrected.runners.get(id)
-  require every reading: Reading {
-    if corrected.owner(reading) == id { race.roster.owner(reading) == id }
-  }
-
-  claim not gains_a_suspect_reading(race, corrected, id)
-
-  spec before = race.readings.filter(each => race.roster.owner(each) == id)
-  spec after = race.readings.filter(each => corrected.owner(each) == id)
-  prove every course in race.event.courses {
-    every reading in race.readings {
-      if timing.is_suspect(course, race.event.starts_at, after, reading) {
-        timing.is_suspect(course, race.event.starts_at, before, reading)
-      }
-    }
-  } by {
-    timing.fewer_readings_are_no_worse(course, race.event.starts_at, before, after, reading)
   }
 }
 

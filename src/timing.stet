@@ -277,19 +277,6 @@ fn problem_either_way(one: Split, other: Split, pace: SecondsPerKm) -> Problem? 
   if other.meters < one.meters { problem_between(other, one, pace) } else { none }
 }
 
-proof fn splits_show_clashes(
-  course: Course,
-  gun: Moment,
-  readings: [Reading],
-  stop: Stop,
-  at: Moment,
-  there: Stop,
-) {
-  claim clashes(course, gun, readings, stop.meters, at, there)
-    == (split_at(there, gun, readings) is some(split)
-      and problem_either_way(lone_split(stop, at), split, course.fastest_pace) is not none)
-}
-
 pub proof fn every_suspect_has_a_problem(
   course: Course,
   gun: Moment,
@@ -309,8 +296,6 @@ pub proof fn every_suspect_has_a_problem(
       clashes(course, gun, readings, stop.meters, reading.at, there)
         == (split_at(there, gun, readings) is some(split)
           and problem_either_way(here, split, course.fastest_pace) is not none)
-    } by {
-      splits_show_clashes(course, gun, readings, stop, reading.at, there)
     }
 
     prove (any there in course.stops {
@@ -325,19 +310,6 @@ pub proof fn every_suspect_has_a_problem(
 pub proof fn plausible_runs_have_no_suspect(course: Course, gun: Moment, readings: [Reading]) {
   claim is_plausible(course, gun, readings)
     == not readings.any(reading => is_suspect(course, gun, readings, reading))
-}
-
-// Taking readings away makes no other one suspect.
-pub proof fn fewer_readings_are_no_worse(
-  course: Course,
-  gun: Moment,
-  all: [Reading],
-  fewer: [Reading],
-  reading: Reading,
-) {
-  require every each in fewer { all.has(each) }
-
-  claim if is_suspect(course, gun, fewer, reading) { is_suspect(course, gun, all, reading) }
 }
 
 // ## Flags
