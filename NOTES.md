@@ -2,7 +2,10 @@
 
 ## Open questions about the spec
 
-- **Should readings wait while a correction is worked out?** They don't, so a correction is judged on the readings that were stored when its turn began, and those that arrive in the second or so before it's saved (up to 11 s at the quotas) count as later. The results end up as if the correction had come first. But this falls short of rules 3 and 4 for someone who looks in between: if Ann's chip finishes in that time, they can see her win, and then see a swap with no referee give the award to Bo. Locking the event's `tally` row in `saved.load_locked` should close that, but every batch of readings would then queue behind corrections, which the design avoids.
+- **Should readings wait while a correction is worked out?** They don't, so a correction is judged on the readings that were stored when its turn began, and those that arrive in the second or two before it's saved (up to 20 s at the quotas) count as later. The results end up as if the correction had come first. But this falls short of rules 3 and 4 for someone who looks in between: if Ann's chip finishes in that time, they can see her win, and then see a swap with no referee give the award to Bo. Locking the event's `tally` row in `saved.load_locked` should close that, but every batch of readings would then queue behind corrections, which the design avoids. Another way is to have results, awards and a runner's page wait for the event's turn, so that nobody can look in between.
+- **What should happen when an event has 3,000,000 readings?** Every new one is then refused for good, including finishers', since none can be deleted. Chips that lie near a mat count toward that, so 100 of them that are each read 10 times a second fill an event in 50 minutes. The alternatives are a quota for each chip, or keeping only some of a chip's repeats, but both turn raw readings away sooner.
+- **Should any change to an implausible run's time wait for a referee?** It waits only if it changes an award or brings a new problem. Taking a chip away can leave a runner timed between two readings that were both already at fault, as in a marathon of one minute. The referee then sees the flagged award that it wins, but no new problem.
+- **Should ending a token stop its requests that are waiting for their turn?** A token is checked when a request arrives, so one that's queued may still be carried out up to 2 minutes after the token was replaced.
 - **Should a team's name follow Turkish capitals?** Case goes by Unicode's default folding, which pairs `I` with `i`. So `Işık` and `IŞIK` are two teams, as are `İzmir` and `izmir`. Joining them would also join names that differ by a dot, such as `Kır` and `Kir`, and accents are meant to tell teams apart.
 
 ## Rules that must always hold

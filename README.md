@@ -87,15 +87,15 @@ Punctuation and accents tell teams apart, as in `Road-Runners` and `Róad Runner
 - **Times.** A time runs from the last start reading before the finish, or else the gun, to the first finish reading. A run has no problems exactly when each of its readings can be reached from the gun, and from every reading earlier on the course, at a possible pace. It's flagged exactly when it has a problem, skips a checkpoint or leaves its course. Which problems and checkpoints are then listed is only tested.
 - **Places.** Every runner has one line in the results. A finisher's place is one more than the number who were faster on their course, and likewise within their gender and age group. Two ages share a group exactly when no group begins between them. A group's name, and the order of courses and of awards, are only tested.
 - **Awards.** Each runner or team whose place earns an award gets it once, and nobody else gets one. A team is scored from its fastest finishers on a course, if it has enough. Which names are one team is only tested.
-- **Reviews.** A correction that's allowed without a referee changes no award, and leaves no runner with a reading that's out of order or too fast, unless it already was for them. A review lists exactly the awards that would differ. It lists each new problem, and no others but for a runner who would get such a reading. An acceptance is allowed just with that review's digest. Two reviews have the same digest just if they show the same problems and awards, barring a collision of SHA-256. The times that a review shows, which problem it shows for such a reading, and that a harmless correction doesn't wait, are only tested.
+- **Reviews.** A correction that's allowed without a referee changes no award, and leaves no runner with a reading that's out of order or too fast, unless it already was for them. A review lists exactly the awards that would differ, each problem that would be new to a runner's list, and a problem for each runner who would get such a reading. It lists no problem for anyone else. An acceptance is allowed just with that review's digest. Two reviews have the same digest just if they show the same problems and awards, barring a collision of SHA-256. The times that a review shows, which problem it shows for such a reading, and that a harmless correction doesn't wait, are only tested.
 - **Registration.** A permit to register is given just when the bibs and chips are free, and the chips haven't been read since the gun. Such runners start with no time and no flag, and change nobody else's. That they change no award, and the queries that find those bibs, chips and readings, are only tested.
 
-**Proved of every route:** links are saved only with a permit, which was judged on what the route had loaded from that event under its lock. The compiler keeps other modules from writing them. A reading that arrives between the load and the save isn't in that judgment (see the first question in NOTES.md).
+**Proved of every route:** links are saved only with a permit, which was judged on what the route had loaded from that event under its lock. The compiler keeps other modules from writing them. A request locks an event, or loads all of it, only from a limited number of slots, and that this leaves room for readings is only tested. A reading that arrives between the load and the save isn't in that judgment (see the first question in NOTES.md).
 
 **Checked by the database on every write:** a reading can't be updated or deleted, a chip is on one bib and a bib on one runner, an account's key records one correction in an event, and a pending correction can be decided only once, by a referee's account.
 
 **Only tested,** besides the above: what the SQL loads and saves; that a route applies the change that was sent, and replies with what was worked out; the roles; and that a correction is applied once despite retries, crashes and people acting at once. The server is also compared with a plain model, on generated ages, readings and corrections, and on acceptances that come after the race has moved on.
 
-**Size.** Results aren't stored, so a correction or a request for results reads the whole event. On four cores that takes 0.6 to 1 s with 50,000 runners and 500,000 readings (test/marathon.py). At an event's quotas of 100,000 entries and 3,000,000 readings it has taken from 3 to 11 s, depending on the machine, and the server used 2.4 GB (slow/largest.sh).
+**Size.** Results aren't stored, so a correction or a request for results reads the whole event. On four cores that has taken from 0.6 to 3 s, depending on the machine, with 50,000 runners and 500,000 readings (test/marathon.py). At an event's quotas of 100,000 entries and 3,000,000 readings it has taken from 3 to 20 s, and the server used 2.4 GB (slow/largest.sh). With 100 checkpoints it took up to 27 s, which is close to the limit of 30 s on a request's CPU time.
 
 **Waiting.** An event's corrections, decisions and registrations take turns, so the last of several waits for all the others. One that's still waiting after 2 minutes gets 503, has changed nothing, and can be sent again. Readings need no turn, and an event's queue uses only one of the server's 16 database connections (`SQL_POOL`). Two requests for results or awards run at once, and so do two reviews. Another that has waited a minute gets 503.
