@@ -90,7 +90,7 @@ Punctuation and accents tell teams apart, as in `Road-Runners` and `Róad Runner
 - **Reviews.** A correction that's allowed without a referee changes no award, and leaves no runner with a reading that's out of order or too fast, unless it already was for them. A review lists exactly the awards that would differ, each problem that would be new to a runner's list, and a problem for each runner who would get such a reading. It lists no problem for anyone else. An acceptance is allowed just with that review's digest. Two reviews have the same digest just if they show the same problems and awards, barring a collision of SHA-256. The times that a review shows, which problem it shows for such a reading, and that a harmless correction doesn't wait, are only tested.
 - **Registration.** A permit to register is given just when the bibs and chips are free, and the chips haven't been read since the gun. Such runners start with no time and no flag, and change nobody else's. That they change no award, and the queries that find those bibs, chips and readings, are only tested.
 
-**Proved of every route:** links are saved only with a permit, which was judged on what the route had loaded from that event under its lock. The compiler keeps other modules from writing them. A request locks an event, or loads all of it, only from a limited number of slots, and that this leaves room for readings is only tested. A reading that arrives between the load and the save isn't in that judgment (see the first question in NOTES.md).
+**Proved of every route:** links are saved only with a permit, which was judged on what the route had loaded from that event under its lock. The compiler keeps other modules from writing them. A request locks an event, or loads all of it, only while it holds one of the server's slots for such work. That the slots leave room for readings is only tested. A reading that arrives between the load and the save isn't in that judgment (see the first question in NOTES.md).
 
 **Checked by the database on every write:** a reading can't be updated or deleted, a chip is on one bib and a bib on one runner, an account's key records one correction in an event, and a pending correction can be decided only once, by a referee's account.
 

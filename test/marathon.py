@@ -3,6 +3,7 @@
 
 Its arguments are the number of runners, the number of checkpoints, and the fastest possible pace.
 A pace of 3600 makes every stretch of every run a problem, which is the most work for the server.
+With SCENE=chip_on_a_mat, it runs a small race in which one chip has a million readings.
 """
 import json
 import os
@@ -164,7 +165,9 @@ def wait_until_ready(server):
 with subprocess.Popen([os.environ["PROGRAM"]], env={**os.environ, "ADMIN_TOKEN": ADMIN}) as server:
     try:
         wait_until_ready(server)
-        run_marathon()
-        leave_a_chip_on_the_mat()
+        if os.environ.get("SCENE") == "chip_on_a_mat":
+            leave_a_chip_on_the_mat()
+        else:
+            run_marathon()
     finally:
         server.terminate()
