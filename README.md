@@ -96,6 +96,6 @@ Punctuation and accents tell teams apart, as in `Road-Runners` and `Róad Runner
 
 **Only tested,** besides the above: what the SQL loads and saves; that a route applies the change that was sent, and replies with what was worked out; the roles; and that a correction is applied once despite retries, crashes and people acting at once. The server is also compared with a plain model, on generated ages, readings and corrections, and on acceptances that come after the race has moved on.
 
-**Size.** Results aren't stored, so a correction or a request for results reads the whole event. On four cores that has taken from 0.6 to 3 s, depending on the machine, with 50,000 runners and 500,000 readings (test/marathon.py). At an event's quotas of 100,000 entries and 3,000,000 readings it has taken from 3 to 20 s, and the server used 2.4 GB (slow/largest.sh). With 100 checkpoints it took up to 27 s, which is close to the limit of 30 s on a request's CPU time.
+**Size.** Results aren't stored, so a correction or a request for results reads the whole event. On four cores that has taken from 0.6 to 3 s, depending on the machine, with 50,000 runners and 500,000 readings (test/marathon.py, whose default is 30,000 runners). At an event's quotas of 100,000 entries and 3,000,000 readings it has taken from 3 to 20 s, and the server used 2.4 GB (slow/largest.sh). With 100 checkpoints it took up to 27 s, which is close to the limit of 30 s on a request's CPU time.
 
 **Waiting.** An event's corrections, decisions and registrations take turns, so the last of several waits for all the others. One that's still waiting after 2 minutes gets 503, has changed nothing, and can be sent again. Readings need no turn, and an event's queue uses only one of the server's 16 database connections (`SQL_POOL`). Two requests for results or awards run at once, and so do two reviews. Another that has waited a minute gets 503.

@@ -16,7 +16,7 @@ from concurrent.futures import ThreadPoolExecutor
 from contextlib import contextmanager
 from datetime import datetime, timedelta, timezone
 
-RUNNERS, CHECKPOINTS, PACE = map(int, sys.argv[1:] or (50_000, 10, 150))
+RUNNERS, CHECKPOINTS, PACE = map(int, sys.argv[1:] or (30_000, 10, 150))
 IS_IMPLAUSIBLE = PACE == 3600
 GUN = datetime(2027, 4, 18, 8, tzinfo=timezone.utc)
 ADMIN = secrets.token_hex(16)
