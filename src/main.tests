@@ -717,6 +717,89 @@ test "readings that arrive while a correction is worked out count as later than 
   })
 }
 
+// ## Looking during a correction
+
+// Sets up event 1, where Ann is runner 1 with bib 1 and chip a1, and Bea is runner 2 with bib 2 and
+// chip b1. They compete for the same awards. Returns a referee.
+fn open_rivals(award_places: Int = 2) -> TestClient {
+  referee = hire("ref", :referee)
+  setup = city_marathon.replace(`"award_places": 2`, "\"award_places\": {award_places}")
+  expect admin().post("/events", setup).status() == 201
+  rivals = [entry("Ann", "female", 1, "a1"), entry("Bea", "female", 2, "b1")]
+  expect register(referee, rivals).json_at("ids") == "[1,2]"
+  referee
+}
+
+const swap_rivals: Str = `{"type":"swap_bibs","a":1,"b":2}`
+
+// A locked bib stops `swap` when it's been judged, and isn't yet saved. Meanwhile a reading is
+// stored, and then these paths are asked for. Returns the swap's reply, and then theirs.
+fn look_during(
+  client: TestClient,
+  reading: Reading,
+  paths: [Str],
+  swap: concurrent fn() -> Reply,
+) -> List<Reply> {
+  tasks
+    .map_index(paths.size + 3, i => {
+      wait(1s * min(i, 3))
+      match i {
+        0 => hold_lock("select bib from bib where bib = 1 for no key update", 5s)
+        1 => return some(swap())
+        2 => expect send(client.with_timeout(500ms), [reading]).int_at("added") == 1
+        else => return some(client.get("/events/1/{paths[i - 3]}"))
+      }
+
+      none
+    })
+    .filter_map(reply => reply)
+}
+
+test "nobody sees a finisher whom a swap then replaces with no referee" {
+  with_server(() => {
+    crew = open_rivals()
+    paths = ["runners/1", "runners/2", "results", "awards"]
+    replies =
+      look_during(crew, seen("a1", "finish", 3h), paths, () => { correct(crew, "k", swap_rivals) })
+
+    [swap, ann, bea, results, awards] = replies else panic("each call has a reply")
+    expect swap.text_at("status") == "applied"
+    expect not ann.contains("time_ms") and bea.int_at("timing.time_ms") == (3h).ms()
+    expect results.text_at("results.0.name") == "Bea" and results.int_at("results.0.place") == 1
+    expect awards.int_at("awards.size") == 1 and awards.text_at("awards.0.winner") == "Bea"
+  })
+}
+
+test "nobody sees awards that an acceptance then changes in a way that wasn't reviewed" {
+  with_server(() => {
+    referee = open_rivals()
+    _ = send(referee, [seen("a1", "finish", 3h)])
+    expect correct(referee, "k", swap_rivals).text_at("status") == "pending"
+    shown = review_of(referee, 1)
+    replies = look_during(referee, seen("b1", "finish", 190m), ["awards"], () => {
+      accept(referee, 1, shown)
+    })
+
+    expect replies[0].text_at("status") == "accepted"
+    expect [0, 1].map(at => replies[1].text_at("awards.{at}.winner")) == ["Bea", "Ann"]
+  })
+}
+
+test "a review doesn't show an award that another correction then moves with no referee" {
+  with_server(() => {
+    crew = open_rivals()
+    _ = send(crew, [seen("stray", "finish", 170m)])
+    assign = `{"type":"assign_chip","chip":"stray","bib":1}`
+    expect correct(crew, "held", assign).text_at("status") == "pending"
+    replies = look_during(crew, seen("a1", "finish", 3h), ["corrections/1/review"], () => {
+      correct(crew, "k", swap_rivals)
+    })
+
+    expect replies[0].text_at("status") == "applied"
+    expect replies[1].text_at("review.awards_withdrawn.0.winner") == "Bea"
+  })
+}
+
 // ## Teams
 
 const five_km: Str = `

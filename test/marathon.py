@@ -3,7 +3,7 @@
 
 Its arguments are the number of runners, the number of checkpoints, and the fastest possible pace.
 A pace of 3600 makes every stretch of every run a problem, which is the most work for the server.
-With SCENE=chip_on_a_mat, it runs a small race in which one chip has a million readings.
+SCENE names another of `SCENES` to run instead.
 """
 import json
 import os
@@ -13,24 +13,25 @@ import sys
 import time
 import urllib.request
 from concurrent.futures import ThreadPoolExecutor
-from contextlib import contextmanager
+from contextlib import ExitStack, contextmanager
 from datetime import datetime, timedelta, timezone
 
 RUNNERS, CHECKPOINTS, PACE = map(int, sys.argv[1:] or (30_000, 10, 150))
 IS_IMPLAUSIBLE = PACE == 3600
 GUN = datetime(2027, 4, 18, 8, tzinfo=timezone.utc)
 ADMIN = secrets.token_hex(16)
+PORTS = [int(os.environ["PORT"]) + n for n in range(2)]  # One for each copy of the server.
 STOPS = [
     {"checkpoint": f"mat-{n}", "meters": 42_195 * n // (CHECKPOINTS - 1)} for n in range(CHECKPOINTS)
 ]
 
 
-def call(token, path, body=None):
+def call(token, path, body=None, copy=0):
     headers = {"authorization": f"Bearer {token}", "content-type": "application/json"}
     if body is not None:
         headers["idempotency-key"] = secrets.token_hex(16)
         body = json.dumps(body).encode()
-    request = urllib.request.Request(os.environ["URL"] + path, body, headers)
+    request = urllib.request.Request(f"http://127.0.0.1:{PORTS[copy]}{path}", body, headers)
     with urllib.request.urlopen(request, timeout=120) as reply:
         return json.load(reply)
 
@@ -73,20 +74,36 @@ def reading(bib, stop):
     return {"chip": f"CHIP{bib:08}", "checkpoint": stop["checkpoint"], "at": at.isoformat()}
 
 
-def run_marathon():
-    reader, crew, referee = hire("reader"), hire("crew"), hire("referee")
+def open_marathon(crew, runners=RUNNERS, stops=STOPS):
+    """Sets up an event whose runners have all passed these stops, and returns its path."""
     courses = [{"name": "marathon", "stops": STOPS, "fastest_pace": PACE}]
     setup = {"name": "Big City", "starts_at": GUN.isoformat(), "courses": courses}
-    event = f"/events/{call(ADMIN, '/events', setup)['id']}"
+    event, mat = f"/events/{call(ADMIN, '/events', setup)['id']}", hire("reader")
 
     def send(stop):
         return sum(
-            call(reader, f"{event}/readings", {"readings": [reading(b, stop) for b in bibs]})["added"]
-            for bibs in in_batches(RUNNERS, 5000)
+            call(mat, f"{event}/readings", {"readings": [reading(b, stop) for b in bibs]})["added"]
+            for bibs in in_batches(runners, 5000)
         )
 
+    with timed(f"register {runners} runners"):
+        for bibs in in_batches(runners, 1000):
+            call(crew, f"{event}/runners", {"runners": [entry(bib) for bib in bibs]})
+    with timed(f"send {runners * len(stops)} readings"), ThreadPoolExecutor(4) as pool:
+        assert sum(pool.map(send, stops)) == runners * len(stops)
+    return event
+
+
+def swap_bibs(crew, event, a, b):
+    return call(crew, f"{event}/corrections", {"change": {"type": "swap_bibs", "a": a, "b": b}})
+
+
+def run_marathon():
+    reader, crew, referee = hire("reader"), hire("crew"), hire("referee")
+    event = open_marathon(crew)
+
     def swap(a, b):
-        return call(crew, f"{event}/corrections", {"change": {"type": "swap_bibs", "a": a, "b": b}})
+        return swap_bibs(crew, event, a, b)
 
     def swap_the_winner():
         with timed("record a swap of the winner's bib"):
@@ -97,11 +114,6 @@ def run_marathon():
         with timed("accept it"):
             call(referee, f"{event}/corrections/{held['id']}/accept", {"digest": digest})
 
-    with timed(f"register {RUNNERS} runners"):
-        for bibs in in_batches(RUNNERS, 1000):
-            call(crew, f"{event}/runners", {"runners": [entry(bib) for bib in bibs]})
-    with timed(f"send {RUNNERS * CHECKPOINTS} readings"), ThreadPoolExecutor(4) as pool:
-        assert sum(pool.map(send, STOPS)) == RUNNERS * CHECKPOINTS
     with timed("results"):
         original = call(crew, f"{event}/results")["results"]
     assert [(line["place"], line["time_ms"], line["is_flagged"]) for line in original] == [
@@ -152,22 +164,50 @@ def leave_a_chip_on_the_mat():
         assert call(crew, f"{event}/runners/1")["timing"]["time_ms"] == 3 * 3_600_000 + 33
 
 
-def wait_until_ready(server):
+def look_from_another_copy():
+    """A chip finishes while its bib is being swapped, and another copy is asked who won."""
+    crew = hire("crew")
+    event = open_marathon(crew, 10_000, STOPS[:-1])
+    began = time.monotonic()
+    assert swap_bibs(crew, event, 9_999, 10_000)["status"] == "applied"
+    usual = time.monotonic() - began
+
+    # Each is faster than the last, and so wins.
+    for bib, share in [(40, 0.2), (30, 0.4), (20, 0.6), (10, 0.8)]:
+        paths = [f"runners/{bib}", f"runners/{bib + 1}", "results", "awards"]
+        with ThreadPoolExecutor(5) as pool:
+            swap = pool.submit(swap_bibs, crew, event, bib, bib + 1)
+            time.sleep(usual * share)
+            call(crew, f"{event}/readings", {"readings": [reading(bib, STOPS[-1])]}, copy=1)
+            *pages, results, awards = pool.map(lambda p: call(crew, f"{event}/{p}", copy=1), paths)
+        winner = {"pending": bib, "applied": bib + 1}[swap.result()["status"]]
+        assert [page["id"] for page in pages if "time_ms" in page["timing"]] == [winner]
+        assert results["results"][0]["runner_id"] == winner
+        assert min(awards["awards"], key=lambda award: award["time_ms"])["runner_ids"] == [winner]
+
+
+def wait_until_ready(server, port):
     for _ in range(600):
         assert server.poll() is None, "the server stopped"
         try:
-            return urllib.request.urlopen(os.environ["URL"] + "/healthz", timeout=5).close()
+            return urllib.request.urlopen(f"http://127.0.0.1:{port}/healthz", timeout=5).close()
         except OSError:
             time.sleep(0.1)
     sys.exit("the server didn't start")
 
 
-with subprocess.Popen([os.environ["PROGRAM"]], env={**os.environ, "ADMIN_TOKEN": ADMIN}) as server:
-    try:
-        wait_until_ready(server)
-        if os.environ.get("SCENE") == "chip_on_a_mat":
-            leave_a_chip_on_the_mat()
-        else:
-            run_marathon()
-    finally:
-        server.terminate()
+# Each scene, and how many copies of the server it needs.
+SCENES = {
+    "marathon": (run_marathon, 1),
+    "chip_on_a_mat": (leave_a_chip_on_the_mat, 1),
+    "two_copies": (look_from_another_copy, 2),
+}
+
+scene, copies = SCENES[os.environ.get("SCENE", "marathon")]
+with ExitStack() as running:
+    for port in PORTS[:copies]:
+        settings = {**os.environ, "ADMIN_TOKEN": ADMIN, "PORT": str(port)}
+        server = running.enter_context(subprocess.Popen([os.environ["PROGRAM"]], env=settings))
+        running.callback(server.terminate)
+        wait_until_ready(server, port)
+    scene()
