@@ -12,3 +12,6 @@ limits src/main.stet
   // One file writes an event's links, and it asks for a permit.
   only src/saved may use src/access.LockedEvent.runners, src/access.LockedEvent.bibs
   only src/saved may use src/access.LockedEvent.chips
+
+  // Runners are timed only from what src/saved loads, which src/main has claims about.
+  only src/access, src/saved, src/reading_routes may use src/access.OpenEvent.readings

@@ -105,6 +105,21 @@ pub fn lock_event(edit tx: Tx, id: Int) -> LockedEvent {
   LockedEvent { event: OpenEvent { id, setup: found.setup.value } }
 }
 
+// A correction and the lookups of its event keep each other out until their transactions end. It's
+// an advisory lock because Postgres grants those in order, so that neither side can starve the
+// other. With a row's lock, a steady stream of lookups would keep a correction waiting.
+pub fn OpenEvent.hold_off_lookups(self, edit tx: Tx) {
+  _ = tx.one<Text>("select pg_advisory_xact_lock({@lock_key()})::text")
+}
+
+pub fn OpenEvent.hold_off_corrections(self, edit tx: Tx) {
+  _ = tx.one<Text>("select pg_advisory_xact_lock_shared({@lock_key()})::text")
+}
+
+fn OpenEvent.lock_key(self) -> sql.Fragment<Events> {
+  "hashtextextended(current_schema() || '.event', {@id})"
+}
+
 pub type Runners {}
 Runners is tables.Shared { name = "runner" }
 

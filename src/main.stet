@@ -49,6 +49,17 @@ claim before saved.save_entries(_, locked, allowed) inside db.change {
     and identical(allowed.newcomers, asked_about)
 }
 
+// Readings keep arriving while a correction is worked out, and it isn't judged with those. So no
+// route times anyone until it has waited for that correction, and kept the next from starting.
+claim before saved.load_race(_, event) inside db.change, db.transaction {
+  any access.OpenEvent.hold_off_corrections(held, _) returned _ { held.id == event.id }
+    or any access.OpenEvent.hold_off_lookups(held, _) returned _ { held.id == event.id }
+}
+
+claim before saved.load_runner(_, event, _) inside db.transaction {
+  any access.OpenEvent.hold_off_corrections(held, _) returned _ { held.id == event.id }
+}
+
 // A request holds a connection while it waits for an event's lock or loads a whole event. So it
 // needs a slot for that, or a crowd of them would take the connections that readings need.
 claim before access.lock_event(_, _) inside slots.run_when_free { true }

@@ -29,7 +29,14 @@ pub fn load_race(edit tx: Tx, event: OpenEvent) -> Race {
 }
 
 // Loads a race whose links can't change before a correction is saved.
-pub fn load_locked(edit tx: Tx, locked: LockedEvent) -> Race { load_race(edit tx, locked.event) }
+pub fn load_locked(edit tx: Tx, locked: LockedEvent) -> Race {
+  // Nobody sees a reading that's missing from it until then.
+  claim before load_race(_, event) {
+    any OpenEvent.hold_off_lookups(held, _) returned _ { held.id == event.id }
+  }
+
+  load_race(edit tx, locked.event)
+}
 
 // Like `load_race`, with only one runner, their links and the readings of their chips.
 pub fn load_runner(edit tx: Tx, event: OpenEvent, id: RunnerId) -> Race {
