@@ -2,7 +2,6 @@
 
 ## Open questions about the spec
 
-- **Should readings wait while a correction is worked out?** They don't, so a correction is judged on the readings that were stored when its turn began, and those that arrive in the second or two before it's saved (up to 20 s at the quotas) count as later. The results end up as if the correction had come first. But this falls short of rules 3 and 4 for someone who looks in between: if Ann's chip finishes in that time, they can see her win, and then see a swap with no referee give the award to Bo. Locking the event's `tally` row in `saved.load_locked` should close that, but every batch of readings would then queue behind corrections, which the design avoids. Another way is to have results, awards and a runner's page wait for the event's turn, so that nobody can look in between.
 - **What should happen when an event has 3,000,000 readings?** Every new one is then refused for good, including finishers', since none can be deleted. Chips that lie near a mat count toward that, so 100 of them that are each read 10 times a second fill an event in 50 minutes. The alternatives are a quota for each chip, or keeping only some of a chip's repeats, but both turn raw readings away sooner.
 - **Should any change to an implausible run's time wait for a referee?** It waits only if it changes an award or brings a new problem. Taking a chip away can leave a runner timed between two readings that were both already at fault, as in a marathon of one minute. The referee then sees the flagged award that it wins, but no new problem.
 - **Should ending a token stop its requests that are waiting for their turn?** A token is checked when a request arrives, so one that's queued may still be carried out up to 2 minutes after the token was replaced.
@@ -13,7 +12,7 @@
 1. A raw reading is never edited or deleted.
 2. A reading counts for at most one runner.
 3. A correction that puts a runner's checkpoints out of order, or implies an impossible pace, changes nothing until a referee accepts it.
-4. No correction changes an award unless a referee has seen that very change.
+4. No correction changes an award that anyone could have seen, unless a referee has seen that very change. Once a runner's page, the results, the awards or a review has taken a reading into account, any correction or acceptance that's saved afterwards is judged with it, on any copy of the server.
 5. Swapping the same two bibs twice restores the original results.
 6. Swapping bibs, changing course or combining duplicate entries loses nobody's readings.
 7. A correction is applied once at most, even if it's sent again or two people act at the same time.
@@ -46,6 +45,7 @@
 
 **Corrections**
 - A correction waits for a referee if it brings a new order or pace problem, or changes an award. Any other applies at once.
+- A reading that arrives while a correction is worked out counts as later than it. The list of raw readings shows it at once.
 - An applied correction that later readings make implausible stays applied, and the runner is flagged.
 - A swap or a change of course covers the whole race, including readings that are still to come.
 - A chip is on one bib for one period, so it can't be handed from one runner to another during a race.

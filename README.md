@@ -90,7 +90,7 @@ Punctuation and accents tell teams apart, as in `Road-Runners` and `Róad Runner
 - **Reviews.** A correction that's allowed without a referee changes no award, and leaves no runner with a reading that's out of order or too fast, unless it already was for them. A review lists exactly the awards that would differ, each problem that would be new to a runner's list, and a problem for each runner who would get such a reading. It lists no problem for anyone else. An acceptance is allowed just with that review's digest. Two reviews have the same digest just if they show the same problems and awards, barring a collision of SHA-256. The times that a review shows, which problem it shows for such a reading, and that a harmless correction doesn't wait, are only tested.
 - **Registration.** A permit to register is given just when the bibs and chips are free, and the chips haven't been read since the gun. Such runners start with no time and no flag, and change nobody else's. That they change no award, and the queries that find those bibs, chips and readings, are only tested.
 
-**Proved of every route:** links are saved only with a permit, which was judged on what the route had loaded from that event under its lock. The compiler keeps other modules from writing them. A request locks an event, or loads all of it, only while it holds one of the server's slots for such work. That the slots leave room for readings is only tested. A reading that arrives between the load and the save isn't in that judgment (see the first question in NOTES.md).
+**Proved of every route:** links are saved only with a permit, which was judged on what the route had loaded from that event under its lock. The compiler keeps other modules from writing them. A correction takes a lock against its event's lookups before it loads the readings, and a lookup takes its share of that lock before it loads any. That Postgres then keeps them apart, so that nobody is shown a reading that the correction missed, is only tested, on one copy of the server and on two. A request locks an event, or loads all of it, only while it holds one of the server's slots for such work. That the slots leave room for readings is only tested.
 
 **Checked by the database on every write:** a reading can't be updated or deleted, a chip is on one bib and a bib on one runner, an account's key records one correction in an event, and a pending correction can be decided only once, by a referee's account.
 
@@ -98,4 +98,11 @@ Punctuation and accents tell teams apart, as in `Road-Runners` and `Róad Runner
 
 **Size.** Results aren't stored, so a correction or a request for results reads the whole event. On four cores that has taken from 0.6 to 3 s, depending on the machine, with 50,000 runners and 500,000 readings (test/marathon.py, whose default is 30,000 runners). At an event's quotas of 100,000 entries and 3,000,000 readings it has taken from 3 to 20 s, and the server used 2.4 GB (slow/largest.sh). With 100 checkpoints it took up to 27 s, which is close to the limit of 30 s on a request's CPU time.
 
-**Waiting.** An event's corrections, decisions and registrations take turns, so the last of several waits for all the others. One that's still waiting after 2 minutes gets 503, has changed nothing, and can be sent again. Readings need no turn, and an event's queue uses only one of the server's 16 database connections (`SQL_POOL`). Two requests for results or awards run at once, and so do two reviews. Another that has waited a minute gets 503.
+## Who waits
+
+- **Readings** never wait for a correction.
+- **Lookups** (a runner's page, the results, the awards and a review) wait for the correction or acceptance that's being worked out in their event, on any copy of the server. That's about as long as a request for results takes (see Size, above).
+- **A correction or an acceptance** waits for the lookups that are already loading its event, which is no longer than that either. Lookups that come after it can't get ahead.
+- **An event's corrections, decisions and registrations** take turns, so the last of several waits for all the others. Each also lets the runners' pages that have queued on its copy go first. One that's still waiting after 2 minutes gets 503, has changed nothing, and can be sent again.
+
+Each copy has 16 database connections (`SQL_POOL`), and keeps room for readings by running only so much else at once: one change and two runners' pages for each event, two requests for results or awards, and two reviews. A lookup keeps its place while it waits for a correction. So those who queue behind it may wait for several corrections, and a request for another event's results may be among them. A request for results, awards or a review gets 503 if it has no place after a minute, and a page after two.

@@ -109,15 +109,13 @@ pub fn lock_event(edit tx: Tx, id: Int) -> LockedEvent {
 // an advisory lock because Postgres grants those in order, so that neither side can starve the
 // other. With a row's lock, a steady stream of lookups would keep a correction waiting.
 pub fn OpenEvent.hold_off_lookups(self, edit tx: Tx) {
-  _ = tx.one<Text>("select pg_advisory_xact_lock({@lock_key()})::text")
+  _ = tx.one<Text>("select pg_advisory_xact_lock(hashtextextended(current_schema(), {@id}))::text")
 }
 
 pub fn OpenEvent.hold_off_corrections(self, edit tx: Tx) {
-  _ = tx.one<Text>("select pg_advisory_xact_lock_shared({@lock_key()})::text")
-}
-
-fn OpenEvent.lock_key(self) -> sql.Fragment<Events> {
-  "hashtextextended(current_schema() || '.event', {@id})"
+  _ = tx.one<Text>(
+    "select pg_advisory_xact_lock_shared(hashtextextended(current_schema(), {@id}))::text"
+  )
 }
 
 pub type Runners {}

@@ -14,7 +14,7 @@ import server/verbs { Verbs }
 import ./access { Corrections, Crew, LockedEvent, OpenEvent, Referee }
 import ./change { Change, Refusal }
 import ./permit
-import ./result_routes { whole_event }
+import ./result_routes { lookup, whole_event }
 import ./results { Race }
 import ./review { Review }
 import ./roster { Roster }
@@ -27,8 +27,11 @@ pub fn add_routes(edit router: http.Router<Text>) {
   router.with(whole_event, group => {
     // A retried swap would undo the first, so a client has to say which requests are retries.
     turns.change(edit group, "POST /events/:event_id/corrections", record, key: :required)
-    group.read("GET /events/:event_id/corrections/:id/review", show_review)
     turns.change(edit group, "POST /events/:event_id/corrections/:id/accept", accept)
+  })
+
+  router.with(lookup, group => {
+    group.write("GET /events/:event_id/corrections/:id/review", show_review)
   })
 
   turns.change(edit router, "POST /events/:event_id/corrections/:id/reject", reject)
@@ -152,8 +155,7 @@ data ReviewView is Json { change: Change, review: Review, digest: Text }
 // have slots of their own, so that a referee doesn't wait behind a crowd who refresh the results.
 fn show_review(_: Crew, request: http.Request, event_id: Int, id: Int) -> ReviewView {
   slots.run_when_free("reviews", () => 2, 1m, () => {
-    (proposed, race) = db.snapshot(tx => {
-      event = access.open_event(edit tx, event_id)
+    (proposed, race) = turns.look_up(event_id, (tx, event) => {
       (pending_change(edit tx, event, id), saved.load_race(edit tx, event))
     })
 

@@ -60,10 +60,11 @@ claim before saved.load_runner(_, event, _) inside db.transaction {
   any access.OpenEvent.hold_off_corrections(held, _) returned _ { held.id == event.id }
 }
 
-// A request holds a connection while it waits for an event's lock or loads a whole event. So it
+// A request holds a connection while it waits for an event's locks or loads a whole event. So it
 // needs a slot for that, or a crowd of them would take the connections that readings need.
 claim before access.lock_event(_, _) inside slots.run_when_free { true }
 claim before saved.load_race(_, _) inside slots.run_when_free { true }
+claim before access.OpenEvent.hold_off_corrections(_, _) inside slots.run_when_free { true }
 
 fn add_routes(edit router: http.Router<Text>) {
   accounts.add_routes(edit router)

@@ -699,7 +699,7 @@ test "a request for awards waits a minute for those ahead of it, and is then ref
   })
 }
 
-// This is the first open question in NOTES.md. A locked bib stops the swap just before it's saved.
+// A locked bib stops the swap just before it's saved.
 test "readings that arrive while a correction is worked out count as later than it" {
   with_server(() => {
     crew = open_marathon()
@@ -797,6 +797,28 @@ test "a review doesn't show an award that another correction then moves with no 
 
     expect replies[0].text_at("status") == "applied"
     expect replies[1].text_at("review.awards_withdrawn.0.winner") == "Bea"
+  })
+}
+
+test "a crowd of pages waits for one correction alone, and holds up no reading or other event" {
+  with_server(() => {
+    crew = open_rivals()
+    _ = register(crew, [entry("Di", "female", 3, "d1")])
+    _ = admin().post("/events", city_marathon)
+    _ = crew.post("/events/2/runners", `{"runners":[` + entry("Ed", "male", 1, "e1") + "]}")
+    (hurried, patient) = (crew.with_timeout(500ms), crew.with_timeout(5s))
+    _ = tasks.map_index(36, i => {
+      wait([0s, 0s, 1s, 2s, 4s, 4s].get(i) else 3s)
+      match i {
+        0 => hold_lock("select bib from bib where bib = 1 for no key update", 6s)
+        1 => hold_lock("select bib from bib where bib = 3 for no key update", 20s)
+        2 => expect correct(crew, "first", swap_rivals).status() == 201
+        3 => expect correct(crew, "next", `{"type":"swap_bibs","a":2,"b":3}`).status() == 201
+        4 => expect send(hurried, [seen("a1", "10k", 1h)]).end is :status(200)
+        5 => expect hurried.get("/events/2/runners/1").end is :status(200)
+        else => expect bibs_of(patient, 1) == "[2]"
+      }
+    })
   })
 }
 

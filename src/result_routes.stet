@@ -1,7 +1,6 @@
 // The results and the awards, as they stand.
 import error
 import json { Json }
-import server/db { Tx }
 import server/http
 import server/slots
 import server/verbs { Verbs }
@@ -17,12 +16,15 @@ import ./turns
 // The limits for a route that loads a whole event.
 pub const whole_event = http.Options { cpu: 30s, memory: 2 << 30, time_limit: turns.time_limit }
 
+// A lookup saves nothing, so it needn't go on once its caller has gone.
+pub const lookup = http.Options { ..whole_event, cancel_on_disconnect: true }
+
 pub fn add_routes(edit router: http.Router<Text>) {
-  router.with(whole_event, group => {
+  router.with(lookup, group => {
     // A chip that's left on a mat can have most of an event's readings.
-    group.query("GET /events/:event_id/runners/:id", show_runner)
-    group.read("GET /events/:event_id/results", show_results)
-    group.read("GET /events/:event_id/awards", show_awards)
+    group.write("GET /events/:event_id/runners/:id", show_runner)
+    group.write("GET /events/:event_id/results", show_results)
+    group.write("GET /events/:event_id/awards", show_awards)
   })
 }
 
@@ -35,8 +37,11 @@ data RunnerView is Json {
   timing: Timing,
 }
 
-fn show_runner(_: Crew, edit tx: Tx, event_id: Int, id: RunnerId) -> RunnerView {
-  race = saved.load_runner(edit tx, access.open_event(edit tx, event_id), id)
+fn show_runner(_: Crew, event_id: Int, id: RunnerId) -> RunnerView {
+  race = turns.in_page_slot(event_id, () => {
+    turns.look_up(event_id, (tx, event) => saved.load_runner(edit tx, event, id))
+  })
+
   runner = error.found(race.roster.runners.get(id))
   course = results.course_of(race.event, runner)
   readings = race.readings.filter(reading => race.roster.owner(reading) == id)
@@ -81,7 +86,7 @@ fn rebuild<R: Copy + Owned>(
   work: pure fn(Race) -> R fails error.Error,
 ) -> R {
   slots.run_when_free("rebuilds", () => 2, 1m, () => {
-    race = db.snapshot(tx => saved.load_race(edit tx, access.open_event(edit tx, event_id)))
+    race = turns.look_up(event_id, (tx, event) => saved.load_race(edit tx, event))
     request.compute(() => work(race))
   }) else fail error.unavailable("too many results are being rebuilt", code: "busy")
 }

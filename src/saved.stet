@@ -20,11 +20,13 @@ fn roster_from(runners: [RunnerRow], bibs: [BibRow], chips: [ChipRow]) -> Roster
 }
 
 // The readings come in one statement, so a batch that's arriving is either all there or all absent.
+// A registration may be saved between a lookup's statements. In this order, every chip still leads
+// to a runner, and the worst is a newcomer who has no time yet.
 pub fn load_race(edit tx: Tx, event: OpenEvent) -> Race {
-  runners = tx.all<RunnerRow>("select * from {event.runners()} order by id")
-  bibs = tx.all<BibRow>("select * from {event.bibs()} order by bib")
-  chips = tx.all<ChipRow>("select * from {event.chips()} order by chip")
   readings = tx.all<Reading>("select chip, checkpoint, at from {event.readings()}")
+  chips = tx.all<ChipRow>("select * from {event.chips()} order by chip")
+  bibs = tx.all<BibRow>("select * from {event.bibs()} order by bib")
+  runners = tx.all<RunnerRow>("select * from {event.runners()} order by id")
   Race { event: event.setup, roster: roster_from(runners, bibs, chips), readings }
 }
 
@@ -35,6 +37,7 @@ pub fn load_locked(edit tx: Tx, locked: LockedEvent) -> Race {
     any OpenEvent.hold_off_lookups(held, _) returned _ { held.id == event.id }
   }
 
+  locked.event.hold_off_lookups(edit tx)
   load_race(edit tx, locked.event)
 }
 

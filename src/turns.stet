@@ -1,6 +1,7 @@
 // Changes to an event's links take turns. They queue here, before they take a connection, so that a
 // long queue leaves the connections to readings. It's still `access.lock_event` that keeps them
-// apart, since another copy of the server has a queue of its own.
+// apart, since another copy of the server has a queue of its own. Lookups, which show
+// what's been worked out from the readings, go between corrections.
 import error
 import json
 import type_parts
@@ -11,6 +12,7 @@ import server/repeats
 import server/row_ids
 import server/slots
 import server/verbs { Caller, Outcome }
+import ./access { OpenEvent }
 
 // A large event's correction takes several seconds, so a few of those would use up the usual 30 s.
 pub const time_limit = 2m
@@ -29,11 +31,32 @@ pub fn change<W: Caller<Text>, A: record of Input, O: row_ids.Searchable + Outco
     event_id = call.sent().param_int("event_id")
     sent_key = repeats.key_sent(call, key_use)
     slots.run_when_free("links of event {event_id}", () => 1, time_limit, () => {
+      // Pages that queued behind the last change go first, or they'd wait for every one after it.
+      in_page_slot(event_id, () => {})
       verbs.change_once<http.Router<Text>, W, A, O>(call, sent_key, key_use, (caller, tx) => {
         handler(caller, edit tx, ..call.inputs<A>())
       })
     }) else fail error.unavailable("the event's turn didn't come", code: "busy")
   }))
+}
+
+// Runs `load` once the correction that's being worked out has been saved, and before the next. It
+// can't be a snapshot, which would be taken before that wait. So its route has to be a `write`.
+pub fn look_up<R: Owned>(
+  event_id: Int,
+  load: pure fn(edit Tx, OpenEvent) -> R fails error.Error allowing marks.InTx,
+) -> R {
+  db.transaction(tx => {
+    event = access.open_event(edit tx, event_id)
+    event.hold_off_corrections(edit tx)
+    load(edit tx, event)
+  })
+}
+
+// Runners' pages that wait for a correction hold connections, so a crowd of them queues here.
+pub fn in_page_slot<R>(event_id: Int, work: fn() -> R fails error.Error) -> R {
+  slots.run_when_free("pages of event {event_id}", () => 2, time_limit, work)
+    else fail error.unavailable("too many runners are being looked up", code: "busy")
 }
 
 // A method and a path, which are checked against the handler as a `verbs.Route` is.
