@@ -822,6 +822,27 @@ test "a crowd of pages waits for one correction alone, and holds up no reading o
   })
 }
 
+// The lock makes each correction as slow as a large event's.
+test "corrections in many events, and the pages that wait for them, don't keep readings out" {
+  with_server(() => {
+    crew = open_marathon()
+    spouses = [entry("Ann", "female", 101, "c1"), entry("Bo", "male", 102, "c2")].join(",")
+    events =
+      List.filled_by(15, _ => "/events/{admin().post("/events", city_marathon).int_at("id")}")
+    for event in events {
+      _ = crew.post("{event}/runners", `{"runners":[` + spouses + "]}")
+    }
+
+    statuses = crowd_behind("lock table bib", crew, i => {
+      if i >= 15 { return crew.get("{events[i - 15]}/runners/1") }
+      crew.with_header("idempotency-key", "{i}")
+        .post("{events[i]}/corrections", `{"change":` + swap_spouses + "}")
+    })
+
+    expect statuses == List.filled(15, 201) + List.filled(15, 200)
+  })
+}
+
 // ## Teams
 
 const five_km: Str = `
