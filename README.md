@@ -105,4 +105,4 @@ Punctuation and accents tell teams apart, as in `Road-Runners` and `Róad Runner
 - **A correction or an acceptance** waits for the lookups that are already loading its event, which is no longer than that either. Lookups that come after it can't get ahead.
 - **An event's corrections, decisions and registrations** take turns, so the last of several waits for all the others. Each also lets the runners' pages that have queued on its copy go first. One that's still waiting after 2 minutes gets 503, has changed nothing, and can be sent again.
 
-Each copy has 16 database connections (`SQL_POOL`), and keeps room for readings by running only so much else at once: one change and two runners' pages for each event, two requests for results or awards, and two reviews. A lookup keeps its place while it waits for a correction. So those who queue behind it may wait for several corrections, and a request for another event's results may be among them. A request for results, awards or a review gets 503 if it has no place after a minute, and a page after two.
+Each copy has 16 database connections (`SQL_POOL`), and keeps room for readings by running only so much else at once: four changes (one for each event), four runners' pages (two for each event), two requests for results or awards, and two reviews. A lookup keeps its place while it waits for a correction. So those who queue behind it may wait for several corrections, and lookups in other events may be among them. A request for results, awards or a review gets 503 if it has no place after a minute, and a page after two.

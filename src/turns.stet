@@ -30,13 +30,15 @@ pub fn change<W: Caller<Text>, A: record of Input, O: row_ids.Searchable + Outco
   router.with(http.Options { time_limit }, group => group.writes(route.planned, call => {
     event_id = call.sent().param_int("event_id")
     sent_key = repeats.key_sent(call, key_use)
-    slots.run_when_free("links of event {event_id}", () => 1, time_limit, () => {
+    in_slot("links of event {event_id}", 1, () => {
       // Pages that queued behind the last change go first, or they'd wait for every one after it.
-      in_page_slot(event_id, () => {})
-      verbs.change_once<http.Router<Text>, W, A, O>(call, sent_key, key_use, (caller, tx) => {
-        handler(caller, edit tx, ..call.inputs<A>())
+      in_page_queue(event_id, () => {})
+      in_slot("changes", 4, () => {
+        verbs.change_once<http.Router<Text>, W, A, O>(call, sent_key, key_use, (caller, tx) => {
+          handler(caller, edit tx, ..call.inputs<A>())
+        })
       })
-    }) else fail error.unavailable("the event's turn didn't come", code: "busy")
+    })
   }))
 }
 
@@ -54,9 +56,19 @@ pub fn look_up<R: Owned>(
 }
 
 // Runners' pages that wait for a correction hold connections, so a crowd of them queues here.
-pub fn in_page_slot<R>(event_id: Int, work: fn() -> R fails error.Error) -> R {
-  slots.run_when_free("pages of event {event_id}", () => 2, time_limit, work)
-    else fail error.unavailable("too many runners are being looked up", code: "busy")
+pub fn in_page_slot<R: Owned>(event_id: Int, work: fn() -> R fails error.Error) -> R {
+  in_page_queue(event_id, () => in_slot("pages", 4, work))
+}
+
+fn in_page_queue<R: Owned>(event_id: Int, work: fn() -> R fails error.Error) -> R {
+  in_slot("pages of event {event_id}", 2, work)
+}
+
+// However many events are busy, 4 changes, 4 pages, 2 rebuilds and 2 reviews leave readings 2 of
+// the 14 connections that transactions may use.
+fn in_slot<R, E>(name: Str, count: Int, work: fn() -> R fails E) -> R {
+  slots.run_when_free(name, () => count, time_limit, work)
+    else fail error.unavailable("the request's turn didn't come", code: "busy")
 }
 
 // A method and a path, which are checked against the handler as a `verbs.Route` is.
