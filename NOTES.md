@@ -2,6 +2,7 @@
 
 ## Open questions about the spec
 
+- **May a batch share a core with a correction?** No batch waits for a correction's locks or connection. But Stet doesn't let a transaction pause while it computes, so a batch whose connection is on the same one of the server's cores is held up for that part of one correction, even another event's. README.md has the times. The cures are to send readings to a copy of their own, or to give up the library's transactions and its handling of repeated keys, which rule 7 leans on.
 - **What should happen when an event has 3,000,000 readings?** Every new one is then refused for good, including finishers', since none can be deleted. Chips that lie near a mat count toward that, so 100 of them that are each read 10 times a second fill an event in 50 minutes. The alternatives are a quota for each chip, or keeping only some of a chip's repeats, but both turn raw readings away sooner.
 - **Should any change to an implausible run's time wait for a referee?** It waits only if it changes an award or brings a new problem. Taking a chip away can leave a runner timed between two readings that were both already at fault, as in a marathon of one minute. The referee then sees the flagged award that it wins, but no new problem.
 - **Should ending a token stop its requests that are waiting for their turn?** A token is checked when a request arrives, so one that's queued may still be carried out up to 2 minutes after the token was replaced.
@@ -17,6 +18,7 @@
 6. Swapping bibs, changing course or combining duplicate entries loses nobody's readings.
 7. A correction is applied once at most, even if it's sent again or two people act at the same time.
 8. How runners space or capitalize their team's name never changes a team's scorers, time or place, or which team wins an award.
+9. Readings never wait for an event's queue of corrections, or for another event's. A steady stream of readings or lookups never starves a correction.
 
 ## Other rules
 

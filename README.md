@@ -100,7 +100,7 @@ Punctuation and accents tell teams apart, as in `Road-Runners` and `Róad Runner
 
 ## Who waits
 
-- **Readings** never wait for a correction.
+- **Readings** never wait their turn behind a correction. A batch that's served by the same core as one is held up while it computes, as any request there is. That has taken 0.3 s with 50,000 runners. A copy of the server that's sent only readings has no such pauses.
 - **Lookups** (a runner's page, the results, the awards and a review) wait for the correction or acceptance that's being worked out in their event, on any copy of the server. That's about as long as a request for results takes (see Size, above).
 - **A correction or an acceptance** waits for the lookups that are already loading its event, which is no longer than that either. Lookups that come after it can't get ahead.
 - **An event's corrections, decisions and registrations** take turns, so the last of several waits for all the others. Each also lets the runners' pages that have queued on its copy go first. One that's still waiting after 2 minutes gets 503, has changed nothing, and can be sent again.

@@ -10,11 +10,13 @@ import os
 import secrets
 import subprocess
 import sys
+import threading
 import time
 import urllib.request
 from concurrent.futures import ThreadPoolExecutor
 from contextlib import ExitStack, contextmanager
 from datetime import datetime, timedelta, timezone
+from functools import partial
 
 RUNNERS, CHECKPOINTS, PACE = map(int, sys.argv[1:] or (30_000, 10, 150))
 IS_IMPLAUSIBLE = PACE == 3600
@@ -186,6 +188,53 @@ def look_from_another_copy():
         assert min(awards["awards"], key=lambda award: award["time_ms"])["runner_ids"] == [winner]
 
 
+def correct_a_busy_race():
+    """Ten swaps are sent at once, while mats and people keep both copies of the server busy."""
+    crew, mat = hire("crew"), hire("reader")
+    event, other = open_marathon(crew), open_marathon(crew, 1, [])
+    is_over = threading.Event()
+
+    def keep_calling(pause, ask):
+        """Returns how long the slowest call took."""
+        times = []
+        while not (times and is_over.wait(pause)):
+            began = time.monotonic()
+            ask(len(times))
+            times.append(time.monotonic() - began)
+        return max(times)
+
+    def send(to, n, tick):
+        batch = [reading(RUNNERS + 1 + 50 * tick + i, STOPS[n % CHECKPOINTS]) for i in range(50)]
+        call(mat, f"{to}/readings", {"readings": batch}, copy=n % 2)
+
+    def look(path, n, _tick):
+        call(crew, f"{event}/{path}", copy=n % 2)
+
+    callers = {
+        "batch": [(1, partial(send, event, n)) for n in range(20)],
+        "batch for another event": [(0.02, partial(send, other, 0))],
+        "results": [(0, partial(look, "results", 0))],
+        "page on the same copy": [(0.01, partial(look, "runners/1", 0))] * 10,
+        "page on the other copy": [(0.01, partial(look, "runners/1", 1))] * 10,
+    }
+    with ThreadPoolExecutor(60) as pool:
+        calls = {what: [pool.submit(keep_calling, *c) for c in callers[what]] for what in callers}
+        began, bibs = time.monotonic(), range(RUNNERS - 20, RUNNERS, 2)
+        try:
+            swaps = list(pool.map(lambda bib: swap_bibs(crew, event, bib, bib + 1)["status"], bibs))
+        finally:
+            is_over.set()
+        all_ten = time.monotonic() - began
+    slowest = {what: max(each.result() for each in calls[what]) for what in calls}
+    print(f"{all_ten:6.2f} s  ten swaps")
+    for what, seconds in slowest.items():
+        print(f"{seconds:6.2f} s  the slowest {what}")
+    assert swaps == ["applied"] * 10
+
+    # This leaves room for a busy machine. The scenes in src/main.tests say exactly who waits.
+    assert max(slowest["batch"], slowest["batch for another event"]) < all_ten / 3
+
+
 def wait_until_ready(server, port):
     for _ in range(600):
         assert server.poll() is None, "the server stopped"
@@ -201,6 +250,7 @@ SCENES = {
     "marathon": (run_marathon, 1),
     "chip_on_a_mat": (leave_a_chip_on_the_mat, 1),
     "two_copies": (look_from_another_copy, 2),
+    "busy_race": (correct_a_busy_race, 2),
 }
 
 scene, copies = SCENES[os.environ.get("SCENE", "marathon")]
