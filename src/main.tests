@@ -1167,6 +1167,10 @@ fn set_up_staff(name: Str) -> Customer {
     :remove_chip(6),
     :change_course(3, true),
     :merge_entries(2, 3),
+
+    // These undo the replacement, so that the role test can make it again.
+    :remove_chip(5),
+    :assign_chip(3, 3, none, none),
   ] {
     recorded = crew.with_header("idempotency-key", "{fix}")
       .post("{event}/corrections", `{"change":` + as_json(fix) + "}")
