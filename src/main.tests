@@ -13,8 +13,10 @@ import server/test_db
 import ./awards { Award }
 import ./model { Model }
 import ./results { Standing }
+import ./review { NewProblem, Review }
 import ./roster { Reading }
 import ./samples { after_gun, city_marathon, marathon_run, seen }
+import ./timing { Problem }
 
 with scenarios
 
@@ -840,6 +842,66 @@ test "corrections in many events, and the pages that wait for them, don't keep r
     })
 
     expect statuses == List.filled(15, 201) + List.filled(15, 200)
+  })
+}
+
+// ## Impossible times
+
+// Bea holds the only award. Ann is timed to a2's finish at 12:00, and a1 finishes at 13:00. She
+// walked back over the start at this time, so all her readings are already at fault.
+fn finish_twice(walked_back: Duration) -> TestClient {
+  referee = open_rivals(award_places: 1)
+  expect correct(referee, "a2", `{"type":"assign_chip","chip":"a2","bib":1}`).status() == 201
+  ann = [("start", 0s), ("10k", 1h), ("30k", 3h), ("start", walked_back), ("finish", 5h)]
+  _ = send(referee, ann.map(((checkpoint, elapsed)) => seen("a1", checkpoint, elapsed)))
+  _ = send(referee, [seen("a2", "finish", 4h), seen("b1", "start", 0s), seen("b1", "finish", 30s)])
+  referee
+}
+
+const remove_a2: Str = `{"type":"remove_chip","chip":"a2"}`
+
+fn anns_time(client: TestClient) -> Int {
+  client.get("/events/1/runners/1").int_at("timing.time_ms")
+}
+
+test "removing a chip doesn't turn four hours into one minute with no referee" {
+  with_server(() => {
+    referee = finish_twice(walked_back: 299m)
+    held = correct(referee, "k", remove_a2)
+    expect held.text_at("status") == "pending"
+    expect held.json_at("was_implausible") == "true" and held.json_at("changed_awards") == "false"
+
+    shown = review_of(referee, 2)
+    problem = Problem {
+      kind: :impossible_pace,
+      from: "start",
+      to: "finish",
+      meters: 42_195,
+      left_at: after_gun(299m),
+      reached_at: after_gun(5h),
+    }
+
+    expect json.decode<Review>(shown.json_at("review")).new_problems
+      == [NewProblem { runner_id: 1, problem }]
+    expect anns_time(referee) == 14_400_000
+    expect accept(referee, 2, shown).status() == 200 and anns_time(referee) == 60_000
+
+    // Her own list has just the walk back, and she may keep the time that was accepted.
+    ann = referee.get("/events/1/runners/1")
+    expect ann.int_at("timing.problems.size") == 1 and ann.text_at("timing.problems.0.to") == "10k"
+    unread = `{"type":"assign_chip","chip":"unread","bib":1}`
+    expect correct(referee, "unread", unread).text_at("status") == "applied"
+  })
+}
+
+test "a correction may leave exactly the fastest possible time, and none that's faster" {
+  (walked_back, status, time) =
+    each((194m + 30_750ms, "applied", 6_329_250), (194m + 30_751ms, "pending", 2_729_249))
+
+  with_server(() => {
+    referee = finish_twice(walked_back)
+    expect correct(referee, "k", remove_a2).text_at("status") == status
+    expect anns_time(referee) == time
   })
 }
 
