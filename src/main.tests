@@ -1050,8 +1050,8 @@ fn take_fix(referee: TestClient, edit plain: Model, key: Str, fix: model.Fix, ac
   expect reply.status() == if plain.fixed(fix) is none { 409 } else { 201 }
   next = plain.fixed(fix) else return
 
-  // The model leaves open whether an implausible run that changes, but gets no new suspect read,
-  // has a new problem.
+  // The model leaves open whether an implausible run that changes, but gets no new suspect read
+  // or impossible time, has a new problem.
   has_new_problem = reply.json_at("was_implausible") == "true"
   implausible = next.entered.filter(id => not next.is_plausible(id))
   if implausible.any(
@@ -1060,6 +1060,7 @@ fn take_fix(referee: TestClient, edit plain: Model, key: Str, fix: model.Fix, ac
     expect has_new_problem
   }
 
+  if next.entered.any(id => next.has_new_impossible_time(plain, id)) { expect has_new_problem }
   if implausible.all(id => next.has_same_run(plain, id)) { expect not has_new_problem }
   is_held = reply.text_at("status") == "pending"
   expect is_held == (has_new_problem or next.awards() != plain.awards())

@@ -156,6 +156,13 @@ fn Model.time(self, id: Int) -> Int? {
   (finish - (starts.map(each => each.minute).max() else 0)) * 60_000
 }
 
+// The runner's time beats the fastest pace over the whole course, and isn't the one they had on it.
+pub fn Model.has_new_impossible_time(self, before: Model, id: Int) -> Bool {
+  @time(id) is some(time)
+    and time < @stops(id)["finish"] * 150
+    and (before.time(id) != time or before.course(id) != @course(id))
+}
+
 fn Model.category(self, id: Int) -> Text { "{people[id - 1].0} {@ages[id - 1].group}" }
 
 // Returns 0 for someone who hasn't finished.

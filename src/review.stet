@@ -3,7 +3,7 @@ import codec
 import json { Json }
 import sha256
 import ./awards { Award }
-import ./event { Name }
+import ./event { Course, Name }
 import ./results { Race, has_plausible_run }
 import ./roster { Reading, Roster, RunnerId }
 import ./timing { Problem, Timing }
@@ -87,6 +87,23 @@ spec fn gains_a_suspect_reading(race: Race, corrected: Roster, id: RunnerId) -> 
   }
 }
 
+// Under the corrected roster, the runner's time is under their course's whole distance at its
+// fastest pace. They don't now have that very time on that course.
+spec fn gains_an_impossible_time(race: Race, corrected: Roster, id: RunnerId) -> Bool {
+  runner = corrected.runners.get(id) else return false
+  course = race.event.courses.first_where(each => each.name == runner.course) else return false
+  time = time_on(course, race, corrected, id) else return false
+  time < timing.finish_of(course).meters * course.fastest_pace
+    and not (race.roster.runners.get(id) is some(was)
+      and was.course == runner.course
+      and time_on(course, race, race.roster, id) == time)
+}
+
+spec fn time_on(course: Course, race: Race, roster: Roster, id: RunnerId) -> Int? {
+  own = race.readings.filter(each => roster.owner(each) == id)
+  timing.time_due(course, race.event.starts_at, own).map(time => time.ms())
+}
+
 // Compares the race as it is with the race under the corrected roster.
 pub fn review(race: Race, corrected: Roster) -> Review {
   // The referee is shown each problem that a runner would have, and doesn't have now. Any other
@@ -123,6 +140,13 @@ pub fn review(race: Race, corrected: Roster) -> Review {
   // without a referee, who is shown a problem of that runner's.
   claim every id: RunnerId {
     if gains_a_suspect_reading(race, corrected, id) {
+      result.needs_referee() and result.new_problems.any(shown => shown.runner_id == id)
+    }
+  }
+
+  // Nor does anyone get a new, impossible time.
+  claim every id: RunnerId {
+    if gains_an_impossible_time(race, corrected, id) {
       result.needs_referee() and result.new_problems.any(shown => shown.runner_id == id)
     }
   }

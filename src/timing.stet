@@ -375,13 +375,13 @@ fn off_course_checkpoints(course: Course, gun: Moment, readings: [Reading]) -> L
 
 // ## Time
 
-spec fn finish_of(course: Course) -> Stop { course.stops[course.stops.size - 1] }
+pub spec fn finish_of(course: Course) -> Stop { course.stops[course.stops.size - 1] }
 
 spec fn times_at(stop: Stop, gun: Moment, readings: [Reading]) -> [Moment] {
   readings.filter(reading => is_at(reading, stop, gun)).map(reading => reading.at)
 }
 
-spec fn time_due(course: Course, gun: Moment, readings: [Reading]) -> Duration? {
+pub spec fn time_due(course: Course, gun: Moment, readings: [Reading]) -> Duration? {
   finish = try times_at(finish_of(course), gun, readings).min()
   start = times_at(course.stops[0], gun, readings).filter(at => at < finish).max() else gun
   finish - start
