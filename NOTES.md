@@ -4,7 +4,6 @@
 
 - **May a batch share a core with a correction?** No batch waits for a correction's locks or connection. But Stet doesn't let a transaction pause while it computes, so a batch whose connection is on the same one of the server's cores is held up for that part of one correction, even another event's. README.md has the times. The cures are to send readings to a copy of their own, or to give up the library's transactions and its handling of repeated keys, which rule 7 leans on.
 - **What should happen when an event has 3,000,000 readings?** Every new one is then refused for good, including finishers', since none can be deleted. Chips that lie near a mat count toward that, so 100 of them that are each read 10 times a second fill an event in 50 minutes. The alternatives are a quota for each chip, or keeping only some of a chip's repeats, but both turn raw readings away sooner.
-- **Should any change to an implausible run's time wait for a referee?** It waits only if it changes an award or brings a new problem. Taking a chip away can leave a runner timed between two readings that were both already at fault, as in a marathon of one minute. The referee then sees the flagged award that it wins, but no new problem.
 - **Should ending a token stop its requests that are waiting for their turn?** A token is checked when a request arrives, so one that's queued may still be carried out up to 2 minutes after the token was replaced.
 - **Should a team's name follow Turkish capitals?** Case goes by Unicode's default folding, which pairs `I` with `i`. So `Işık` and `IŞIK` are two teams, as are `İzmir` and `izmir`. Joining them would also join names that differ by a dot, such as `Kır` and `Kir`, and accents are meant to tell teams apart.
 
@@ -12,7 +11,7 @@
 
 1. A raw reading is never edited or deleted.
 2. A reading counts for at most one runner.
-3. A correction that puts a runner's checkpoints out of order, or implies an impossible pace, changes nothing until a referee accepts it.
+3. A correction that puts a runner's checkpoints out of order, or implies an impossible pace, changes nothing until a referee accepts it. No correction gives a runner a new, impossible time without a referee.
 4. No correction changes an award that anyone could have seen, unless a referee has seen that very change. Once a runner's page, the results, the awards or a review has taken a reading into account, any correction or acceptance that's saved afterwards is judged with it, on any copy of the server.
 5. Swapping the same two bibs twice restores the original results.
 6. Swapping bibs, changing course or combining duplicate entries loses nobody's readings.
@@ -53,6 +52,7 @@
 - A chip is on one bib for one period, so it can't be handed from one runner to another during a race.
 - A merge keeps the details and course of the entry that's kept, and gives it the other's bibs. To undo one, register the runner again and assign their chips.
 - A problem that a runner already has, with the same stretch and times, doesn't hold up a correction. But one more of their readings being out of order or too fast is a new problem, even if a worse one hides it from the runner's own list. The review then shows the earliest, unless it has another new problem of theirs.
+- A time that's under the course's whole distance at its `fastest_pace` is a new problem, unless the runner already had that very time, in milliseconds, on that course. If the review has no other new problem of theirs, it shows an `impossible_pace` from the course's first checkpoint to its last, with the two moments that they'd be timed between. That isn't added to the runner's own list.
 - A pending correction applies to the links as they are when it's accepted. If it no longer can, it stays pending until it's rejected.
 - An account's `Idempotency-Key` stays with its correction for good. A repeat gets the first reply for a day, and after that the correction as it now stands. The same change under another key, or from another account, is a new correction.
 - A referee may accept a correction that they recorded.

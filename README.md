@@ -87,7 +87,7 @@ Punctuation and accents tell teams apart, as in `Road-Runners` and `Róad Runner
 - **Times.** A time runs from the last start reading before the finish, or else the gun, to the first finish reading. A run has no problems exactly when each of its readings can be reached from the gun, and from every reading earlier on the course, at a possible pace. It's flagged exactly when it has a problem, skips a checkpoint or leaves its course. Which problems and checkpoints are then listed is only tested.
 - **Places.** Every runner has one line in the results. A finisher's place is one more than the number who were faster on their course, and likewise within their gender and age group. Two ages share a group exactly when no group begins between them. A group's name, and the order of courses and of awards, are only tested.
 - **Awards.** Each runner or team whose place earns an award gets it once, and nobody else gets one. A team is scored from its fastest finishers on a course, if it has enough. Which names are one team is only tested.
-- **Reviews.** A correction that's allowed without a referee changes no award, and leaves no runner with a reading that's out of order or too fast, unless it already was for them. A review lists exactly the awards that would differ, each problem that would be new to a runner's list, and a problem for each runner who would get such a reading. It lists no problem for anyone else. An acceptance is allowed just with that review's digest. Two reviews have the same digest just if they show the same problems and awards, barring a collision of SHA-256. The times that a review shows, which problem it shows for such a reading, and that a harmless correction doesn't wait, are only tested.
+- **Reviews.** A correction that's allowed without a referee changes no award, and leaves no runner with a reading that's out of order or too fast, unless it already was for them. Nor does it leave anyone with a time that beats their course's fastest pace, unless they already had that time on that course. A review lists exactly the awards that would differ, each problem that would be new to a runner's list, and a problem for each runner who would get such a reading or time. It lists no problem for anyone else. An acceptance is allowed just with that review's digest. Two reviews have the same digest just if they show the same problems and awards, barring a collision of SHA-256. The times that a review shows, which problem it shows for such a reading or time, and that a harmless correction doesn't wait, are only tested.
 - **Registration.** A permit to register is given just when the bibs and chips are free, and the chips haven't been read since the gun. Such runners start with no time and no flag, and change nobody else's. That they change no award, and the queries that find those bibs, chips and readings, are only tested.
 
 **Proved of every route:** links are saved only with a permit, which was judged on what the route had loaded from that event under its lock. The compiler keeps other modules from writing them. A correction takes a lock against its event's lookups before it loads the readings, and a lookup takes its share of that lock before it loads any. That Postgres then keeps them apart, so that nobody is shown a reading that the correction missed, is only tested, on one copy of the server and on two. A request locks an event, or loads all of it, only while it holds one of the server's slots for such work. That the slots leave room for readings is only tested.

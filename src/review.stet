@@ -53,6 +53,8 @@ pub proof fn digest_stands_for_the_stakes(one: Review, other: Review) {
 }
 
 fn timings_under(race: Race, roster: Roster) -> Map<RunnerId, Timing> {
+  claim has_times_of(race, roster, result)
+
   results.time_everyone(race.event, roster, race.readings)
 }
 
@@ -107,7 +109,7 @@ spec fn time_on(course: Course, race: Race, roster: Roster, id: RunnerId) -> Int
 // Compares the race as it is with the race under the corrected roster.
 pub fn review(race: Race, corrected: Roster) -> Review {
   // The referee is shown each problem that a runner would have, and doesn't have now. Any other
-  // that's shown is that of a reading which would become suspect.
+  // that's shown is that of a reading which would become suspect, or of a new, impossible time.
   claim every shown: NewProblem {
     if is_new(shown, timings_under(race, race.roster), timings_under(race, corrected)) {
       result.new_problems.has(shown)
@@ -117,6 +119,7 @@ pub fn review(race: Race, corrected: Roster) -> Review {
   claim every shown in result.new_problems {
     is_new(shown, timings_under(race, race.roster), timings_under(race, corrected))
       or gains_a_suspect_reading(race, corrected, shown.runner_id)
+      or gains_an_impossible_time(race, corrected, shown.runner_id)
   }
 
   // The referee is shown exactly the awards that would differ.
@@ -167,11 +170,12 @@ pub fn review(race: Race, corrected: Roster) -> Review {
     the_plausible_gain_no_suspect(race, corrected, id)
   }
 
+  problems = with_hidden_problems(race, corrected, after, new_problems(before, after))
   awards_before = awards_under(race, race.roster, before)
   awards_after = awards_under(race, corrected, after)
   Review {
     retimed: retimed(race.roster, before, after),
-    new_problems: with_hidden_problems(race, corrected, after, new_problems(before, after)),
+    new_problems: with_impossible_times(race, corrected, before, after, problems),
     awards_withdrawn: missing_from(awards_after, awards_before),
     awards_granted: missing_from(awards_before, awards_after),
   }
@@ -261,6 +265,56 @@ fn with_hidden_problems(
     if after.get(runner_id) is some(run) and run.problems.is_empty() { continue }
     if found.any(shown => shown.runner_id == runner_id) { continue }
     if first_new_suspect(race, corrected, runner_id) is some(problem) {
+      found.push(NewProblem { runner_id, problem })
+    }
+  }
+
+  found
+}
+
+spec fn has_times_of(race: Race, roster: Roster, timings: Map<RunnerId, Timing>) -> Bool {
+  every id, runner in roster.runners {
+    race.event.courses.first_where(each => each.name == runner.course) is some(course)
+      and timings.get(id) is some(run)
+      and run.time_ms == time_on(course, race, roster, id)
+  }
+}
+
+// A runner can be left timed between two readings that were both already at fault. This adds that
+// time, if it's impossible, for each runner who has no other new problem.
+fn with_impossible_times(
+  race: Race,
+  corrected: Roster,
+  before: Map<RunnerId, Timing>,
+  after: Map<RunnerId, Timing>,
+  take found: List<NewProblem>,
+) -> List<NewProblem> {
+  proved require has_times_of(race, race.roster, before), has_times_of(race, corrected, after)
+
+  claim every shown in old found { result.has(shown) }
+  claim every shown in result {
+    (old found).has(shown) or gains_an_impossible_time(race, corrected, shown.runner_id)
+  }
+
+  claim every id: RunnerId {
+    if gains_an_impossible_time(race, corrected, id) { result.any(shown => shown.runner_id == id) }
+  }
+
+  for runner_id, runner in corrected.runners {
+    invariant every id: RunnerId {
+      if gains_an_impossible_time(race, corrected, id) and not _rest.has(id) {
+        found.any(shown => shown.runner_id == id)
+      }
+    }
+
+    had_that_time = race.roster.runners.get(runner_id) is some(was)
+      and was.course == runner.course
+      and before[runner_id].time_ms == after[runner_id].time_ms
+
+    if had_that_time or found.any(shown => shown.runner_id == runner_id) { continue }
+    own = race.readings.filter(reading => corrected.owner(reading) == runner_id)
+    course = results.course_of(race.event, runner)
+    if timing.problem_with_time(course, race.event.starts_at, own) is some(problem) {
       found.push(NewProblem { runner_id, problem })
     }
   }

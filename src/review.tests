@@ -1,5 +1,5 @@
-import ./change { Assignment, BibSwap, Change, Merge, Replacement, Transfer }
-import ./roster { Reading }
+import ./change { Assignment, BibSwap, Change, Merge, Removal, Replacement, Transfer }
+import ./roster { Fitting, Reading }
 import ./samples { after_gun, marathon_run, sample_event, seen, spouses }
 
 fn review_of(readings: List<Reading>, proposed: Change) -> Review {
@@ -102,4 +102,40 @@ test "the hidden problem that's shown is the earliest, in whatever order the rea
   shown = review_of(readings, stray)
   expect shown.new_problems.map(each => each.problem.reached_at) == [after_gun(15m)]
   expect review_of(readings.reversed(), stray).digest() == shown.digest()
+}
+
+// Ann has chips c1 and c3. Her walk back over the start at 09:59 hides how her time changes.
+fn walked_back(finishes: List<Reading>, course: Str = "marathon") -> Race {
+  readings = [seen("c1", "start", 0s), seen("c1", "10k", 30m), seen("c1", "start", 119m)]
+  var race = Race { event: sample_event(), roster: spouses(), readings: readings + finishes }
+  race.roster.runners[1].course = course
+  race.roster.fittings["c3"] = Fitting { bib: 101 }
+  race
+}
+
+fn problems_of(race: Race, proposed: Change) -> List<Text> {
+  review(race, change.corrected(race.event, race.roster, proposed)).new_problems.map(each => {
+    Problem { from, to, meters, left_at, reached_at, .. } = each.problem
+    "{each.runner_id} {from} {to} {meters} {(reached_at - left_at).ms()}"
+  })
+}
+
+test "one impossible time is new in place of another, unless it's the same to the millisecond" {
+  remove: Change = :remove_chip(Removal { chip: "c3" })
+  for (later, problems) in [(999us, ""), (1ms, "1 start finish 42195 3600001")] {
+    race = walked_back([seen("c3", "finish", 179m), seen("c1", "finish", 179m + later)])
+    expect problems_of(race, remove).join(", ") == problems
+  }
+}
+
+test "an impossible time is new on another course, even if it's the same time" {
+  race = walked_back([seen("c1", "finish", 150m)], course: "half")
+  expect problems_of(race, :change_course(Transfer { runner_id: 1, course: "half" })).is_empty()
+  expect problems_of(race, :change_course(Transfer { runner_id: 1, course: "marathon" }))
+    == ["1 start finish 42195 1860000"]
+}
+
+test "an impossible time is only shown for a runner who has no other new problem" {
+  race = walked_back([seen("c1", "finish", 150m)])
+  expect problems_of(race, swap_spouses) == ["2 start 10k 10000 -5340000"]
 }

@@ -50,7 +50,7 @@ pub fn time_run(course: Course, gun: Moment, readings: [Reading]) -> Timing {
   }
 
   Timing {
-    time_ms: net_time(course, gun, readings).map(time => time.ms()),
+    time_ms: timed_between(course, gun, readings).map(((start, finish)) => (finish - start).ms()),
     problems: find_problems(course, gun, readings),
     missed: missed_checkpoints(course, gun, readings),
     off_course: off_course_checkpoints(course, gun, readings),
@@ -389,9 +389,11 @@ pub spec fn time_due(course: Course, gun: Moment, readings: [Reading]) -> Durati
 
 // From the last reading at the start to the first at the finish. Someone whom the start's mat
 // missed is timed from the gun, which never flatters them.
-fn net_time(course: Course, gun: Moment, readings: [Reading]) -> Duration? {
-  claim if result is some(time) { time >= 0s }
-  claim result == time_due(course, gun, readings)
+fn timed_between(course: Course, gun: Moment, readings: [Reading]) -> (Moment, Moment)? {
+  claim (result is none) == (time_due(course, gun, readings) is none)
+  claim if result is some((start, finish)) {
+    start <= finish and time_due(course, gun, readings) == finish - start
+  }
 
   finished_at = (try split_at(course.stops[course.stops.size - 1], gun, readings)).first
   var started_at = gun
@@ -410,5 +412,19 @@ fn net_time(course: Course, gun: Moment, readings: [Reading]) -> Duration? {
     }
   }
 
-  finished_at - started_at
+  (started_at, finished_at)
+}
+
+// Returns the whole course as one stretch, if the runner's time for it is impossible.
+pub fn problem_with_time(course: Course, gun: Moment, readings: [Reading]) -> Problem? {
+  claim (result is not none)
+    == (time_due(course, gun, readings) is some(time)
+      and time.ms() < finish_of(course).meters * course.fastest_pace)
+
+  (started_at, finished_at) = try timed_between(course, gun, readings)
+  problem_between(
+    lone_split(course.stops[0], started_at),
+    lone_split(course.stops[course.stops.size - 1], finished_at),
+    course.fastest_pace,
+  )
 }
