@@ -905,6 +905,59 @@ test "a correction may leave exactly the fastest possible time, and none that's 
   })
 }
 
+// ## An event that's nearly full
+
+// Makes event 1 count as holding this many readings. slow/spare_chips.sh really stores them.
+fn pretend_to_hold(readings: Int) {
+  with Db = test_db.of_scene() {
+    _ = db.execute("""
+      insert into tally values (1, {readings})
+      on conflict (event_id) do update set readings = excluded.readings
+      """)
+  }
+}
+
+// A chip that lies by the finish is read each second. These are its readings from second `first`.
+fn lying(chip: Str, first: Int, count: Int) -> List<Reading> {
+  List.filled_by(count, n => seen(chip, "finish", 1s * (first + n)))
+}
+
+// Returns how many were added, repeated and turned away.
+fn receipt_for(client: TestClient, readings: [Reading]) -> [Int; 3] {
+  reply = send(client, readings)
+  [reply.int_at("added"), reply.int_at("repeated"), reply.int_at("turned_away")]
+}
+
+test "a spare chip by the mat doesn't take a finisher's place in a nearly full event" {
+  with_server(() => {
+    crew = open_rivals()
+    _ = send(crew, lying("s0", 0, 100))
+    pretend_to_hold(2_999_990)
+    expect send(crew, lying("s0", 100, 10)).status() == 200
+    expect send(crew, [seen("a1", "finish", 3h)]).status() == 200
+    expect anns_time(crew) == 10_800_000
+  })
+}
+
+test "from two million readings, only a chip's later ones at a checkpoint are turned away" {
+  (held, first) = each((2_000_000, [3, 1, 1]), (1_999_999, [4, 1, 0]))
+  with_server(() => {
+    crew = open_rivals()
+    _ = send(crew, lying("s0", 0, 200))
+    pretend_to_hold(held)
+    batch = [seen("a1", "finish", 3h), seen("s0", "start", 1h), seen("x", "finish", 1h)]
+      + lying("s0", 199, 2)
+
+    expect receipt_for(crew, batch) == first and anns_time(crew) == 10_800_000
+    expect receipt_for(crew, batch) == [0, first[0] + 1, first[2]]
+
+    // What counts is how many the chip had before the batch.
+    expect receipt_for(crew, lying("y", 0, 99)) == [99, 0, 0]
+    expect receipt_for(crew, lying("y", 99, 3)) == [3, 0, 0]
+    expect receipt_for(crew, lying("y", 102, 1)) == [0, 0, 1]
+  })
+}
+
 // ## Teams
 
 const five_km: Str = `

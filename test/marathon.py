@@ -166,6 +166,40 @@ def leave_a_chip_on_the_mat():
         assert call(crew, f"{event}/runners/1")["timing"]["time_ms"] == 3 * 3_600_000 + 33
 
 
+def leave_spare_chips_by_the_mat():
+    """The finish reads a box of 100 chips 10 times a second for 50 minutes. Then someone finishes."""
+    crew = hire("crew")
+    event = open_marathon(crew, 1, [])
+
+    def tick(chip, n, stop=STOPS[-1]):
+        at = GUN + timedelta(milliseconds=100 * n)
+        return {"chip": chip, "checkpoint": stop["checkpoint"], "at": at.isoformat()}
+
+    def send(batch):
+        receipt = call(crew, f"{event}/readings", {"readings": batch})
+        return receipt["added"], receipt["repeated"], receipt["turned_away"]
+
+    def send_box(ticks):
+        return send([tick(f"s{chip}", n) for n in ticks for chip in range(100)])
+
+    batches = in_batches(30_000, 50)
+    with ThreadPoolExecutor(4) as pool:
+        with timed("store 2,000,000 readings"):
+            assert set(pool.map(send_box, batches[:400])) == {(5000, 0, 0)}
+        with timed("turn away 1,000,000"):
+            assert set(pool.map(send_box, batches[400:])) == {(0, 0, 5000)}
+
+    mixed = [reading(1, STOPS[-1]), tick("s0", 1), tick("s0", 0), tick("s0", 0, STOPS[0]), tick("x", 0)]
+    assert send(mixed) == (3, 1, 1) and send(mixed) == (0, 4, 1)
+    assert call(crew, f"{event}/runners/1")["timing"]["time_ms"] == 20 + time_ms(1)
+
+    # The most that a batch can have to look up.
+    for n in range(100):
+        assert send([tick(f"t{chip}", n) for chip in range(5000)]) == (5000, 0, 0)
+    with timed("turn away a reading of each of 5,000 chips"):
+        assert send([tick(f"t{chip}", 100) for chip in range(5000)]) == (0, 0, 5000)
+
+
 def look_from_another_copy():
     """A chip finishes while its bib is being swapped, and another copy is asked who won."""
     crew = hire("crew")
@@ -249,6 +283,7 @@ def wait_until_ready(server, port):
 SCENES = {
     "marathon": (run_marathon, 1),
     "chip_on_a_mat": (leave_a_chip_on_the_mat, 1),
+    "spare_chips": (leave_spare_chips_by_the_mat, 1),
     "two_copies": (look_from_another_copy, 2),
     "busy_race": (correct_a_busy_race, 2),
 }
