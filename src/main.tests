@@ -958,6 +958,18 @@ test "from two million readings, only a chip's later ones at a checkpoint are tu
   })
 }
 
+test "batches that come at once are turned away as if they'd come in turn" {
+  (held, had) = each((1_999_999, 100), (2_000_000, 99))
+  with_server(() => {
+    crew = open_rivals()
+    _ = send(crew, lying("s0", 0, had))
+    pretend_to_hold(held)
+    receipts = tasks.map_index(4, i => receipt_for(crew, lying("s0", 100 + i, 1)))
+    expect receipts.count(receipt => receipt == [1, 0, 0]) == 1
+    expect receipts.count(receipt => receipt == [0, 0, 1]) == 3
+  })
+}
+
 // ## Teams
 
 const five_km: Str = `
@@ -1092,9 +1104,12 @@ fn as_json(fix: model.Fix) -> Text {
   fields.finish()
 }
 
+fn as_readings(reads: [model.Read]) -> List<Reading> {
+  reads.map(each => seen("c{each.chip}", each.checkpoint, 1m * each.minute))
+}
+
 fn take_reads(mat: TestClient, edit plain: Model, reads: [model.Read]) {
-  batch = reads.map(each => seen("c{each.chip}", each.checkpoint, 1m * each.minute))
-  expect send(mat, batch).status() == 200
+  expect send(mat, as_readings(reads)).status() == 200
   plain.reads.extend(reads)
 }
 
@@ -1229,6 +1244,48 @@ test "whatever happens after a review, accepting it moves just the awards that i
     }
 
     expect_same(referee, plain)
+  })
+}
+
+type Spot = Int where 0 <= it <= 3  // One of two chips, at one of two checkpoints.
+type Near = Int where 0 <= it <= 4
+type Batch = [(Spot, Near); 3]
+
+fn read_at(spot: Int, minute: Int) -> model.Read {
+  model.Read { chip: spot / 2, checkpoint: ["start", "finish"][spot % 2], minute }
+}
+
+test "a nearly full event stores just what the model does, and every first reading that fits" (
+  is_almost_full: Bool,
+  room: Near,
+  had: [Near; 4],
+  batches: [Batch; 8],
+) {
+  set_time_limit(5m)
+  with_server(() => {
+    crew = open_rivals()
+    reads = [0, 1, 2, 3].flat_map(spot => {
+      List.filled_by([100, 99, 0, 101, 98][had[spot]], minute => read_at(spot, minute))
+    })
+
+    // Another event's readings count for nothing here.
+    _ = admin().post("/events", city_marathon)
+    _ = crew.post("/events/2/readings", json.object().put("readings", lying("c0", 0, 100)).finish())
+
+    held = (if is_almost_full { 3_000_000 } else { 2_000_000 }) - room
+    var plain = model.Store { reads, others: held - reads.size }
+    _ = send(crew, as_readings(reads))
+    pretend_to_hold(held)
+    for drawn in batches {
+      batch = drawn.map(((spot, minute)) => read_at(spot, 98 + minute))
+      match plain.receive(batch) {
+        some(receipt) => expect receipt_for(crew, as_readings(batch)) == receipt
+        none => expect send(crew, as_readings(batch)).text_at("code") == "event_full"
+      }
+    }
+
+    stored = json.decode<List<Reading>>(crew.get("/events/1/readings").json_at("items"))
+    expect Set.of(stored) == Set.of(as_readings(plain.reads))
   })
 }
 

@@ -203,3 +203,26 @@ pub fn Model.awards(self) -> List<Text> {
 
   awards.sorted()
 }
+
+// An event's readings, some of which are only counted.
+pub data Store { reads: List<Read>, others: Int }
+
+// Returns how many were added, repeated and turned away, or none if the batch is refused.
+pub fn Store.receive(edit self, batch: [Read]) -> [Int; 3]? {
+  var next = @reads, receipt = [0; 3]
+  for sent in batch {
+    had = @reads.count(each => each.chip == sent.chip and each.checkpoint == sent.checkpoint)
+    if next.has(sent) {
+      receipt[1] += 1
+    } else if @others + @reads.size >= 2_000_000 and had >= 100 {
+      receipt[2] += 1
+    } else {
+      receipt[0] += 1
+      next.push(sent)
+    }
+  }
+
+  if @others + next.size > 3_000_000 { return none }
+  @reads = next
+  receipt
+}
