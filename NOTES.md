@@ -3,7 +3,6 @@
 ## Open questions about the spec
 
 - **May a batch share a core with a correction?** No batch waits for a correction's locks or connection. But Stet doesn't let a transaction pause while it computes, so a batch whose connection is on the same one of the server's cores is held up for that part of one correction, even another event's. README.md has the times. The cures are to send readings to a copy of their own, or to give up the library's transactions and its handling of repeated keys, which rule 7 leans on.
-- **What should happen when an event has 3,000,000 readings?** Every new one is then refused for good, including finishers', since none can be deleted. Chips that lie near a mat count toward that, so 100 of them that are each read 10 times a second fill an event in 50 minutes. The alternatives are a quota for each chip, or keeping only some of a chip's repeats, but both turn raw readings away sooner.
 - **Should ending a token stop its requests that are waiting for their turn?** A token is checked when a request arrives, so one that's queued may still be carried out up to 2 minutes after the token was replaced.
 - **Should a team's name follow Turkish capitals?** Case goes by Unicode's default folding, which pairs `I` with `i`. So `Işık` and `IŞIK` are two teams, as are `İzmir` and `izmir`. Joining them would also join names that differ by a dot, such as `Kır` and `Kir`, and accents are meant to tell teams apart.
 
@@ -18,6 +17,7 @@
 7. A correction is applied once at most, even if it's sent again or two people act at the same time.
 8. How runners space or capitalize their team's name never changes a team's scorers, time or place, or which team wins an award.
 9. Readings never wait for an event's queue of corrections, or for another event's. A steady stream of readings or lookups never starves a correction.
+10. Until an event is full, a chip's first reading at a checkpoint is never turned away.
 
 ## Other rules
 
@@ -26,11 +26,12 @@
 - An event's setup can't be changed, and nor can a runner's name, gender, age or team. `age` is their age on race day.
 - A course passes each checkpoint once. Laps, or one mat as both start and finish, aren't supported.
 - Chips, checkpoints and courses are compared exactly, case included.
-- A registration or a batch of readings is stored whole or not at all.
+- A registration is stored whole or not at all, and so is a batch of readings, apart from any that are turned away.
 - A chip that's been read since the gun can't come with a registration. It has to be assigned by a correction, so that it's reviewed.
 
 **Readings and times**
 - A reading that's sent again is stored once. One for an unknown chip is kept, and one for an unknown checkpoint is refused.
+- Batches that come at once are judged as if they'd come in turn. A reading that's twice in one batch and is turned away counts as turned away twice.
 - Readings from before the event's `starts_at`, its first gun, are kept but don't count.
 - A time runs from the last start reading before the finish to the first finish reading, in whole milliseconds. With no such start reading it runs from `starts_at`, even for a later wave.
 - Every reading counts toward order and pace, so walking back over an earlier mat is a problem. `assign_chip` with `since` or `until` leaves such readings out.

@@ -49,7 +49,7 @@ Each account is a `reader` (a checkpoint's device), `crew`, a `referee` or an `a
 | `POST …/runners` | crew | Registers up to 1,000 runners, and returns their ids |
 | `GET …/runners?bib=` | crew | Lists runners |
 | `GET …/runners/:id` | crew | One runner's bibs, chips, splits and problems |
-| `POST …/readings` | any account | Stores up to 5,000 readings |
+| `POST …/readings` | any account | Stores up to 5,000 readings, and says how many were `added`, `repeated` and `turned_away` |
 | `GET …/readings?chip=&unlinked=` | crew | Lists raw readings. `unlinked=true` finds chips that are on no bib |
 | `GET …/results?course=&flagged=` | crew | Times and places |
 | `GET …/awards` | crew | Age group and team awards |
@@ -73,6 +73,12 @@ Filters are optional. Lists of runners, readings and corrections come in pages: 
 
 An event's `age_groups` are the ages at which a group begins (20, 30 and so on to 70, unless given). `award_places` and `team_size` are 3 unless given. A course's `fastest_pace` is in seconds for each kilometer, and is 150 unless given.
 
+## An event that's nearly full
+
+An event holds 3,000,000 readings, and keeps the last million places for those that matter. If it holds 2,000,000 or more when a batch comes, a new reading is turned away if its chip already had 100 or more stored at that checkpoint before this batch. The rest of the batch is stored, and the reply is still 200. A reading that's already stored counts as `repeated`, and a receipt's three numbers add up to the batch's size. A batch whose stored readings would take the event past 3,000,000 is refused whole, with 409 `event_full`.
+
+This rule has a limit: in so full an event, a runner who lingers by a mat can lose their later readings there. At the start, they're then timed from the last one that was kept.
+
 ## Team names
 
 Two names are one team if they differ only in case or in whitespace, wherever it is, and even if one has none. So `Road Runners`, `road RUNNERS` and `RoadRunners` score together. Whitespace is whatever Unicode counts as such, including tabs and no-break spaces. A runner's team is shown as they typed it, and an award shows the spelling of its fastest scorer.
@@ -94,7 +100,7 @@ Punctuation and accents tell teams apart, as in `Road-Runners` and `Róad Runner
 
 **Checked by the database on every write:** a reading can't be updated or deleted, a chip is on one bib and a bib on one runner, an account's key records one correction in an event, and a pending correction can be decided only once, by a referee's account.
 
-**Only tested,** besides the above: what the SQL loads and saves; that a route applies the change that was sent, and replies with what was worked out; the roles; and that a correction is applied once despite retries, crashes and people acting at once. The server is also compared with a plain model, on generated ages, readings and corrections, and on acceptances that come after the race has moved on.
+**Only tested,** besides the above: what the SQL loads and saves; which readings are turned away; that a route applies the change that was sent, and replies with what was worked out; the roles; and that a correction is applied once despite retries, crashes and people acting at once. The server is also compared with a plain model, on generated ages, readings and corrections, on acceptances that come after the race has moved on, and on batches for an event that's nearly full.
 
 **Size.** Results aren't stored, so a correction or a request for results reads the whole event. On four cores that has taken from 0.6 to 3 s, depending on the machine, with 50,000 runners and 500,000 readings (test/marathon.py, whose default is 30,000 runners). At an event's quotas of 100,000 entries and 3,000,000 readings it has taken from 3 to 20 s, and the server used 2.4 GB (slow/largest.sh). With 100 checkpoints it took up to 27 s, which is close to the limit of 30 s on a request's CPU time.
 

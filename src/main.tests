@@ -958,13 +958,43 @@ test "from two million readings, only a chip's later ones at a checkpoint are tu
   })
 }
 
+test "readings with wild times are told from repeats, and turned away like any other" {
+  with_server(() => {
+    crew = open_rivals()
+    batch = [
+      "0000-01-01T00:00:00Z", "1970-01-01T00:00:00.000001Z", "9999-12-31T23:59:59.999998Z",
+    ].map(at => Reading {
+      chip: "s0",
+      checkpoint: "finish",
+      at: time.parse(at) else panic("a time"),
+    })
+
+    _ = send(crew, lying("s0", 0, 100) + batch)
+    pretend_to_hold(3_000_000)
+    later = batch.map(reading => Reading { ..reading, at: reading.at + 1us })
+    expect receipt_for(crew, batch + later + later) == [0, 3, 6]
+    expect receipt_for(crew, []) == [0, 0, 0]
+  })
+}
+
 test "batches that come at once are turned away as if they'd come in turn" {
   (held, had) = each((1_999_999, 100), (2_000_000, 99))
   with_server(() => {
     crew = open_rivals()
     _ = send(crew, lying("s0", 0, had))
     pretend_to_hold(held)
-    receipts = tasks.map_index(4, i => receipt_for(crew, lying("s0", 100 + i, 1)))
+
+    // The lock keeps each batch from ending until they've all begun.
+    receipts = tasks.map_index(5, i => {
+      if i == 4 {
+        hold_lock("select readings from tally for update", 2s)
+        return [0; 3]
+      }
+
+      wait(1s)
+      receipt_for(crew, lying("s0", 100 + i, 1))
+    })
+
     expect receipts.count(receipt => receipt == [1, 0, 0]) == 1
     expect receipts.count(receipt => receipt == [0, 0, 1]) == 3
   })

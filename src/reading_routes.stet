@@ -7,7 +7,7 @@ import server/http { SignedIn }
 import server/owned
 import server/row
 import server/verbs { Verbs }
-import ./access { Crew }
+import ./access { Crew, OpenEvent }
 import ./roster { Chip, Reading }
 
 pub fn add_routes(edit router: http.Router<Text>) {
@@ -19,11 +19,15 @@ pub fn add_routes(edit router: http.Router<Text>) {
 // Results are rebuilt in memory from all of an event's readings.
 const max_readings = 3_000_000
 
+// From here on, the rest are kept for chips that have had fewer than `plenty` at the checkpoint.
+const nearly_full = 2_000_000
+const plenty = 100
+
 type Readings = List<Reading> where it.size <= 5000, "must be at most 5000"
 data Batch is Json { readings: Readings }
-data Receipt is Json { added: Int, repeated: Int }
+data Receipt is Json { added: Int, repeated: Int, turned_away: Int }
 
-// Stores all of the batch, or none of it.
+// Stores all of the batch that isn't turned away, or none of it.
 fn add_readings(_: SignedIn<Text>, edit tx: Tx, event_id: Int, batch: Batch) -> Receipt {
   event = access.open_event(edit tx, event_id)
   for checkpoint in Set.of(batch.readings.map(reading => reading.checkpoint)) {
@@ -32,18 +36,66 @@ fn add_readings(_: SignedIn<Text>, edit tx: Tx, event_id: Int, batch: Batch) -> 
     }
   }
 
-  added = event.add_readings(edit tx, batch.readings)
-  total = row.required(tx.execute_one<Int>("""
+  if add_if_roomy(edit tx, event, batch.readings) is some(added) {
+    return Receipt { added, repeated: batch.readings.size - added, turned_away: 0 }
+  }
+
+  // This locks the tally, so that the batch is judged on all that came before it.
+  _ = add_to_tally(edit tx, event, 0)
+  surplus = find_surplus(edit tx, event, batch.readings)
+  kept = batch.readings.filter(reading => not surplus.has(reading))
+  added = event.add_readings(edit tx, kept)
+  if add_to_tally(edit tx, event, added) > max_readings {
+    fail error.conflict("An event can have {max_readings} readings.", code: "event_full")
+  }
+
+  Receipt { added, repeated: kept.size - added, turned_away: batch.readings.size - kept.size }
+}
+
+// Stores them all and returns how many were new, unless the event is nearly full. It locks the
+// tally last, so that batches are stored side by side, and backs out if others took the room first.
+fn add_if_roomy(edit tx: Tx, event: OpenEvent, readings: [Reading]) -> Int? {
+  held = tx.one<Int>("select readings from {event.tally()}") else 0
+  if held >= nearly_full { return none }
+  tx.savepoint(nested => {
+    added = event.add_readings(edit nested, readings)
+    if add_to_tally(edit nested, event, added) - added < nearly_full { return some(added) }
+    nested.rollback()
+    none
+  })
+}
+
+// Returns the new total.
+fn add_to_tally(edit tx: Tx, event: OpenEvent, added: Int) -> Int {
+  row.required(tx.execute_one<Int>("""
     insert into {event.tally()} (event_id, readings) values ({event.id}, {added})
     on conflict (event_id) do update set readings = tally.readings + excluded.readings
     returning readings
     """))
+}
 
-  if total > max_readings {
-    fail error.conflict("An event can have {max_readings} readings.", code: "event_full")
-  }
-
-  Receipt { added, repeated: batch.readings.size - added }
+// Returns those that are new, and whose chips already have plenty at their checkpoints. Each lookup
+// goes by the primary key, and stops short of counting a chip that may have a million.
+fn find_surplus(edit tx: Tx, event: OpenEvent, readings: [Reading]) -> Set<Reading> {
+  chips = readings.map(reading => reading.chip)
+  checkpoints = readings.map(reading => reading.checkpoint)
+  times = readings.map(reading => reading.at)
+  Set.of(tx.all<Reading>("""
+    with crowded as materialized (
+      select chip, checkpoint, array_agg(at) as times
+      from unnest({chips}::text[], {checkpoints}::text[], {times}::timestamptz[])
+        as sent (chip, checkpoint, at)
+      group by chip, checkpoint
+      having exists (
+        select 1 from {event.readings()}
+        where reading.chip = sent.chip and reading.checkpoint = sent.checkpoint
+        order by reading.at offset {plenty - 1} limit 1))
+    select chip, checkpoint, moment.at from crowded, unnest(times) moment(at)
+    where (
+      select 1 from {event.readings()}
+      where reading.chip = crowded.chip and reading.checkpoint = crowded.checkpoint
+        and reading.at = moment.at) is null
+    """))
 }
 
 data Search is http.Query { chip: Chip? = none, unlinked: Bool = false }
