@@ -3,8 +3,6 @@
 ## Open questions about the spec
 
 - **May a batch share a core with a correction?** No batch waits for a correction's locks or connection. But Stet doesn't let a transaction pause while it computes, so a batch whose connection is on the same one of the server's cores is held up for that part of one correction, even another event's. README.md has the times. The cures are to send readings to a copy of their own, or to give up the library's transactions and its handling of repeated keys, which rule 7 leans on.
-- **Should ending a token stop its requests that are waiting for their turn?** A token is checked when a request arrives, so one that's queued may still be carried out up to 2 minutes after the token was replaced.
-- **Should a team's name follow Turkish capitals?** Case goes by Unicode's default folding, which pairs `I` with `i`. So `Işık` and `IŞIK` are two teams, as are `İzmir` and `izmir`. Joining them would also join names that differ by a dot, such as `Kır` and `Kir`, and accents are meant to tell teams apart.
 
 ## Rules that must always hold
 
@@ -15,7 +13,7 @@
 5. Swapping the same two bibs twice restores the original results.
 6. Swapping bibs, changing course or combining duplicate entries loses nobody's readings.
 7. A correction is applied once at most, even if it's sent again or two people act at the same time.
-8. How runners space or capitalize their team's name never changes a team's scorers, time or place, or which team wins an award.
+8. How runners space or capitalize their team's name never changes a team's scorers, time or place, or which team wins an award. Case goes by Unicode's default folding, with no rule for Turkish, so `Işık` and `IŞIK` are two teams.
 9. Readings never wait for an event's queue of corrections, or for another event's. A steady stream of readings or lookups never starves a correction.
 10. Until an event is full, a chip's first reading at a checkpoint is never turned away.
 
@@ -23,6 +21,7 @@
 
 **Events and entries**
 - One timing company runs the service, so every account reaches every event. Nothing is public.
+- A token is checked when a request arrives, so a request that's already queued is still carried out if its token is replaced.
 - An event's setup can't be changed, and nor can a runner's name, gender, age or team. `age` is their age on race day.
 - A course passes each checkpoint once. Laps, or one mat as both start and finish, aren't supported.
 - Chips, checkpoints and courses are compared exactly, case included.

@@ -634,6 +634,18 @@ test "changes to links wait out a long queue, and readings don't wait at all" {
   })
 }
 
+test "a correction that's already queued is carried out, even if its token is replaced" {
+  with_server(() => {
+    crew = open_marathon()
+    expect statuses_behind_lock(10s, 3, i => {
+      wait(1s * i)
+      if i < 2 { correct(crew, "{i}", swap_spouses) } else { admin().post("/accounts/2/token", "") }
+    }) == [201, 201, 201]
+
+    expect correct(crew, "late", swap_spouses).status() == 401
+  })
+}
+
 test "a correction whose turn doesn't come is refused, and can be sent again" {
   with_server(() => {
     crew = open_marathon().with_timeout(5m)
