@@ -399,6 +399,8 @@ fn timed_between(course: Course, gun: Moment, readings: [Reading]) -> (Moment, M
   var started_at = gun
   for done, reading in readings {
     invariant gun <= started_at <= finished_at
+
+    // It's the gun or a start before the finish, and no such start so far is later.
     invariant started_at == gun or any start in readings {
       is_at(start, course.stops[0], gun) and start.at == started_at and started_at < finished_at
     }

@@ -48,6 +48,8 @@ pub fn look_up<R: Owned>(
   event_id: Int,
   load: pure fn(edit Tx, OpenEvent) -> R fails error.Error allowing marks.InTx,
 ) -> R {
+  claim never uses db.Db.write
+
   db.transaction(tx => {
     event = access.open_event(edit tx, event_id)
     event.hold_off_corrections(edit tx)
