@@ -31,7 +31,7 @@ pub fn add_routes(edit router: http.Router<Text>) {
   })
 
   router.with(lookup, group => {
-    group.write("GET /events/:event_id/corrections/:id/review", show_review)
+    group.write("GET HEAD /events/:event_id/corrections/:id/review", show_review)
   })
 
   turns.change(edit router, "POST /events/:event_id/corrections/:id/reject", reject)

@@ -814,6 +814,16 @@ test "a review doesn't show an award that another correction then moves with no 
   })
 }
 
+test "each lookup answers HEAD" {
+  with_server(() => {
+    (crew, _) = finish_swapped()
+    for path in ["runners/1", "results", "awards", "corrections/1/review"] {
+      reply = crew.call("HEAD", "/events/1/{path}", "")
+      expect reply.status() == 200 and reply.body == ""
+    }
+  })
+}
+
 test "a crowd of pages waits for one correction alone, and holds up no reading or other event" {
   with_server(() => {
     crew = open_rivals()

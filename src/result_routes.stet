@@ -22,9 +22,9 @@ pub const lookup = http.Options { ..whole_event, cancel_on_disconnect: true }
 pub fn add_routes(edit router: http.Router<Text>) {
   router.with(lookup, group => {
     // A chip that's left on a mat can have most of an event's readings.
-    group.write("GET /events/:event_id/runners/:id", show_runner)
-    group.write("GET /events/:event_id/results", show_results)
-    group.write("GET /events/:event_id/awards", show_awards)
+    group.write("GET HEAD /events/:event_id/runners/:id", show_runner)
+    group.write("GET HEAD /events/:event_id/results", show_results)
+    group.write("GET HEAD /events/:event_id/awards", show_awards)
   })
 }
 
