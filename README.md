@@ -96,7 +96,7 @@ Punctuation and accents tell teams apart, as in `Road-Runners` and `Róad Runner
 - **Reviews.** A correction that's allowed without a referee changes no award, and leaves no runner with a reading that's out of order or too fast, unless it already was for them. Nor does it leave anyone with a time that beats their course's fastest pace, unless they already had that time on that course. A review lists exactly the awards that would differ, each problem that would be new to a runner's list, and a problem for each runner who would get such a reading or time. It lists no problem for anyone else. An acceptance is allowed just with that review's digest. Two reviews have the same digest just if they show the same problems and awards, barring a collision of SHA-256. The times that a review shows, which problem it shows for such a reading or time, and that a harmless correction doesn't wait, are only tested.
 - **Registration.** A permit to register is given just when the bibs and chips are free, and the chips haven't been read since the gun. Such runners start with no time and no flag, and change nobody else's. That they change no award, and the queries that find those bibs, chips and readings, are only tested.
 
-**Proved of every route:** links are saved only with a permit, which was judged on what the route had loaded from that event under its lock. The compiler keeps other modules from writing them. A correction takes a lock against its event's lookups before it loads the readings, and a lookup takes its share of that lock before it loads any. That Postgres then keeps them apart, so that nobody is shown a reading that the correction missed, is only tested, on one copy of the server and on two. A request locks an event, or loads all of it, only while it holds one of the server's slots for such work. That the slots leave room for readings is only tested.
+**Proved of every route:** links are saved only with a permit, which was judged on what the route had loaded from that event under its lock. The compiler keeps other modules from writing them. A correction takes a lock against its event's lookups before it loads the readings, and a lookup takes its share of that lock before it loads any, and saves nothing under it. That Postgres then keeps them apart, so that nobody is shown a reading that the correction missed, is only tested, on one copy of the server and on two. A request locks an event, or loads all of it, only while it holds one of the server's slots for such work. That the slots leave room for readings, and that no correction is starved, are only tested.
 
 **Checked by the database on every write:** a reading can't be updated or deleted, a chip is on one bib and a bib on one runner, an account's key records one correction in an event, and a pending correction can be decided only once, by a referee's account.
 
@@ -106,7 +106,7 @@ Punctuation and accents tell teams apart, as in `Road-Runners` and `Róad Runner
 
 ## Who waits
 
-- **Readings** never wait their turn behind a correction. A batch that's served by the same core as one is held up while it computes, as any request there is. That has taken 0.3 s with 50,000 runners. A copy of the server that's sent only readings has no such pauses.
+- **Readings** never wait their turn behind a correction. A batch that's served by the same core as one is held up while it computes, as any request there is. That has taken 0.3 s with 500,000 readings and 1.6 s with 2,500,000. A copy of the server that's sent only readings has no such pauses. Once an event is nearly full, its batches take turns with each other, for up to half a second each (slow/spare_chips.sh).
 - **Lookups** (a runner's page, the results, the awards and a review) wait for the correction or acceptance that's being worked out in their event, on any copy of the server. That's about as long as a request for results takes (see Size, above).
 - **A correction or an acceptance** waits for the lookups that are already loading its event, which is no longer than that either. Lookups that come after it can't get ahead.
 - **An event's corrections, decisions and registrations** take turns, so the last of several waits for all the others. Each also lets the runners' pages that have queued on its copy go first. One that's still waiting after 2 minutes gets 503, has changed nothing, and can be sent again.
