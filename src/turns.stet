@@ -1,7 +1,7 @@
 // Changes to an event's links take turns. They queue here, before they take a connection, so that a
 // long queue leaves the connections to readings. It's still `access.lock_event` that keeps them
-// apart, since another copy of the server has a queue of its own. Lookups, which show
-// what's been worked out from the readings, go between corrections.
+// apart, since another copy of the server has a queue of its own. Lookups, which show what's been
+// worked out from the readings, go between corrections.
 import error
 import json
 import type_parts
