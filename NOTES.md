@@ -2,7 +2,7 @@
 
 ## Open questions about the spec
 
-- **May a batch share a core with a correction?** No batch waits for a correction's locks or connection. But Stet doesn't let a transaction pause while it computes, so a batch whose connection is on the same one of the server's cores is held up for that part of one correction, even another event's. README.md has the times. The cures are to send readings to a copy of their own, or to give up the library's transactions and its handling of repeated keys, which rule 7 leans on.
+None.
 
 ## Rules that must always hold
 
@@ -14,8 +14,11 @@
 6. Swapping bibs, changing course or combining duplicate entries loses nobody's readings.
 7. A correction is applied once at most, even if it's sent again or two people act at the same time.
 8. How runners space or capitalize their team's name never changes a team's scorers, time or place, or which team wins an award. Case goes by Unicode's default folding, with no rule for Turkish, so `Işık` and `IŞIK` are two teams.
-9. Readings never wait for an event's queue of corrections, or for another event's. A steady stream of readings or lookups never starves a correction.
+9. Readings never wait for an event's queue of corrections, or for another event's. A steady stream of readings or lookups never starves a correction. A batch may share a core with a correction, even another event's, and is then held up while that one computes. README.md has the limit.
 10. Until an event is full, a chip's first reading at a checkpoint is never turned away.
+11. A disqualified runner has no place or award, and scores for no team, whatever is read or corrected, until a referee lifts or replaces the ruling.
+12. No ruling is made, changed, moved or lost unless a referee has seen that very change.
+13. Lifting a ruling gives the results that the same links and readings would give without it.
 
 ## Other rules
 
@@ -32,7 +35,7 @@
 - A reading that's sent again is stored once. One for an unknown chip is kept, and one for an unknown checkpoint is refused.
 - Batches that come at once are judged as if they'd come in turn. A reading that's twice in one batch and is turned away counts as turned away twice.
 - Readings from before the event's `starts_at`, its first gun, are kept but don't count.
-- A time runs from the last start reading before the finish to the first finish reading, in whole milliseconds. With no such start reading it runs from `starts_at`, even for a later wave.
+- Unless a ruling says otherwise, a time runs from the last start reading before the finish to the first finish reading, in whole milliseconds. With no such start reading it runs from `starts_at`, even for a later wave.
 - Every reading counts toward order and pace, so walking back over an earlier mat is a problem. `assign_chip` with `since` or `until` leaves such readings out.
 - A missed checkpoint, or a reading on another course, flags a runner but doesn't call for a referee.
 
@@ -45,14 +48,24 @@
 - An award counts as changed if its winner, place, scorers, time or flag does.
 
 **Corrections**
-- A correction waits for a referee if it brings a new order or pace problem, or changes an award. Any other applies at once.
+- A correction waits for a referee if it brings a new order or pace problem, changes an award or touches a ruling. Any other applies at once.
 - A reading that arrives while a correction is worked out counts as later than it. The list of raw readings shows it at once.
 - An applied correction that later readings make implausible stays applied, and the runner is flagged.
 - A swap or a change of course covers the whole race, including readings that are still to come.
 - A chip is on one bib for one period, so it can't be handed from one runner to another during a race.
-- A merge keeps the details and course of the entry that's kept, and gives it the other's bibs. To undo one, register the runner again and assign their chips.
+- A merge keeps the details and course of the entry that's kept, and gives it the other's bibs and ruling. To undo one, register the runner again and assign their chips.
 - A problem that a runner already has, with the same stretch and times, doesn't hold up a correction. But one more of their readings being out of order or too fast is a new problem, even if a worse one hides it from the runner's own list. The review then shows the earliest, unless it has another new problem of theirs.
-- A time that's under the course's whole distance at its `fastest_pace` is a new problem, unless the runner already had that very time, in milliseconds, on that course. If the review has no other new problem of theirs, it shows an `impossible_pace` from the course's first checkpoint to its last, with the two moments that they'd be timed between. That isn't added to the runner's own list.
+- A time from the readings that's under the course's whole distance at its `fastest_pace` is a new problem, unless the runner already had that very time, in milliseconds, on that course. If the review has no other new problem of theirs, it shows an `impossible_pace` from the course's first checkpoint to its last, with the two moments that they'd be timed between. That isn't added to the runner's own list.
 - A pending correction applies to the links as they are when it's accepted. If it no longer can, it stays pending until it's rejected.
 - An account's `Idempotency-Key` stays with its correction for good. A repeat gets the first reply for a day, and after that the correction as it now stands. The same change under another key, or from another account, is a new correction.
 - A referee may accept a correction that they recorded.
+
+**Rulings**
+- A ruling is a disqualification or a hand time. A runner has one at most, a new one replaces it, and later readings never alter it.
+- A disqualified runner is listed among the non-finishers. A hand time counts for places, awards and teams, even with no readings. Flags, splits and a page's `timing` come from the readings alone.
+- A ruling belongs to the person, and stays with them when bibs or chips are swapped or their course changes. Two entries that both have one can't be merged, even if it's the same.
+- No change may leave a hand time under its course's whole distance at its `fastest_pace`, whoever approves it.
+- A correction touches a ruling if it makes or lifts one, or names a runner who has one, or one of their bibs or chips. That's so even if it would change nothing, or the chip's period is over.
+- A review's `rulings` has each runner whom the correction names in that way, and who has a ruling before or after it, once each and in order of id. The digest covers that list.
+- A review's `retimed` and `new_problems` go by the readings alone, except that a lift counts every problem in that runner's own list as new.
+- A correction's `touched_ruling` is as things stood when it was recorded. It's false on those from before there were rulings.
