@@ -2,7 +2,7 @@
 // time, so they can't be out of date.
 import json { Json }
 import ./event { Code, Course, Event, Name }
-import ./roster { Gender, Reading, Roster, Runner, RunnerId }
+import ./roster { Gender, Reading, Roster, Ruling, Runner, RunnerId }
 import ./timing { Timing }
 
 // All that the results depend on.
@@ -13,7 +13,7 @@ pub fn Race.standings(self) -> List<Standing> {
   claim every line in result { is_placed(line, result) }
   claim is_fastest_first(result)
 
-  // A line's time and flag come from that runner's own readings, on their own course.
+  // A line's time and flag come from that runner's own ruling and readings, on their own course.
   claim every line in result {
     own = @readings.filter(reading => @roster.owner(reading) == line.runner_id)
     @roster.runners.get(line.runner_id) is some(runner)
@@ -21,6 +21,7 @@ pub fn Race.standings(self) -> List<Standing> {
         line,
         @event,
         runner,
+        @roster.rulings.get(line.runner_id),
         timing.time_run(course_of(@event, runner), @event.starts_at, own),
       )
   }
@@ -95,16 +96,26 @@ pub data Standing is Json {
   place: Int? = none,
   age_group_place: Int? = none,  // Among those of the same course, gender and age group.
   is_flagged: Bool,
+  ruling: Ruling? = none,
 }
 
-// The line has this runner's details, time and flag.
-spec fn describes(line: Standing, event: Event, runner: Runner, run: Timing) -> Bool {
+// The line has this runner's details, ruling, time and flag.
+spec fn describes(
+  line: Standing,
+  event: Event,
+  runner: Runner,
+  ruling: Ruling?,
+  run: Timing,
+) -> Bool {
   line.name == runner.name
     and line.course == runner.course
     and line.gender == runner.gender
     and line.age_group == event.age_group(runner.age)
     and line.team == runner.team
-    and line.time_ms == run.time_ms
+    and line.ruling == ruling
+    and (ruling is not none or line.time_ms == run.time_ms)
+    and (ruling is not some(:disqualify(_)) or line.time_ms is none)
+    and (ruling is not some(:set_time(hand)) or line.time_ms == hand.time_ms)
     and line.is_flagged == run.is_flagged()
 }
 
@@ -147,7 +158,7 @@ pub fn standings(event: Event, roster: Roster, timings: Map<RunnerId, Timing>) -
   claim every line in result {
     roster.runners.get(line.runner_id) is some(runner)
       and timings.get(line.runner_id) is some(run)
-      and describes(line, event, runner, run)
+      and describes(line, event, runner, roster.rulings.get(line.runner_id), run)
   }
 
   claim every line in result { is_placed(line, result) }
@@ -160,8 +171,9 @@ pub fn standings(event: Event, roster: Roster, timings: Map<RunnerId, Timing>) -
     gender: runner.gender,
     age_group: event.age_group(runner.age),
     team: runner.team,
-    time_ms: timings[runner_id].time_ms,
+    time_ms: time_that_counts(roster.rulings.get(runner_id), timings[runner_id]),
     is_flagged: timings[runner_id].is_flagged(),
+    ruling: roster.rulings.get(runner_id),
   })
 
   lines.sort_by(
@@ -169,6 +181,14 @@ pub fn standings(event: Event, roster: Roster, timings: Map<RunnerId, Timing>) -
   )
   prove is_fastest_first(lines)
   with_places(lines)
+}
+
+fn time_that_counts(ruling: read Ruling?, run: Timing) -> Int? {
+  match ruling {
+    none => run.time_ms
+    some(:disqualify(_)) => none
+    some(:set_time(hand)) => hand.time_ms
+  }
 }
 
 // It's the same line, apart from its places.

@@ -1,5 +1,6 @@
 // The links of one event. A chip is on a bib, and a bib is worn by a runner, so a reading counts
-// for whoever is at the end of that chain. Corrections change these links, and never a reading.
+// for whoever is at the end of that chain. Corrections change these links and the runners' rulings,
+// and never a reading.
 import json { Json }
 import sql { Row }
 import ./event { Age, Code, Name }
@@ -23,10 +24,28 @@ pub fn Fitting.covers(self, at: Moment) -> Bool {
   (@since is not some(since) or since <= at) and (@until is not some(until) or at < until)
 }
 
+pub type Reason = Text
+  where 1 <= it.char_count() <= 500 and not it.is_blank(),
+    "must have 1 to 500 characters, and not be blank"
+
+pub type HandTimeMs = Int where 1 <= it <= 604_800_000
+
+pub data Disqualification { reason: Reason }
+pub data HandTime { reason: Reason, time_ms: HandTimeMs }
+
+// What a referee has decided of a runner's result, whatever their readings say.
+pub type Ruling = disqualify(Disqualification) | set_time(HandTime)
+
+pub Ruling is Json {
+  tag = :member("type")
+  is_saved = true
+}
+
 pub data Roster {
   runners: Map<RunnerId, Runner> = Map(),
   wearers: Map<Bib, RunnerId> = Map(),
   fittings: Map<Chip, Fitting> = Map(),
+  rulings: Map<RunnerId, Ruling> = Map(),
 }
 
 // Returns the runner that a reading counts for, if any.

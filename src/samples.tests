@@ -1,7 +1,9 @@
 // A small event, for the tests of every module.
 import json
 import ./event { Event }
-import ./roster { Fitting, Gender, Reading, Roster, Runner, RunnerId }
+import ./roster {
+  Disqualification, Fitting, Gender, HandTime, Reading, Roster, Ruling, Runner, RunnerId,
+}
 
 pub const city_marathon: Str = embed "city_marathon.json"
 
@@ -36,6 +38,12 @@ pub fn roster_of(runners: [Runner]) -> Roster {
 
 pub fn spouses() -> Roster {
   roster_of([entrant("Ann", :female, 34), entrant("Bo", :male, 36)])
+}
+
+pub const disqualified: Ruling = :disqualify(Disqualification { reason: "Cut the course" })
+
+pub fn hand_timed(time: Duration) -> Ruling {
+  :set_time(HandTime { reason: "Chip died", time_ms: time.ms() })
 }
 
 // A marathon at an even pace, from the gun.
