@@ -104,5 +104,8 @@ pub Migrations is db.Schema {
         on correction (event_id, recorded_by, key_hash)
         """,
     ),
+
+    // An older build would give a disqualified runner their awards, so it must not start.
+    db.step("add_runner_ruling", "alter table runner add ruling jsonb").block_rollback(),
   ]
 }

@@ -1115,6 +1115,95 @@ test "a review shows a team's award under the spelling of its new fastest scorer
   })
 }
 
+// ## Rulings
+
+const small_marathon: Str = `
+  {
+    "name": "Small Marathon",
+    "starts_at": "2027-03-01T08:00:00Z",
+    "courses": [
+      {"name": "marathon", "stops": [
+        {"checkpoint": "start", "meters": 0},
+        {"checkpoint": "30k", "meters": 30000},
+        {"checkpoint": "finish", "meters": 42195}
+      ]},
+      {"name": "half", "stops": [
+        {"checkpoint": "start", "meters": 0},
+        {"checkpoint": "finish", "meters": 21098}
+      ]}
+    ],
+    "award_places": 1,
+    "team_size": 2
+  }
+  `
+
+// Each woman's team, and when she passed 30k and the finish.
+const seven_women: [(Str, Str?, Duration?, Duration?)] = [
+  ("Ann", "Owls", none, 100m),
+  ("Bea", "Foxes", 120m, 180m),
+  ("Cat", "Foxes", 130m, 190m),
+  ("Dee", "Owls", 140m, 200m),
+  ("Eve", "Owls", 150m, 210m),
+  ("Fay", none, 115m, none),
+  ("Gil", none, 180m, 270m),
+]
+
+// Runs event 1, where runner n has bib n and chip cn. Returns one of its crew, and a referee.
+fn finish_seven() -> (TestClient, TestClient) {
+  crew = hire("cy", :crew)
+  expect admin().post("/events", small_marathon).status() == 201
+  var runners = List<Text>(), readings = List<Reading>()
+  for index, (name, team, at_30k, finish) in seven_women {
+    chip = "c{index + 1}"
+    runner = entry(name, "female", index + 1, chip)
+    runners.push(if team is some(club) { with_team(runner, club) } else { runner })
+    readings.push(seen(chip, "start", 0s))
+    if at_30k is some(elapsed) { readings.push(seen(chip, "30k", elapsed)) }
+    if finish is some(elapsed) { readings.push(seen(chip, "finish", elapsed)) }
+  }
+
+  expect register(crew, runners).status() == 201 and send(crew, readings).status() == 200
+  (crew, hire("ref", :referee))
+}
+
+// Returns each line of the results, as "1 Bea 10800000", or as just a name if it has no place.
+fn placings(client: TestClient, query: Str = "") -> List<Text> {
+  json.decode<List<Standing>>(client.get("/events/1/results{query}").json_at("results"))
+    .map(line => match (line.place, line.age_group_place, line.time_ms) {
+      (none, none, none) => "{line.name}"
+      else => "{line.place else 0} {line.name} {line.time_ms else 0}"
+    })
+}
+
+const cut_the_course: Str = `{"type":"disqualify","reason":"Cut the course"}`
+
+fn hand_time(time_ms: Int) -> Text {
+  json.object().put("type", "set_time").put("reason", "Chip died").put("time_ms", time_ms).finish()
+}
+
+fn store_ruling(runner_id: Int, ruling: Str) {
+  with Db = test_db.of_scene() {
+    _ = db.execute("update runner set ruling = {ruling}::text::jsonb where id = {runner_id}")
+  }
+}
+
+test "a ruling is shown on its runner's page and line, and `ruled` changes no place" {
+  with_server(() => {
+    (crew, _) = finish_seven()
+    expect not crew.get("/events/1/results").contains("ruling")
+    store_ruling(1, cut_the_course)
+    store_ruling(7, hand_time(16_000_000))
+    expect crew.get("/events/1/runners/1").json_at("ruling") == cut_the_course
+    expect crew.get("/events/1/runners/7").json_at("ruling") == hand_time(16_000_000)
+    expect not crew.get("/events/1/runners/2").contains("ruling")
+    expect crew.get("/events/1/results").json_at("results.4.ruling") == hand_time(16_000_000)
+    expect placings(crew, "?ruled=true") == ["5 Gil 16000000", "Ann"]
+    expect placings(crew, "?ruled=true&flagged=true&course=marathon") == ["Ann"]
+    expect placings(crew, "?ruled=true&course=half").is_empty()
+    expect placings(crew, "?ruled=false") == placings(crew)
+  })
+}
+
 // ## Against a plain model
 
 type Minute = Int where -10 <= it <= 300

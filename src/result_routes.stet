@@ -8,7 +8,7 @@ import ./access { Crew }
 import ./awards { Award }
 import ./event { Code }
 import ./results { Race, Standing }
-import ./roster { Bib, Chip, Fitting, Runner, RunnerId }
+import ./roster { Bib, Chip, Fitting, Ruling, Runner, RunnerId }
 import ./saved
 import ./timing { Split, Timing }
 import ./turns
@@ -35,6 +35,7 @@ data RunnerView is Json {
   chips: Map<Chip, Fitting>,
   splits: List<Split>,
   timing: Timing,
+  ruling: Ruling?,
 }
 
 fn show_runner(_: Crew, event_id: Int, id: RunnerId) -> RunnerView {
@@ -52,10 +53,11 @@ fn show_runner(_: Crew, event_id: Int, id: RunnerId) -> RunnerView {
     chips: race.roster.fittings,
     splits: timing.splits_of(course, race.event.starts_at, readings),
     timing: timing.time_run(course, race.event.starts_at, readings),
+    ruling: race.roster.rulings.get(id),
   }
 }
 
-data Filter is http.Query { course: Code? = none, flagged: Bool = false }
+data Filter is http.Query { course: Code? = none, flagged: Bool = false, ruled: Bool = false }
 data Results is Json { results: List<Standing> }
 
 // This has no pages, since each would rebuild everything, and places would move between them.
@@ -66,6 +68,7 @@ fn show_results(_: Crew, request: http.Request, event_id: Int, filter: Filter) -
     var lines = race.standings()
     if filter.course is some(name) { lines.retain(line => line.course == name) }
     if filter.flagged { lines.retain(line => line.is_flagged) }
+    if filter.ruled { lines.retain(line => line.ruling is not none) }
     Results { results: lines }
   })
 }

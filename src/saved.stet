@@ -1,13 +1,20 @@
 // An event's roster, as rows. No other module may write them, and each write here takes a permit.
+import json
 import sql { Row }
 import server/db { Tx }
 import server/row
 import ./access { LockedEvent, OpenEvent }
 import ./permit { EntryPermit, Permit }
 import ./results { Race }
-import ./roster { Bib, Chip, Fitting, Reading, Roster, Runner, RunnerId }
+import ./roster { Bib, Chip, Fitting, Reading, Roster, Ruling, Runner, RunnerId }
 
-data RunnerRow is Row { event_id: Int, id: RunnerId, runner: Runner }
+data RunnerRow is Row {
+  event_id: Int,
+  id: RunnerId,
+  runner: Runner,
+  ruling: json.AsText<Ruling>? = none,
+}
+
 data BibRow is Row { event_id: Int, bib: Bib, runner_id: RunnerId }
 data ChipRow is Row { event_id: Int, chip: Chip, fitting: Fitting }
 
@@ -16,6 +23,7 @@ fn roster_from(runners: [RunnerRow], bibs: [BibRow], chips: [ChipRow]) -> Roster
     runners: Map.of(runners, each => (each.id, each.runner)),
     wearers: Map.of(bibs, each => (each.bib, each.runner_id)),
     fittings: Map.of(chips, each => (each.chip, each.fitting)),
+    rulings: Map.of_pairs(runners.filter_map(each => (each.id, (try each.ruling).value))),
   }
 }
 
@@ -41,7 +49,7 @@ pub fn load_locked(edit tx: Tx, locked: LockedEvent) -> Race {
   load_race(edit tx, locked.event)
 }
 
-// Like `load_race`, with only one runner, their links and the readings of their chips.
+// Like `load_race`, with only one runner, their ruling and links, and the readings of their chips.
 pub fn load_runner(edit tx: Tx, event: OpenEvent, id: RunnerId) -> Race {
   runners = tx.all<RunnerRow>("select * from {event.runners()} where id = {id}")
   bibs = tx.all<BibRow>("select * from {event.bibs()} where runner_id = {id} order by bib")
@@ -99,6 +107,11 @@ pub fn save_roster(edit tx: Tx, locked: LockedEvent, permit: Permit) {
       some(runner) => if runner.course != was.course {
         tx.must_change("update {locked.runners()} set course = {runner.course} where id = {id}")
       }
+    }
+
+    if after.rulings.get(id) != before.rulings.get(id) {
+      ruling = after.rulings.get(id).map(each => json.AsText(each))
+      tx.must_change("update {locked.runners()} set ruling = {ruling} where id = {id}")
     }
   }
 
