@@ -1,8 +1,9 @@
 // What a correction can do to a roster. Nothing here can reach a reading.
 import json { Json }
 import ./event { Code, Event }
-import ./results { Race }
-import ./roster { Bib, Chip, Fitting, Reading, Roster, Runner, RunnerId }
+import ./results { Race, course_of }
+import ./roster { Bib, Chip, Fitting, Reading, Roster, Ruling, Runner, RunnerId }
+import ./timing
 
 pub data BibSwap { a: Bib, b: Bib }
 pub data ChipSwap { a: Chip, b: Chip }
@@ -35,6 +36,8 @@ pub type Refusal =
   | named_twice
   | chip_taken
   | bad_period
+  | both_ruled
+  | impossible_time
 
 // Every chip leads to a runner, and every runner to a course.
 pub spec fn is_connected(event: Event, roster: Roster) -> Bool {
@@ -43,6 +46,20 @@ pub spec fn is_connected(event: Event, roster: Roster) -> Bool {
     and every _, runner in roster.runners {
       event.courses.any(course => course.name == runner.course)
     }
+}
+
+// It's a hand time that's under this course's whole distance at its fastest pace.
+spec fn is_too_fast(ruling: Ruling?, event: Event, course_name: Code) -> Bool {
+  ruling is some(:set_time(hand))
+    and event.courses.first_where(each => each.name == course_name) is some(course)
+    and hand.time_ms < timing.finish_of(course).meters * course.fastest_pace
+}
+
+// Every ruling is a runner's, and no hand time is too fast for their course.
+spec fn has_sound_rulings(event: Event, roster: Roster) -> Bool {
+  every id, ruling in roster.rulings {
+    roster.runners.get(id) is some(runner) and not is_too_fast(ruling, event, runner.course)
+  }
 }
 
 // ## What each change means
@@ -61,9 +78,12 @@ spec fn makes_sense(event: Event, roster: Roster, change: Change) -> Bool {
     :remove_chip(removal) => roster.fittings.has(removal.chip)
     :change_course(transfer) => roster.runners.has(transfer.runner_id)
       and event.courses.any(course => course.name == transfer.course)
+      and not is_too_fast(roster.rulings.get(transfer.runner_id), event, transfer.course)
     :merge_entries(merge) => merge.keep != merge.duplicate
-      and roster.runners.has(merge.keep)
+      and roster.runners.get(merge.keep) is some(kept)
       and roster.runners.has(merge.duplicate)
+      and not (roster.rulings.has(merge.keep) and roster.rulings.has(merge.duplicate))
+      and not is_too_fast(roster.rulings.get(merge.duplicate), event, kept.course)
   }
 }
 
@@ -112,6 +132,16 @@ spec fn entry_after(roster: Roster, change: Change, id: RunnerId) -> Runner? {
   }
 }
 
+// A runner's ruling after a change.
+spec fn ruling_after(roster: Roster, change: Change, id: RunnerId) -> Ruling? {
+  match change {
+    :merge_entries(merge) if id == merge.duplicate => none
+    :merge_entries(merge) if id == merge.keep =>
+      roster.rulings.get(merge.keep) else roster.rulings.get(merge.duplicate)
+    else => roster.rulings.get(id)
+  }
+}
+
 spec fn carries(roster: Roster, id: RunnerId, chip: Chip) -> Bool {
   roster.fittings.get(chip) is some(fitting) and roster.wearers.get(fitting.bib) == id
 }
@@ -147,16 +177,23 @@ pub fn corrected(event: Event, roster: Roster, change: Change) -> Roster {
     every id: RunnerId { result.runners.get(id) == entry_after(roster, change, id) }
   }
 
-  // A bystander keeps their entry, and neither gains nor loses a reading.
+  claim if succeeds {
+    every id: RunnerId { result.rulings.get(id) == ruling_after(roster, change, id) }
+  }
+
+  // A bystander keeps their entry and their ruling, and neither gains nor loses a reading.
   claim every id: RunnerId {
     if succeeds and not concerns(roster, change, id) {
-      result.runners.get(id) == roster.runners.get(id) and every reading: Reading {
-        (result.owner(reading) == id) == (roster.owner(reading) == id)
-      }
+      result.runners.get(id) == roster.runners.get(id)
+        and result.rulings.get(id) == roster.rulings.get(id)
+        and every reading: Reading {
+          (result.owner(reading) == id) == (roster.owner(reading) == id)
+        }
     }
   }
 
   claim if succeeds and is_connected(event, roster) { is_connected(event, result) }
+  claim if succeeds and has_sound_rulings(event, roster) { has_sound_rulings(event, result) }
 
   // Only a change to chips can take a reading out of the results.
   claim if succeeds and change is :swap_bibs(_) | :change_course(_) | :merge_entries(_) {
@@ -185,7 +222,7 @@ pub fn corrected(event: Event, roster: Roster, change: Change) -> Roster {
       _ = changed.fittings.swap_remove(removal.chip) else fail Refusal.unknown_chip
     }
     :change_course(transfer) => change_course(event, edit changed, transfer)
-    :merge_entries(merge) => merge_entries(edit changed, merge)
+    :merge_entries(merge) => merge_entries(event, edit changed, merge)
   }
 
   changed
@@ -249,10 +286,11 @@ fn change_course(event: Event, edit roster: Roster, transfer: Transfer) {
   if event.course(transfer.course) is none { fail Refusal.unknown_course }
   edit runner = roster.runners.get(transfer.runner_id) else fail Refusal.unknown_runner
   runner.course = transfer.course
+  check_hand_time(event, roster, transfer.runner_id)
 }
 
-// One person was entered twice. The entry that's kept gets the other's bibs.
-fn merge_entries(edit roster: Roster, merge: Merge) {
+// One person was entered twice. The entry that's kept gets the other's bibs and ruling.
+fn merge_entries(event: Event, edit roster: Roster, merge: Merge) {
   claim if succeeds {
     not roster.runners.has(merge.duplicate) and every reading: Reading {
       roster.owner(reading)
@@ -269,5 +307,21 @@ fn merge_entries(edit roster: Roster, merge: Merge) {
   _ = roster.runners.swap_remove(merge.duplicate) else fail Refusal.unknown_runner
   for _, edit wearer in roster.wearers {
     if wearer == merge.duplicate { wearer = merge.keep }
+  }
+
+  if roster.rulings.swap_remove(merge.duplicate) is some(ruling) {
+    if roster.rulings.has(merge.keep) { fail Refusal.both_ruled }
+    roster.rulings[merge.keep] = ruling
+    check_hand_time(event, roster, merge.keep)
+  }
+}
+
+// Fails if the runner has a hand time that nobody could run on their course.
+fn check_hand_time(event: Event, roster: Roster, id: RunnerId) {
+  if roster.rulings.get(id) is some(:set_time(hand)) {
+    course = course_of(event, roster.runners[id])
+    if hand.time_ms < course.stops[course.stops.size - 1].meters * course.fastest_pace {
+      fail Refusal.impossible_time
+    }
   }
 }

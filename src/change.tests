@@ -1,7 +1,7 @@
-import ./samples { after_gun, sample_event, seen, spouses }
+import ./samples { after_gun, disqualified, hand_timed, sample_event, seen, spouses }
 
-fn after(changes: [Change]) -> Roster {
-  var roster = spouses()
+fn after(changes: [Change], rulings: [(RunnerId, Ruling)] = []) -> Roster {
+  var roster = Roster { ..spouses(), rulings: Map.of_pairs(rulings) }
   for change in changes { roster = corrected(sample_event(), roster, change) }
   roster
 }
@@ -51,4 +51,23 @@ test "a change that names what isn't there, or contradicts the roster, is refuse
   expect after([:merge_entries(Merge { keep: 1, duplicate: 1 })]) fails :named_twice
   expect after([merge, merge]) fails :unknown_runner
   expect after([merge, :merge_entries(Merge { keep: 2, duplicate: 1 })]) fails :unknown_runner
+}
+
+fn move_ann(course: Str) -> Change { :change_course(Transfer { runner_id: 1, course }) }
+
+const merge_ann_into_bo: Change = :merge_entries(Merge { keep: 2, duplicate: 1 })
+
+test "a ruling stays with the person, and goes to the entry that a merge keeps" {
+  ruling = each(disqualified, hand_timed(3h))
+  changes = [swap_spouses, :swap_chips(ChipSwap { a: "c1", b: "c2" }), move_ann("half")]
+  expect after(changes, [(1, ruling)]).rulings == Map.of_pairs([(1, ruling)])
+  expect after([merge_ann_into_bo], [(1, ruling)]).rulings == Map.of_pairs([(2, ruling)])
+  expect after([merge_ann_into_bo], [(2, ruling)]).rulings == Map.of_pairs([(2, ruling)])
+  expect after([merge_ann_into_bo], [(1, ruling), (2, disqualified)]) fails :both_ruled
+}
+
+test "a hand time can be taken to a longer course only if it's possible there" {
+  changes = [move_ann("half"), each(move_ann("marathon"), merge_ann_into_bo)]
+  expect after(changes, [(1, hand_timed(6_329_250ms))]).rulings.size == 1
+  expect after(changes, [(1, hand_timed(6_329_249ms))]) fails :impossible_time
 }

@@ -59,13 +59,15 @@ data Correction is Json, Row {
 Correction is row_ids.Searchable { skip change }
 
 table explain(refusal: Refusal) -> error.Sentence {
-  :unknown_bib    => "No runner has that bib."
-  :unknown_chip   => "That chip isn't on a bib."
-  :unknown_runner => "The event has no such runner, or their entry was merged into another."
-  :unknown_course => "The event has no such course."
-  :named_twice    => "It names the same one twice."
-  :chip_taken     => "The spare chip is already on a bib."
-  :bad_period     => "The chip wouldn't be on the bib at that time."
+  :unknown_bib     => "No runner has that bib."
+  :unknown_chip    => "That chip isn't on a bib."
+  :unknown_runner  => "The event has no such runner, or their entry was merged into another."
+  :unknown_course  => "The event has no such course."
+  :named_twice     => "It names the same one twice."
+  :chip_taken      => "The spare chip is already on a bib."
+  :bad_period      => "The chip wouldn't be on the bib at that time."
+  :both_ruled      => "Both entries have a ruling. Lift one of them first."
+  :impossible_time => "It would leave a hand time that beats its course's fastest pace."
 }
 
 fn try_change(race: Race, proposed: Change) -> Roster {
