@@ -64,7 +64,7 @@ spec fn has_sound_rulings(event: Event, roster: Roster) -> Bool {
 
 // ## What each change means
 
-spec fn makes_sense(event: Event, roster: Roster, change: Change) -> Bool {
+pub spec fn makes_sense(event: Event, roster: Roster, change: Change) -> Bool {
   match change {
     :swap_bibs(swap) =>
       swap.a != swap.b and roster.wearers.has(swap.a) and roster.wearers.has(swap.b)
@@ -147,7 +147,7 @@ spec fn carries(roster: Roster, id: RunnerId, chip: Chip) -> Bool {
 }
 
 // The change names this runner, one of their bibs or one of their chips.
-spec fn concerns(roster: Roster, change: Change, id: RunnerId) -> Bool {
+pub spec fn concerns(roster: Roster, change: Change, id: RunnerId) -> Bool {
   match change {
     :swap_bibs(swap) => roster.wearers.get(swap.a) == id or roster.wearers.get(swap.b) == id
     :swap_chips(swap) => carries(roster, id, swap.a) or carries(roster, id, swap.b)
@@ -157,6 +157,27 @@ spec fn concerns(roster: Roster, change: Change, id: RunnerId) -> Bool {
     :change_course(transfer) => id == transfer.runner_id
     :merge_entries(merge) => id == merge.keep or id == merge.duplicate
   }
+}
+
+// Returns the runners whom a change names, directly or by a bib or a chip, in order of id.
+pub fn named_runners(roster: Roster, change: Change) -> List<RunnerId> {
+  claim every id: RunnerId { result.has(id) == concerns(roster, change, id) }
+
+  named: List<RunnerId?> = match change {
+    :swap_bibs(swap) => [roster.wearers.get(swap.a), roster.wearers.get(swap.b)]
+    :swap_chips(swap) => [carrier(roster, swap.a), carrier(roster, swap.b)]
+    :replace_chip(exchange) => [carrier(roster, exchange.broken)]
+    :assign_chip(given) => [carrier(roster, given.chip), roster.wearers.get(given.bib)]
+    :remove_chip(removal) => [carrier(roster, removal.chip)]
+    :change_course(transfer) => [transfer.runner_id]
+    :merge_entries(merge) => [merge.keep, merge.duplicate]
+  }
+
+  Set.of(named.filter_map(id => id)).keys().sorted()
+}
+
+fn carrier(roster: Roster, chip: Chip) -> RunnerId? {
+  roster.wearers.get((try roster.fittings.get(chip)).bib)
 }
 
 // ## Making a change

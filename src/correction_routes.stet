@@ -15,9 +15,7 @@ import ./access { Corrections, Crew, LockedEvent, OpenEvent, Referee }
 import ./change { Change, Refusal }
 import ./permit
 import ./result_routes { lookup, whole_event }
-import ./results { Race }
 import ./review { Review }
-import ./roster { Roster }
 import ./saved
 import ./turns
 
@@ -49,6 +47,7 @@ data Correction is Json, Row {
   // Why it had to wait, as things stood when it was recorded.
   was_implausible: Bool,
   changed_awards: Bool,
+  touched_ruling: Bool,
   recorded_by: Int,
   recorded_at: Moment,
   decided_by: Int?,
@@ -70,11 +69,7 @@ table explain(refusal: Refusal) -> error.Sentence {
   :impossible_time => "It would leave a hand time that beats its course's fastest pace."
 }
 
-fn try_change(race: Race, proposed: Change) -> Roster {
-  change.corrected(race.event, race.roster, proposed) catch refusal {
-    fail error.conflict(explain(refusal), code: "{refusal}")
-  }
-}
+fn refuse(refusal: Refusal) -> error.Error { error.conflict(explain(refusal), code: "{refusal}") }
 
 data NewCorrection is Json { change: Change }
 data Sent is http.Header { idempotency_key: Text }
@@ -103,20 +98,22 @@ fn record(
   }
 
   race = saved.load_locked(edit tx, locked)
-  corrected = try_change(race, new.change)
-  (status, was_implausible, changed_awards) = match permit.without_referee(race, corrected) {
+  verdict = permit.without_referee(race, new.change) catch refusal { fail refuse(refusal) }
+  (status, was_implausible, changed_awards, touched_ruling) = match verdict {
     :allowed(allowed) => {
       saved.save_roster(edit tx, locked, allowed)
-      (Status.applied, false, false)
+      (Status.applied, false, false, false)
     }
-    :held(review) => (Status.pending, not review.new_problems.is_empty(), review.changes_awards())
+    :held(review) =>
+      (Status.pending, review.is_implausible(), review.changes_awards(), review.touches_ruling())
   }
 
   Created(row.required(tx.execute_one<Correction>("""
     insert into {locked.corrections()}
-      (event_id, change, status, was_implausible, changed_awards, recorded_by, key_hash)
+      (event_id, change, status, was_implausible, changed_awards, touched_ruling, recorded_by,
+        key_hash)
     values ({event_id}, {json.AsText(new.change)}, {status}, {was_implausible}, {changed_awards},
-      {account_id}, {key_hash})
+      {touched_ruling}, {account_id}, {key_hash})
     returning *
     """)))
 }
@@ -161,7 +158,14 @@ fn show_review(_: Crew, request: http.Request, event_id: Int, id: Int) -> Review
       (pending_change(edit tx, event, id), saved.load_race(edit tx, event))
     })
 
-    effects = request.compute(() => review.review(race, try_change(race, proposed)))
+    effects = request.compute(() => {
+      corrected = change.corrected(race.event, race.roster, proposed) catch refusal {
+        fail refuse(refusal)
+      }
+
+      review.review(race, proposed, corrected)
+    })
+
     ReviewView { change: proposed, digest: effects.digest(), review: effects }
   }) else fail error.unavailable("too many reviews are being worked out", code: "busy")
 }
@@ -172,8 +176,11 @@ fn accept(referee: Referee, edit tx: Tx, event_id: Int, id: Int, seen: Acceptanc
   locked = access.lock_event(edit tx, event_id)
   proposed = pending_change(edit tx, locked.event, id)
   race = saved.load_locked(edit tx, locked)
-  corrected = try_change(race, proposed)
-  allowed = permit.by_referee(referee, race, corrected, seen.digest) else fail error.conflict(
+  judged = permit.by_referee(referee, race, proposed, seen.digest) catch refusal {
+    fail refuse(refusal)
+  }
+
+  allowed = judged else fail error.conflict(
     "That isn't what this correction would do now. Read its review again.",
     code: "review_changed",
   )

@@ -107,5 +107,15 @@ pub Migrations is db.Schema {
 
     // An older build would give a disqualified runner their awards, so it must not start.
     db.step("add_runner_ruling", "alter table runner add ruling jsonb").block_rollback(),
+    db.step(
+      "add_correction_touched_ruling",
+      """
+        alter table correction
+          add touched_ruling boolean not null default false,
+          drop constraint waits_if_it_has_to,
+          add constraint waits_if_it_has_to
+            check ((status = 'applied') = not (was_implausible or changed_awards or touched_ruling))
+        """,
+    ),
   ]
 }

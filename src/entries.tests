@@ -1,3 +1,4 @@
+import ./change { Assignment, Change }
 import ./review
 import ./roster { Fitting }
 import ./samples { entrant, roster_of, sample_event, seen }
@@ -25,6 +26,7 @@ test "a newcomer with no clash changes no award, and brings no problem" (
   )
   race = Race { event, roster, readings }
   if find_clash(race, with_di(Roster {}, chip)) is none {
-    expect not review.review(race, with_di(roster, chip)).needs_referee()
+    fitting: Change = :assign_chip(Assignment { chip: "c{chip}", bib: 103 })
+    expect not review.review(race, fitting, with_di(roster, chip)).needs_referee()
   }
 }

@@ -1204,6 +1204,30 @@ test "a ruling is shown on its runner's page and line, and `ruled` changes no pl
   })
 }
 
+test "an event from before rulings has none, and its pending correction can still be accepted" {
+  old_rows: [sql.Sql] = [
+    "insert into account (name, role) values ('cy', 'crew')",
+    """
+      insert into event (setup) values ('\{"name": "Old", "starts_at": "2027-03-01T08:00:00Z",
+        "courses": [\{"name": "5k", "stops": [
+          \{"checkpoint": "start", "meters": 0}, \{"checkpoint": "finish", "meters": 5000}]}]}')
+      """,
+    "insert into runner values (1, 1, 'Ann', 'female', 35, null, '5k')",
+    "insert into bib values (1, 1, 1)",
+    "insert into reading values (1, 'c1', 'finish', '2027-03-01T08:20:00Z')",
+    """
+      insert into correction (event_id, change, status, was_implausible, changed_awards, recorded_by)
+      values (1, '\{"type": "assign_chip", "chip": "c1", "bib": 1}', 'pending', false, true, 2)
+      """,
+  ]
+
+  test_db.run(main, database.Migrations.steps[..14], inserts: old_rows, () => {
+    referee = hire("ref", :referee)
+    expect accept(referee, 1, review_of(referee, 1)).json_at("touched_ruling") == "false"
+    expect placings(referee) == ["1 Ann 1200000"] and placings(referee, "?ruled=true").is_empty()
+  })
+}
+
 // ## Against a plain model
 
 type Minute = Int where -10 <= it <= 300

@@ -1,5 +1,6 @@
 // Links can only be saved with a permit, and only this module can make one.
 import ./access { Referee }
+import ./change { Change }
 import ./entries
 import ./results { Race }
 import ./review { Review }
@@ -10,31 +11,39 @@ pub check Permit { pub readonly before: Roster, pub readonly after: Roster }
 pub type Verdict = allowed(Permit) | held(Review)
 
 // Judges a correction that no referee has looked at.
-pub fn without_referee(take race: Race, take corrected: Roster) -> Verdict {
-  claim (result is :held(_)) == review.review(old race, old corrected).needs_referee()
-  claim if result is :allowed(permit) {
-    identical(permit.before, (old race).roster) and identical(permit.after, old corrected)
+pub fn without_referee(take race: Race, proposed: Change) -> Verdict {
+  claim succeeds == change.makes_sense((old race).event, (old race).roster, proposed)
+  claim if change.corrected((old race).event, (old race).roster, proposed) returns after {
+    succeeds and (result is :held(_)) == review.review(old race, proposed, after).needs_referee()
   }
 
-  effects = review.review(race, corrected)
+  claim if succeeds and result is :allowed(permit) { is_for(permit, old race, proposed) }
+
+  corrected = change.corrected(race.event, race.roster, proposed)
+  effects = review.review(race, proposed, corrected)
   if effects.needs_referee() { return :held(effects) }
   :allowed(Permit { before: race.roster, after: corrected })
 }
 
 // Returns none unless the correction would still do what the referee was shown.
-pub fn by_referee(
-  _: Referee,
-  take race: Race,
-  take corrected: Roster,
-  seen_digest: Str,
-) -> Permit? {
-  claim (result is not none) == (review.review(old race, old corrected).digest() == seen_digest)
-  claim if result is some(permit) {
-    identical(permit.before, (old race).roster) and identical(permit.after, old corrected)
+pub fn by_referee(_: Referee, take race: Race, proposed: Change, seen_digest: Str) -> Permit? {
+  claim succeeds == change.makes_sense((old race).event, (old race).roster, proposed)
+  claim if change.corrected((old race).event, (old race).roster, proposed) returns after {
+    succeeds
+      and (result is not none) == (review.review(old race, proposed, after).digest() == seen_digest)
   }
 
-  if review.review(race, corrected).digest() != seen_digest { return none }
+  claim if succeeds and result is some(permit) { is_for(permit, old race, proposed) }
+
+  corrected = change.corrected(race.event, race.roster, proposed)
+  if review.review(race, proposed, corrected).digest() != seen_digest { return none }
   Permit { before: race.roster, after: corrected }
+}
+
+spec fn is_for(permit: Permit, race: Race, proposed: Change) -> Bool {
+  identical(permit.before, race.roster)
+    and change.corrected(race.event, race.roster, proposed) returns after
+    and identical(permit.after, after)
 }
 
 pub check EntryPermit { pub readonly newcomers: Roster }

@@ -3,14 +3,16 @@ import codec
 import json { Json }
 import sha256
 import ./awards { Award }
+import ./change { Change }
 import ./event { Course, Name }
 import ./results { Race, has_plausible_run }
-import ./roster { Reading, Roster, RunnerId }
+import ./roster { Reading, Roster, Ruling, RunnerId }
 import ./timing { Problem, Timing }
 
 // `after` is none for an entry that's merged into another.
 pub data Retiming { runner_id: RunnerId, name: Name, before: Timing, after: Timing? }
 pub data NewProblem { runner_id: RunnerId, problem: Problem }
+pub data TouchedRuling { runner_id: RunnerId, before: Ruling?, after: Ruling? }
 
 // An award whose winner, place, time or flag changes is both withdrawn and granted.
 pub data Review is Json {
@@ -18,13 +20,19 @@ pub data Review is Json {
   new_problems: List<NewProblem>,
   awards_withdrawn: List<Award>,
   awards_granted: List<Award>,
+  rulings: List<TouchedRuling>,
 }
 
 pub fn Review.changes_awards(self) -> Bool {
   not (@awards_withdrawn.is_empty() and @awards_granted.is_empty())
 }
 
-pub fn Review.needs_referee(self) -> Bool { not @new_problems.is_empty() or @changes_awards() }
+pub fn Review.is_implausible(self) -> Bool { not @new_problems.is_empty() }
+pub fn Review.touches_ruling(self) -> Bool { not @rulings.is_empty() }
+
+pub fn Review.needs_referee(self) -> Bool {
+  @is_implausible() or @changes_awards() or @touches_ruling()
+}
 
 // What a referee is asked to accept. It leaves out `retimed`, so that a runner's progress along the
 // course doesn't send the referee back to look again.
@@ -36,10 +44,12 @@ pub spec fn have_same_stakes(one: Review, other: Review) -> Bool {
   one.new_problems == other.new_problems
     and one.awards_withdrawn == other.awards_withdrawn
     and one.awards_granted == other.awards_granted
+    and one.rulings == other.rulings
 }
 
-// Two reviews share a digest just if they show the same problems and awards, or else someone has
-// found two texts with the same SHA-256. The texts differ because they can be read back.
+// Two reviews share a digest just if they show the same problems, awards and rulings, or else
+// someone has found two texts with the same SHA-256. The texts differ because they can be read
+// back.
 pub proof fn digest_stands_for_the_stakes(one: Review, other: Review) {
   claim if have_same_stakes(one, other) { one.digest() == other.digest() }
   claim if one.digest() == other.digest() {
@@ -106,8 +116,8 @@ spec fn time_on(course: Course, race: Race, roster: Roster, id: RunnerId) -> Int
   timing.time_due(course, race.event.starts_at, own).map(time => time.ms())
 }
 
-// Compares the race as it is with the race under the corrected roster.
-pub fn review(race: Race, corrected: Roster) -> Review {
+// Compares the race as it is with the race under the roster that the proposed change makes.
+pub fn review(race: Race, proposed: Change, corrected: Roster) -> Review {
   // The referee is shown each problem that a runner would have, and doesn't have now. Any other
   // that's shown is that of a reading which would become suspect, or of a new, impossible time.
   claim every shown: NewProblem {
@@ -128,6 +138,11 @@ pub fn review(race: Race, corrected: Roster) -> Review {
     would_be_held = awards_under(race, corrected, timings_under(race, corrected)).has(award)
     result.awards_withdrawn.has(award) == (is_held and not would_be_held)
       and result.awards_granted.has(award) == (would_be_held and not is_held)
+  }
+
+  // The referee is shown exactly the rulings of those whom the change names.
+  claim every shown: TouchedRuling {
+    result.rulings.has(shown) == is_touched(shown, race.roster, proposed, corrected)
   }
 
   // Without a referee, nobody whose run was plausible ends up with one that isn't.
@@ -178,7 +193,32 @@ pub fn review(race: Race, corrected: Roster) -> Review {
     new_problems: with_impossible_times(race, corrected, before, after, problems),
     awards_withdrawn: missing_from(awards_after, awards_before),
     awards_granted: missing_from(awards_before, awards_after),
+    rulings: touched_rulings(race.roster, proposed, corrected),
   }
+}
+
+spec fn is_touched(
+  shown: TouchedRuling,
+  roster: Roster,
+  proposed: Change,
+  corrected: Roster,
+) -> Bool {
+  change.concerns(roster, proposed, shown.runner_id)
+    and shown.before == roster.rulings.get(shown.runner_id)
+    and shown.after == corrected.rulings.get(shown.runner_id)
+    and (shown.before is not none or shown.after is not none)
+}
+
+fn touched_rulings(roster: Roster, proposed: Change, corrected: Roster) -> List<TouchedRuling> {
+  claim every shown: TouchedRuling {
+    result.has(shown) == is_touched(shown, roster, proposed, corrected)
+  }
+
+  change.named_runners(roster, proposed).filter_map(runner_id => {
+    (before, after) = (roster.rulings.get(runner_id), corrected.rulings.get(runner_id))
+    if before is none and after is none { return none }
+    TouchedRuling { runner_id, before, after }
+  })
 }
 
 fn retimed(

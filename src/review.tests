@@ -1,10 +1,13 @@
-import ./change { Assignment, BibSwap, Change, Merge, Removal, Replacement, Transfer }
+import ./change { Assignment, BibSwap, Change, ChipSwap, Merge, Removal, Replacement, Transfer }
 import ./roster { Fitting, Reading }
-import ./samples { after_gun, marathon_run, sample_event, seen, spouses }
+import ./samples { after_gun, disqualified, hand_timed, marathon_run, sample_event, seen, spouses }
 
 fn review_of(readings: List<Reading>, proposed: Change) -> Review {
-  race = Race { event: sample_event(), roster: spouses(), readings }
-  review(race, change.corrected(race.event, race.roster, proposed))
+  review_in(Race { event: sample_event(), roster: spouses(), readings }, proposed)
+}
+
+fn review_in(race: Race, proposed: Change) -> Review {
+  review(race, proposed, change.corrected(race.event, race.roster, proposed))
 }
 
 fn Review.described(self) -> List<Text> {
@@ -92,7 +95,8 @@ test "a change of course shows a problem that an old one would hide" {
   }
 
   race.roster.runners[1].course = "half"
-  shown = review(race, spouses()).new_problems
+  shown =
+    review_in(race, :change_course(Transfer { runner_id: 1, course: "marathon" })).new_problems
   expect shown.map(each => (each.problem.from, each.problem.to)) == [("start", "finish")]
 }
 
@@ -114,7 +118,7 @@ fn walked_back(finishes: List<Reading>, course: Str = "marathon") -> Race {
 }
 
 fn problems_of(race: Race, proposed: Change) -> List<Text> {
-  review(race, change.corrected(race.event, race.roster, proposed)).new_problems.map(each => {
+  review_in(race, proposed).new_problems.map(each => {
     Problem { from, to, meters, left_at, reached_at, .. } = each.problem
     "{each.runner_id} {from} {to} {meters} {(reached_at - left_at).ms()}"
   })
@@ -138,4 +142,49 @@ test "an impossible time is new on another course, even if it's the same time" {
 test "an impossible time is only shown for a runner who has no other new problem" {
   race = walked_back([seen("c1", "finish", 150m)])
   expect problems_of(race, swap_spouses) == ["2 start 10k 10000 -5340000"]
+}
+
+// Nobody has been read. Ann has a second bib, 103, and a chip on it whose period is over.
+fn with_rulings(rulings: [(RunnerId, Ruling)]) -> Race {
+  var roster = Roster { ..spouses(), rulings: Map.of_pairs(rulings) }
+  roster.wearers[103] = 1
+  roster.fittings["old"] = Fitting { bib: 103, until: after_gun(-1h) }
+  Race { event: sample_event(), roster, readings: [] }
+}
+
+test "whatever names a runner who has a ruling needs a referee, even if it changes nothing" {
+  proposed: Change = each(
+    swap_spouses,
+    :swap_bibs(BibSwap { a: 101, b: 103 }),
+    :swap_chips(ChipSwap { a: "c2", b: "c1" }),
+    :replace_chip(Replacement { broken: "c1", spare: "spare", at: after_gun(1h) }),
+    :assign_chip(Assignment { chip: "c1", bib: 101 }),
+    :assign_chip(Assignment { chip: "c1", bib: 102 }),
+    :assign_chip(Assignment { chip: "spare", bib: 103 }),
+    :remove_chip(Removal { chip: "old" }),
+    :change_course(Transfer { runner_id: 1, course: "marathon" }),
+    :merge_entries(Merge { keep: 1, duplicate: 2 }),
+  )
+
+  shown = review_in(with_rulings([(1, disqualified)]), proposed)
+  expect shown.needs_referee()
+  expect shown.rulings
+    == [TouchedRuling { runner_id: 1, before: disqualified, after: disqualified }]
+  expect not review_in(with_rulings([]), proposed).needs_referee()
+}
+
+test "a review has the rulings of just those whom it names, in order of id" {
+  race = with_rulings([(2, hand_timed(3h)), (1, disqualified)])
+  for (proposed, ids) in [
+    (Change.swap_bibs(BibSwap { a: 102, b: 101 }), "[1, 2]"),
+    (Change.remove_chip(Removal { chip: "c2" }), "[2]"),
+  ] {
+    expect "{review_in(race, proposed).rulings.map(each => each.runner_id)}" == ids
+  }
+}
+
+test "the digest changes with a ruling's reason alone" {
+  other: Ruling = :disqualify(roster.Disqualification { reason: "Took the bus" })
+  expect review_in(with_rulings([(1, disqualified)]), swap_spouses).digest()
+    != review_in(with_rulings([(1, other)]), swap_spouses).digest()
 }
