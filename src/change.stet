@@ -2,7 +2,10 @@
 import json { Json }
 import ./event { Code, Event }
 import ./results { Race, course_of }
-import ./roster { Bib, Chip, Fitting, Reading, Roster, Ruling, Runner, RunnerId }
+import ./roster {
+  Bib, Chip, Disqualification, Fitting, HandTime, HandTimeMs, Reading, Reason, Roster, Ruling,
+  Runner, RunnerId,
+}
 import ./timing
 
 pub data BibSwap { a: Bib, b: Bib }
@@ -12,6 +15,9 @@ pub data Assignment { chip: Chip, bib: Bib, since: Moment? = none, until: Moment
 pub data Removal { chip: Chip }
 pub data Transfer { runner_id: RunnerId, course: Code }
 pub data Merge { keep: RunnerId, duplicate: RunnerId }
+pub data Disqualifying { runner_id: RunnerId, reason: Reason }
+pub data HandTiming { runner_id: RunnerId, reason: Reason, time_ms: HandTimeMs }
+pub data Lifting { runner_id: RunnerId, reason: Reason }
 
 pub type Change =
   | swap_bibs(BibSwap)
@@ -21,6 +27,9 @@ pub type Change =
   | remove_chip(Removal)
   | change_course(Transfer)
   | merge_entries(Merge)
+  | disqualify(Disqualifying)
+  | set_time(HandTiming)
+  | lift_ruling(Lifting)
 
 pub Change is Json {
   tag = :member("type")
@@ -36,6 +45,7 @@ pub type Refusal =
   | named_twice
   | chip_taken
   | bad_period
+  | no_ruling
   | both_ruled
   | impossible_time
 
@@ -84,6 +94,10 @@ pub spec fn makes_sense(event: Event, roster: Roster, change: Change) -> Bool {
       and roster.runners.has(merge.duplicate)
       and not (roster.rulings.has(merge.keep) and roster.rulings.has(merge.duplicate))
       and not is_too_fast(roster.rulings.get(merge.duplicate), event, kept.course)
+    :disqualify(given) => roster.runners.has(given.runner_id)
+    :set_time(given) => roster.runners.get(given.runner_id) is some(runner)
+      and not is_too_fast(ruling_after(roster, change, given.runner_id), event, runner.course)
+    :lift_ruling(lift) => roster.runners.has(lift.runner_id) and roster.rulings.has(lift.runner_id)
   }
 }
 
@@ -138,6 +152,11 @@ spec fn ruling_after(roster: Roster, change: Change, id: RunnerId) -> Ruling? {
     :merge_entries(merge) if id == merge.duplicate => none
     :merge_entries(merge) if id == merge.keep =>
       roster.rulings.get(merge.keep) else roster.rulings.get(merge.duplicate)
+    :disqualify(given) if id == given.runner_id =>
+      :disqualify(Disqualification { reason: given.reason })
+    :set_time(given) if id == given.runner_id =>
+      :set_time(HandTime { reason: given.reason, time_ms: given.time_ms })
+    :lift_ruling(lift) if id == lift.runner_id => none
     else => roster.rulings.get(id)
   }
 }
@@ -156,6 +175,9 @@ pub spec fn concerns(roster: Roster, change: Change, id: RunnerId) -> Bool {
     :remove_chip(removal) => carries(roster, id, removal.chip)
     :change_course(transfer) => id == transfer.runner_id
     :merge_entries(merge) => id == merge.keep or id == merge.duplicate
+    :disqualify(given) => id == given.runner_id
+    :set_time(given) => id == given.runner_id
+    :lift_ruling(lift) => id == lift.runner_id
   }
 }
 
@@ -171,6 +193,9 @@ pub fn named_runners(roster: Roster, change: Change) -> List<RunnerId> {
     :remove_chip(removal) => [carrier(roster, removal.chip)]
     :change_course(transfer) => [transfer.runner_id]
     :merge_entries(merge) => [merge.keep, merge.duplicate]
+    :disqualify(given) => [given.runner_id]
+    :set_time(given) => [given.runner_id]
+    :lift_ruling(lift) => [lift.runner_id]
   }
 
   Set.of(named.filter_map(id => id)).keys().sorted()
@@ -217,7 +242,8 @@ pub fn corrected(event: Event, roster: Roster, change: Change) -> Roster {
   claim if succeeds and has_sound_rulings(event, roster) { has_sound_rulings(event, result) }
 
   // Only a change to chips can take a reading out of the results.
-  claim if succeeds and change is :swap_bibs(_) | :change_course(_) | :merge_entries(_) {
+  claim if succeeds
+      and change is not :swap_chips(_) | :replace_chip(_) | :assign_chip(_) | :remove_chip(_) {
     every reading: Reading {
       (result.owner(reading) is none) == (roster.owner(reading) is none)
     }
@@ -244,6 +270,11 @@ pub fn corrected(event: Event, roster: Roster, change: Change) -> Roster {
     }
     :change_course(transfer) => change_course(event, edit changed, transfer)
     :merge_entries(merge) => merge_entries(event, edit changed, merge)
+    :disqualify(Disqualifying { runner_id, reason }) =>
+      make_ruling(event, edit changed, runner_id, :disqualify(Disqualification { reason }))
+    :set_time(HandTiming { runner_id, reason, time_ms }) =>
+      make_ruling(event, edit changed, runner_id, :set_time(HandTime { reason, time_ms }))
+    :lift_ruling(lift) => lift_ruling(edit changed, lift.runner_id)
   }
 
   changed
@@ -335,6 +366,18 @@ fn merge_entries(event: Event, edit roster: Roster, merge: Merge) {
     roster.rulings[merge.keep] = ruling
     check_hand_time(event, roster, merge.keep)
   }
+}
+
+// It replaces any ruling that the runner has.
+fn make_ruling(event: Event, edit roster: Roster, id: RunnerId, take ruling: Ruling) {
+  if not roster.runners.has(id) { fail Refusal.unknown_runner }
+  roster.rulings[id] = ruling
+  check_hand_time(event, roster, id)
+}
+
+fn lift_ruling(edit roster: Roster, id: RunnerId) {
+  if not roster.runners.has(id) { fail Refusal.unknown_runner }
+  _ = roster.rulings.swap_remove(id) else fail Refusal.no_ruling
 }
 
 // Fails if the runner has a hand time that nobody could run on their course.

@@ -65,6 +65,7 @@ table explain(refusal: Refusal) -> error.Sentence {
   :named_twice     => "It names the same one twice."
   :chip_taken      => "The spare chip is already on a bib."
   :bad_period      => "The chip wouldn't be on the bib at that time."
+  :no_ruling       => "That runner has no ruling to lift."
   :both_ruled      => "Both entries have a ruling. Lift one of them first."
   :impossible_time => "It would leave a hand time that beats its course's fastest pace."
 }

@@ -8,7 +8,7 @@ import time
 import server/access_test { Customer }
 import server/db { Schema }
 import server/request_search
-import server/scenarios { Reply, TestClient, anonymous, as_user, wait }
+import server/scenarios { Reply, TestClient, anonymous, as_user, kill, start, wait }
 import server/test_db
 import ./awards { Award }
 import ./model { Model }
@@ -1181,18 +1181,44 @@ fn hand_time(time_ms: Int) -> Text {
   json.object().put("type", "set_time").put("reason", "Chip died").put("time_ms", time_ms).finish()
 }
 
-fn store_ruling(runner_id: Int, ruling: Str) {
-  with Db = test_db.of_scene() {
-    _ = db.execute("update runner set ruling = {ruling}::text::jsonb where id = {runner_id}")
+// Returns the change that gives a runner this ruling.
+fn ruling_on(runner_id: Int, ruling: Str) -> Text {
+  ruling.replace(`"reason"`, "\"runner_id\":{runner_id},\"reason\"")
+}
+
+fn lift(runner_id: Int) -> Text {
+  ruling_on(runner_id, `{"type":"lift_ruling","reason":"Appeal"}`)
+}
+
+// Records a change under a key of its own.
+fn propose(client: TestClient, change: Str) -> Reply {
+  correct(client, "{client.get("/events/1/corrections").int_at("items.size")}", change)
+}
+
+// Expects the correction to be pending for just these reasons, and returns its id.
+fn held_for(recorded: Reply, reasons: [Str]) -> Int {
+  expect recorded.text_at("status") == "pending"
+  for reason in ["was_implausible", "changed_awards", "touched_ruling"] {
+    expect recorded.json_at(reason) == "{reasons.has(reason)}"
   }
+
+  recorded.int_at("id")
+}
+
+fn approve(referee: TestClient, id: Int) {
+  expect accept(referee, id, review_of(referee, id)).text_at("status") == "accepted"
+}
+
+fn carry_out(referee: TestClient, change: Str) {
+  approve(referee, propose(referee, change).int_at("id"))
 }
 
 test "a ruling is shown on its runner's page and line, and `ruled` changes no place" {
   with_server(() => {
-    (crew, _) = finish_seven()
+    (crew, referee) = finish_seven()
     expect not crew.get("/events/1/results").contains("ruling")
-    store_ruling(1, cut_the_course)
-    store_ruling(7, hand_time(16_000_000))
+    carry_out(referee, ruling_on(1, cut_the_course))
+    carry_out(referee, ruling_on(7, hand_time(16_000_000)))
     expect crew.get("/events/1/runners/1").json_at("ruling") == cut_the_course
     expect crew.get("/events/1/runners/7").json_at("ruling") == hand_time(16_000_000)
     expect not crew.get("/events/1/runners/2").contains("ruling")
@@ -1201,6 +1227,87 @@ test "a ruling is shown on its runner's page and line, and `ruled` changes no pl
     expect placings(crew, "?ruled=true&flagged=true&course=marathon") == ["Ann"]
     expect placings(crew, "?ruled=true&course=half").is_empty()
     expect placings(crew, "?ruled=false") == placings(crew)
+  })
+}
+
+test "a disqualification waits for a referee, and then moves the others up and rescores the team" {
+  with_server(() => {
+    (crew, referee) = finish_seven()
+    original = crew.get("/events/1/results").body
+    id = held_for(propose(crew, ruling_on(1, cut_the_course)), ["changed_awards", "touched_ruling"])
+    expect crew.get("/events/1/results").body == original
+
+    shown = review_of(referee, id)
+    expect shown.json_at("review.rulings") == `[{"runner_id":1,"after":` + cut_the_course + "}]"
+    expect shown.json_at("review.retimed") == "[]"
+    expect awards_at(shown, "review.awards_withdrawn")
+      == ["marathon female 30-39 1 [1] 6000000 true", "marathon teams 1 [1, 4] 18000000 true"]
+    expect awards_at(shown, "review.awards_granted")
+      == ["marathon female 30-39 1 [2] 10800000 false", "marathon teams 1 [2, 3] 22200000 false"]
+
+    expect accept(referee, id, shown).status() == 200
+    kill()
+    start([])
+    expect placings(crew) == [
+      "1 Bea 10800000", "2 Cat 11400000", "3 Dee 12000000", "4 Eve 12600000", "5 Gil 16200000",
+      "Ann", "Fay",
+    ]
+    expect crew.get("/events/1/awards").json_at("awards") == shown.json_at("review.awards_granted")
+    expect placings(crew, "?flagged=true") == ["Ann"] and placings(crew, "?ruled=true") == ["Ann"]
+    expect crew.get("/events/1/runners/1").json_at("ruling") == cut_the_course
+    expect anns_time(crew) == 6_000_000
+  })
+}
+
+test "a hand time counts in place of the readings, until it's lifted" {
+  with_server(() => {
+    (crew, referee) = finish_seven()
+    carry_out(referee, ruling_on(1, cut_the_course))
+    carry_out(referee, ruling_on(6, hand_time(10_800_000)))
+    expect placings(crew)[..3] == ["1 Bea 10800000", "1 Fay 10800000", "3 Cat 11400000"]
+    expect awards_at(crew.get("/events/1/awards"), "awards")[..2] == [
+      "marathon female 30-39 1 [2] 10800000 false",
+      "marathon female 30-39 1 [6] 10800000 false",
+    ]
+
+    by_hand = crew.get("/events/1/results").body
+    _ = send(crew, [seen("c6", "finish", 170m)])
+    expect crew.get("/events/1/results").body == by_hand
+    expect crew.get("/events/1/runners/6").int_at("timing.time_ms") == 10_200_000
+    carry_out(referee, lift(6))
+    expect placings(crew)[..2] == ["1 Fay 10200000", "2 Bea 10800000"]
+  })
+}
+
+test "a ruling that's malformed or names nobody is refused, and only a referee accepts one" {
+  with_server(() => {
+    (crew, referee) = finish_seven()
+    for change in [ruling_on(1, cut_the_course), ruling_on(1, hand_time(10_800_000)), lift(1)] {
+      reason = `,"reason":` + json.quote(json.parse(change).at("reason").text())
+      expect propose(crew, change.replace(reason, "")).status() == 400
+      for bad in ["", "   ", "\u{a0}\n", "x".repeat(501)] {
+        expect propose(crew, change.replace(reason, `,"reason":` + json.quote(bad))).status() == 400
+      }
+
+      expect propose(crew, change.replace(`"runner_id":1`, `"runner_id":99`)).text_at("code")
+        == "unknown_runner"
+    }
+
+    for bad in ["0", "-1", "604800001", "10800000.5", `"10800000"`, "null"] {
+      expect propose(crew, ruling_on(1, hand_time(777).replace("777", bad))).status() == 400
+    }
+
+    expect propose(crew, ruling_on(1, hand_time(10_800_000).replace("set_time", "disqualify")))
+        .status()
+      == 400
+    expect propose(crew, ruling_on(1, cut_the_course.replace("Cut", `\u0000`))).status() == 400
+
+    longest = hand_time(604_800_000).replace("Chip died", "🏃".repeat(500))
+    id = held_for(propose(referee, ruling_on(7, longest)), ["touched_ruling"])
+    expect accept(crew, id, review_of(crew, id)).status() == 403
+    approve(referee, id)
+    expect crew.get("/events/1/runners/7").json_at("ruling") == longest
+    _ = held_for(propose(referee, ruling_on(7, cut_the_course)), ["touched_ruling"])
   })
 }
 
