@@ -1205,6 +1205,11 @@ fn held_for(recorded: Reply, reasons: [Str]) -> Int {
   recorded.int_at("id")
 }
 
+fn refusal_of(reply: Reply) -> Text {
+  expect reply.status() == 409
+  reply.text_at("code")
+}
+
 fn approve(referee: TestClient, id: Int) {
   expect accept(referee, id, review_of(referee, id)).text_at("status") == "accepted"
 }
@@ -1256,6 +1261,35 @@ test "a disqualification waits for a referee, and then moves the others up and r
     expect placings(crew, "?flagged=true") == ["Ann"] and placings(crew, "?ruled=true") == ["Ann"]
     expect crew.get("/events/1/runners/1").json_at("ruling") == cut_the_course
     expect anns_time(crew) == 6_000_000
+  })
+}
+
+test "a lift shows the runner's problems afresh, and restores the results and the awards" {
+  with_server(() => {
+    (crew, referee) = finish_seven()
+    original = (crew.get("/events/1/results").body, crew.get("/events/1/awards").body)
+    carry_out(referee, ruling_on(1, cut_the_course))
+    id = held_for(propose(crew, lift(1)), ["was_implausible", "changed_awards", "touched_ruling"])
+    problem = Problem {
+      kind: :impossible_pace,
+      from: "start",
+      to: "finish",
+      meters: 42_195,
+      left_at: after_gun(0s),
+      reached_at: after_gun(100m),
+    }
+
+    shown = json.decode<Review>(review_of(referee, id).json_at("review"))
+    expect shown.new_problems == [NewProblem { runner_id: 1, problem }] and shown.retimed.is_empty()
+    approve(referee, id)
+    expect (crew.get("/events/1/results").body, crew.get("/events/1/awards").body) == original
+    expect refusal_of(propose(crew, lift(1))) == "no_ruling"
+
+    // Neither another runner's lift, nor a ruling in place of her own, makes her problem new.
+    carry_out(referee, ruling_on(1, cut_the_course))
+    carry_out(referee, ruling_on(7, cut_the_course))
+    _ = held_for(propose(crew, lift(7)), ["touched_ruling"])
+    _ = held_for(propose(crew, ruling_on(1, hand_time(18_000_000))), ["touched_ruling"])
   })
 }
 

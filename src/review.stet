@@ -118,16 +118,17 @@ spec fn time_on(course: Course, race: Race, roster: Roster, id: RunnerId) -> Int
 
 // Compares the race as it is with the race under the roster that the proposed change makes.
 pub fn review(race: Race, proposed: Change, corrected: Roster) -> Review {
-  // The referee is shown each problem that a runner would have, and doesn't have now. Any other
-  // that's shown is that of a reading which would become suspect, or of a new, impossible time.
+  // The referee is shown each problem that a runner would have, and doesn't have now, and all of
+  // theirs if their ruling is lifted. Any other that's shown is that of a reading which would
+  // become suspect, or of a new, impossible time.
   claim every shown: NewProblem {
-    if is_new(shown, timings_under(race, race.roster), timings_under(race, corrected)) {
+    if is_new(shown, proposed, timings_under(race, race.roster), timings_under(race, corrected)) {
       result.new_problems.has(shown)
     }
   }
 
   claim every shown in result.new_problems {
-    is_new(shown, timings_under(race, race.roster), timings_under(race, corrected))
+    is_new(shown, proposed, timings_under(race, race.roster), timings_under(race, corrected))
       or gains_a_suspect_reading(race, corrected, shown.runner_id)
       or gains_an_impossible_time(race, corrected, shown.runner_id)
   }
@@ -185,7 +186,7 @@ pub fn review(race: Race, proposed: Change, corrected: Roster) -> Review {
     the_plausible_gain_no_suspect(race, corrected, id)
   }
 
-  problems = with_hidden_problems(race, corrected, after, new_problems(before, after))
+  problems = with_hidden_problems(race, corrected, after, new_problems(proposed, before, after))
   awards_before = awards_under(race, race.roster, before)
   awards_after = awards_under(race, corrected, after)
   Review {
@@ -243,14 +244,21 @@ spec fn has_problem(timings: Map<RunnerId, Timing>, shown: NewProblem) -> Bool {
 
 spec fn is_new(
   shown: NewProblem,
+  proposed: Change,
   before: Map<RunnerId, Timing>,
   after: Map<RunnerId, Timing>,
 ) -> Bool {
-  has_problem(after, shown) and not has_problem(before, shown)
+  has_problem(after, shown)
+    and (not has_problem(before, shown)
+      or (proposed is :lift_ruling(lift) and lift.runner_id == shown.runner_id))
 }
 
-fn new_problems(before: Map<RunnerId, Timing>, after: Map<RunnerId, Timing>) -> List<NewProblem> {
-  claim every shown: NewProblem { result.has(shown) == is_new(shown, before, after) }
+fn new_problems(
+  proposed: Change,
+  before: Map<RunnerId, Timing>,
+  after: Map<RunnerId, Timing>,
+) -> List<NewProblem> {
+  claim every shown: NewProblem { result.has(shown) == is_new(shown, proposed, before, after) }
   claim every id, run in after {
     if result.is_empty() and before.get(id) is some(was) and was.problems.is_empty() {
       run.problems.is_empty()
@@ -260,11 +268,17 @@ fn new_problems(before: Map<RunnerId, Timing>, after: Map<RunnerId, Timing>) -> 
   var found = List<NewProblem>()
   for runner_id, run in after {
     invariant every shown: NewProblem {
-      found.has(shown) == (is_new(shown, before, after) and not _rest.has(shown.runner_id))
+      found.has(shown)
+        == (is_new(shown, proposed, before, after) and not _rest.has(shown.runner_id))
     }
 
+    // After a lift the readings count again, so the referee has to see all that's wrong with them.
+    is_lifted = proposed is :lift_ruling(lift) and lift.runner_id == runner_id
     found += run.problems
-      .filter(problem => not (before.get(runner_id) is some(was) and was.problems.has(problem)))
+      .filter(
+        problem => is_lifted
+          or not (before.get(runner_id) is some(was) and was.problems.has(problem))
+      )
       .map(problem => NewProblem { runner_id, problem })
   }
 
