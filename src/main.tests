@@ -1313,6 +1313,114 @@ test "a hand time counts in place of the readings, until it's lifted" {
   })
 }
 
+test "a disqualification stays with the person, and whatever names her bib waits for a referee" {
+  with_server(() => {
+    (crew, referee) = finish_seven()
+    approve(referee, held_for(propose(crew, ruling_on(7, cut_the_course)), ["touched_ruling"]))
+    original = crew.get("/events/1/results").body
+    swap = `{"type":"swap_bibs","a":6,"b":7}`
+    id = held_for(propose(crew, swap), ["touched_ruling"])
+    expect review_of(referee, id).json_at("review.rulings")
+      == `[{"runner_id":7,"before":` + cut_the_course + `,"after":` + cut_the_course + "}]"
+
+    approve(referee, id)
+    expect placings(crew)[5..] == ["6 Fay 16200000", "Gil"]
+    expect crew.get("/events/1/runners/7").json_at("ruling") == cut_the_course
+    carry_out(referee, swap)
+    expect crew.get("/events/1/results").body == original
+
+    assign = `{"type":"assign_chip","chip":"new","bib":7}`
+    _ = held_for(propose(crew, assign), ["touched_ruling"])
+    applied = propose(crew, assign.replace("7", "5"))
+    expect applied.text_at("status") == "applied" and applied.json_at("touched_ruling") == "false"
+  })
+}
+
+test "a ruling doesn't replace one that the referee wasn't shown" {
+  with_server(() => {
+    (crew, referee) = finish_seven()
+    id = propose(crew, ruling_on(7, hand_time(16_000_000))).int_at("id")
+    stale = review_of(referee, id)
+    carry_out(referee, ruling_on(7, cut_the_course))
+    expect refusal_of(accept(referee, id, stale)) == "review_changed"
+    shown = review_of(referee, id)
+    expect shown.json_at("review.rulings.0.before") == cut_the_course
+    expect accept(referee, id, shown).status() == 200 and placings(crew)[5] == "6 Gil 16000000"
+  })
+}
+
+fn merge_into_gil(duplicate: Int) -> Text {
+  json.object().put("type", "merge_entries").put("keep", 7).put("duplicate", duplicate).finish()
+}
+
+test "a merge moves the duplicate's ruling to the entry that's kept" {
+  with_server(() => {
+    (crew, referee) = finish_seven()
+    carry_out(referee, ruling_on(1, cut_the_course))
+    id = held_for(propose(crew, merge_into_gil(1)), ["was_implausible", "touched_ruling"])
+    expect review_of(referee, id).json_at("review.rulings")
+      == `[{"runner_id":1,"before":`
+        + cut_the_course
+        + `},{"runner_id":7,"after":`
+        + cut_the_course
+        + "}]"
+
+    approve(referee, id)
+    expect placings(crew, "?ruled=true") == ["Gil"]
+    expect crew.get("/events/1/runners/7").json_at("ruling") == cut_the_course
+    expect refusal_of(propose(crew, lift(1))) == "unknown_runner"
+  })
+}
+
+test "two entries that both have a ruling aren't merged, and a merge that was waiting stays pending" {
+  with_server(() => {
+    (crew, referee) = finish_seven()
+    carry_out(referee, ruling_on(1, cut_the_course))
+    id = propose(crew, merge_into_gil(1)).int_at("id")
+    stale = review_of(referee, id)
+    carry_out(referee, ruling_on(7, hand_time(16_000_000)))
+    for reply in [
+      propose(crew, merge_into_gil(1)),
+      review_of(referee, id),
+      accept(referee, id, stale),
+    ] {
+      expect refusal_of(reply) == "both_ruled"
+    }
+
+    expect crew.get("/events/1/corrections/{id}").text_at("status") == "pending"
+  })
+}
+
+test "no change leaves a hand time that beats its course's fastest pace" {
+  with_server(() => {
+    (crew, referee) = finish_seven()
+    expect refusal_of(propose(crew, ruling_on(6, hand_time(6_329_249)))) == "impossible_time"
+    id = held_for(propose(crew, ruling_on(6, hand_time(6_329_250))), ["touched_ruling"])
+    expect reject(referee, id).status() == 200
+
+    to_half = `{"type":"change_course","runner_id":6,"course":"half"}`
+    expect propose(crew, to_half).text_at("status") == "applied"
+    carry_out(referee, ruling_on(6, hand_time(6_000_000)))
+    expect awards_at(crew.get("/events/1/awards"), "awards")[0]
+      == "half female 30-39 1 [6] 6000000 true"
+    expect refusal_of(propose(crew, to_half.replace("half", "marathon"))) == "impossible_time"
+    expect refusal_of(propose(crew, merge_into_gil(6))) == "impossible_time"
+  })
+}
+
+test "of referees who accept different rulings on one runner at once, only one succeeds" {
+  with_server(() => {
+    (crew, referee) = finish_seven()
+    rulings = [cut_the_course, hand_time(16_000_000), hand_time(17_000_000)]
+    ids = rulings.map(ruling => propose(crew, ruling_on(7, ruling)).int_at("id"))
+    reviews = ids.map(id => review_of(referee, id))
+    statuses = tasks.map_index(3, i => accept(referee, ids[i], reviews[i]).status())
+    expect statuses.sorted() == [200, 409, 409]
+    winner = statuses.find(200) else panic("one was accepted")
+    expect crew.get("/events/1/runners/7").json_at("ruling") == rulings[winner]
+  })
+}
+
 test "a ruling that's malformed or names nobody is refused, and only a referee accepts one" {
   with_server(() => {
     (crew, referee) = finish_seven()
@@ -1323,7 +1431,7 @@ test "a ruling that's malformed or names nobody is refused, and only a referee a
         expect propose(crew, change.replace(reason, `,"reason":` + json.quote(bad))).status() == 400
       }
 
-      expect propose(crew, change.replace(`"runner_id":1`, `"runner_id":99`)).text_at("code")
+      expect refusal_of(propose(crew, change.replace(`"runner_id":1`, `"runner_id":99`)))
         == "unknown_runner"
     }
 
