@@ -14,7 +14,7 @@ import ./awards { Award }
 import ./model { Model }
 import ./results { Standing }
 import ./review { NewProblem, Review }
-import ./roster { Reading }
+import ./roster { Reading, Ruling }
 import ./samples { after_gun, city_marathon, marathon_run, seen }
 import ./timing { Problem }
 
@@ -1513,9 +1513,24 @@ fn as_json(fix: model.Fix) -> Text {
       .put("course", if is_half { "half" } else { "marathon" })
     :merge_entries(keep, duplicate) =>
       of_type.put("type", "merge_entries").put("keep", keep).put("duplicate", duplicate)
+    :rule(id, :disqualified) => return ruling_on(id, cut_the_course)
+    :rule(id, :hours(hours)) => return ruling_on(id, hand_time(hours * 3_600_000))
+    :lift_ruling(id) => return lift(id)
   }
 
   fields.finish()
+}
+
+fn in_model(shown: Ruling?) -> model.Ruling? {
+  match try shown {
+    :disqualify(_) => :disqualified
+    :set_time(hand) => :hours(hand.time_ms / 3_600_000)
+  }
+}
+
+fn rulings_in(shown: Reply) -> List<(Int, model.Ruling?, model.Ruling?)> {
+  json.decode<Review>(shown.json_at("review")).rulings
+    .map(each => (Int(each.runner_id), in_model(each.before), in_model(each.after)))
 }
 
 fn as_readings(reads: [model.Read]) -> List<Reading> {
@@ -1543,18 +1558,22 @@ fn take_fix(referee: TestClient, edit plain: Model, key: Str, fix: model.Fix, ac
   }
 
   if next.entered.any(id => next.has_new_impossible_time(plain, id)) { expect has_new_problem }
-  if implausible.all(id => next.has_same_run(plain, id)) { expect not has_new_problem }
+  if fix is :lift_ruling(id) {
+    expect has_new_problem == implausible.has(id)
+  } else if implausible.all(id => next.has_same_run(plain, id)) {
+    expect not has_new_problem
+  }
+
+  rulings = plain.rulings_at_stake(fix, next)
+  expect reply.json_at("touched_ruling") == "{not rulings.is_empty()}"
   is_held = reply.text_at("status") == "pending"
-  expect is_held == (has_new_problem or next.awards() != plain.awards())
+  expect is_held == (has_new_problem or next.awards() != plain.awards() or not rulings.is_empty())
 
   id = reply.int_at("id")
   if is_held {
-    decision = if accepts {
-      accept(referee, id, review_of(referee, id))
-    } else {
-      reject(referee, id)
-    }
-
+    shown = review_of(referee, id)
+    expect rulings_in(shown) == rulings
+    decision = if accepts { accept(referee, id, shown) } else { reject(referee, id) }
     expect decision.status() == 200
   }
 
@@ -1570,6 +1589,7 @@ fn expect_same(client: TestClient, plain: Model) {
       .sorted()
     == plain.results()
 
+  expect lines.all(line => in_model(line.ruling) == plain.rulings[line.runner_id - 1])
   expect awards_at(client.get("/events/1/awards"), "awards") == plain.awards()
 }
 
@@ -1618,6 +1638,36 @@ test "the server agrees with a plain model" (ages: [model.Age; 4], steps: Steps)
   })
 }
 
+fn take_rulings(referee: TestClient, edit plain: Model, rulings: [model.Ruling?]) {
+  for index, given in rulings {
+    if given is some(ruling) {
+      take_step(referee, edit plain, "ruling {index}", :accepted(:rule(index + 1, ruling)))
+    }
+  }
+}
+
+// The test above seldom has a ruling for a later step to meet.
+test "the server agrees with the model once runners have finished and have rulings" (
+  hours: [model.Hour; 4],
+  rulings: [model.Ruling?; 4],
+  fixes: [model.Fix; 6],
+) {
+  set_time_limit(5m)
+  with_server(() => {
+    var plain = Model { ages: [:thirty; 4] }
+    referee = open_like(plain)
+    for index, time in hours {
+      take_step(referee, edit plain, "", :whole_run(index + 1, time))
+    }
+
+    take_rulings(referee, edit plain, rulings)
+    for index, fix in fixes {
+      take_step(referee, edit plain, "{index}", :accepted(fix))
+      expect_same(referee, plain)
+    }
+  })
+}
+
 type FewSteps = List<Step> where it.size <= 3
 
 // The awards that would be withdrawn, and those that would be granted.
@@ -1629,6 +1679,7 @@ fn awards_at_stake(now: Model, next: Model) -> (List<Text>, List<Text>) {
 test "whatever happens after a review, accepting it moves just the awards that it showed, or none" (
   ages: [model.Age; 4],
   hours: [model.Hour; 4],
+  rulings: [model.Ruling?; 2],
   fix: model.Fix,
   meanwhile: FewSteps,
 ) {
@@ -1640,16 +1691,20 @@ test "whatever happens after a review, accepting it moves just the awards that i
       take_step(referee, edit plain, "", :whole_run(index + 1, time))
     }
 
+    take_rulings(referee, edit plain, rulings)
     at_review = plain.fixed(fix) else return
-    if correct(referee, "first", as_json(fix)).text_at("status") != "pending" { return }
-    shown = review_of(referee, 1)
+    recorded = correct(referee, "first", as_json(fix))
+    if recorded.text_at("status") != "pending" { return }
+    shown = review_of(referee, recorded.int_at("id"))
     stakes =
       (awards_at(shown, "review.awards_withdrawn"), awards_at(shown, "review.awards_granted"))
     expect stakes == awards_at_stake(plain, at_review)
 
     for index, step in meanwhile { take_step(referee, edit plain, "{index}", step) }
-    status = accept(referee, 1, shown).status()
-    if plain.fixed(fix) is some(next) and awards_at_stake(plain, next) == stakes {
+    status = accept(referee, recorded.int_at("id"), shown).status()
+    if plain.fixed(fix) is some(next)
+        and awards_at_stake(plain, next) == stakes
+        and plain.rulings_at_stake(fix, next) == rulings_in(shown) {
       // The model leaves open whether an implausible run has the same problems as it had.
       if at_review.is_all_plausible() and next.is_all_plausible() { expect status == 200 }
       if status == 200 { plain = next } else { expect status == 409 }

@@ -13,6 +13,12 @@ pub type Fix =
   | remove_chip(ChipId)
   | change_course(Id, Bool)
   | merge_entries(Id, Id)
+  | rule(Id, Ruling)
+  | lift_ruling(Id)
+
+// A time of one hour is possible on the half alone.
+pub type Ruling = disqualified | hours(HandHours)
+pub type HandHours = Int where 1 <= it <= 4
 
 pub type Hour = Int where 0 <= it <= 4
 
@@ -42,6 +48,7 @@ pub data Model {
   wearers: List<Int> = [1, 2, 3, 4],  // By bib.
   worn: List<Worn> = [1, 2, 3, 4].map(n => Worn { chip: n, bib: n }),
   reads: List<Read> = [],
+  rulings: [Ruling?; 4] = [none; 4],  // By runner.
 }
 
 // Returns none if the fix makes no sense.
@@ -81,10 +88,49 @@ pub fn Model.fixed(self, fix: Fix) -> Model? {
       if keep == duplicate or not @entered.has(keep) or not @entered.has(duplicate) { return none }
       next.entered.retain(id => id != duplicate)
       next.wearers = @wearers.map(id => if id == duplicate { Int(keep) } else { id })
+      if @rulings[duplicate - 1] is not none {
+        if @rulings[keep - 1] is not none { return none }
+        next.rulings.swap(keep - 1, duplicate - 1)
+      }
+    }
+    :rule(id, ruling) => {
+      if not @entered.has(id) { return none }
+      next.rulings[id - 1] = ruling
+    }
+    :lift_ruling(id) => {
+      if @rulings[id - 1] is none { return none }
+      next.rulings[id - 1] = none
+    }
+  }
+
+  for id in next.entered {
+    if next.rulings[id - 1] is some(:hours(hours))
+        and not can_follow((0, 0), (next.stops(id)["finish"], hours * 60)) {
+      return none
     }
   }
 
   next
+}
+
+fn Model.is_named(self, fix: Fix, id: Int) -> Bool {
+  bibs = [1, 2, 3, 4].filter(bib => @wearers[bib - 1] == id)
+  chips = @worn.filter(each => bibs.has(each.bib)).map(each => each.chip)
+  match fix {
+    :swap_bibs(a, b) => bibs.has(a) or bibs.has(b)
+    :swap_chips(a, b) | :replace_chip(a, b, _) => chips.has(a) or chips.has(b)
+    :assign_chip(chip, bib, _, _) => chips.has(chip) or bibs.has(bib)
+    :remove_chip(chip) => chips.has(chip)
+    :merge_entries(a, b) => id == a or id == b
+    :change_course(named, _) | :rule(named, _) | :lift_ruling(named) => id == named
+  }
+}
+
+// What a review of this fix shows: each runner, and their ruling before and after it.
+pub fn Model.rulings_at_stake(self, fix: Fix, next: Model) -> List<(Int, Ruling?, Ruling?)> {
+  @entered
+    .map(id => (id, @rulings[id - 1], next.rulings[id - 1]))
+    .filter(((id, before, after)) => @is_named(fix, id) and (before else after) is not none)
 }
 
 fn Model.reads_of(self, id: Int) -> List<Read> {
@@ -156,6 +202,14 @@ fn Model.time(self, id: Int) -> Int? {
   (finish - (starts.map(each => each.minute).max() else 0)) * 60_000
 }
 
+fn Model.official_time(self, id: Int) -> Int? {
+  match @rulings[id - 1] {
+    some(:disqualified) => none
+    some(:hours(hours)) => hours * 3_600_000
+    none => @time(id)
+  }
+}
+
 // The runner's time beats the fastest pace over the whole course, and isn't the one they had on it.
 pub fn Model.has_new_impossible_time(self, before: Model, id: Int) -> Bool {
   @time(id) is some(time)
@@ -167,10 +221,10 @@ fn Model.category(self, id: Int) -> Text { "{people[id - 1].0} {@ages[id - 1].gr
 
 // Returns 0 for someone who hasn't finished.
 fn Model.place(self, id: Int, is_by_category: Bool) -> Int {
-  time = @time(id) else return 0
+  time = @official_time(id) else return 0
   1 + @entered.count(other => {
     @course(other) == @course(id)
-      and @time(other) is some(theirs)
+      and @official_time(other) is some(theirs)
       and theirs < time
       and (not is_by_category or @category(other) == @category(id))
   })
@@ -178,25 +232,27 @@ fn Model.place(self, id: Int, is_by_category: Bool) -> Int {
 
 pub fn Model.results(self) -> List<Text> {
   @entered.map(
-    id => "{id} {@course(id)} {@time(id) else -1} {@place(id, false)} {@place(id, true)} {@is_flagged(id)}"
+    id => "{id} {@course(id)} {@official_time(id) else -1} {@place(id, false)} {@place(id, true)} {@is_flagged(id)}"
   )
 }
 
 pub fn Model.awards(self) -> List<Text> {
   var awards = @entered.filter(id => 1 <= @place(id, true) <= 2).map(id => {
-    "{@course(id)} {@category(id)} {@place(id, true)} [{id}] {@time(id) else -1} {@is_flagged(id)}"
+    "{@course(id)} {@category(id)} {@place(id, true)} [{id}] {@official_time(id) else -1} {@is_flagged(id)}"
   })
 
   // Only Red has enough runners for a team.
   for course in ["half", "marathon"] {
     scorers = @entered
-      .filter(id => people[id - 1].1 == "Red" and @course(id) == course and @time(id) is not none)
-      .sorted_by(id => @time(id) else -1)
+      .filter(
+        id => people[id - 1].1 == "Red" and @course(id) == course and @official_time(id) is not none
+      )
+      .sorted_by(id => @official_time(id) else -1)
 
     if scorers.size >= 2 {
       best = scorers[..2]
       awards.push(
-        "{course} teams 1 {best} {best.sum(id => @time(id) else -1)} {best.any(id => @is_flagged(id))}"
+        "{course} teams 1 {best} {best.sum(id => @official_time(id) else -1)} {best.any(id => @is_flagged(id))}"
       )
     }
   }
