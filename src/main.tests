@@ -271,9 +271,9 @@ test "events that use the same bibs and chips are kept apart" {
 
 const swap_spouses: Str = `{"type":"swap_bibs","a":101,"b":102}`
 
-fn correct(client: TestClient, key: Str, change: Str) -> Reply {
+fn correct(client: TestClient, key: Str, change: Str, event_id: Int = 1) -> Reply {
   client.with_header("idempotency-key", key)
-    .post("/events/1/corrections", `{"change":` + change + "}")
+    .post("/events/{event_id}/corrections", `{"change":` + change + "}")
 }
 
 fn bibs_of(client: TestClient, runner_id: Int) -> Text {
@@ -1760,11 +1760,39 @@ test "a nearly full event stores just what the model does, and every first readi
 
 // ## Every route
 
+// Any hand time is possible on this course.
+const dash: Str = `
+  {"name": "dash", "fastest_pace": 1, "stops": [
+    {"checkpoint": "start", "meters": 0},
+    {"checkpoint": "finish", "meters": 1}
+  ]}
+  `
+
+// A change of each type. They all name runner 3, or their bib or chip.
+const every_type: List<model.Fix> = [
+  :swap_bibs(3, 4),
+  :swap_chips(3, 1),
+  :replace_chip(3, 5, 1),
+  :assign_chip(6, 3, 1, 2),
+  :remove_chip(3),
+  :change_course(3, true),
+  :merge_entries(4, 3),
+  :rule(3, :disqualified),
+  :rule(3, :hours(3)),
+  :lift_ruling(3),
+]
+
+fn approve_in(referee: TestClient, event: Str, id: Int) {
+  digest = referee.get("{event}/corrections/{id}/review").text_at("digest")
+  body = json.object().put("digest", digest).finish()
+  expect referee.post("{event}/corrections/{id}/accept", body).status() == 200
+}
+
 // Sends each route a request that works, for the two tests below to copy and vary.
 fn set_up_staff(name: Str) -> Customer {
   (referee, crew) = (hire("{name}'s referee", :referee), hire("{name}'s crew", :crew))
   mat = hire("{name}'s mat", :reader)
-  setup = city_marathon.replace(`"half",`, `"half", "fastest_pace": 140,`)
+  setup = city_marathon.replace(`"courses": [`, `"courses": [` + dash + ",")
   event_id = admin().post("/events", setup).int_at("id")
   event = "/events/{event_id}"
   runners = [entry(name, "female", 101, "c1"), entry("{name}'s spouse", "male", 102, "c2")]
@@ -1777,15 +1805,12 @@ fn set_up_staff(name: Str) -> Customer {
       .int_at("id")
   })
 
-  digest = referee.get("{event}/corrections/{ids[0]}/review").text_at("digest")
-  _ = referee.post(
-    "{event}/corrections/{ids[0]}/accept",
-    json.object().put("digest", digest).finish(),
-  )
+  approve_in(referee, event, ids[0])
   _ = referee.post("{event}/corrections/{ids[1]}/reject", "")
 
-  // The role test makes up a change of each kind, which only works if what it names exists. It
-  // swaps the chips "101" and "102", and merges runner 73, who is added here as a plain row.
+  // The role test makes up a change of each type, which only works if what it names exists. It
+  // swaps the chips "101" and "102", and any number that it needs is 73, even a hand time. Runner
+  // 73 is added as a plain row, with a ruling that it can lift.
   late = [
     entry("{name}'s twin", "male", 103, "c3"),
     entry("{name}'s aunt", "female", 104, "101"),
@@ -1795,29 +1820,30 @@ fn set_up_staff(name: Str) -> Customer {
   expect crew.post("{event}/runners", `{"runners":[` + late.join(",") + "]}").status() == 201
   with Db = test_db.of_scene() {
     _ = db.execute("""
-      insert into runner (event_id, id, name, gender, age, course)
-      values ({event_id}, 73, {name}, 'male', 35, 'half')
+      insert into runner (event_id, id, name, gender, age, course, ruling)
+      values ({event_id}, 73, {name}, 'male', 35, 'dash', {cut_the_course}::text::jsonb)
       """) catch _ {
       panic("the event has no runner 73 yet")
     }
   }
 
-  for fix in [
-    model.Fix.swap_chips(1, 2),
-    :replace_chip(3, 5, 1),
-    :assign_chip(6, 3, 1, 2),
-    :remove_chip(6),
-    :change_course(3, true),
-    :merge_entries(2, 3),
+  // It finds other values by sending these again, so none may use up what it names. Once runner 3
+  // is disqualified, they all stay pending.
+  ruled = correct(crew, "ruling", ruling_on(3, cut_the_course), event_id).int_at("id")
+  approve_in(referee, event, ruled)
+  for fix in every_type {
+    expect correct(crew, "{fix}", as_json(fix), event_id).text_at("status") == "pending"
+  }
 
-    // These undo the replacement, so that the role test can make it again.
-    :remove_chip(5),
-    :assign_chip(3, 3, none, none),
+  // These give the search for 500s some changes that apply at once.
+  for index, change in [
+    as_json(:assign_chip(4, 4, 1, 3)),
+    as_json(:replace_chip(4, 6, 2)),
+    as_json(:remove_chip(6)),
+    as_json(:change_course(4, true)),
+    `{"type":"merge_entries","keep":4,"duplicate":5}`,
   ] {
-    recorded = crew.with_header("idempotency-key", "{fix}")
-      .post("{event}/corrections", `{"change":` + as_json(fix) + "}")
-
-    expect recorded.status() == 201
+    expect correct(crew, "{index}", change, event_id).text_at("status") == "applied"
   }
 
   for list in ["runners", "readings", "corrections"] {
@@ -1843,6 +1869,18 @@ fn set_up_staff(name: Str) -> Customer {
 test "each route refuses the roles that it isn't for" {
   set_time_limit(5m)
   access_test.run(with_server, set_up_staff, [:shared("/*")])
+}
+
+// The test above only leaves a note if it can't make a type of change work.
+test "the crew, a referee and an admin may record each type of change, and nobody else" {
+  with_server(() => {
+    customer = set_up_staff("Ann")
+    clients = customer.staff + customer.people + [anonymous()]
+    for fix in every_type {
+      expect clients.map(client => correct(client, "again {fix}", as_json(fix)).status())
+        == [201, 201, 201, 403, 401]
+    }
+  })
 }
 
 test "no request makes the server panic or answer 500" (seed: request_search.Seed) {
