@@ -2,7 +2,7 @@
 import json { Json }
 import unicode
 import ./event { Code, Event, Name }
-import ./results { Standing }
+import ./results { Race, Standing }
 import ./roster { RunnerId }
 
 pub data Award is Json {
@@ -27,6 +27,8 @@ pub fn awards_for(event: Event, standings: [Standing]) -> List<Award> {
     ),
   )
 
+  claim every award in result { all_have_times(award.runner_ids, standings) }
+
   var awards = standings.filter_map(line => age_group_award(event, line))
   spec by_age = awards
   for done, course in event.courses {
@@ -41,6 +43,23 @@ pub fn awards_for(event: Event, standings: [Standing]) -> List<Award> {
 
   awards.sort_by(award => (award.course[..], award.category[..], award.place, award.runner_ids[0]))
   awards
+}
+
+spec fn all_have_times(ids: [RunnerId], standings: [Standing]) -> Bool {
+  every id in ids {
+    any line in standings { line.runner_id == id and line.time_ms is not none }
+  }
+}
+
+// No award is a disqualified runner's, or counts them as one of a team's scorers.
+pub proof fn the_disqualified_win_nothing(race: Race, id: RunnerId) {
+  require race.roster.rulings.get(id) is some(:disqualify(_))
+
+  claim if race.standings() returns lines {
+    if awards_for(race.event, lines) returns given {
+      every award in given { not award.runner_ids.has(id) }
+    }
+  }
 }
 
 fn age_group_award(event: Event, line: Standing) -> Award? {
@@ -111,6 +130,8 @@ fn team_scores(event: Event, course: Str, standings: [Standing]) -> Map<Text, Sc
   claim every team, score in result {
     adds_up(score, finishers(course, team, standings), event.team_size)
   }
+
+  claim every _, score in result { all_have_times(score.runner_ids, standings) }
 
   // A team never loses out by leaving a faster member unscored.
   claim every team, _ in result {

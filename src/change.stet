@@ -241,6 +241,14 @@ pub fn corrected(event: Event, roster: Roster, change: Change) -> Roster {
   claim if succeeds and is_connected(event, roster) { is_connected(event, result) }
   claim if succeeds and has_sound_rulings(event, roster) { has_sound_rulings(event, result) }
 
+  // A person keeps their ruling, under whichever entry, until a change replaces or lifts it.
+  claim if succeeds and change is not :disqualify(_) | :set_time(_) | :lift_ruling(_) {
+    every id, ruling in roster.rulings {
+      heir = if change is :merge_entries(merge) and id == merge.duplicate { merge.keep } else { id }
+      result.rulings.get(heir) == ruling
+    }
+  }
+
   // Only a change to chips can take a reading out of the results.
   claim if succeeds
       and change is not :swap_chips(_) | :replace_chip(_) | :assign_chip(_) | :remove_chip(_) {
@@ -378,6 +386,19 @@ fn make_ruling(event: Event, edit roster: Roster, id: RunnerId, take ruling: Rul
 fn lift_ruling(edit roster: Roster, id: RunnerId) {
   if not roster.runners.has(id) { fail Refusal.unknown_runner }
   _ = roster.rulings.swap_remove(id) else fail Refusal.no_ruling
+}
+
+// Give a runner a ruling and lift it, and the standings are as if they'd never had it.
+pub fn lifting_restores(race: Race, id: RunnerId, ruling: Ruling, reason: Reason) -> Bool {
+  claim succeeds and result
+
+  proof maps_go_by_entries()
+  if race.roster.rulings.has(id) { return true }
+  var ruled = race.roster
+  make_ruling(race.event, edit ruled, id, ruling) catch _ { return true }
+  lifted = corrected(race.event, ruled, :lift_ruling(Lifting { runner_id: id, reason }))
+  prove identical(lifted, race.roster)
+  Race { ..race, roster: lifted }.standings() == race.standings()
 }
 
 // Fails if the runner has a hand time that nobody could run on their course.

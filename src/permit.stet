@@ -3,8 +3,8 @@ import ./access { Referee }
 import ./change { Change }
 import ./entries
 import ./results { Race }
-import ./review { Review }
-import ./roster { Roster }
+import ./review { Review, TouchedRuling }
+import ./roster { Roster, RunnerId }
 
 pub check Permit { pub readonly before: Roster, pub readonly after: Roster }
 
@@ -18,6 +18,18 @@ pub fn without_referee(take race: Race, proposed: Change) -> Verdict {
   }
 
   claim if succeeds and result is :allowed(permit) { is_for(permit, old race, proposed) }
+
+  // Without a referee, nobody's ruling changes, and nothing names a runner who has one.
+  claim if succeeds and result is :allowed(permit) {
+    every id: RunnerId {
+      permit.after.rulings.get(id) == permit.before.rulings.get(id)
+        and not (change.concerns(permit.before, proposed, id) and permit.before.rulings.has(id))
+    }
+  }
+
+  claim if proposed is :disqualify(_) | :set_time(_) | :lift_ruling(_) {
+    fails or result is :held(_)
+  }
 
   corrected = change.corrected(race.event, race.roster, proposed)
   effects = review.review(race, proposed, corrected)
@@ -34,6 +46,15 @@ pub fn by_referee(_: Referee, take race: Race, proposed: Change, seen_digest: St
   }
 
   claim if succeeds and result is some(permit) { is_for(permit, old race, proposed) }
+
+  // Each ruling that's made, changed or lost is in the review that has the referee's digest.
+  claim if succeeds and result is some(permit) {
+    every runner_id: RunnerId {
+      (before, after) = (permit.before.rulings.get(runner_id), permit.after.rulings.get(runner_id))
+      before == after or review.review(old race, proposed, permit.after).rulings
+        .has(TouchedRuling { runner_id, before, after })
+    }
+  }
 
   corrected = change.corrected(race.event, race.roster, proposed)
   if review.review(race, proposed, corrected).digest() != seen_digest { return none }

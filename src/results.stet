@@ -26,6 +26,13 @@ pub fn Race.standings(self) -> List<Standing> {
       )
   }
 
+  // A disqualified runner has no time or place, whatever was read.
+  claim every line in result {
+    if @roster.rulings.get(line.runner_id) is some(:disqualify(_)) {
+      line.time_ms is none and line.place is none and line.age_group_place is none
+    }
+  }
+
   standings(@event, @roster, time_everyone(@event, @roster, @readings))
 }
 

@@ -146,6 +146,13 @@ pub fn review(race: Race, proposed: Change, corrected: Roster) -> Review {
     result.rulings.has(shown) == is_touched(shown, race.roster, proposed, corrected)
   }
 
+  // Without a referee, it names nobody who has a ruling, or would have.
+  claim every id: RunnerId {
+    if not result.needs_referee() and change.concerns(race.roster, proposed, id) {
+      not race.roster.rulings.has(id) and not corrected.rulings.has(id)
+    }
+  }
+
   // Without a referee, nobody whose run was plausible ends up with one that isn't.
   claim every id, _ in corrected.runners {
     if not result.needs_referee()
@@ -213,6 +220,12 @@ spec fn is_touched(
 fn touched_rulings(roster: Roster, proposed: Change, corrected: Roster) -> List<TouchedRuling> {
   claim every shown: TouchedRuling {
     result.has(shown) == is_touched(shown, roster, proposed, corrected)
+  }
+
+  claim every id: RunnerId {
+    if result.is_empty() and change.concerns(roster, proposed, id) {
+      not roster.rulings.has(id) and not corrected.rulings.has(id)
+    }
   }
 
   change.named_runners(roster, proposed).filter_map(runner_id => {
