@@ -107,14 +107,23 @@ def run_marathon():
     def swap(a, b):
         return swap_bibs(crew, event, a, b)
 
-    def swap_the_winner():
-        with timed("record a swap of the winner's bib"):
-            held = swap(1, RUNNERS)
+    def carry_out(change):
+        with timed(f"record a {change['type']}"):
+            held = call(crew, f"{event}/corrections", {"change": change})
         assert held["status"] == "pending", held
         with timed("review it"):
             digest = call(referee, f"{event}/corrections/{held['id']}/review")["digest"]
         with timed("accept it"):
             call(referee, f"{event}/corrections/{held['id']}/accept", {"digest": digest})
+
+    def swap_the_winner():
+        carry_out({"type": "swap_bibs", "a": 1, "b": RUNNERS})
+
+    def rule_on_the_winner(kind, **fields):
+        """Returns the place of each runner who then has a ruling."""
+        carry_out({"type": kind, "runner_id": 1, "reason": "🏃" * 500, **fields})
+        with timed("the results that have a ruling"):
+            return [line.get("place") for line in call(crew, f"{event}/results?ruled=true")["results"]]
 
     with timed("results"):
         original = call(crew, f"{event}/results")["results"]
@@ -140,6 +149,10 @@ def run_marathon():
         awards = call(crew, f"{event}/awards")["awards"]
     assert min(awards, key=lambda award: award["time_ms"])["runner_ids"] == [RUNNERS]
     swap_the_winner()
+
+    assert rule_on_the_winner("disqualify") == [None]
+    assert rule_on_the_winner("set_time", time_ms=604_800_000) == [RUNNERS]
+    assert rule_on_the_winner("lift_ruling") == []
 
     with timed("four swaps at once, at the back of the field"), ThreadPoolExecutor(4) as pool:
         swaps = pool.map(lambda _: swap(RUNNERS - 1, RUNNERS)["status"], range(4))
