@@ -63,6 +63,7 @@ None.
 **Rulings**
 - A ruling is a disqualification or a hand time. A runner has one at most, a new one replaces it, and later readings never alter it.
 - A disqualified runner is listed among the non-finishers. A hand time counts for places, awards and teams, even with no readings. Flags, splits and a page's `timing` come from the readings alone.
+- A reason with a NUL character is 400, since Postgres can't store one.
 - A ruling belongs to the person, and stays with them when bibs or chips are swapped or their course changes. Two entries that both have one can't be merged, even if it's the same.
 - No change may leave a hand time under its course's whole distance at its `fastest_pace`, whoever approves it.
 - A correction touches a ruling if it makes or lifts one, or names a runner who has one, or one of their bibs or chips. That's so even if it would change nothing, or the chip's period is over.

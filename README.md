@@ -1,6 +1,6 @@
 # Swapped Bibs and Chips
 
-A race timing service: an HTTP API on Postgres. A chip is on a bib, and a bib is worn by a runner. The crew corrects those links while readings arrive, and the results are rebuilt from readings that are never edited. A correction waits for a referee if it gives a runner checkpoints that are out of order or an impossible pace, or if it changes an award. NOTES.md has the finer rules.
+A race timing service: an HTTP API on Postgres. A chip is on a bib, and a bib is worn by a runner. The crew corrects those links while readings arrive, and the results are rebuilt from readings that are never edited. A correction can also disqualify a runner, or give one a time by hand. It waits for a referee if it gives a runner checkpoints that are out of order or an impossible pace, changes an award, or touches such a ruling. NOTES.md has the finer rules.
 
 ## Running it
 
@@ -36,6 +36,14 @@ Once it's ready, this has Ann and Bo finish in each other's bibs, and puts that 
     call $REFEREE /events/1/corrections/1/accept --json "{\"digest\": \"$DIGEST\"}"
     call $CREW /events/1/awards
 
+Then Bo turns out to have cut the course, and is disqualified:
+
+    call $CREW /events/1/corrections -H 'Idempotency-Key: second' --json '{"change": {"type": "disqualify", "runner_id": 2, "reason": "Cut the course"}}'
+    call $REFEREE /events/1/corrections/2/review
+    DIGEST=$(call $REFEREE /events/1/corrections/2/review | field digest)
+    call $REFEREE /events/1/corrections/2/accept --json "{\"digest\": \"$DIGEST\"}"
+    call $CREW '/events/1/results?ruled=true'
+
 ## Routes
 
 Each account is a `reader` (a checkpoint's device), `crew`, a `referee` or an `admin`. Referees and admins may do all that the crew does. `…` stands for `/events/:event_id`.
@@ -48,15 +56,15 @@ Each account is a `reader` (a checkpoint's device), `crew`, a `referee` or an `a
 | `GET …` | crew | The event's setup |
 | `POST …/runners` | crew | Registers up to 1,000 runners, and returns their ids |
 | `GET …/runners?bib=` | crew | Lists runners |
-| `GET …/runners/:id` | crew | One runner's bibs, chips, splits and problems |
+| `GET …/runners/:id` | crew | One runner's bibs, chips, splits, problems and ruling |
 | `POST …/readings` | any account | Stores up to 5,000 readings, and says how many were `added`, `repeated` and `turned_away` |
 | `GET …/readings?chip=&unlinked=` | crew | Lists raw readings. `unlinked=true` finds chips that are on no bib |
-| `GET …/results?course=&flagged=` | crew | Times and places |
+| `GET …/results?course=&flagged=&ruled=` | crew | Times, places and rulings. `ruled=true` keeps the lines that have a ruling, and changes no place |
 | `GET …/awards` | crew | Age group and team awards |
 | `POST …/corrections` | crew | Records a `change`, as `applied` or `pending`. It needs an `Idempotency-Key` header |
 | `GET …/corrections?status=`, `GET …/corrections/:id` | crew | What was corrected, by whom and when |
-| `GET …/corrections/:id/review` | crew | The times, problems and awards that a pending one would change now, and a `digest` |
-| `POST …/corrections/:id/accept` | referee only | Applies it, given that `digest`. It's 409 if the problems or awards at stake have changed |
+| `GET …/corrections/:id/review` | crew | The times, problems and awards that a pending one would change now, the `rulings` that it touches, and a `digest` |
+| `POST …/corrections/:id/accept` | referee only | Applies it, given that `digest`. It's 409 if the problems, awards or rulings at stake have changed |
 | `POST …/corrections/:id/reject` | referee only | Rejects it |
 
 Filters are optional. Lists of runners, readings and corrections come in pages: pass a reply's `next` as `after`.
@@ -70,8 +78,21 @@ Filters are optional. Lists of runners, readings and corrections come in pages: 
 | `remove_chip` | `chip` | The chip was on nobody's bib |
 | `change_course` | `runner_id`, `course` | A runner moved to another race |
 | `merge_entries` | `keep`, `duplicate` | Two runner ids are one person |
+| `disqualify` | `runner_id`, `reason` | The runner has no time, place or award, and scores for no team |
+| `set_time` | `runner_id`, `reason`, `time_ms` | This hand time counts, in place of any from the readings |
+| `lift_ruling` | `runner_id`, `reason` | The readings decide again |
 
 An event's `age_groups` are the ages at which a group begins (20, 30 and so on to 70, unless given). `award_places` and `team_size` are 3 unless given. A course's `fastest_pace` is in seconds for each kilometer, and is 150 unless given.
+
+## Rulings
+
+A disqualification or a hand time is a ruling. The crew may record one or its lift, but it's always `pending` until a referee accepts it. So is any other correction that names a runner who has a ruling, or one of their bibs or chips. A correction's `touched_ruling` says whether it had to wait for either reason.
+
+A `reason` has 1 to 500 characters and isn't blank, and `time_ms` is from 1 to 604,800,000. A line of the results and a runner's page show a `ruling` as its `type`, its `reason` and any `time_ms`. Each item of a review's `rulings` has a `runner_id`, and a `before` and an `after` in that form. All of those are left out where there's no ruling.
+
+A change gets 409 `no_ruling` if there's none to lift, `both_ruled` if it merges two entries that both have one, and `impossible_time` if it would leave a hand time under its course's whole distance at its `fastest_pace`.
+
+A build from before rulings would ignore them, so it won't start on a database that this one has migrated. Stop any that's still running before the first ruling is recorded.
 
 ## An event that's nearly full
 
@@ -89,24 +110,25 @@ Punctuation and accents tell teams apart, as in `Road-Runners` and `Róad Runner
 
 **Proved,** of the functions that work on a roster and its readings, whenever they return:
 - **Links.** No reading counts for two runners. Each runner is timed from exactly the readings that the links give them. Following one reading from its chip and period to a runner (`Roster.owner`) is only tested.
-- **Changes.** Each of the seven kinds is refused just when it makes no sense, and otherwise makes exactly the links that it's meant to. A runner keeps their entry and their readings unless the change names them, their bib or their chip. A reading that counted for someone still does after a swap of bibs, a change of course or a merge, and replacing a chip moves no reading from before the exchange. Swapping the same two bibs twice, in either order, restores every time, place and flag. The reason that a refusal gives is only tested.
-- **Times.** A time runs from the last start reading before the finish, or else the gun, to the first finish reading. A run has no problems exactly when each of its readings can be reached from the gun, and from every reading earlier on the course, at a possible pace. It's flagged exactly when it has a problem, skips a checkpoint or leaves its course. Which problems and checkpoints are then listed is only tested.
+- **Changes.** Each of the ten kinds is refused just when it makes no sense, and otherwise makes exactly the links and rulings that it's meant to. A runner keeps their entry, their ruling and their readings unless the change names them, their bib or their chip. A reading that counted for someone still does after a swap of bibs, a change of course, a merge, a ruling or a lift, and replacing a chip moves no reading from before the exchange. Swapping the same two bibs twice, in either order, restores every time, place and flag. The reason that a refusal gives is only tested.
+- **Times.** A time from the readings runs from the last start reading before the finish, or else the gun, to the first finish reading. A run has no problems exactly when each of its readings can be reached from the gun, and from every reading earlier on the course, at a possible pace. It's flagged exactly when it has a problem, skips a checkpoint or leaves its course. Which problems and checkpoints are then listed is only tested.
 - **Places.** Every runner has one line in the results. A finisher's place is one more than the number who were faster on their course, and likewise within their gender and age group. Two ages share a group exactly when no group begins between them. A group's name, and the order of courses and of awards, are only tested.
 - **Awards.** Each runner or team whose place earns an award gets it once, and nobody else gets one. A team is scored from its fastest finishers on a course, if it has enough. Which names are one team is only tested.
-- **Reviews.** A correction that's allowed without a referee changes no award, and leaves no runner with a reading that's out of order or too fast, unless it already was for them. Nor does it leave anyone with a time that beats their course's fastest pace, unless they already had that time on that course. A review lists exactly the awards that would differ, each problem that would be new to a runner's list, and a problem for each runner who would get such a reading or time. It lists no problem for anyone else. An acceptance is allowed just with that review's digest. Two reviews have the same digest just if they show the same problems and awards, barring a collision of SHA-256. The times that a review shows, which problem it shows for such a reading or time, and that a harmless correction doesn't wait, are only tested.
+- **Rulings.** A disqualified runner has no time or place, and no award is theirs or counts them as a scorer. A hand time is the time that its runner is placed by. A runner with no ruling is timed from their readings, and everyone is flagged from those alone. A person keeps their ruling through every change but a new ruling or a lift, even if their entry is merged into another. No change brings about a hand time that beats its course's fastest pace. A lift changes no link, and giving a runner a ruling and lifting it restores every line of the results. Without a referee, no correction changes a ruling or names a runner who has one. With one, each ruling that changes is in the review that has their digest.
+- **Reviews.** A correction that's allowed without a referee changes no award, and leaves no runner with a reading that's out of order or too fast, unless it already was for them. Nor does it leave anyone with a time that beats their course's fastest pace, unless they already had that time on that course. A review lists exactly the awards that would differ, each problem that would be new to a runner's list, all of that list for a runner whose ruling is lifted, and a problem for each runner who would get such a reading or time. It lists no problem for anyone else. It lists exactly the rulings, before and after, of those whom the correction names. An acceptance is allowed just with that review's digest. Two reviews have the same digest just if they show the same problems, awards and rulings, barring a collision of SHA-256. The times that a review shows, that its rulings come once each and in order, which problem it shows for such a reading or time, and that a harmless correction doesn't wait, are only tested.
 - **Registration.** A permit to register is given just when the bibs and chips are free, and the chips haven't been read since the gun. Such runners start with no time and no flag, and change nobody else's. That they change no award, and the queries that find those bibs, chips and readings, are only tested.
 
-**Proved of every route:** links are saved only with a permit, which was judged on what the route had loaded from that event under its lock. The compiler keeps other modules from writing them. A correction takes a lock against its event's lookups before it loads the readings, and a lookup takes its share of that lock before it loads any, and saves nothing under it. That Postgres then keeps them apart, so that nobody is shown a reading that the correction missed, is only tested, on one copy of the server and on two. A request locks an event, or loads all of it, only while it holds one of the server's slots for such work. That the slots leave room for readings, and that no correction is starved, are only tested.
+**Proved of every route:** links and rulings are saved only with a permit, which was judged on what the route had loaded from that event under its lock. The compiler keeps other modules from writing them. A correction takes a lock against its event's lookups before it loads the readings, and a lookup takes its share of that lock before it loads any, and saves nothing under it. That Postgres then keeps them apart, so that nobody is shown a reading that the correction missed, is only tested, on one copy of the server and on two. A request locks an event, or loads all of it, only while it holds one of the server's slots for such work. That the slots leave room for readings, and that no correction is starved, are only tested.
 
 **Checked by the database on every write:** a reading can't be updated or deleted, a chip is on one bib and a bib on one runner, an account's key records one correction in an event, and a pending correction can be decided only once, by a referee's account.
 
-**Only tested,** besides the above: what the SQL loads and saves; which readings are turned away; that a route applies the change that was sent, and replies with what was worked out; the roles; and that a correction is applied once despite retries, crashes and people acting at once. The server is also compared with a plain model, on generated ages, readings and corrections, on acceptances that come after the race has moved on, and on batches for an event that's nearly full.
+**Only tested,** besides the above: what the SQL loads and saves; which readings are turned away; the results' filters; that a route applies the change that was sent, and replies with what was worked out; the roles; and that a correction is applied once despite retries, crashes and people acting at once. The server is also compared with a plain model, on generated ages, readings, rulings and corrections, on acceptances that come after the race has moved on, and on batches for an event that's nearly full.
 
 **Size.** Results aren't stored, so a correction or a request for results reads the whole event. On four cores that has taken from 0.6 to 3 s, depending on the machine, with 50,000 runners and 500,000 readings (test/marathon.py, whose default is 30,000 runners). At an event's quotas of 100,000 entries and 3,000,000 readings it has taken from 3 to 20 s, and the server used 2.4 GB (slow/largest.sh). With 100 checkpoints it took up to 27 s, which is close to the limit of 30 s on a request's CPU time.
 
 ## Who waits
 
-- **Readings** never wait their turn behind a correction. A batch that's served by the same core as one is held up while it computes, as any request there is. That has taken 0.3 s with 500,000 readings and 1.6 s with 2,500,000. A copy of the server that's sent only readings has no such pauses. Once an event is nearly full, its batches take turns with each other, for up to half a second each (slow/spare_chips.sh).
+- **Readings** never wait their turn behind a correction. But a batch may share a core with one, even another event's, and is then held up while it computes, as any request there is. That has taken 0.3 s with 500,000 readings and 1.6 s with 2,500,000. A copy of the server that's sent only readings has no such pauses. Once an event is nearly full, its batches take turns with each other, for up to half a second each (slow/spare_chips.sh).
 - **Lookups** (a runner's page, the results, the awards and a review) wait for the correction or acceptance that's being worked out in their event, on any copy of the server. That's about as long as a request for results takes (see Size, above).
 - **A correction or an acceptance** waits for the lookups that are already loading its event, which is no longer than that either. Lookups that come after it can't get ahead.
 - **An event's corrections, decisions and registrations** take turns, so the last of several waits for all the others. Each also lets the runners' pages that have queued on its copy go first. One that's still waiting after 2 minutes gets 503, has changed nothing, and can be sent again.
