@@ -2,7 +2,7 @@
 
 ## Open questions about the spec
 
-None.
+- Should any edit of a runner skip the referee? The ticket for edits doesn't mention referees, but an edit is a correction, and rule 4 covers those. So for now one that changes an award waits, even if it only respells the winner's name or team. So does one of a runner who has a ruling, since new details could make it someone else's (rule 12).
 
 ## Rules that must always hold
 
@@ -19,13 +19,15 @@ None.
 11. A disqualified runner has no place or award, and scores for no team, whatever is read or corrected, until a referee lifts or replaces the ruling.
 12. No ruling is made, changed, moved or lost unless a referee has seen that very change.
 13. Lifting a ruling gives the results that the same links and readings would give without it.
+14. An edit changes only the fields that were sent, and only for that runner, even if two desks edit them at once.
+15. An edit never changes anyone's id, course, bibs, chips, readings or time.
 
 ## Other rules
 
 **Events and entries**
 - One timing company runs the service, so every account reaches every event. Nothing is public.
 - A token is checked when a request arrives, so a request that's already queued is still carried out if its token is replaced.
-- An event's setup can't be changed, and nor can a runner's name, gender, age or team. `age` is their age on race day.
+- An event's setup can't be changed. A runner's `age` is their age on race day.
 - A course passes each checkpoint once. Laps, or one mat as both start and finish, aren't supported.
 - Chips, checkpoints and courses are compared exactly, case included.
 - A registration is stored whole or not at all, and so is a batch of readings, apart from any that are turned away.
@@ -45,7 +47,7 @@ None.
 - Age group awards are by course and gender. The overall winner keeps theirs.
 - A team's time is the sum of its fastest `team_size` finishers on one course, of any gender. With fewer it has none. The lower runner id scores in a tie, and counts as the faster.
 - Whitespace is taken out of a team's name before case and accents are compared, so an accent that's typed after a space is on the letter before it.
-- An award counts as changed if its winner, place, scorers, time or flag does.
+- An award counts as changed if its category, winner, place, scorers, time or flag does, or how its winner is spelled.
 
 **Corrections**
 - A correction waits for a referee if it brings a new order or pace problem, changes an award or touches a ruling. Any other applies at once.
@@ -59,6 +61,12 @@ None.
 - A pending correction applies to the links as they are when it's accepted. If it no longer can, it stays pending until it's rejected.
 - An account's `Idempotency-Key` stays with its correction for good. A repeat gets the first reply for a day, and after that the correction as it now stands. The same change under another key, or from another account, is a new correction.
 - A referee may accept a correction that they recorded.
+
+**Edits**
+- An edit of a runner's name, gender, age or team is a correction, and every rule on corrections holds for it. It needs an `Idempotency-Key`, for rule 7, and an account's edits and other corrections share one set of keys.
+- An edit that has to wait for a referee waits whole. Once it's accepted, it sets the fields that were sent, even if a later edit has set them since, and leaves the others as they then are.
+- An edit is only recorded by its own route. Sent as a `change` to the list of corrections, it's 400.
+- A name or a team with a NUL character is 400, since Postgres can't store one.
 
 **Rulings**
 - A ruling is a disqualification or a hand time. A runner has one at most, a new one replaces it, and later readings never alter it.
