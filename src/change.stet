@@ -1,10 +1,11 @@
 // What a correction can do to a roster. Nothing here can reach a reading.
+import format { Flat }
 import json { Json }
-import ./event { Code, Event }
+import ./event { Age, Code, Event, Name }
 import ./results { Race, course_of }
 import ./roster {
-  Bib, Chip, Disqualification, Fitting, HandTime, HandTimeMs, Reading, Reason, Roster, Ruling,
-  Runner, RunnerId,
+  Bib, Chip, Disqualification, Fitting, Gender, HandTime, HandTimeMs, Reading, Reason, Roster,
+  Ruling, Runner, RunnerId,
 }
 import ./timing
 
@@ -19,6 +20,18 @@ pub data Disqualifying { runner_id: RunnerId, reason: Reason }
 pub data HandTiming { runner_id: RunnerId, reason: Reason, time_ms: HandTimeMs }
 pub data Lifting { runner_id: RunnerId, reason: Reason }
 
+// What an edit sets. A field that's none stays as it is, and a team of `some(none)` is no team.
+pub data Details {
+  name: Name? = none,
+  gender: Gender? = none,
+  age: Age? = none,
+  team: Name?? = none,
+}
+
+pub Details is Json { null_is_none = false }
+
+pub data Edit { runner_id: RunnerId, details: Flat<Details> }
+
 pub type Change =
   | swap_bibs(BibSwap)
   | swap_chips(ChipSwap)
@@ -30,6 +43,7 @@ pub type Change =
   | disqualify(Disqualifying)
   | set_time(HandTiming)
   | lift_ruling(Lifting)
+  | edit_runner(Edit)
 
 pub Change is Json {
   tag = :member("type")
@@ -98,6 +112,7 @@ pub spec fn makes_sense(event: Event, roster: Roster, change: Change) -> Bool {
     :set_time(given) => roster.runners.get(given.runner_id) is some(runner)
       and not is_too_fast(ruling_after(roster, change, given.runner_id), event, runner.course)
     :lift_ruling(lift) => roster.runners.has(lift.runner_id) and roster.rulings.has(lift.runner_id)
+    :edit_runner(sent) => roster.runners.has(sent.runner_id)
   }
 }
 
@@ -142,6 +157,16 @@ spec fn entry_after(roster: Roster, change: Change, id: RunnerId) -> Runner? {
       course: transfer.course,
     }
     :merge_entries(merge) if id == merge.duplicate => none
+    :edit_runner(sent) if id == sent.runner_id => {
+      (was, details) = (try roster.runners.get(id), sent.details.value)
+      Runner {
+        ..was,
+        name: details.name else was.name,
+        gender: details.gender else was.gender,
+        age: details.age else was.age,
+        team: if details.team is some(team) { team } else { was.team },
+      }
+    }
     else => roster.runners.get(id)
   }
 }
@@ -178,6 +203,7 @@ pub spec fn concerns(roster: Roster, change: Change, id: RunnerId) -> Bool {
     :disqualify(given) => id == given.runner_id
     :set_time(given) => id == given.runner_id
     :lift_ruling(lift) => id == lift.runner_id
+    :edit_runner(sent) => id == sent.runner_id
   }
 }
 
@@ -196,6 +222,7 @@ pub fn named_runners(roster: Roster, change: Change) -> List<RunnerId> {
     :disqualify(given) => [given.runner_id]
     :set_time(given) => [given.runner_id]
     :lift_ruling(lift) => [lift.runner_id]
+    :edit_runner(sent) => [sent.runner_id]
   }
 
   Set.of(named.filter_map(id => id)).keys().sorted()
@@ -283,6 +310,7 @@ pub fn corrected(event: Event, roster: Roster, change: Change) -> Roster {
     :set_time(HandTiming { runner_id, reason, time_ms }) =>
       make_ruling(event, edit changed, runner_id, :set_time(HandTime { reason, time_ms }))
     :lift_ruling(lift) => lift_ruling(edit changed, lift.runner_id)
+    :edit_runner(sent) => edit_runner(edit changed, sent.runner_id, sent.details.value)
   }
 
   changed
@@ -409,4 +437,12 @@ fn check_hand_time(event: Event, roster: Roster, id: RunnerId) {
       fail Refusal.impossible_time
     }
   }
+}
+
+fn edit_runner(edit roster: Roster, id: RunnerId, details: Details) {
+  edit runner = roster.runners.get(id) else fail Refusal.unknown_runner
+  if details.name is some(name) { runner.name = name }
+  if details.gender is some(gender) { runner.gender = gender }
+  if details.age is some(age) { runner.age = age }
+  if details.team is some(team) { runner.team = team }
 }

@@ -71,3 +71,26 @@ test "a hand time can be taken to a longer course only if it's possible there" {
   expect after(changes, [(1, hand_timed(6_329_250ms))]).rulings.size == 1
   expect after(changes, [(1, hand_timed(6_329_249ms))]) fails :impossible_time
 }
+
+const edit_of_ann: Str = `{"type":"edit_runner","runner_id":1`
+
+test "an edit sets just the fields that it has, and reads back with just those" {
+  ann = Runner { ..spouses().runners[1], team: "Owls" }
+  for (fields, edited) in [
+    (`"name":"Anne"`, Runner { ..ann, name: "Anne" }),
+    (`"gender":"nonbinary","age":0`, Runner { ..ann, gender: :nonbinary, age: 0 }),
+    (`"team":"Foxes"`, Runner { ..ann, team: "Foxes" }),
+    (`"team":null`, Runner { ..ann, team: none }),
+  ] {
+    sent = edit_of_ann + "," + fields + "}"
+    changes = [edit_of_ann + `,"team":"Owls"}`, sent].map(each => json.decode<Change>(each))
+    var expected = spouses()
+    expected.runners[1] = edited
+    expect after(changes) == expected and json.encode(changes[1]) == sent
+  }
+}
+
+expect after([
+  merge_ann_into_bo,
+  :edit_runner(Edit { runner_id: 1, details: Flat(Details { age: 40 }) }),
+]) fails :unknown_runner

@@ -72,7 +72,8 @@ table explain(refusal: Refusal) -> error.Sentence {
 
 fn refuse(refusal: Refusal) -> error.Error { error.conflict(explain(refusal), code: "{refusal}") }
 
-data NewCorrection is Json { change: Change }
+type NotAnEdit = Change where it is not :edit_runner(_), "can't be an edit, which has its own route"
+data NewCorrection is Json { change: NotAnEdit }
 data Sent is http.Header { idempotency_key: Text }
 
 fn record(

@@ -1477,6 +1477,16 @@ test "an event from before rulings has none, and its pending correction can stil
   })
 }
 
+// ## Edits
+
+test "an edit can't be posted as a correction" {
+  with_server(() => {
+    crew = open_marathon()
+    expect correct(crew, "k", `{"type":"edit_runner","runner_id":1,"age":40}`).status() == 400
+    expect crew.get("/events/1/corrections").int_at("items.size") == 0
+  })
+}
+
 // ## Against a plain model
 
 type Minute = Int where -10 <= it <= 300
@@ -1871,7 +1881,8 @@ test "each route refuses the roles that it isn't for" {
   access_test.run(with_server, set_up_staff, [:shared("/*")])
 }
 
-// The test above only leaves a note if it can't make a type of change work.
+// The test above only leaves a note if it can't make a type of change work. It always leaves one
+// for `edit_runner`, which this route refuses.
 test "the crew, a referee and an admin may record each type of change, and nobody else" {
   with_server(() => {
     customer = set_up_staff("Ann")

@@ -1,4 +1,7 @@
-import ./change { Assignment, BibSwap, Change, ChipSwap, Merge, Removal, Replacement, Transfer }
+import format { Flat }
+import ./change {
+  Assignment, BibSwap, Change, ChipSwap, Details, Edit, Merge, Removal, Replacement, Transfer,
+}
 import ./roster { Fitting, Reading }
 import ./samples { after_gun, disqualified, hand_timed, marathon_run, sample_event, seen, spouses }
 
@@ -164,6 +167,7 @@ test "whatever names a runner who has a ruling needs a referee, even if it chang
     :remove_chip(Removal { chip: "old" }),
     :change_course(Transfer { runner_id: 1, course: "marathon" }),
     :merge_entries(Merge { keep: 1, duplicate: 2 }),
+    :edit_runner(Edit { runner_id: 1, details: Flat(Details { name: "Ann" }) }),
   )
 
   shown = review_in(with_rulings([(1, disqualified)]), proposed)
