@@ -1,6 +1,7 @@
 // The crew records corrections. Each is applied at once, or waits for a referee.
 import codec
 import error
+import format { Flat }
 import json { Json }
 import sha256
 import sql { Row }
@@ -12,10 +13,11 @@ import server/row_ids { Id }
 import server/slots
 import server/verbs { Verbs }
 import ./access { Corrections, Crew, LockedEvent, OpenEvent, Referee }
-import ./change { Change, Refusal }
+import ./change { Change, Details, Edit, Refusal }
 import ./permit
 import ./result_routes { lookup, whole_event }
 import ./review { Review }
+import ./roster { RunnerId }
 import ./saved
 import ./turns
 
@@ -23,8 +25,10 @@ pub fn add_routes(edit router: http.Router<Text>) {
   router.query("GET /events/:event_id/corrections", list_corrections)
   router.query("GET /events/:event_id/corrections/:id", show_correction)
   router.with(whole_event, group => {
-    // A retried swap would undo the first, so a client has to say which requests are retries.
-    turns.change(edit group, "POST /events/:event_id/corrections", record, key: :required)
+    // A retried swap would undo the first, and a retried edit a later one, so a client has to say
+    // which requests are retries.
+    turns.change(edit group, "POST /events/:event_id/corrections", add_correction, key: :required)
+    turns.change(edit group, "PATCH /events/:event_id/runners/:id", edit_runner, key: :required)
     turns.change(edit group, "POST /events/:event_id/corrections/:id/accept", accept)
   })
 
@@ -76,13 +80,35 @@ type NotAnEdit = Change where it is not :edit_runner(_), "can't be an edit, whic
 data NewCorrection is Json { change: NotAnEdit }
 data Sent is http.Header { idempotency_key: Text }
 
-fn record(
+fn add_correction(
   crew: Crew,
   edit tx: Tx,
   event_id: Int,
   sent: Sent,
   new: NewCorrection,
 ) -> Created<Correction> {
+  Created(record(crew, edit tx, event_id, sent, new.change) catch Refusal(refusal) {
+    fail refuse(refusal)
+  })
+}
+
+type SomeDetails = Details where it != Details {}, "must have a name, a gender, an age or a team"
+
+fn edit_runner(
+  crew: Crew,
+  edit tx: Tx,
+  event_id: Int,
+  id: RunnerId,
+  sent: Sent,
+  details: SomeDetails,
+) -> Correction {
+  proposed: Change = :edit_runner(Edit { runner_id: id, details: Flat(details) })
+
+  // An edit is only refused if there's no such runner.
+  record(crew, edit tx, event_id, sent, proposed) catch Refusal(_) { fail error.not_found() }
+}
+
+fn record(crew: Crew, edit tx: Tx, event_id: Int, sent: Sent, proposed: Change) -> Correction {
   locked = access.lock_event(edit tx, event_id)
   account_id = access.account_id(crew.caller)
 
@@ -95,12 +121,12 @@ fn record(
     """)
 
   if earlier is some(first) {
-    if first.change.value == new.change { return Created(first) }
+    if first.change.value == proposed { return first }
     fail error.conflict("That key was used for another correction.", code: "key_reused")
   }
 
   race = saved.load_locked(edit tx, locked)
-  verdict = permit.without_referee(race, new.change) catch refusal { fail refuse(refusal) }
+  verdict = permit.without_referee(race, proposed)
   (status, was_implausible, changed_awards, touched_ruling) = match verdict {
     :allowed(allowed) => {
       saved.save_roster(edit tx, locked, allowed)
@@ -110,14 +136,14 @@ fn record(
       (Status.pending, review.is_implausible(), review.changes_awards(), review.touches_ruling())
   }
 
-  Created(row.required(tx.execute_one<Correction>("""
+  row.required(tx.execute_one<Correction>("""
     insert into {locked.corrections()}
       (event_id, change, status, was_implausible, changed_awards, touched_ruling, recorded_by,
         key_hash)
-    values ({event_id}, {json.AsText(new.change)}, {status}, {was_implausible}, {changed_awards},
+    values ({event_id}, {json.AsText(proposed)}, {status}, {was_implausible}, {changed_awards},
       {touched_ruling}, {account_id}, {key_hash})
     returning *
-    """)))
+    """))
 }
 
 data Filter is http.Query { status: Status? = none }

@@ -1,6 +1,6 @@
 // These tests run the real server beside an empty database, on a simulated network and clock.
 import error
-import json
+import json { Json }
 import keys { FakeKeys }
 import sql
 import tasks
@@ -14,7 +14,7 @@ import ./awards { Award }
 import ./model { Model }
 import ./results { Standing }
 import ./review { NewProblem, Review }
-import ./roster { Reading, Ruling }
+import ./roster { Gender, Reading, Ruling }
 import ./samples { after_gun, city_marathon, marathon_run, seen }
 import ./timing { Problem }
 
@@ -1479,6 +1479,203 @@ test "an event from before rulings has none, and its pending correction can stil
 
 // ## Edits
 
+const ten_km: Str = `
+  {
+    "name": "Town Race",
+    "starts_at": "2027-03-01T08:00:00Z",
+    "courses": [{"name": "10k", "stops": [
+      {"checkpoint": "start", "meters": 0},
+      {"checkpoint": "finish", "meters": 10000}
+    ]}],
+    "award_places": 1,
+    "team_size": 2
+  }
+  `
+
+// Each runner's name, gender, age, team and time.
+const six_runners: [(Str, Str, Int, Str?, Duration?)] = [
+  ("Ann", "female", 35, "Owls", 40m),
+  ("Bea", "female", 45, "Owls", 42m),
+  ("Cal", "male", 35, "Foxes", 44m),
+  ("Dea", "female", 35, "Foxes", 50m),
+  ("Eve", "female", 35, none, 55m),
+  ("Fay", "female", 35, none, none),
+]
+
+// Runs event 1, where runner n has bib n and chip cn. Returns one of its crew, who has account 2.
+fn finish_ten_km() -> TestClient {
+  crew = hire("cy", :crew)
+  expect admin().post("/events", ten_km).status() == 201
+  var runners = List<Text>(), readings = List<Reading>()
+  for index, (name, gender, age, team, finish) in six_runners {
+    chip = "c{index + 1}"
+    runner = entry(name, gender, index + 1, chip, course: "10k", age: age)
+    runners.push(if team is some(club) { with_team(runner, club) } else { runner })
+    readings.push(seen(chip, "start", 0s))
+    if finish is some(elapsed) { readings.push(seen(chip, "finish", elapsed)) }
+  }
+
+  expect register(crew, runners).status() == 201 and send(crew, readings).status() == 200
+  crew
+}
+
+fn amend(client: TestClient, key: Str, runner_id: Int, fields: Str, event_id: Int = 1) -> Reply {
+  client.with_header("idempotency-key", key).patch("/events/{event_id}/runners/{runner_id}", fields)
+}
+
+fn lines_of(client: TestClient) -> List<Standing> {
+  json.decode<List<Standing>>(client.get("/events/1/results").json_at("results"))
+}
+
+// Returns a runner's gender, age group and place in it.
+fn group_of(client: TestClient, runner_id: Int) -> Text {
+  line = lines_of(client).first_where(each => each.runner_id == runner_id) else panic("no line")
+  "{line.gender} {line.age_group} {line.age_group_place else 0}"
+}
+
+data Person is Json { name: Text, gender: Gender, age: Int, team: Text? }
+
+// Returns a runner's name, gender, age and team. Expects the list, their page and the results to
+// agree on those.
+fn details_of(client: TestClient, runner_id: Int) -> Text {
+  page = client.get("/events/1/runners/{runner_id}")
+  runner = json.decode<Person>(page.json_at("runner"))
+  listed = client.get("/events/1/runners?bib={page.int_at("bibs.0")}")
+  expect json.decode<Person>(listed.json_at("items.0")) == runner
+
+  Person { name, gender, age, team } = runner
+  expect lines_of(client).any(
+    line => (line.runner_id, line.name, line.gender, line.team) == (runner_id, name, gender, team)
+  )
+
+  "{name} {gender} {age} {team else "-"}"
+}
+
+fn count_corrections(client: TestClient) -> Int {
+  client.get("/events/1/corrections").int_at("items.size")
+}
+
+test "a new name is listed as a correction, shows everywhere, and outlasts a restart" {
+  with_server(() => {
+    crew = finish_ten_km()
+    reply = amend(crew, "k", 4, `{"name": "Dee"}`)
+    expect reply.status() == 200 and reply.text_at("status") == "applied"
+    expect reply.int_at("recorded_by") == 2
+    expect reply.json_at("change") == `{"type":"edit_runner","runner_id":4,"name":"Dee"}`
+    expect crew.get("/events/1/corrections").json_at("items") == "[{reply.body}]"
+    expect details_of(crew, 4) == "Dee female 35 Foxes"
+    expect bibs_of(crew, 4) == "[4]" and placings(crew)[3] == "4 Dee 3000000"
+
+    kill()
+    start([])
+    expect details_of(crew, 4) == "Dee female 35 Foxes"
+  })
+}
+
+test "a new age moves a runner to another group, and changes no overall place or time" {
+  with_server(() => {
+    crew = finish_ten_km()
+    before = placings(crew)
+    expect group_of(crew, 5) == "female 30-39 3"
+    expect amend(crew, "k", 4, `{"age": 40}`).text_at("status") == "applied"
+    expect group_of(crew, 4) == "female 40-49 2" and group_of(crew, 5) == "female 30-39 2"
+    expect placings(crew) == before
+  })
+}
+
+test "a team that's left out stays, and one that's null goes" {
+  with_server(() => {
+    crew = finish_ten_km()
+    _ = amend(crew, "first", 5, `{"gender": "male", "team": "foxes"}`)
+    expect group_of(crew, 5) == "male 30-39 2" and details_of(crew, 5) == "Eve male 35 foxes"
+    _ = amend(crew, "second", 5, `{"age": 36}`)
+    expect details_of(crew, 5) == "Eve male 36 foxes"
+    expect amend(crew, "third", 5, `{"team": null}`).json_at("change")
+      == `{"type":"edit_runner","runner_id":5,"team":null}`
+    expect details_of(crew, 5) == "Eve male 36 -"
+  })
+}
+
+test "a runner who's edited on the course finishes in her new group" {
+  with_server(() => {
+    crew = finish_ten_km()
+    _ = amend(crew, "k", 6, `{"age": 45}`)
+    _ = send(crew, [seen("c6", "finish", 70m)])
+    expect placings(crew)[5] == "6 Fay 4200000" and group_of(crew, 6) == "female 40-49 2"
+  })
+}
+
+test "desks that edit one runner at once keep each other's fields, and a repeat is listed too" {
+  with_server(() => {
+    desks = [finish_ten_km(), hire("di", :crew)]
+    edits = [`{"name": "Evie"}`, `{"age": 36}`]
+    expect statuses_behind_lock(2s, 2, i => amend(desks[i], "k", 5, edits[i])) == [200, 200]
+    expect details_of(desks[0], 5) == "Evie female 36 -"
+
+    before = lines_of(desks[0])
+    expect amend(desks[1], "again", 5, edits[1]).status() == 200
+    expect details_of(desks[0], 5) == "Evie female 36 -" and lines_of(desks[0]) == before
+    expect count_corrections(desks[0]) == 3
+  })
+}
+
+test "an edit stays with the person through swaps" {
+  with_server(() => {
+    crew = finish_ten_km()
+    _ = amend(crew, "k", 4, `{"name": "Dee"}`)
+    original = crew.get("/events/1/results").body
+    swap = `{"type":"swap_bibs","a":4,"b":5}`
+    expect propose(crew, swap).text_at("status") == "applied"
+    expect details_of(crew, 4) == "Dee female 35 Foxes" and placings(crew)[4] == "5 Dee 3300000"
+    expect propose(crew, swap).text_at("status") == "applied"
+    expect crew.get("/events/1/results").body == original
+  })
+}
+
+test "an edit that's malformed, a reader's or of nobody changes nothing" {
+  with_server(() => {
+    (crew, evie) = (finish_ten_km(), `{"name": "Evie"}`)
+    too_long = json.quote("x".repeat(101))
+    for bad in [
+      `{}`,
+      `{"age": 131}`,
+      `{"name": " "}`,
+      `{"name": null}`,
+      `{"gender": "f"}`,
+      `{"name": "Evie", "course": "10k"}`,
+      `{"bib": 7}`,
+      `{"age": 36, "runner_id": 4}`,
+      `{"age": 36, "type": "edit_runner"}`,
+      `{"age": 36, "gender": null}`,
+      `{"name": "Evie", "age": null}`,
+      `{"age": 36, "name": null}`,
+      `{"age": 36, "course": null}`,
+      `{"age": -1}`,
+      `{"age": "36"}`,
+      `{"age": 36.5}`,
+      `{"team": ""}`,
+      `{"name": "E\u0000"}`,
+      `{"team": "O\u0000"}`,
+      `{"name":` + too_long + "}",
+      `{"team":` + too_long + "}",
+      `[]`,
+      `null`,
+      "",
+    ] {
+      expect amend(crew, "k", 5, bad).status() == 400
+    }
+
+    expect amend(hire("mat", :reader), "k", 5, evie).status() == 403
+    for nobody in [99, 0, 1_000_000_000] { expect amend(crew, "k", nobody, evie).status() == 404 }
+    expect amend(crew, "k", 5, evie, event_id: 2).status() == 404
+    expect details_of(crew, 5) == "Eve female 35 -" and count_corrections(crew) == 0
+
+    _ = propose(crew, `{"type":"merge_entries","keep":5,"duplicate":6}`)
+    expect amend(crew, "k", 6, evie).status() == 404
+    expect details_of(crew, 5) == "Eve female 35 -" and count_corrections(crew) == 1
+  })
+}
+
 test "an edit can't be posted as a correction" {
   with_server(() => {
     crew = open_marathon()
@@ -1856,6 +2053,7 @@ fn set_up_staff(name: Str) -> Customer {
     expect correct(crew, "{index}", change, event_id).text_at("status") == "applied"
   }
 
+  expect amend(crew, "edit", 4, `{"age":36,"team":"Owls"}`, event_id).text_at("status") == "applied"
   for list in ["runners", "readings", "corrections"] {
     next = crew.get("{event}/{list}?limit=1").text_at("next")
     expect crew.get("{event}/{list}?after={next}").int_at("items.size") > 0

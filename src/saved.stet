@@ -104,8 +104,13 @@ pub fn save_roster(edit tx: Tx, locked: LockedEvent, permit: Permit) {
   for id, was in before.runners {
     match after.runners.get(id) {
       none => tx.must_change("update {locked.runners()} set is_merged = true where id = {id}")
-      some(runner) => if runner.course != was.course {
-        tx.must_change("update {locked.runners()} set course = {runner.course} where id = {id}")
+      some(runner) => if runner != was {
+        Runner { name, gender, age, team, course } = runner
+        tx.must_change("""
+          update {locked.runners()}
+          set name = {name}, gender = {gender}, age = {age}, team = {team}, course = {course}
+          where id = {id}
+          """)
       }
     }
 
