@@ -1453,7 +1453,7 @@ test "a ruling that's malformed or names nobody is refused, and only a referee a
   })
 }
 
-test "an event from before rulings has none, and its pending correction can still be accepted" {
+test "an event from before rulings has none, and can still have a correction accepted, or an edit" {
   old_rows: [sql.Sql] = [
     "insert into account (name, role) values ('cy', 'crew')",
     """
@@ -1474,6 +1474,8 @@ test "an event from before rulings has none, and its pending correction can stil
     referee = hire("ref", :referee)
     expect accept(referee, 1, review_of(referee, 1)).json_at("touched_ruling") == "false"
     expect placings(referee) == ["1 Ann 1200000"] and placings(referee, "?ruled=true").is_empty()
+    expect amend(referee, "k", 1, `{"age":36}`).text_at("status") == "applied"
+    expect details_of(referee, 1) == "Ann female 36 -"
   })
 }
 
@@ -1681,6 +1683,141 @@ test "an edit can't be posted as a correction" {
     crew = open_marathon()
     expect correct(crew, "k", `{"type":"edit_runner","runner_id":1,"age":40}`).status() == 400
     expect crew.get("/events/1/corrections").int_at("items.size") == 0
+  })
+}
+
+test "an edit that changes an award waits whole, and then does what the referee was shown" {
+  (runner_id, fields, details) = each(
+    (4, `{"name":"Dee","age":50}`, "Dee female 50 Foxes"),
+    (5, `{"gender":"nonbinary"}`, "Eve nonbinary 35 -"),
+    (1, `{"team":"Foxes"}`, "Ann female 35 Foxes"),
+    (2, `{"team":null}`, "Bea female 45 -"),
+    (1, `{"name":"Anne"}`, "Anne female 35 Owls"),
+    (1, `{"team":"OWLS"}`, "Ann female 35 OWLS"),
+  )
+
+  with_server(() => {
+    (crew, referee) = (finish_ten_km(), hire("ref", :referee))
+    (lines, awards) = (lines_of(crew), crew.get("/events/1/awards").body)
+    reply = amend(crew, "k", runner_id, fields)
+    id = held_for(reply, ["changed_awards"])
+    expect reply.status() == 200
+    expect lines_of(crew) == lines and crew.get("/events/1/awards").body == awards
+
+    shown = review_of(referee, id)
+    expect shown.json_at("change") == reply.json_at("change")
+    expect accept(referee, id, shown).status() == 200 and details_of(crew, runner_id) == details
+
+    review = json.decode<Review>(shown.json_at("review"))
+    held = json.parse(awards).at("awards").decode<List<Award>>()
+    due = held.filter(award => not review.awards_withdrawn.has(award)) + review.awards_granted
+    given = json.decode<List<Award>>(crew.get("/events/1/awards").json_at("awards"))
+    expect Set.of(given) == Set.of(due) and given != held and review.retimed.is_empty()
+  })
+}
+
+test "a winner's edit applies at once if it leaves the awards as they are" {
+  with_server(() => {
+    crew = finish_ten_km()
+    expect amend(crew, "first", 1, `{"name":"Ann","age":39}`).text_at("status") == "applied"
+    expect amend(crew, "second", 2, `{"team":"o wls"}`).text_at("status") == "applied"
+    expect details_of(crew, 1) == "Ann female 39 Owls"
+    expect team_awards(crew) == ["1 Owls [1, 2] 4920000"]
+  })
+}
+
+test "an edit that's accepted keeps what was edited meanwhile, once the referee has seen that" {
+  with_server(() => {
+    (crew, referee) = (finish_ten_km(), hire("ref", :referee))
+    id = held_for(amend(crew, "older", 5, `{"age":50}`), ["changed_awards"])
+    stale = review_of(referee, id)
+    expect amend(crew, "k", 5, `{"name":"Evie","age":36}`).text_at("status") == "applied"
+    expect refusal_of(accept(referee, id, stale)) == "review_changed"
+    approve(referee, id)
+    expect details_of(crew, 5) == "Evie female 50 -"
+  })
+}
+
+test "an edit that was waiting stays pending if its runner is merged into another" {
+  with_server(() => {
+    (crew, referee) = (finish_ten_km(), hire("ref", :referee))
+    id = held_for(amend(crew, "k", 5, `{"age":50}`), ["changed_awards"])
+    shown = review_of(referee, id)
+    _ = propose(crew, `{"type":"merge_entries","keep":6,"duplicate":5}`)
+    expect refusal_of(accept(referee, id, shown)) == "unknown_runner"
+    expect reject(referee, id).status() == 200 and details_of(crew, 6) == "Fay female 35 -"
+  })
+}
+
+test "an edit of a runner who has a ruling waits for a referee, and keeps the ruling" {
+  ruling = each("{cut_the_course}", hand_time(3_400_000))
+  with_server(() => {
+    (crew, referee) = (finish_ten_km(), hire("ref", :referee))
+    carry_out(referee, ruling_on(5, ruling))
+    id = held_for(amend(crew, "k", 5, `{"name":"Evie"}`), ["touched_ruling"])
+    expect details_of(crew, 5) == "Eve female 35 -"
+    approve(referee, id)
+    expect details_of(crew, 5) == "Evie female 35 -"
+    expect crew.get("/events/1/runners/5").json_at("ruling") == ruling
+  })
+}
+
+test "an edit that's sent again doesn't undo a later one, however much later" {
+  later = each(1h, 25h)
+  with_server(() => {
+    (crew, no_team) = (finish_ten_km(), `{"age":36,"team":null}`)
+    expect crew.patch("/events/1/runners/5", no_team).status() == 400
+    first = amend(crew, "k", 5, no_team).body
+    _ = amend(crew, "next", 5, `{"age":37,"team":"Owls"}`)
+    wait(later)
+    for reply in [
+      amend(crew, "k", 5, `{"age":36}`),
+      amend(crew, "k", 6, no_team),
+      correct(crew, "k", `{"type":"swap_bibs","a":4,"b":5}`),
+    ] {
+      expect refusal_of(reply) == "key_reused"
+    }
+
+    again = amend(crew, "k", 5, no_team)
+    expect again.status() == 200 and again.body == first
+    expect details_of(crew, 5) == "Eve female 37 Owls" and count_corrections(crew) == 2
+  })
+}
+
+test "an edit changes no course, link or reading, and nobody in another event" {
+  with_server(() => {
+    crew = open_marathon()
+    _ = admin().post("/events", city_marathon)
+    _ = crew.post("/events/2/runners", `{"runners":[` + entry("Di", "female", 101, "c1") + "]}")
+    _ = send(crew, [seen("c1", "start", 0s), seen("c1", "10k", 1m)])
+    paths = ["1/runners/1", "1/runners/2", "1/readings", "2/runners/1"]
+    before = paths.map(path => crew.get("/events/{path}").body)
+
+    // The course changes while the edit waits for its turn.
+    expect statuses_behind_lock(3s, 2, i => {
+      wait(1s * i)
+      if i == 1 { return amend(crew, "k", 1, `{"name":"Anne"}`) }
+      correct(crew, "drop", `{"type":"change_course","runner_id":1,"course":"half"}`)
+    }) == [201, 200]
+
+    after = paths.map(path => crew.get("/events/{path}").body)
+    expect after[0] == before[0].replace("Ann", "Anne").replace("marathon", "half")
+    expect after[1..] == before[1..]
+  })
+}
+
+test "nobody sees a finisher whom an edit then moves to another group with no referee" {
+  with_server(() => {
+    crew = open_rivals()
+    _ = tasks.map_index(4, i => {
+      wait(1s * i)
+      match i {
+        0 => hold_lock("select id from runner where id = 1 for no key update", 5s)
+        1 => expect amend(crew, "k", 1, `{"age":40}`).text_at("status") == "applied"
+        2 => expect send(crew.with_timeout(500ms), [seen("a1", "finish", 3h)]).status() == 200
+        else => expect crew.get("/events/1/awards").text_at("awards.0.category") == "female 40+"
+      }
+    })
   })
 }
 
@@ -2089,6 +2226,15 @@ test "the crew, a referee and an admin may record each type of change, and nobod
       expect clients.map(client => correct(client, "again {fix}", as_json(fix)).status())
         == [201, 201, 201, 403, 401]
     }
+  })
+}
+
+test "the crew, a referee and an admin may edit a runner, and nobody else" {
+  with_server(() => {
+    customer = set_up_staff("Ann")
+    clients = customer.staff + customer.people + [anonymous()]
+    expect clients.map(client => amend(client, "again", 2, `{"age":36}`).status())
+      == [200, 200, 200, 403, 401]
   })
 }
 
