@@ -1860,9 +1860,36 @@ fn as_json(fix: model.Fix) -> Text {
     :rule(id, :disqualified) => return ruling_on(id, cut_the_course)
     :rule(id, :hours(hours)) => return ruling_on(id, hand_time(hours * 3_600_000))
     :lift_ruling(id) => return lift(id)
+    :edit_runner(_, sent) => return fields_of(sent)
   }
 
   fields.finish()
+}
+
+fn fields_of(sent: model.Edit) -> Text {
+  var fields = json.object()
+  if sent.name is some(name) { fields = fields.put("name", name.name) }
+  if sent.gender is some(gender) { fields = fields.put("gender", gender.name) }
+  if sent.age is some(age) { fields = fields.put("age", age.years) }
+  if sent.team is some(team) {
+    fields = fields.put("team", team.map(each => "{each.spelling}"))
+  }
+
+  fields.finish()
+}
+
+// Expects the status that the model does.
+fn send_fix(client: TestClient, plain: Model, key: Str, fix: model.Fix) -> Reply {
+  is_possible = plain.fixed(fix) is not none
+  if fix is :edit_runner(id, sent) {
+    reply = amend(client, key, id, as_json(fix))
+    expect reply.status() == if is_possible { 200 } else if sent.is_empty() { 400 } else { 404 }
+    return reply
+  }
+
+  reply = correct(client, key, as_json(fix))
+  expect reply.status() == if is_possible { 201 } else { 409 }
+  reply
 }
 
 fn in_model(shown: Ruling?) -> model.Ruling? {
@@ -1887,8 +1914,7 @@ fn take_reads(mat: TestClient, edit plain: Model, reads: [model.Read]) {
 }
 
 fn take_fix(referee: TestClient, edit plain: Model, key: Str, fix: model.Fix, accepts: Bool) {
-  reply = correct(referee, key, as_json(fix))
-  expect reply.status() == if plain.fixed(fix) is none { 409 } else { 201 }
+  reply = send_fix(referee, plain, key, fix)
   next = plain.fixed(fix) else return
 
   // The model leaves open whether an implausible run that changes, but gets no new suspect read
@@ -1925,7 +1951,7 @@ fn take_fix(referee: TestClient, edit plain: Model, key: Str, fix: model.Fix, ac
 }
 
 fn expect_same(client: TestClient, plain: Model) {
-  lines = json.decode<List<Standing>>(client.get("/events/1/results").json_at("results"))
+  lines = lines_of(client)
   expect lines
       .map(line => {
         "{line.runner_id} {line.course} {line.time_ms else -1} {line.place else 0} {line.age_group_place else 0} {line.is_flagged}"
@@ -1933,15 +1959,29 @@ fn expect_same(client: TestClient, plain: Model) {
       .sorted()
     == plain.results()
 
+  expect lines
+      .map(
+        line => "{line.runner_id} {line.name} {line.gender} {line.age_group} {line.team else "-"}"
+      )
+      .sorted()
+    == plain.details()
+
   expect lines.all(line => in_model(line.ruling) == plain.rulings[line.runner_id - 1])
-  expect awards_at(client.get("/events/1/awards"), "awards") == plain.awards()
+  expect winners_at(client.get("/events/1/awards"), "awards") == plain.awards()
+}
+
+fn summary_of(award: Award) -> Text {
+  "{award.course} {award.category} {award.place} {award.runner_ids} {award.time_ms} {award.is_flagged}"
 }
 
 fn awards_at(reply: Reply, path: Str) -> List<Text> {
+  json.decode<List<Award>>(reply.json_at(path)).map(summary_of).sorted()
+}
+
+// Like `awards_at`, with each winner's name.
+fn winners_at(reply: Reply, path: Str) -> List<Text> {
   json.decode<List<Award>>(reply.json_at(path))
-    .map(award => {
-      "{award.course} {award.category} {award.place} {award.runner_ids} {award.time_ms} {award.is_flagged}"
-    })
+    .map(award => "{summary_of(award)} {award.winner}")
     .sorted()
 }
 
@@ -1949,9 +1989,11 @@ fn awards_at(reply: Reply, path: Str) -> List<Text> {
 fn open_like(plain: Model) -> TestClient {
   referee = hire("ref", :referee)
   _ = admin().post("/events", city_marathon)
-  for index, (gender, _, spelling) in model.people {
-    runner = entry("Runner", gender, 101 + index, "c{index + 1}", age: plain.ages[index].years)
-    expect register(referee, [with_team(runner, spelling)]).status() == 201
+  for index, team in plain.teams {
+    (name, gender) = (plain.names[index].name, plain.genders[index].name)
+    runner = entry(name, gender, 101 + index, "c{index + 1}", age: plain.ages[index].years)
+    entered = if team is some(club) { with_team(runner, club.spelling) } else { runner }
+    expect register(referee, [entered]).status() == 201
   }
 
   referee
@@ -2012,6 +2054,26 @@ test "the server agrees with the model once runners have finished and have rulin
   })
 }
 
+test "the server agrees with the model when finishers are edited" (
+  ages: [model.Age; 4],
+  hours: [model.Hour; 4],
+  edits: [(model.Id, model.Edit, Bool); 6],
+) {
+  set_time_limit(5m)
+  with_server(() => {
+    var plain = Model { ages }
+    referee = open_like(plain)
+    for index, time in hours {
+      take_step(referee, edit plain, "", :whole_run(index + 1, time))
+    }
+
+    for index, (id, sent, accepts) in edits {
+      take_fix(referee, edit plain, "{index}", :edit_runner(id, sent), accepts)
+      expect_same(referee, plain)
+    }
+  })
+}
+
 type FewSteps = List<Step> where it.size <= 3
 
 // The awards that would be withdrawn, and those that would be granted.
@@ -2037,11 +2099,11 @@ test "whatever happens after a review, accepting it moves just the awards that i
 
     take_rulings(referee, edit plain, rulings)
     at_review = plain.fixed(fix) else return
-    recorded = correct(referee, "first", as_json(fix))
+    recorded = send_fix(referee, plain, "first", fix)
     if recorded.text_at("status") != "pending" { return }
     shown = review_of(referee, recorded.int_at("id"))
     stakes =
-      (awards_at(shown, "review.awards_withdrawn"), awards_at(shown, "review.awards_granted"))
+      (winners_at(shown, "review.awards_withdrawn"), winners_at(shown, "review.awards_granted"))
     expect stakes == awards_at_stake(plain, at_review)
 
     for index, step in meanwhile { take_step(referee, edit plain, "{index}", step) }
@@ -2112,7 +2174,7 @@ const dash: Str = `
   ]}
   `
 
-// A change of each type. They all name runner 3, or their bib or chip.
+// A change of each type but an edit. They all name runner 3, or their bib or chip.
 const every_type: List<model.Fix> = [
   :swap_bibs(3, 4),
   :swap_chips(3, 1),

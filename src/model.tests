@@ -15,6 +15,7 @@ pub type Fix =
   | merge_entries(Id, Id)
   | rule(Id, Ruling)
   | lift_ruling(Id)
+  | edit_runner(Id, Edit)
 
 // A time of one hour is possible on the half alone.
 pub type Ruling = disqualified | hours(HandHours)
@@ -22,13 +23,23 @@ pub type HandHours = Int where 1 <= it <= 4
 
 pub type Hour = Int where 0 <= it <= 4
 
-// Each runner's gender, their team, and how they type its name.
-pub const people: [(Str, Str, Str)] = [
-  ("female", "Red", "Red Star"),
-  ("female", "Red", "REDSTAR"),
-  ("female", "Blue", "Blue Star"),
-  ("male", "Red", " red\u{a0}\tstar"),
-]
+// A field is none if it isn't sent.
+pub data Edit { name: Name?, gender: Gender?, age: Age?, team: Team?? }
+
+pub fn Edit.is_empty(self) -> Bool {
+  @name is none and @gender is none and @age is none and @team is none
+}
+
+pub type Name = kim | lee
+pub type Gender = female | male
+
+// A club, and how a runner types its name.
+pub table Team | club: Str | spelling: Str {
+  red          | "Red"     | "Red Star"
+  red_joined   | "Red"     | "REDSTAR"
+  red_spaced   | "Red"     | " red\u{a0}\tstar"
+  blue         | "Blue"    | "Blue Star"
+}
 
 // The ages on either side of each edge between the sample's groups.
 pub table Age | years: Int | group: Str {
@@ -43,6 +54,9 @@ pub data Read { chip: Int, checkpoint: Text, minute: Int }
 
 pub data Model {
   ages: [Age; 4],
+  names: [Name; 4] = [:kim; 4],
+  genders: [Gender; 4] = [:female, :female, :female, :male],
+  teams: [Team?; 4] = [Team.red, Team.red_joined, Team.blue, Team.red_spaced],
   entered: List<Int> = [1, 2, 3, 4],
   in_half: List<Int> = [],
   wearers: List<Int> = [1, 2, 3, 4],  // By bib.
@@ -101,6 +115,13 @@ pub fn Model.fixed(self, fix: Fix) -> Model? {
       if @rulings[id - 1] is none { return none }
       next.rulings[id - 1] = none
     }
+    :edit_runner(id, sent) => {
+      if sent.is_empty() or not @entered.has(id) { return none }
+      if sent.name is some(name) { next.names[id - 1] = name }
+      if sent.gender is some(gender) { next.genders[id - 1] = gender }
+      if sent.age is some(age) { next.ages[id - 1] = age }
+      if sent.team is some(team) { next.teams[id - 1] = team }
+    }
   }
 
   for id in next.entered {
@@ -122,7 +143,8 @@ fn Model.is_named(self, fix: Fix, id: Int) -> Bool {
     :assign_chip(chip, bib, _, _) => chips.has(chip) or bibs.has(bib)
     :remove_chip(chip) => chips.has(chip)
     :merge_entries(a, b) => id == a or id == b
-    :change_course(named, _) | :rule(named, _) | :lift_ruling(named) => id == named
+    :change_course(named, _) | :rule(named, _) | :lift_ruling(named) | :edit_runner(named, _) =>
+      id == named
   }
 }
 
@@ -217,7 +239,7 @@ pub fn Model.has_new_impossible_time(self, before: Model, id: Int) -> Bool {
     and (before.time(id) != time or before.course(id) != @course(id))
 }
 
-fn Model.category(self, id: Int) -> Text { "{people[id - 1].0} {@ages[id - 1].group}" }
+fn Model.category(self, id: Int) -> Text { "{@genders[id - 1]} {@ages[id - 1].group}" }
 
 // Returns 0 for someone who hasn't finished.
 fn Model.place(self, id: Int, is_by_category: Bool) -> Int {
@@ -236,29 +258,43 @@ pub fn Model.results(self) -> List<Text> {
   )
 }
 
+pub fn Model.details(self) -> List<Text> {
+  @entered.map(id => "{id} {@names[id - 1]} {@category(id)} {@teams[id - 1]?.spelling else "-"}")
+}
+
 pub fn Model.awards(self) -> List<Text> {
   var awards = @entered.filter(id => 1 <= @place(id, true) <= 2).map(id => {
-    "{@course(id)} {@category(id)} {@place(id, true)} [{id}] {@official_time(id) else -1} {@is_flagged(id)}"
+    "{@course(id)} {@category(id)} {@place(id, true)} [{id}] {@official_time(id) else -1} {@is_flagged(id)} {@names[id - 1]}"
   })
 
-  // Only Red has enough runners for a team.
+  // There are only two teams, so each that has a time has an award.
   for course in ["half", "marathon"] {
-    scorers = @entered
-      .filter(
-        id => people[id - 1].1 == "Red" and @course(id) == course and @official_time(id) is not none
-      )
-      .sorted_by(id => @official_time(id) else -1)
-
-    if scorers.size >= 2 {
-      best = scorers[..2]
+    teams = ["Red", "Blue"].filter_map(club => @scorers(course, club))
+    for best in teams {
+      place = 1 + teams.count(others => @total_time(others) < @total_time(best))
+      winner = @teams[best[0] - 1]?.spelling else "-"
       awards.push(
-        "{course} teams 1 {best} {best.sum(id => @official_time(id) else -1)} {best.any(id => @is_flagged(id))}"
+        "{course} teams {place} {best} {@total_time(best)} {best.any(id => @is_flagged(id))} {winner}"
       )
     }
   }
 
   awards.sorted()
 }
+
+fn Model.scorers(self, course: Str, club: Str) -> List<Int>? {
+  finishers = @entered
+    .filter(
+      id => @teams[id - 1]?.club == club
+        and @course(id) == course
+        and @official_time(id) is not none
+    )
+    .sorted_by(id => @official_time(id) else -1)
+
+  if finishers.size >= 2 { copy finishers[..2] } else { none }
+}
+
+fn Model.total_time(self, ids: [Int]) -> Int { ids.sum(id => @official_time(id) else -1) }
 
 // An event's readings, some of which are only counted.
 pub data Store { reads: List<Read>, others: Int }
