@@ -294,6 +294,25 @@ pub fn corrected(event: Event, roster: Roster, change: Change) -> Roster {
       and result.wearers.get(swap.b) == roster.wearers.get(swap.a)
   }
 
+  // An edit adds or drops nobody, and moves no bib, chip or ruling.
+  claim if succeeds and change is :edit_runner(_) {
+    result == Roster { ..roster, runners: result.runners }
+      and every id: RunnerId { result.runners.has(id) == roster.runners.has(id) }
+  }
+
+  // Nor does it change a course, or any detail that wasn't sent for that runner.
+  claim if succeeds and change is :edit_runner(sent) {
+    every id, was in roster.runners {
+      details = if id == sent.runner_id { sent.details.value } else { Details {} }
+      result.runners.get(id) is some(now)
+        and now.course == was.course
+        and (now.name == was.name or details.name is not none)
+        and (now.gender == was.gender or details.gender is not none)
+        and (now.age == was.age or details.age is not none)
+        and (now.team == was.team or details.team is not none)
+    }
+  }
+
   var changed = roster
   match change {
     :swap_bibs(swap) => swap_bibs(edit changed, swap)
@@ -445,4 +464,41 @@ fn edit_runner(edit roster: Roster, id: RunnerId, details: Details) {
   if details.gender is some(gender) { runner.gender = gender }
   if details.age is some(age) { runner.age = age }
   if details.team is some(team) { runner.team = team }
+}
+
+// Everyone has the same readings after an edit, and the same time and flag in the results.
+pub proof fn edits_change_no_time(race: Race, sent: Edit, edited: Roster) {
+  require corrected(race.event, race.roster, :edit_runner(sent)) returns roster
+    and identical(roster, edited)
+
+  claim every reading: Reading { edited.owner(reading) == race.roster.owner(reading) }
+  claim if race.standings() returns before {
+    if (Race { ..race, roster: edited }).standings() returns after {
+      every was in before {
+        every now in after {
+          if now.runner_id == was.runner_id {
+            now.time_ms == was.time_ms and now.is_flagged == was.is_flagged
+          }
+        }
+      }
+    }
+  }
+
+  prove every reading: Reading { edited.owner(reading) == race.roster.owner(reading) }
+  prove every id: RunnerId {
+    race.readings.filter(reading => edited.owner(reading) == id)
+      == race.readings.filter(reading => race.roster.owner(reading) == id)
+  } by {
+    filter_same(
+      race.readings,
+      reading => edited.owner(reading) == id,
+      reading => race.roster.owner(reading) == id,
+    )
+  }
+
+  prove every id, was in race.roster.runners {
+    edited.runners.get(id) is some(now)
+      and now.course == was.course
+      and edited.rulings.get(id) == race.roster.rulings.get(id)
+  }
 }
