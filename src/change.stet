@@ -484,7 +484,6 @@ pub proof fn edits_change_no_time(race: Race, sent: Edit, edited: Roster) {
     }
   }
 
-  prove every reading: Reading { edited.owner(reading) == race.roster.owner(reading) }
   prove every id: RunnerId {
     race.readings.filter(reading => edited.owner(reading) == id)
       == race.readings.filter(reading => race.roster.owner(reading) == id)
