@@ -28,12 +28,13 @@ STOPS = [
 ]
 
 
-def call(token, path, body=None, copy=0):
+def call(token, path, body=None, copy=0, method=None):
     headers = {"authorization": f"Bearer {token}", "content-type": "application/json"}
     if body is not None:
         headers["idempotency-key"] = secrets.token_hex(16)
         body = json.dumps(body).encode()
-    request = urllib.request.Request(f"http://127.0.0.1:{PORTS[copy]}{path}", body, headers)
+    url = f"http://127.0.0.1:{PORTS[copy]}{path}"
+    request = urllib.request.Request(url, body, headers, method=method)
     with urllib.request.urlopen(request, timeout=120) as reply:
         return json.load(reply)
 
@@ -110,6 +111,13 @@ def run_marathon():
     def carry_out(change):
         with timed(f"record a {change['type']}"):
             held = call(crew, f"{event}/corrections", {"change": change})
+        approve(held)
+
+    def edit(runner_id, **fields):
+        with timed(f"edit runner {runner_id}"):
+            return call(crew, f"{event}/runners/{runner_id}", fields, method="PATCH")
+
+    def approve(held):
         assert held["status"] == "pending", held
         with timed("review it"):
             digest = call(referee, f"{event}/corrections/{held['id']}/review")["digest"]
@@ -158,6 +166,12 @@ def run_marathon():
         swaps = pool.map(lambda _: swap(RUNNERS - 1, RUNNERS)["status"], range(4))
         assert list(swaps) == ["pending" if IS_IMPLAUSIBLE else "applied"] * 4
     assert call(crew, f"{event}/results")["results"] == original
+
+    longest = {"name": "🏃" * 100, "team": "🦉" * 100}
+    assert edit(RUNNERS, **longest)["status"] == "applied"
+    approve(edit(1, name="The winner"))
+    edited = [{**original[0], "name": "The winner"}, *original[1:-1], {**original[-1], **longest}]
+    assert call(crew, f"{event}/results")["results"] == edited
 
 
 def leave_a_chip_on_the_mat():
