@@ -1,6 +1,6 @@
 # Swapped Bibs and Chips
 
-A race timing service: an HTTP API on Postgres. A chip is on a bib, and a bib is worn by a runner. The crew corrects those links while readings arrive, and the results are rebuilt from readings that are never edited. A correction can also disqualify a runner, or give one a time by hand. It waits for a referee if it gives a runner checkpoints that are out of order or an impossible pace, changes an award, or touches such a ruling. NOTES.md has the finer rules.
+A race timing service: an HTTP API on Postgres. A chip is on a bib, and a bib is worn by a runner. The crew corrects those links while readings arrive, and the results are rebuilt from readings that are never edited. A correction can also fix a runner's details, disqualify them, or give them a time by hand. It waits for a referee if it gives a runner checkpoints that are out of order or an impossible pace, changes an award, or touches a disqualification or a hand time. NOTES.md has the finer rules.
 
 ## Running it
 
@@ -57,6 +57,7 @@ Each account is a `reader` (a checkpoint's device), `crew`, a `referee` or an `a
 | `POST …/runners` | crew | Registers up to 1,000 runners, and returns their ids |
 | `GET …/runners?bib=` | crew | Lists runners |
 | `GET …/runners/:id` | crew | One runner's bibs, chips, splits, problems and ruling |
+| `PATCH …/runners/:id` | crew | Edits their `name`, `gender`, `age` or `team`, and returns that correction, as `applied` or `pending`. It needs an `Idempotency-Key` header |
 | `POST …/readings` | any account | Stores up to 5,000 readings, and says how many were `added`, `repeated` and `turned_away` |
 | `GET …/readings?chip=&unlinked=` | crew | Lists raw readings. `unlinked=true` finds chips that are on no bib |
 | `GET …/results?course=&flagged=&ruled=` | crew | Times, places and rulings. `ruled=true` keeps the lines that have a ruling, and changes no place |
@@ -84,6 +85,18 @@ Filters are optional. Lists of runners, readings and corrections come in pages: 
 
 An event's `age_groups` are the ages at which a group begins (20, 30 and so on to 70, unless given). `award_places` and `team_size` are 3 unless given. A course's `fastest_pace` is in seconds for each kilometer, and is 150 unless given.
 
+## Editing a runner
+
+This gives Ann another age, and takes her off any team:
+
+    call $CREW /events/1/runners/1 -X PATCH -H 'Idempotency-Key: third' --json '{"age": 35, "team": null}'
+
+The body has one or more of `name`, `gender`, `age` and `team`, with a registration's limits. A field that's left out stays as it is, and only `team` may be null. Any other body is 400, and a runner who's unknown or was merged into another is 404.
+
+The reply is 200, with the edit's entry in the list of corrections. Its `change` has the `type` `edit_runner`, the `runner_id` and the fields that were sent. **Look at its `status`.** Like any correction, an edit is `pending` if it would change an award, even just how the winner is spelled, or if the runner has a ruling. None of it shows until a referee accepts it.
+
+A build from before edits can't read such an entry, so stop any that's still running before the first edit.
+
 ## Rulings
 
 A disqualification or a hand time is a ruling. The crew may record one or its lift, but it's always `pending` until a referee accepts it. So is any other correction that names a runner who has a ruling, or one of their bibs or chips. A correction's `touched_ruling` says whether it had to wait for either reason.
@@ -110,7 +123,8 @@ Punctuation and accents tell teams apart, as in `Road-Runners` and `Róad Runner
 
 **Proved,** of the functions that work on a roster and its readings, whenever they return:
 - **Links.** No reading counts for two runners. Each runner is timed from exactly the readings that the links give them. Following one reading from its chip and period to a runner (`Roster.owner`) is only tested.
-- **Changes.** Each of the ten kinds is refused just when it makes no sense, and otherwise makes exactly the links and rulings that it's meant to. A runner keeps their entry, their ruling and their readings unless the change names them, their bib or their chip. A reading that counted for someone still does after a swap of bibs, a change of course, a merge, a ruling or a lift, and replacing a chip moves no reading from before the exchange. Swapping the same two bibs twice, in either order, restores every time, place and flag. The reason that a refusal gives is only tested.
+- **Changes.** Each of the eleven kinds, which include an edit, is refused just when it makes no sense, and otherwise makes exactly the entries, links and rulings that it's meant to. A runner keeps their entry, their ruling and their readings unless the change names them, their bib or their chip. A reading that counted for someone still does after a swap of bibs, a change of course, a merge, a ruling or a lift, and replacing a chip moves no reading from before the exchange. Swapping the same two bibs twice, in either order, restores every time, place and flag. The reason that a refusal gives is only tested.
+- **Edits.** An edit sets the fields that it has, for its runner, and changes no other detail of anyone's. Everyone keeps their id, course, bibs, chips, readings, ruling, time and flag. Reading those fields from the request, and that two desks keep each other's edits, are only tested.
 - **Times.** A time from the readings runs from the last start reading before the finish, or else the gun, to the first finish reading. A run has no problems exactly when each of its readings can be reached from the gun, and from every reading earlier on the course, at a possible pace. It's flagged exactly when it has a problem, skips a checkpoint or leaves its course. Which problems and checkpoints are then listed is only tested.
 - **Places.** Every runner has one line in the results. A finisher's place is one more than the number who were faster on their course, and likewise within their gender and age group. Two ages share a group exactly when no group begins between them. A group's name, and the order of courses and of awards, are only tested.
 - **Awards.** Each runner or team whose place earns an award gets it once, and nobody else gets one. A team is scored from its fastest finishers on a course, if it has enough. Which names are one team is only tested.
@@ -122,15 +136,15 @@ Punctuation and accents tell teams apart, as in `Road-Runners` and `Róad Runner
 
 **Checked by the database on every write:** a reading can't be updated or deleted, a chip is on one bib and a bib on one runner, an account's key records one correction in an event, and a pending correction can be decided only once, by a referee's account.
 
-**Only tested,** besides the above: what the SQL loads and saves; which readings are turned away; the results' filters; that a route applies the change that was sent, and replies with what was worked out; the roles; and that a correction is applied once despite retries, crashes and people acting at once. The server is also compared with a plain model, on generated ages, readings, rulings and corrections, on acceptances that come after the race has moved on, and on batches for an event that's nearly full.
+**Only tested,** besides the above: what the SQL loads and saves; which readings are turned away; the results' filters; that a route applies the change that was sent, and replies with what was worked out; the roles; and that a correction is applied once despite retries, crashes and people acting at once. The server is also compared with a plain model, on generated ages, readings, rulings, edits and other corrections, on acceptances that come after the race has moved on, and on batches for an event that's nearly full.
 
-**Size.** Results aren't stored, so a correction or a request for results reads the whole event. On four cores that has taken from 0.6 to 3 s, depending on the machine, with 50,000 runners and 500,000 readings (test/marathon.py, whose default is 30,000 runners). At an event's quotas of 100,000 entries and 3,000,000 readings it has taken from 3 to 20 s, and the server used 2.4 GB (slow/largest.sh). With 100 checkpoints it took up to 27 s, which is close to the limit of 30 s on a request's CPU time.
+**Size.** Results aren't stored, so a correction, even an edit of a name, or a request for results reads the whole event. On four cores that has taken from 0.6 to 3 s, depending on the machine, with 50,000 runners and 500,000 readings (test/marathon.py, whose default is 30,000 runners). At an event's quotas of 100,000 entries and 3,000,000 readings it has taken from 3 to 20 s, and the server used 2.4 GB (slow/largest.sh). With 100 checkpoints it took up to 27 s, which is close to the limit of 30 s on a request's CPU time.
 
 ## Who waits
 
 - **Readings** never wait their turn behind a correction. But a batch may share a core with one, even another event's, and is then held up while it computes, as any request there is. That has taken 0.3 s with 500,000 readings and 1.6 s with 2,500,000. A copy of the server that's sent only readings has no such pauses. Once an event is nearly full, its batches take turns with each other, for up to half a second each (slow/spare_chips.sh).
 - **Lookups** (a runner's page, the results, the awards and a review) wait for the correction or acceptance that's being worked out in their event, on any copy of the server. That's about as long as a request for results takes (see Size, above).
 - **A correction or an acceptance** waits for the lookups that are already loading its event, which is no longer than that either. Lookups that come after it can't get ahead.
-- **An event's corrections, decisions and registrations** take turns, so the last of several waits for all the others. Each also lets the runners' pages that have queued on its copy go first. One that's still waiting after 2 minutes gets 503, has changed nothing, and can be sent again.
+- **An event's corrections, edits, decisions and registrations** take turns, so the last of several waits for all the others. Each also lets the runners' pages that have queued on its copy go first. One that's still waiting after 2 minutes gets 503, has changed nothing, and can be sent again.
 
 Each copy has 16 database connections (`SQL_POOL`), and keeps room for readings by running only so much else at once: four changes (one for each event), four runners' pages (two for each event), two requests for results or awards, and two reviews. A lookup keeps its place while it waits for a correction. So those who queue behind it may wait for several corrections, and lookups in other events may be among them. A request for results, awards or a review gets 503 if it has no place after a minute, and a page after two.
