@@ -121,22 +121,45 @@ Punctuation and accents tell teams apart, as in `Road-Runners` and `Róad Runner
 
 ## How sure it is
 
-**Proved,** of the functions that work on a roster and its readings, whenever they return:
-- **Links.** No reading counts for two runners. Each runner is timed from exactly the readings that the links give them. Following one reading from its chip and period to a runner (`Roster.owner`) is only tested.
-- **Changes.** Each of the eleven kinds, which include an edit, is refused just when it makes no sense, and otherwise makes exactly the entries, links and rulings that it's meant to. A runner keeps their entry, their ruling and their readings unless the change names them, their bib or their chip. A reading that counted for someone still does after a swap of bibs, a change of course, a merge, a ruling or a lift, and replacing a chip moves no reading from before the exchange. Swapping the same two bibs twice, in either order, restores every time, place and flag. The reason that a refusal gives is only tested.
-- **Edits.** An edit sets the fields that it has, for its runner, and changes no other detail of anyone's. Everyone keeps their id, course, bibs, chips, readings, ruling, time and flag. Reading those fields from the request, and that two desks keep each other's edits, are only tested.
-- **Times.** A time from the readings runs from the last start reading before the finish, or else the gun, to the first finish reading. A run has no problems exactly when each of its readings can be reached from the gun, and from every reading earlier on the course, at a possible pace. It's flagged exactly when it has a problem, skips a checkpoint or leaves its course. Which problems and checkpoints are then listed is only tested.
-- **Places.** Every runner has one line in the results. A finisher's place is one more than the number who were faster on their course, and likewise within their gender and age group. Two ages share a group exactly when no group begins between them. A group's name, and the order of courses and of awards, are only tested.
-- **Awards.** Each runner or team whose place earns an award gets it once, and nobody else gets one. A team is scored from its fastest finishers on a course, if it has enough. Which names are one team is only tested.
-- **Rulings.** A disqualified runner has no time or place, and no award is theirs or counts them as a scorer. A hand time is the time that its runner is placed by. A runner with no ruling is timed from their readings, and everyone is flagged from those alone. A person keeps their ruling through every change but a new ruling or a lift, even if their entry is merged into another. No change brings about a hand time that beats its course's fastest pace. A lift changes no link, and giving a runner a ruling and lifting it restores every line of the results. Without a referee, no correction changes a ruling or names a runner who has one. With one, each ruling that changes is in the review that has their digest.
-- **Reviews.** A correction that's allowed without a referee changes no award, and leaves no runner with a reading that's out of order or too fast, unless it already was for them. Nor does it leave anyone with a time that beats their course's fastest pace, unless they already had that time on that course. A review lists exactly the awards that would differ, each problem that would be new to a runner's list, all of that list for a runner whose ruling is lifted, and a problem for each runner who would get such a reading or time. It lists no problem for anyone else. It lists exactly the rulings, before and after, of those whom the correction names. An acceptance is allowed just with that review's digest. Two reviews have the same digest just if they show the same problems, awards and rulings, barring a collision of SHA-256. The times that a review shows, that its rulings come once each and in order, which problem it shows for such a reading or time, and that a harmless correction doesn't wait, are only tested.
-- **Registration.** A permit to register is given just when the bibs and chips are free, and the chips haven't been read since the gun. Such runners start with no time and no flag, and change nobody else's. That they change no award, and the queries that find those bibs, chips and readings, are only tested.
+The proofs are about the code that works out an answer from an event's runners, links and readings. They don't say that it always finishes, or how fast. Getting those inputs from a request or from the database, and saving or sending the answer, are only tested, apart from what's under "Proved of every route".
 
-**Proved of every route:** links and rulings are saved only with a permit, which was judged on what the route had loaded from that event under its lock. The compiler keeps other modules from writing them. A correction takes a lock against its event's lookups before it loads the readings, and a lookup takes its share of that lock before it loads any, and saves nothing under it. That Postgres then keeps them apart, so that nobody is shown a reading that the correction missed, is only tested, on one copy of the server and on two. A request locks an event, or loads all of it, only while it holds one of the server's slots for such work. That the slots leave room for readings, and that no correction is starved, are only tested.
+**Proved:**
+- **Links.** No reading counts for two runners. Each runner is timed from all of their own readings, and no others. Finding a reading's runner, by its chip and that chip's period, is only tested.
+- **Changes.** Each of the eleven kinds changes the entries, links and rulings as described above, and nothing else.
+  - It's refused just when it makes no sense, as when it names an unknown bib. The reason that it gives is only tested.
+  - A runner keeps their entry, ruling and readings unless the change names them, their bib or their chip.
+  - Only a change to chips can leave a reading with no runner. Replacing a chip moves no reading from before the exchange.
+  - Swapping the same two bibs twice restores every time, place and flag, if nothing else is read or corrected in between.
+- **Edits.** An edit sets the fields that it has, for its runner, and no other detail of anyone's. Everyone keeps their id, course, bibs, chips, readings, ruling, time and flag.
+- **Times.** Only readings since the gun count.
+  - A time runs from the last start reading before the finish, or else from the gun, to the first finish reading.
+  - A run has a problem just when its readings on the course are out of order, or too fast from the gun or from each other.
+  - It's flagged just when it has a problem, skips a checkpoint or leaves its course. Which problems, checkpoints and splits are listed is only tested.
+- **Places.** Every runner has one line in the results. A finisher's place is one more than the number who were faster on their course, and likewise within their gender and age group. Two ages share a group just when no group begins between them. A group's name, and the order of courses and of awards, are only tested.
+- **Awards.** Each runner or team whose place earns an award gets it once, and nobody else gets one. A flag doesn't stop an award. A team is scored from its fastest finishers on a course, if it has enough. Which names are one team is only tested.
+- **Rulings.** A disqualified runner has no time, place or award, and scores for no team. A runner with a hand time is placed by it. Flags come from the readings alone.
+  - A person keeps their ruling until it's replaced or lifted, even if their entry is merged into another.
+  - No change leaves a hand time that beats its course's fastest pace.
+  - A lift changes no link. If a runner had no ruling, giving them one and lifting it restores every line of the results. A lift never brings back an earlier ruling, such as a hand time that a disqualification replaced.
+- **What waits for a referee.** A correction waits if it would do any of these, going by the readings so far. That a harmless one doesn't wait is only tested.
+  - Change an award.
+  - Make, change or lift a ruling, or name a runner who has one.
+  - Give a runner a reading that's out of order or too fast, unless it already was so for them.
+  - Give a runner a time that beats their course's fastest pace, unless they already had that time on that course.
+- **Reviews.** A review lists exactly the awards that would differ, and the rulings, before and after, of those whom the correction names. No other ruling changes.
+  - It lists each problem that would be new to a runner, and all of a runner's problems if their ruling is lifted. It has at least one for each runner who would get a bad reading or time, as above, and none for anyone else.
+  - An acceptance needs the digest of the review as it is at that moment. Two reviews share a digest just if their problems, awards and rulings are the same, barring a collision of SHA-256. So a runner's time, name or course can change between a review and its acceptance, if those three stay the same.
+  - The times that it shows, which problem it picks for a bad reading or time, and that its rulings come once each and in order, are only tested.
+- **Registration.** New runners are let in just when nobody already has their bibs or chips, and those chips haven't been read since the gun. They start with no time and no flag, and change nobody else's. That they change no award, and that they don't share a bib or a chip among themselves, are only tested.
+
+**Proved of every route:**
+- Entries, links and rulings are saved only once they've passed the checks above, on what the route loaded from that event while it had it locked. The compiler keeps other modules from writing them.
+- A correction and a lookup (a runner's page, the results, the awards or a review) each take a lock against the other before they load readings, and a lookup saves nothing under it. That Postgres then keeps them apart, so that no lookup shows a reading that the correction missed, is only tested, on one copy of the server and on two.
+- A request locks an event, or loads all of it, only in one of the server's limited places for such work (see "Who waits"). That those leave room for readings, and that every correction gets its turn, are only tested.
 
 **Checked by the database on every write:** a reading can't be updated or deleted, a chip is on one bib and a bib on one runner, an account's key records one correction in an event, and a pending correction can be decided only once, by a referee's account.
 
-**Only tested,** besides the above: what the SQL loads and saves; which readings are turned away; the results' filters; that a route applies the change that was sent, and replies with what was worked out; the roles; and that a correction is applied once despite retries, crashes and people acting at once. The server is also compared with a plain model, on generated ages, readings, rulings, edits and other corrections, on acceptances that come after the race has moved on, and on batches for an event that's nearly full.
+**Only tested,** besides the above: the roles; that the change and the digest that get checked are those that were sent; which readings are turned away; the results' filters; that two desks keep each other's edits; and that a correction is applied once despite retries, crashes and people acting at once. The server is also compared with a plain model, on generated ages, readings, rulings, edits and other corrections, on acceptances that come after the race has moved on, and on batches for an event that's nearly full.
 
 **Size.** Results aren't stored, so a correction, even an edit of a name, or a request for results reads the whole event. On four cores that has taken from 0.6 to 3 s, depending on the machine, with 50,000 runners and 500,000 readings (test/marathon.py, whose default is 30,000 runners). At an event's quotas of 100,000 entries and 3,000,000 readings it has taken from 3 to 20 s, and the server used 2.4 GB (slow/largest.sh). With 100 checkpoints it took up to 27 s, which is close to the limit of 30 s on a request's CPU time.
 
