@@ -698,6 +698,14 @@ test "a crowd who read a review don't keep readings out" {
   })
 }
 
+test "a crowd who search for a bib don't keep readings out" {
+  with_server(() => {
+    crew = open_marathon()
+    statuses = crowd_behind("lock table bib", crew, _ => crew.get("/events/1/runners?bib=101"))
+    expect statuses.all(status => status == 200)
+  })
+}
+
 test "a request for awards waits a minute for those ahead of it, and is then refused" {
   (ahead, third) = each((55s, 200), (65s, 503))
   with_server(() => {

@@ -14,7 +14,7 @@ import threading
 import time
 import urllib.request
 from concurrent.futures import ThreadPoolExecutor
-from contextlib import ExitStack, contextmanager
+from contextlib import ExitStack, contextmanager, redirect_stdout
 from datetime import datetime, timedelta, timezone
 from functools import partial
 
@@ -23,6 +23,7 @@ IS_IMPLAUSIBLE = PACE == 3600
 GUN = datetime(2027, 4, 18, 8, tzinfo=timezone.utc)
 ADMIN = secrets.token_hex(16)
 PORTS = [int(os.environ["PORT"]) + n for n in range(2)]  # One for each copy of the server.
+TABLES = ["runner", "bib", "chip", "reading"]
 STOPS = [
     {"checkpoint": f"mat-{n}", "meters": 42_195 * n // (CHECKPOINTS - 1)} for n in range(CHECKPOINTS)
 ]
@@ -40,10 +41,12 @@ def call(token, path, body=None, copy=0, method=None):
 
 
 @contextmanager
-def timed(what):
+def timed(what, limit=None):
     began = time.monotonic()
     yield
-    print(f"{time.monotonic() - began:6.2f} s  {what}", flush=True)
+    seconds = time.monotonic() - began
+    print(f"{seconds:6.2f} s  {what}", flush=True)
+    assert limit is None or seconds < limit, f"that's over {limit} s"
 
 
 def hire(role):
@@ -296,6 +299,43 @@ def correct_a_busy_race():
     assert max(slowest["batch"], slowest["batch for another event"]) < all_ten / 3
 
 
+def sql(statement):
+    subprocess.run(["psql", "-Xq", os.environ["DATABASE_URL"], "-c", statement], check=True)
+
+
+def run_earlier_races(crew, sizes):
+    """Has Postgres analyze these races, as it would between two, and none that comes after them."""
+    for table in TABLES:
+        sql(f"alter table {table} set (autovacuum_enabled = false)")
+    with redirect_stdout(None):
+        for runners in sizes:
+            open_marathon(crew, runners)
+    sql(f"vacuum analyze {', '.join(TABLES)}")
+
+
+def search_after_a_season():
+    """The desk searches the 16th race in a database, while a mat sends a reading."""
+    crew = hire("crew")
+    run_earlier_races(crew, [RUNNERS] * 15)
+    event = open_marathon(crew)
+
+    def ids(path):
+        return [item["id"] for item in call(crew, f"{event}/{path}")["items"]]
+
+    with timed("find a bib", limit=1):
+        assert ids("runners?bib=7") == [7]
+    with timed("search for unlinked readings", limit=1):
+        assert ids("readings?unlinked=true") == []
+    with timed("a page of runners", limit=1):
+        assert ids("runners") == list(range(1, 1001))
+    with ThreadPoolExecutor(16) as pool:
+        found = pool.map(lambda bib: ids(f"runners?bib={bib}"), range(1, 17))
+        with timed("a reading, among 16 searches", limit=1):
+            batch = {"readings": [reading(RUNNERS + 1, STOPS[0])]}
+            assert call(crew, f"{event}/readings", batch)["added"] == 1
+        assert list(found) == [[bib] for bib in range(1, 17)]
+
+
 def wait_until_ready(server, port):
     for _ in range(600):
         assert server.poll() is None, "the server stopped"
@@ -313,6 +353,7 @@ SCENES = {
     "spare_chips": (leave_spare_chips_by_the_mat, 1),
     "two_copies": (look_from_another_copy, 2),
     "busy_race": (correct_a_busy_race, 2),
+    "season": (search_after_a_season, 1),
 }
 
 scene, copies = SCENES[os.environ.get("SCENE", "marathon")]
