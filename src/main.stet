@@ -66,6 +66,9 @@ claim before access.lock_event(_, _) inside slots.run_when_free { true }
 claim before saved.load_race(_, _) inside slots.run_when_free { true }
 claim before access.OpenEvent.hold_off_corrections(_, _) inside slots.run_when_free { true }
 
+// So does a list or a search, however quick it's meant to be.
+claim before Tx.page(_, _, _, _) inside slots.run_when_free { true }
+
 fn add_routes(edit router: http.Router<Text>) {
   accounts.add_routes(edit router)
   event_routes.add_routes(edit router)

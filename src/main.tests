@@ -655,17 +655,18 @@ test "a correction whose turn doesn't come is refused, and can be sent again" {
   })
 }
 
-// Holds up 30 of these calls with a lock, which is more than the server has connections. Expects a
-// mat to be answered at once meanwhile, and returns the calls' statuses.
+// Holds up `count` of these calls with a lock, which is more than the server has connections.
+// Expects a mat to be answered at once meanwhile, and returns the calls' statuses.
 fn crowd_behind(
   lock: sql.Statement,
   mat: TestClient,
+  count: Int = 30,
   call: concurrent fn(Int) -> Reply,
 ) -> List<Int> {
-  tasks.map_index(32, i => {
-    if i == 31 {
+  tasks.map_index(count + 2, i => {
+    if i == count + 1 {
       hold_lock(lock, 10s)
-    } else if i == 30 {
+    } else if i == count {
       wait(5s)
       expect send(mat.with_timeout(1s), [seen("stray", "10k", 1h)]).end is :status(200)
     } else {
@@ -674,7 +675,7 @@ fn crowd_behind(
     }
 
     0
-  })[..30]
+  })[..count]
 }
 
 test "a long queue of corrections doesn't keep readings out" {
@@ -872,6 +873,42 @@ test "corrections in many events, and the pages that wait for them, don't keep r
     })
 
     expect statuses == List.filled(15, 201) + List.filled(15, 200)
+  })
+}
+
+// The lock makes everything slow but a batch, and a list of readings that has no filter.
+fn all_but_readings() -> sql.Statement { "lock table runner, bib, chip, correction" }
+
+const lists: [Str] = [
+  "runners", "runners?bib=101", "readings?unlinked=true", "readings?chip=c1&unlinked=true",
+  "corrections", "corrections?status=pending",
+]
+
+// 600 is more than the server runs of its ordinary requests at once.
+test "however many ask for a list, they don't keep readings out" {
+  (path, count) = each((each(lists), 30), ("runners", 600))
+  with_server(() => {
+    crew = open_marathon()
+    statuses = crowd_behind(all_but_readings(), crew, count, _ => crew.get("/events/1/{path}"))
+    expect statuses.all(status => status == 200)
+  })
+}
+
+test "lists, lookups and corrections that all come at once don't keep readings out" {
+  with_server(() => {
+    (crew, _) = finish_swapped()
+    others = List.filled_by(4, _ => admin().post("/events", city_marathon).int_at("id"))
+    paths = ["1/runners/1", "2/runners/1", "1/results", "1/corrections/1/review"]
+      + lists.map(path => "1/{path}")
+
+    statuses = crowd_behind(all_but_readings(), crew, 44, i => {
+      if i < 40 { return crew.get("/events/{paths[i % 10]}") }
+      correct(crew, "{i}", swap_spouses, others[i - 40])
+    })
+
+    // The other events have no runners.
+    expect statuses
+      == List.filled_by(44, i => if i >= 40 { 409 } else if i % 10 == 1 { 404 } else { 200 })
   })
 }
 

@@ -5,6 +5,7 @@ Its arguments are the number of runners, the number of checkpoints, and the fast
 A pace of 3600 makes every stretch of every run a problem, which is the most work for the server.
 SCENE names another of `SCENES` to run instead.
 """
+import itertools
 import json
 import os
 import secrets
@@ -12,6 +13,7 @@ import subprocess
 import sys
 import threading
 import time
+import timeit
 import urllib.request
 from concurrent.futures import ThreadPoolExecutor
 from contextlib import ExitStack, contextmanager, redirect_stdout
@@ -300,7 +302,7 @@ def correct_a_busy_race():
 
 
 def sql(statement):
-    subprocess.run(["psql", "-Xq", os.environ["DATABASE_URL"], "-c", statement], check=True)
+    assert subprocess.call(["psql", "-Xq", os.environ["DATABASE_URL"], "-c", statement]) == 0
 
 
 def run_earlier_races(crew, sizes):
@@ -336,6 +338,46 @@ def search_after_a_season():
         assert list(found) == [[bib] for bib in range(1, 17)]
 
 
+def race_after_others():
+    """After races of the sizes in HISTORY, no request in a new one needs an `analyze` to be quick."""
+    crew, newcomers = hire("crew"), itertools.count(RUNNERS + 1)
+    last_chip = entry(RUNNERS)["chips"][0]
+    paths = [
+        "runners", f"runners?bib={RUNNERS}", f"runners/{RUNNERS}", "results", "awards", "corrections",
+        "readings", "readings?unlinked=true", f"readings?chip={last_chip}",
+        f"readings?chip={last_chip}&unlinked=true",
+    ]
+
+    def register(event):
+        call(crew, f"{event}/runners", {"runners": [entry(next(newcomers)) for _ in range(100)]})
+
+    def send(event):
+        batch = [reading(next(newcomers), STOPS[0]) for _ in range(100)]
+        call(crew, f"{event}/readings", {"readings": batch})
+
+    requests = {
+        **{path: lambda event, path=path: call(crew, f"{event}/{path}") for path in paths},
+        "a registration": register,
+        "a batch": send,
+        "a swap": lambda event: swap_bibs(crew, event, RUNNERS - 1, RUNNERS),
+    }
+
+    def time_each(event):
+        """Takes the best of three, since the machine may be busy."""
+        return {
+            what: min(timeit.repeat(partial(ask, event), number=1, repeat=3))
+            for what, ask in requests.items()
+        }
+
+    run_earlier_races(crew, json.loads(os.environ["HISTORY"]))
+    event = open_marathon(crew)
+    as_it_comes = time_each(event)
+    sql(f"analyze {', '.join(TABLES)}")
+    limits = {what: 0.2 + 10 * seconds for what, seconds in time_each(event).items()}
+    slow = {what: seconds for what, seconds in as_it_comes.items() if seconds > limits[what]}
+    assert not slow, f"these took too many seconds: {slow}"
+
+
 def wait_until_ready(server, port):
     for _ in range(600):
         assert server.poll() is None, "the server stopped"
@@ -354,6 +396,7 @@ SCENES = {
     "two_copies": (look_from_another_copy, 2),
     "busy_race": (correct_a_busy_race, 2),
     "season": (search_after_a_season, 1),
+    "history": (race_after_others, 1),
 }
 
 scene, copies = SCENES[os.environ.get("SCENE", "marathon")]
