@@ -117,5 +117,25 @@ pub Migrations is db.Schema {
             check ((status = 'applied') = not (was_implausible or changed_awards or touched_ruling))
         """,
     ),
+
+    // The race that's being run is seldom in Postgres's statistics. It would take that for a race
+    // of one row, and choose plans that scan all of it for each of its rows. With no statistics on
+    // `event_id`, it plans alike for every event. Setting the same type drops those that it has.
+    db.step(
+      "no_statistics_on_runner_event",
+      "alter table runner alter event_id type bigint, alter event_id set statistics 0",
+    ),
+    db.step(
+      "no_statistics_on_bib_event",
+      "alter table bib alter event_id type bigint, alter event_id set statistics 0",
+    ),
+    db.step(
+      "no_statistics_on_chip_event",
+      "alter table chip alter event_id type bigint, alter event_id set statistics 0",
+    ),
+    db.step(
+      "no_statistics_on_reading_event",
+      "alter table reading alter event_id type bigint, alter event_id set statistics 0",
+    ),
   ]
 }

@@ -137,6 +137,25 @@ test "desks that register at once get different ids, and only one gets a bib tha
   })
 }
 
+test "the list of runners has each one's details and bibs, in pages" {
+  with_server(() => {
+    crew = open_marathon()
+    _ = register(crew, [
+      with_team(entry("Di", "female", 7, "c3"), "Owls"),
+      entry("Ed", "male", 8, "c4"),
+    ])
+    _ = correct(crew, "k", `{"type":"merge_entries","keep":3,"duplicate":2}`)
+    ann = `{"id":1,"name":"Ann","gender":"female","age":35,"course":"marathon","bibs":[101]}`
+    di = `{"id":3,"name":"Di","gender":"female","age":35,"team":"Owls","course":"marathon","bibs":[7,102]}`
+    first = crew.get("/events/1/runners?limit=2")
+    expect first.json_at("items") == "[{ann},{di}]"
+    expect crew.get("/events/1/runners?after={first.text_at("next")}").json_at("items.0.bibs")
+      == "[8]"
+    expect crew.get("/events/1/runners?bib=102").json_at("items") == "[{di}]"
+    expect crew.get("/events/1/runners?bib=9").json_at("items") == "[]"
+  })
+}
+
 // ## Readings
 
 fn send(client: TestClient, readings: [Reading]) -> Reply {
@@ -1498,23 +1517,24 @@ test "a ruling that's malformed or names nobody is refused, and only a referee a
   })
 }
 
-test "an event from before rulings has none, and can still have a correction accepted, or an edit" {
-  old_rows: [sql.Sql] = [
-    "insert into account (name, role) values ('cy', 'crew')",
-    """
-      insert into event (setup) values ('\{"name": "Old", "starts_at": "2027-03-01T08:00:00Z",
-        "courses": [\{"name": "5k", "stops": [
-          \{"checkpoint": "start", "meters": 0}, \{"checkpoint": "finish", "meters": 5000}]}]}')
-      """,
-    "insert into runner values (1, 1, 'Ann', 'female', 35, null, '5k')",
-    "insert into bib values (1, 1, 1)",
-    "insert into reading values (1, 'c1', 'finish', '2027-03-01T08:20:00Z')",
-    """
-      insert into correction (event_id, change, status, was_implausible, changed_awards, recorded_by)
-      values (1, '\{"type": "assign_chip", "chip": "c1", "bib": 1}', 'pending', false, true, 2)
-      """,
-  ]
+// An event that an older build stored, where a correction waits to give Ann her chip.
+const old_rows: [sql.Sql] = [
+  "insert into account (name, role) values ('cy', 'crew')",
+  """
+    insert into event (setup) values ('\{"name": "Old", "starts_at": "2027-03-01T08:00:00Z",
+      "courses": [\{"name": "5k", "stops": [
+        \{"checkpoint": "start", "meters": 0}, \{"checkpoint": "finish", "meters": 5000}]}]}')
+    """,
+  "insert into runner values (1, 1, 'Ann', 'female', 35, null, '5k')",
+  "insert into bib values (1, 1, 1)",
+  "insert into reading values (1, 'c1', 'finish', '2027-03-01T08:20:00Z')",
+  """
+    insert into correction (event_id, change, status, was_implausible, changed_awards, recorded_by)
+    values (1, '\{"type": "assign_chip", "chip": "c1", "bib": 1}', 'pending', false, true, 2)
+    """,
+]
 
+test "an event from before rulings has none, and can still have a correction accepted, or an edit" {
   test_db.run(main, database.Migrations.steps[..14], inserts: old_rows, () => {
     referee = hire("ref", :referee)
     expect accept(referee, 1, review_of(referee, 1)).json_at("touched_ruling") == "false"
@@ -1522,6 +1542,25 @@ test "an event from before rulings has none, and can still have a correction acc
     expect amend(referee, "k", 1, `{"age":36}`).text_at("status") == "applied"
     expect details_of(referee, 1) == "Ann female 36 -"
   })
+}
+
+// test/histories.sh begins with no tables, so it can't see this.
+test "the statistics that an older build left on each event's size are dropped" {
+  test_db.run(
+    main,
+    database.Migrations.steps[..16],
+    inserts: old_rows
+      + ["insert into chip values (1, 'c2', 1)", "analyze runner, bib, chip, reading"],
+    () => {
+      expect test_db.rows("""
+        select count(distinct tablename), count(*) filter (where attname = 'event_id') from pg_stats
+        where tablename in ('runner', 'bib', 'chip', 'reading')
+        """)
+        == [["4", "0"]]
+      expect hire("dee", :crew).get("/events/1/readings?unlinked=true").text_at("items.0.chip")
+        == "c1"
+    },
+  )
 }
 
 // ## Edits

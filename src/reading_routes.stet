@@ -111,6 +111,9 @@ fn list_readings(
   var rows = event.readings()
   if search.chip is some(chip) { rows = rows.where("chip = {chip}") }
   if search.unlinked {
+    // Postgres doesn't know how large the event is. Looking up each reading's chip would take six
+    // times as long, in the largest, as going through the chips and the readings side by side.
+    _ = tx.one<Text>("select set_config('enable_nestloop', 'off', true)")
     rows = rows.where("not exists (select 1 from {event.chips()} where chip.chip = reading.chip)")
   }
 

@@ -1,5 +1,6 @@
 // The crew registers runners, each with a bib and the chips that are on it.
 import error
+import format { Flat }
 import json { Json }
 import sql { Row }
 import server/db { Page, Tx }
@@ -82,15 +83,9 @@ table explain(clash: Clash) -> error.Sentence {
 
 fn refuse(clash: Clash) -> error.Error { error.conflict(explain(clash), code: "{clash}") }
 
-data Listed is Json, Row {
-  id: RunnerId,
-  name: Name,
-  gender: Gender,
-  age: Age,
-  team: Name?,
-  course: Code,
-  bibs: List<Bib>,
-}
+data Listed is Json { id: RunnerId, runner: Flat<Runner>, bibs: List<Bib> }
+data RunnerRow is Row { id: RunnerId, runner: Runner }
+data BibRow is Row { bib: Bib, runner_id: RunnerId }
 
 data Search is http.Query { bib: Bib? = none }
 
@@ -102,15 +97,28 @@ fn list_runners(
   paging: owned.Wanted<1000>,
 ) -> Page<Listed> {
   event = access.open_event(edit tx, event_id)
-  var rows: sql.Rows<Listed> = """
-    select id, name, gender, age, team, course,
-      array(select bib.bib from {event.bibs()} where runner_id = runner.id order by 1) as bibs
-    from {event.runners()}
-    """
-
+  var rows = event.runners()
   if search.bib is some(number) {
-    rows = rows.where("id in (select bib.runner_id from {event.bibs()} where bib.bib = {number})")
+    rows = rows.where("id = (select bib.runner_id from {event.bibs()} where bib.bib = {number})")
   }
 
-  tx.page<Listed>(rows, "id", paging.page())
+  page = tx.page<RunnerRow>(rows, "id", paging.page())
+
+  first = page.items.first() else return Page { items: [], next: page.next }
+  last = page.items[page.items.size - 1]
+
+  // In a subquery, Postgres might go through all of the event's bibs for each runner.
+  worn = tx.all<BibRow>("""
+    select * from {event.bibs()} where runner_id between {first.id} and {last.id} order by bib
+    """)
+
+  var bibs = Map<RunnerId, List<Bib>>()
+  for each in worn { bibs.get_or_insert(each.runner_id, []).push(each.bib) }
+  items = page.items.map(each => Listed {
+    id: each.id,
+    runner: Flat(each.runner),
+    bibs: bibs.get(each.id) else [],
+  })
+
+  Page { items, next: page.next }
 }
