@@ -155,7 +155,7 @@ The proofs are about the code that works out an answer from an event's runners, 
 **Proved of every route:**
 - Entries, links and rulings are saved only once they've passed the checks above, on what the route loaded from that event while it had it locked. The compiler keeps other modules from writing them.
 - A correction and a lookup (a runner's page, the results, the awards or a review) each take a lock against the other before they load readings, and a lookup saves nothing under it. That Postgres then keeps them apart, so that no lookup shows a reading that the correction missed, is only tested, on one copy of the server and on two.
-- A request locks an event, or loads all of it, only in one of the server's limited places for such work (see "Who waits"). That those leave room for readings, and that every correction gets its turn, are only tested.
+- A request locks an event, loads all of it, or reads a page of a list, only in one of the server's limited places for such work (see "Who waits"). That those leave room for readings, and that every correction gets its turn, are only tested.
 
 **Checked by the database on every write:** a reading can't be updated or deleted, a chip is on one bib and a bib on one runner, an account's key records one correction in an event, and a pending correction can be decided only once, by a referee's account.
 
@@ -167,9 +167,10 @@ A new race is as quick as an old one, with no upkeep of the database, because th
 
 ## Who waits
 
-- **Readings** never wait their turn behind a correction. But a batch may share a core with one, even another event's, and is then held up while it computes, as any request there is. That has taken 0.3 s with 500,000 readings and 1.6 s with 2,500,000. A copy of the server that's sent only readings has no such pauses. Once an event is nearly full, its batches take turns with each other, for up to half a second each (slow/spare_chips.sh).
+- **Readings** never wait their turn behind a correction, a list or a search. But a batch may share a core with one, even another event's, and is then held up while it computes, as any request there is. That has taken 0.3 s with 500,000 readings and 1.6 s with 2,500,000. A copy of the server that's sent only readings has no such pauses. Once an event is nearly full, its batches take turns with each other, for up to half a second each (slow/spare_chips.sh).
 - **Lookups** (a runner's page, the results, the awards and a review) wait for the correction or acceptance that's being worked out in their event, on any copy of the server. That's about as long as a request for results takes (see Size, above).
+- **Lists** of runners, readings and corrections, with or without a filter, don't wait for their event's correction.
 - **A correction or an acceptance** waits for the lookups that are already loading its event, which is no longer than that either. Lookups that come after it can't get ahead.
 - **An event's corrections, edits, decisions and registrations** take turns, so the last of several waits for all the others. Each also lets the runners' pages that have queued on its copy go first. One that's still waiting after 2 minutes gets 503, has changed nothing, and can be sent again.
 
-Each copy has 16 database connections (`SQL_POOL`), and keeps room for readings by running only so much else at once: four changes (one for each event), four runners' pages (two for each event), two requests for results or awards, and two reviews. A lookup keeps its place while it waits for a correction. So those who queue behind it may wait for several corrections, and lookups in other events may be among them. A request for results, awards or a review gets 503 if it has no place after a minute, and a page after two.
+Each copy has 16 database connections (`SQL_POOL`), and keeps room for readings by running only so much else at once: four changes (one for each event), four runners' pages (two for each event), two requests for results or awards, two reviews and four lists, and no more than twelve of all those together. A lookup keeps its place while it waits for a correction. So those who queue behind it may wait for several corrections, and lookups in other events may be among them. A request for results, awards, a review or a list gets 503 if it has no place after a minute, and a runner's page after two.

@@ -22,7 +22,10 @@ import ./saved
 import ./turns
 
 pub fn add_routes(edit router: http.Router<Text>) {
-  router.query("GET /events/:event_id/corrections", list_corrections)
+  router.with(
+    turns.listing,
+    group => group.read("GET /events/:event_id/corrections", list_corrections),
+  )
   router.query("GET /events/:event_id/corrections/:id", show_correction)
   router.with(whole_event, group => {
     // A retried swap would undo the first, and a retried edit a later one, so a client has to say
@@ -150,14 +153,15 @@ data Filter is http.Query { status: Status? = none }
 
 fn list_corrections(
   _: Crew,
-  edit tx: Tx,
   event_id: Int,
   filter: Filter,
   paging: owned.Wanted<1000>,
 ) -> Page<Correction> {
-  var rows = access.open_event(edit tx, event_id).corrections()
-  if filter.status is some(status) { rows = rows.where("status = {status}") }
-  tx.page<Correction>(rows, "id", paging.page())
+  turns.search(event_id, (tx, event) => {
+    var rows = event.corrections()
+    if filter.status is some(status) { rows = rows.where("status = {status}") }
+    tx.page<Correction>(rows, "id", paging.page())
+  })
 }
 
 fn show_correction(_: Crew, edit tx: Tx, event_id: Int, id: Int) -> Correction {

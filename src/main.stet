@@ -8,7 +8,6 @@ import system
 import server/config
 import server/db { Db, Tx }
 import server/http
-import server/slots
 import ./access { Role }
 import ./accounts
 import ./correction_routes
@@ -19,6 +18,7 @@ import ./reading_routes
 import ./result_routes
 import ./runner_routes
 import ./saved
+import ./turns
 
 // A permit is only as good as the race that it was judged on. So in every route, that's what was
 // last loaded under the event's lock.
@@ -61,13 +61,13 @@ claim before saved.load_runner(_, event, _) inside db.transaction {
 }
 
 // A request holds a connection while it waits for an event's locks or loads a whole event. So it
-// needs a slot for that, or a crowd of them would take the connections that readings need.
-claim before access.lock_event(_, _) inside slots.run_when_free { true }
-claim before saved.load_race(_, _) inside slots.run_when_free { true }
-claim before access.OpenEvent.hold_off_corrections(_, _) inside slots.run_when_free { true }
+// needs one of the slots for that, or a crowd would take the connections that readings need.
+claim before access.lock_event(_, _) inside turns.with_connection { true }
+claim before saved.load_race(_, _) inside turns.with_connection { true }
+claim before access.OpenEvent.hold_off_corrections(_, _) inside turns.with_connection { true }
 
 // So does a list or a search, however quick it's meant to be.
-claim before Tx.page(_, _, _, _) inside slots.run_when_free { true }
+claim before Tx.page(_, _, _, _) inside turns.with_connection { true }
 
 fn add_routes(edit router: http.Router<Text>) {
   accounts.add_routes(edit router)

@@ -741,6 +741,21 @@ test "a request for awards waits a minute for those ahead of it, and is then ref
   })
 }
 
+test "a list waits a minute for the four ahead of it, and is then refused" {
+  (ahead, fifth) = each((55s, 200), (70s, 503))
+  with_server(() => {
+    crew = open_marathon().with_timeout(5m)
+    statuses = tasks.map_index(6, i => {
+      wait(1s * i)
+      if i > 0 { return crew.get("/events/1/runners").status() }
+      hold_lock("lock table bib", ahead)
+      0
+    })
+
+    expect statuses[1..] == [200, 200, 200, 200, fifth]
+  })
+}
+
 // A locked bib stops the swap just before it's saved.
 test "readings that arrive while a correction is worked out count as later than it" {
   with_server(() => {

@@ -9,11 +9,12 @@ import server/row
 import server/verbs { Verbs }
 import ./access { Crew, OpenEvent }
 import ./roster { Chip, Reading }
+import ./turns
 
 pub fn add_routes(edit router: http.Router<Text>) {
   // A reading that's sent again is recognized by what it says, so it needs no key.
   router.change("POST /events/:event_id/readings", add_readings, key: :ignored)
-  router.query("GET /events/:event_id/readings", list_readings)
+  router.with(turns.listing, group => group.read("GET /events/:event_id/readings", list_readings))
 }
 
 // Results are rebuilt in memory from all of an event's readings.
@@ -102,20 +103,20 @@ data Search is http.Query { chip: Chip? = none, unlinked: Bool = false }
 
 fn list_readings(
   _: Crew,
-  edit tx: Tx,
   event_id: Int,
   search: Search,
   paging: owned.Wanted<1000>,
 ) -> Page<Reading> {
-  event = access.open_event(edit tx, event_id)
-  var rows = event.readings()
-  if search.chip is some(chip) { rows = rows.where("chip = {chip}") }
-  if search.unlinked {
-    // Postgres doesn't know how large the event is. Looking up each reading's chip would take six
-    // times as long, in the largest, as going through the chips and the readings side by side.
-    _ = tx.one<Text>("select set_config('enable_nestloop', 'off', true)")
-    rows = rows.where("not exists (select 1 from {event.chips()} where chip.chip = reading.chip)")
-  }
+  turns.search(event_id, (tx, event) => {
+    var rows = event.readings()
+    if search.chip is some(chip) { rows = rows.where("chip = {chip}") }
+    if search.unlinked {
+      // Postgres doesn't know how large the event is. Looking up each reading's chip would take six
+      // times as long, in the largest, as going through the chips and the readings side by side.
+      _ = tx.one<Text>("select set_config('enable_nestloop', 'off', true)")
+      rows = rows.where("not exists (select 1 from {event.chips()} where chip.chip = reading.chip)")
+    }
 
-  tx.page<Reading>(rows, "chip, checkpoint, at", paging.page())
+    tx.page<Reading>(rows, "chip, checkpoint, at", paging.page())
+  })
 }

@@ -17,7 +17,7 @@ import ./turns
 
 pub fn add_routes(edit router: http.Router<Text>) {
   turns.change(edit router, "POST /events/:event_id/runners", register)
-  router.query("GET /events/:event_id/runners", list_runners)
+  router.with(turns.listing, group => group.read("GET /events/:event_id/runners", list_runners))
 }
 
 // The whole roster is read for each correction. This is well above the largest marathon's field.
@@ -91,34 +91,34 @@ data Search is http.Query { bib: Bib? = none }
 
 fn list_runners(
   _: Crew,
-  edit tx: Tx,
   event_id: Int,
   search: Search,
   paging: owned.Wanted<1000>,
 ) -> Page<Listed> {
-  event = access.open_event(edit tx, event_id)
-  var rows = event.runners()
-  if search.bib is some(number) {
-    rows = rows.where("id = (select bib.runner_id from {event.bibs()} where bib.bib = {number})")
-  }
+  turns.search(event_id, (tx, event) => {
+    var rows = event.runners()
+    if search.bib is some(number) {
+      rows = rows.where("id = (select bib.runner_id from {event.bibs()} where bib.bib = {number})")
+    }
 
-  page = tx.page<RunnerRow>(rows, "id", paging.page())
+    page = tx.page<RunnerRow>(rows, "id", paging.page())
 
-  first = page.items.first() else return Page { items: [], next: page.next }
-  last = page.items[page.items.size - 1]
+    first = page.items.first() else return Page { items: [], next: page.next }
+    last = page.items[page.items.size - 1]
 
-  // In a subquery, Postgres might go through all of the event's bibs for each runner.
-  worn = tx.all<BibRow>("""
-    select * from {event.bibs()} where runner_id between {first.id} and {last.id} order by bib
-    """)
+    // In a subquery, Postgres might go through all of the event's bibs for each runner.
+    worn = tx.all<BibRow>("""
+      select * from {event.bibs()} where runner_id between {first.id} and {last.id} order by bib
+      """)
 
-  var bibs = Map<RunnerId, List<Bib>>()
-  for each in worn { bibs.get_or_insert(each.runner_id, []).push(each.bib) }
-  items = page.items.map(each => Listed {
-    id: each.id,
-    runner: Flat(each.runner),
-    bibs: bibs.get(each.id) else [],
+    var bibs = Map<RunnerId, List<Bib>>()
+    for each in worn { bibs.get_or_insert(each.runner_id, []).push(each.bib) }
+    items = page.items.map(each => Listed {
+      id: each.id,
+      runner: Flat(each.runner),
+      bibs: bibs.get(each.id) else [],
+    })
+
+    Page { items, next: page.next }
   })
-
-  Page { items, next: page.next }
 }

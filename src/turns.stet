@@ -4,6 +4,7 @@
 // worked out from the readings, go between corrections.
 import error
 import json
+import serving
 import type_parts
 import server/db { Tx }
 import server/http { Input }
@@ -33,11 +34,11 @@ pub fn change<W: Caller<Text>, A: record of Input, O: row_ids.Searchable + Outco
     in_slot("links of event {event_id}", 1, () => {
       // Pages that queued behind the last change go first, or they'd wait for every one after it.
       in_page_queue(event_id, () => {})
-      in_slot("changes", 4, () => {
+      in_slot("changes", 4, () => with_connection(() => {
         verbs.change_once<http.Router<Text>, W, A, O>(call, sent_key, key_use, (caller, tx) => {
           handler(caller, edit tx, ..call.inputs<A>())
         })
-      })
+      }))
     })
   }))
 }
@@ -50,11 +51,25 @@ pub fn look_up<R: Owned>(
 ) -> R {
   claim never uses db.Db.write
 
-  db.transaction(tx => {
+  with_connection(() => db.transaction(tx => {
     event = access.open_event(edit tx, event_id)
     event.hold_off_corrections(edit tx)
     load(edit tx, event)
-  })
+  }))
+}
+
+// For a route that calls `search`. With a time limit of its own, a request that's queued doesn't
+// count among the 512 that the server runs at once, as batches of readings do.
+pub const listing = http.Options { time_limit }
+
+// Runs a list or a search on a snapshot. It doesn't wait for the correction in hand.
+pub fn search<R: Owned>(
+  event_id: Int,
+  find: readonly fn(edit Tx, OpenEvent) -> R fails error.Error allowing serving.Reads,
+) -> R {
+  slots.run_when_free("lists", () => 4, 1m, () => with_connection(() => {
+    db.snapshot(tx => find(edit tx, access.open_event(edit tx, event_id)))
+  })) else fail error.unavailable("too many lists are being read", code: "busy")
 }
 
 // Runners' pages that wait for a correction hold connections, so a crowd of them queues here.
@@ -66,8 +81,10 @@ fn in_page_queue<R: Owned>(event_id: Int, work: fn() -> R fails error.Error) -> 
   in_slot("pages of event {event_id}", 2, work)
 }
 
-// However many events are busy, 4 changes, 4 pages, 2 rebuilds and 2 reviews leave readings 2 of
-// the 14 connections that transactions may use.
+// However busy the server is, this leaves readings 2 of the 14 connections that transactions may
+// use. It's the last slot to take, so that nobody holds one while they queue for another.
+fn with_connection<R, E>(work: fn() -> R fails E) -> R { in_slot("connections", 12, work) }
+
 fn in_slot<R, E>(name: Str, count: Int, work: fn() -> R fails E) -> R {
   slots.run_when_free(name, () => count, time_limit, work)
     else fail error.unavailable("the request's turn didn't come", code: "busy")
