@@ -1920,6 +1920,108 @@ test "nobody sees a finisher whom an edit then moves to another group with no re
   })
 }
 
+// ## Lost finishers
+
+const two_courses: Str = `
+  {
+    "name": "Park Races",
+    "starts_at": "2027-03-01T08:00:00Z",
+    "courses": [
+      {"name": "10k", "stops": [
+        {"checkpoint": "start", "meters": 0},
+        {"checkpoint": "finish", "meters": 10000}
+      ]},
+      {"name": "5k", "stops": [
+        {"checkpoint": "start", "meters": 0},
+        {"checkpoint": "finish5", "meters": 5000}
+      ]}
+    ],
+    "award_places": 1
+  }
+  `
+
+// Runs event 1, where runner n has bib n and chip cn. All but Fay have finished the 10k, from 40
+// minutes to 48. Returns a referee.
+fn finish_all_but_fay() -> TestClient {
+  referee = hire("ref", :referee)
+  expect admin().post("/events", two_courses).status() == 201
+  var runners = List<Text>(), readings = List<Reading>()
+  for index, name in ["Ann", "Bea", "Cat", "Dea", "Eve", "Fay"] {
+    chip = "c{index + 1}"
+    runners.push(entry(name, "female", index + 1, chip, course: "10k"))
+    readings.push(seen(chip, "start", 0s))
+    if name != "Fay" { readings.push(seen(chip, "finish", 40m + 2m * index)) }
+  }
+
+  expect register(referee, runners).status() == 201 and send(referee, readings).status() == 200
+  referee
+}
+
+const replace_c4: Str =
+  `{"type":"replace_chip","broken":"c4","spare":"s","at":"2027-03-01T08:20:00Z"}`
+
+const replace_c6: Str =
+  `{"type":"replace_chip","broken":"c6","spare":"s","at":"2027-03-01T08:20:00Z"}`
+
+test "a correction that would leave a finisher fewer waits for a referee, who is shown that" {
+  change = each(
+    replace_c4,
+    `{"type":"assign_chip","chip":"c4","bib":5,"since":"2027-03-01T09:00:00Z"}`,
+    `{"type":"remove_chip","chip":"c4"}`,
+    `{"type":"merge_entries","keep":5,"duplicate":4}`,
+    `{"type":"change_course","runner_id":4,"course":"5k"}`,
+  )
+
+  with_server(() => {
+    referee = finish_all_but_fay()
+    lines = lines_of(referee)
+    id = held_for(propose(referee, change), ["lost_finishers"])
+    expect review_of(referee, id).int_at("review.finishers_lost") == 1
+    expect lines_of(referee) == lines
+
+    approve(referee, id)
+    expect referee.get("/events/1/corrections/{id}").json_at("lost_finishers") == "true"
+    if change == replace_c4 {
+      expect placings(referee)[3..] == ["4 Eve 2880000", "Dea", "Fay"]
+    }
+  })
+}
+
+test "a correction that passes a time to a runner who had none, or takes none, applies at once" {
+  (change, last_lines) = each(
+    (`{"type":"swap_bibs","a":4,"b":6}`, "4 Fay 2760000, 5 Eve 2880000, Dea"),
+    (`{"type":"merge_entries","keep":6,"duplicate":5}`, "4 Dea 2760000, 5 Fay 2880000"),
+    (replace_c6, "4 Dea 2760000, 5 Eve 2880000, Fay"),
+  )
+
+  with_server(() => {
+    referee = finish_all_but_fay()
+    reply = propose(referee, change)
+    expect reply.text_at("status") == "applied" and reply.json_at("lost_finishers") == "false"
+    expect placings(referee)[3..].join(", ") == last_lines
+  })
+}
+
+test "a referee has to look again if a reading means that a finisher would be lost" {
+  with_server(() => {
+    referee = finish_all_but_fay()
+    carry_out(referee, ruling_on(6, cut_the_course))
+    id = held_for(propose(referee, replace_c6), ["touched_ruling"])
+    stale = review_of(referee, id)
+    expect stale.int_at("review.finishers_lost") == 0
+
+    _ = send(referee, [seen("c6", "finish", 50m)])
+    expect refusal_of(accept(referee, id, stale)) == "review_changed"
+    shown = review_of(referee, id)
+    expect shown.int_at("review.finishers_lost") == 1
+
+    // The entry stays as it was recorded.
+    accepted = accept(referee, id, shown)
+    expect accepted.text_at("status") == "accepted"
+      and accepted.json_at("lost_finishers") == "false"
+  })
+}
+
 // ## Against a plain model
 
 type Minute = Int where -10 <= it <= 300
