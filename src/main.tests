@@ -2137,8 +2137,10 @@ fn take_fix(referee: TestClient, edit plain: Model, key: Str, fix: model.Fix, ac
 
   rulings = plain.rulings_at_stake(fix, next)
   expect reply.json_at("touched_ruling") == "{not rulings.is_empty()}"
+  lost = plain.finishers_lost(next)
   is_held = reply.text_at("status") == "pending"
-  expect is_held == (has_new_problem or next.awards() != plain.awards() or not rulings.is_empty())
+  expect is_held
+    == (has_new_problem or next.awards() != plain.awards() or not rulings.is_empty() or lost > 0)
 
   id = reply.int_at("id")
   if is_held {
@@ -2272,6 +2274,22 @@ test "the server agrees with the model when finishers are edited" (
       take_fix(referee, edit plain, "{index}", :edit_runner(id, sent), accepts)
       expect_same(referee, plain)
     }
+  })
+}
+
+// The tests above seldom have a finisher who wins nothing. Here runners 3 and 4 are behind the two
+// who do. Whatever waits is rejected, so that they keep their times.
+test "the server agrees with the model when a correction may cost a finisher her time" (
+  fixes: [model.Fix; 24],
+) {
+  set_time_limit(5m)
+  with_server(() => {
+    var plain = Model { ages: [:thirty; 4], genders: [:female; 4], teams: [none; 4] }
+    referee = open_like(plain)
+    for id in 1..=4 { take_step(referee, edit plain, "", :whole_run(id, id)) }
+    for index, fix in fixes { take_step(referee, edit plain, "{index}", :rejected(fix)) }
+
+    expect_same(referee, plain)
   })
 }
 

@@ -224,6 +224,12 @@ fn Model.time(self, id: Int) -> Int? {
   (finish - (starts.map(each => each.minute).max() else 0)) * 60_000
 }
 
+// How many fewer runners would have a time from their reads.
+pub fn Model.finishers_lost(self, next: Model) -> Int {
+  had = @entered.count(id => @time(id) is not none)
+  max(had - next.entered.count(id => next.time(id) is not none), 0)
+}
+
 fn Model.official_time(self, id: Int) -> Int? {
   match @rulings[id - 1] {
     some(:disqualified) => none

@@ -3,7 +3,7 @@ import ./access { Referee }
 import ./change { Change }
 import ./entries
 import ./results { Race }
-import ./review { Review, TouchedRuling }
+import ./review { Review, TouchedRuling, finishers_under }
 import ./roster { Roster, RunnerId }
 
 pub check Permit { pub readonly before: Roster, pub readonly after: Roster }
@@ -25,6 +25,11 @@ pub fn without_referee(take race: Race, proposed: Change) -> Verdict {
       permit.after.rulings.get(id) == permit.before.rulings.get(id)
         and not (change.concerns(permit.before, proposed, id) and permit.before.rulings.has(id))
     }
+  }
+
+  // Nor is the event left with fewer finishers.
+  claim if succeeds and result is :allowed(permit) {
+    finishers_under(old race, permit.after) >= finishers_under(old race, (old race).roster)
   }
 
   claim if proposed is :disqualify(_) | :set_time(_) | :lift_ruling(_) {

@@ -116,6 +116,17 @@ spec fn time_on(course: Course, race: Race, roster: Roster, id: RunnerId) -> Int
   timing.time_due(course, race.event.starts_at, own).map(time => time.ms())
 }
 
+spec fn has_finished(race: Race, roster: Roster, id: RunnerId) -> Bool {
+  runner = roster.runners.get(id) else return false
+  course = race.event.courses.first_where(each => each.name == runner.course) else return false
+  time_on(course, race, roster, id) is not none
+}
+
+// How many runners have a time from their readings under this roster, whatever their rulings.
+pub spec fn finishers_under(race: Race, roster: Roster) -> Int {
+  roster.runners.keys().count(id => has_finished(race, roster, id))
+}
+
 // Compares the race as it is with the race under the roster that the proposed change makes.
 pub fn review(race: Race, proposed: Change, corrected: Roster) -> Review {
   // The referee is shown each problem that a runner would have, and doesn't have now, and all of
