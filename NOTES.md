@@ -22,6 +22,7 @@
 14. An edit changes only the fields that were sent, and only for that runner, even if two desks edit them at once.
 15. An edit never changes anyone's id, course, bibs, chips, readings or time.
 16. A new race is about as quick as an old one, with no upkeep of the database by hand.
+17. No correction leaves fewer finishers, unless a referee has seen how many. Here a finisher is a runner who has a time from their readings, whatever their ruling.
 
 ## Other rules
 
@@ -40,7 +41,7 @@
 - Readings from before the event's `starts_at`, its first gun, are kept but don't count.
 - Unless a ruling says otherwise, a time runs from the last start reading before the finish to the first finish reading, in whole milliseconds. With no such start reading it runs from `starts_at`, even for a later wave.
 - Every reading counts toward order and pace, so walking back over an earlier mat is a problem. `assign_chip` with `since` or `until` leaves such readings out.
-- A missed checkpoint, or a reading on another course, flags a runner but doesn't call for a referee.
+- A missed checkpoint, or a reading on another course, flags a runner but doesn't in itself call for a referee.
 
 **Awards**
 - Equal times share a place and its award, and the next place is skipped.
@@ -51,7 +52,7 @@
 - An award counts as changed if its category, winner, place, scorers, time or flag does, or how its winner is spelled.
 
 **Corrections**
-- A correction waits for a referee if it brings a new order or pace problem, changes an award or touches a ruling. Any other applies at once.
+- A correction waits for a referee if it brings a new order or pace problem, changes an award, touches a ruling or leaves fewer finishers. Any other applies at once.
 - A reading that arrives while a correction is worked out counts as later than it. The list of raw readings shows it at once.
 - An applied correction that later readings make implausible stays applied, and the runner is flagged.
 - A swap or a change of course covers the whole race, including readings that are still to come.

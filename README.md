@@ -1,6 +1,6 @@
 # Swapped Bibs and Chips
 
-A race timing service: an HTTP API on Postgres. A chip is on a bib, and a bib is worn by a runner. The crew corrects those links while readings arrive, and the results are rebuilt from readings that are never edited. A correction can also fix a runner's details, disqualify them, or give them a time by hand. It waits for a referee if it gives a runner checkpoints that are out of order or an impossible pace, changes an award, or touches a disqualification or a hand time. NOTES.md has the finer rules.
+A race timing service: an HTTP API on Postgres. A chip is on a bib, and a bib is worn by a runner. The crew corrects those links while readings arrive, and the results are rebuilt from readings that are never edited. A correction can also fix a runner's details, disqualify them, or give them a time by hand. It waits for a referee if it gives a runner checkpoints that are out of order or an impossible pace, changes an award, leaves fewer finishers, or touches a disqualification or a hand time. NOTES.md has the finer rules.
 
 ## Running it
 
@@ -64,8 +64,8 @@ Each account is a `reader` (a checkpoint's device), `crew`, a `referee` or an `a
 | `GET …/awards` | crew | Age group and team awards |
 | `POST …/corrections` | crew | Records a `change`, as `applied` or `pending`. It needs an `Idempotency-Key` header |
 | `GET …/corrections?status=`, `GET …/corrections/:id` | crew | What was corrected, by whom and when |
-| `GET …/corrections/:id/review` | crew | The times, problems and awards that a pending one would change now, the `rulings` that it touches, and a `digest` |
-| `POST …/corrections/:id/accept` | referee only | Applies it, given that `digest`. It's 409 if the problems, awards or rulings at stake have changed |
+| `GET …/corrections/:id/review` | crew | The times, problems and awards that a pending one would change now, the `rulings` that it touches, its `finishers_lost`, and a `digest` |
+| `POST …/corrections/:id/accept` | referee only | Applies it, given that `digest`. It's 409 if anything in the review but its `retimed` has changed |
 | `POST …/corrections/:id/reject` | referee only | Rejects it |
 
 Filters are optional. Lists of runners, readings and corrections come in pages: pass a reply's `next` as `after`.
@@ -107,6 +107,12 @@ A change gets 409 `no_ruling` if there's none to lift, `both_ruled` if it merges
 
 A build from before rulings would ignore them, so it won't start on a database that this one has migrated. Stop any that's still running before the first ruling is recorded.
 
+## Losing a finisher
+
+A correction is `pending` if it would leave the event with fewer runners who have a time from their readings, whatever their rulings. That catches a mistyped chip or time, or a merge of two different finishers. Its review's `finishers_lost` says how many fewer, or is 0. Its entry's `lost_finishers` is as things stood when it was recorded, and is false on entries from before this rule.
+
+This rule has a limit: it only counts. Passing a time to a runner who had none loses no finisher. So a mistyped swap or merge of a finisher and someone who's still out on the course applies at once, unless it waits for another reason.
+
 ## An event that's nearly full
 
 An event holds 3,000,000 readings, and keeps the last million places for those that matter. If it holds 2,000,000 or more when a batch comes, a new reading is turned away if its chip already had 100 or more stored at that checkpoint before this batch. The rest of the batch is stored, and the reply is still 200. A reading that's already stored counts as `repeated`, and a receipt's three numbers add up to the batch's size. A batch whose stored readings would take the event past 3,000,000 is refused whole, with 409 `event_full`.
@@ -143,12 +149,13 @@ The proofs are about the code that works out an answer from an event's runners, 
   - A lift changes no link. If a runner had no ruling, giving them one and lifting it restores every line of the results. A lift never brings back an earlier ruling, such as a hand time that a disqualification replaced.
 - **What waits for a referee.** A correction waits if it would do any of these, going by the readings so far. That a harmless one doesn't wait is only tested.
   - Change an award.
+  - Leave fewer runners with a time from their readings.
   - Make, change or lift a ruling, or name a runner who has one.
   - Give a runner a reading that's out of order or too fast, unless it already was so for them.
   - Give a runner a time that beats their course's fastest pace, unless they already had that time on that course.
-- **Reviews.** A review lists exactly the awards that would differ, and the rulings, before and after, of those whom the correction names. No other ruling changes.
+- **Reviews.** A review lists exactly the awards that would differ, and the rulings, before and after, of those whom the correction names. No other ruling changes. It says exactly how many fewer finishers there would be.
   - It lists each problem that would be new to a runner, and all of a runner's problems if their ruling is lifted. It has at least one for each runner who would get a bad reading or time, as above, and none for anyone else.
-  - An acceptance needs the digest of the review as it is at that moment. Two reviews share a digest just if their problems, awards and rulings are the same, barring a collision of SHA-256. So a runner's time, name or course can change between a review and its acceptance, if those three stay the same.
+  - An acceptance needs the digest of the review as it is at that moment. Two reviews share a digest just if their problems, awards, rulings and lost finishers are the same, barring a collision of SHA-256. So a runner's time, name or course can change between a review and its acceptance, if those stay the same.
   - The times that it shows, which problem it picks for a bad reading or time, and that its rulings come once each and in order, are only tested.
 - **Registration.** New runners are let in just when nobody already has their bibs or chips, and those chips haven't been read since the gun. They start with no time and no flag, and change nobody else's. That they change no award, and that they don't share a bib or a chip among themselves, are only tested.
 

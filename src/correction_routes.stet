@@ -55,6 +55,7 @@ data Correction is Json, Row {
   was_implausible: Bool,
   changed_awards: Bool,
   touched_ruling: Bool,
+  lost_finishers: Bool,
   recorded_by: Int,
   recorded_at: Moment,
   decided_by: Int?,
@@ -130,21 +131,26 @@ fn record(crew: Crew, edit tx: Tx, event_id: Int, sent: Sent, proposed: Change) 
 
   race = saved.load_locked(edit tx, locked)
   verdict = permit.without_referee(race, proposed)
-  (status, was_implausible, changed_awards, touched_ruling) = match verdict {
+  (status, was_implausible, changed_awards, touched_ruling, lost_finishers) = match verdict {
     :allowed(allowed) => {
       saved.save_roster(edit tx, locked, allowed)
-      (Status.applied, false, false, false)
+      (Status.applied, false, false, false, false)
     }
-    :held(review) =>
-      (Status.pending, review.is_implausible(), review.changes_awards(), review.touches_ruling())
+    :held(review) => (
+      Status.pending,
+      review.is_implausible(),
+      review.changes_awards(),
+      review.touches_ruling(),
+      review.loses_finishers(),
+    )
   }
 
   row.required(tx.execute_one<Correction>("""
     insert into {locked.corrections()}
-      (event_id, change, status, was_implausible, changed_awards, touched_ruling, recorded_by,
-        key_hash)
+      (event_id, change, status, was_implausible, changed_awards, touched_ruling, lost_finishers,
+        recorded_by, key_hash)
     values ({event_id}, {json.AsText(proposed)}, {status}, {was_implausible}, {changed_awards},
-      {touched_ruling}, {account_id}, {key_hash})
+      {touched_ruling}, {lost_finishers}, {account_id}, {key_hash})
     returning *
     """))
 }

@@ -137,5 +137,15 @@ pub Migrations is db.Schema {
       "no_statistics_on_reading_event",
       "alter table reading alter event_id type bigint, alter event_id set statistics 0",
     ),
+    db.step(
+      "add_correction_lost_finishers",
+      """
+        alter table correction
+          add lost_finishers boolean not null default false,
+          drop constraint waits_if_it_has_to,
+          add constraint waits_if_it_has_to check ((status = 'applied')
+            = not (was_implausible or changed_awards or touched_ruling or lost_finishers))
+        """,
+    ),
   ]
 }

@@ -1277,7 +1277,7 @@ fn propose(client: TestClient, change: Str) -> Reply {
 // Expects the correction to be pending for just these reasons, and returns its id.
 fn held_for(recorded: Reply, reasons: [Str]) -> Int {
   expect recorded.text_at("status") == "pending"
-  for reason in ["was_implausible", "changed_awards", "touched_ruling"] {
+  for reason in ["was_implausible", "changed_awards", "touched_ruling", "lost_finishers"] {
     expect recorded.json_at(reason) == "{reasons.has(reason)}"
   }
 
@@ -1436,7 +1436,9 @@ test "a merge moves the duplicate's ruling to the entry that's kept" {
   with_server(() => {
     (crew, referee) = finish_seven()
     carry_out(referee, ruling_on(1, cut_the_course))
-    id = held_for(propose(crew, merge_into_gil(1)), ["was_implausible", "touched_ruling"])
+    id = held_for(propose(crew, merge_into_gil(1)), [
+      "was_implausible", "touched_ruling", "lost_finishers",
+    ])
     expect review_of(referee, id).json_at("review.rulings")
       == `[{"runner_id":1,"before":`
         + cut_the_course
@@ -1552,7 +1554,9 @@ const old_rows: [sql.Sql] = [
 test "an event from before rulings has none, and can still have a correction accepted, or an edit" {
   test_db.run(main, database.Migrations.steps[..14], inserts: old_rows, () => {
     referee = hire("ref", :referee)
-    expect accept(referee, 1, review_of(referee, 1)).json_at("touched_ruling") == "false"
+    accepted = accept(referee, 1, review_of(referee, 1))
+    expect accepted.json_at("touched_ruling") == "false"
+      and accepted.json_at("lost_finishers") == "false"
     expect placings(referee) == ["1 Ann 1200000"] and placings(referee, "?ruled=true").is_empty()
     expect amend(referee, "k", 1, `{"age":36}`).text_at("status") == "applied"
     expect details_of(referee, 1) == "Ann female 36 -"
@@ -2138,6 +2142,7 @@ fn take_fix(referee: TestClient, edit plain: Model, key: Str, fix: model.Fix, ac
   rulings = plain.rulings_at_stake(fix, next)
   expect reply.json_at("touched_ruling") == "{not rulings.is_empty()}"
   lost = plain.finishers_lost(next)
+  expect reply.json_at("lost_finishers") == "{lost > 0}"
   is_held = reply.text_at("status") == "pending"
   expect is_held
     == (has_new_problem or next.awards() != plain.awards() or not rulings.is_empty() or lost > 0)
@@ -2145,7 +2150,7 @@ fn take_fix(referee: TestClient, edit plain: Model, key: Str, fix: model.Fix, ac
   id = reply.int_at("id")
   if is_held {
     shown = review_of(referee, id)
-    expect rulings_in(shown) == rulings
+    expect rulings_in(shown) == rulings and shown.int_at("review.finishers_lost") == lost
     decision = if accepts { accept(referee, id, shown) } else { reject(referee, id) }
     expect decision.status() == 200
   }
@@ -2288,7 +2293,6 @@ test "the server agrees with the model when a correction may cost a finisher her
     referee = open_like(plain)
     for id in 1..=4 { take_step(referee, edit plain, "", :whole_run(id, id)) }
     for index, fix in fixes { take_step(referee, edit plain, "{index}", :rejected(fix)) }
-
     expect_same(referee, plain)
   })
 }
@@ -2329,7 +2333,8 @@ test "whatever happens after a review, accepting it moves just the awards that i
     status = accept(referee, recorded.int_at("id"), shown).status()
     if plain.fixed(fix) is some(next)
         and awards_at_stake(plain, next) == stakes
-        and plain.rulings_at_stake(fix, next) == rulings_in(shown) {
+        and plain.rulings_at_stake(fix, next) == rulings_in(shown)
+        and plain.finishers_lost(next) == shown.int_at("review.finishers_lost") {
       // The model leaves open whether an implausible run has the same problems as it had.
       if at_review.is_all_plausible() and next.is_all_plausible() { expect status == 200 }
       if status == 200 { plain = next } else { expect status == 409 }

@@ -61,6 +61,12 @@ pub fn by_referee(_: Referee, take race: Race, proposed: Change, seen_digest: St
     }
   }
 
+  // So is the number of finishers who are lost.
+  claim if succeeds and result is some(permit) {
+    review.review(old race, proposed, permit.after).finishers_lost
+      >= finishers_under(old race, (old race).roster) - finishers_under(old race, permit.after)
+  }
+
   corrected = change.corrected(race.event, race.roster, proposed)
   if review.review(race, proposed, corrected).digest() != seen_digest { return none }
   Permit { before: race.roster, after: corrected }

@@ -21,6 +21,7 @@ pub data Review is Json {
   awards_withdrawn: List<Award>,
   awards_granted: List<Award>,
   rulings: List<TouchedRuling>,
+  finishers_lost: Int,  // How many fewer runners would have a time from their readings.
 }
 
 pub fn Review.changes_awards(self) -> Bool {
@@ -29,9 +30,10 @@ pub fn Review.changes_awards(self) -> Bool {
 
 pub fn Review.is_implausible(self) -> Bool { not @new_problems.is_empty() }
 pub fn Review.touches_ruling(self) -> Bool { not @rulings.is_empty() }
+pub fn Review.loses_finishers(self) -> Bool { @finishers_lost > 0 }
 
 pub fn Review.needs_referee(self) -> Bool {
-  @is_implausible() or @changes_awards() or @touches_ruling()
+  @is_implausible() or @changes_awards() or @touches_ruling() or @loses_finishers()
 }
 
 // What a referee is asked to accept. It leaves out `retimed`, so that a runner's progress along the
@@ -45,9 +47,10 @@ pub spec fn have_same_stakes(one: Review, other: Review) -> Bool {
     and one.awards_withdrawn == other.awards_withdrawn
     and one.awards_granted == other.awards_granted
     and one.rulings == other.rulings
+    and one.finishers_lost == other.finishers_lost
 }
 
-// Two reviews share a digest just if they show the same problems, awards and rulings, or else
+// Two reviews share a digest just if they show the same, apart from `retimed`, or else
 // someone has found two texts with the same SHA-256. The texts differ because they can be read
 // back.
 pub proof fn digest_stands_for_the_stakes(one: Review, other: Review) {
@@ -157,6 +160,10 @@ pub fn review(race: Race, proposed: Change, corrected: Roster) -> Review {
     result.rulings.has(shown) == is_touched(shown, race.roster, proposed, corrected)
   }
 
+  // The referee is shown exactly how many fewer finishers there would be.
+  claim result.finishers_lost
+    == max(finishers_under(race, race.roster) - finishers_under(race, corrected), 0)
+
   // Without a referee, it names nobody who has a ruling, or would have.
   claim every id: RunnerId {
     if not result.needs_referee() and change.concerns(race.roster, proposed, id) {
@@ -213,7 +220,18 @@ pub fn review(race: Race, proposed: Change, corrected: Roster) -> Review {
     awards_withdrawn: missing_from(awards_after, awards_before),
     awards_granted: missing_from(awards_before, awards_after),
     rulings: touched_rulings(race.roster, proposed, corrected),
+    finishers_lost: max(
+      count_finishers(race, race.roster, before) - count_finishers(race, corrected, after),
+      0,
+    ),
   }
+}
+
+fn count_finishers(race: Race, roster: Roster, timings: Map<RunnerId, Timing>) -> Size {
+  proved require has_times_of(race, roster, timings)
+  claim result == finishers_under(race, roster)
+
+  roster.runners.keys().count(id => timings[id].time_ms is not none)
 }
 
 spec fn is_touched(
