@@ -2026,6 +2026,72 @@ test "a referee has to look again if a reading means that a finisher would be lo
   })
 }
 
+// ## The runners that a referee saw
+
+test "a disqualification isn't accepted for a runner who's been renamed since its review" {
+  with_server(() => {
+    referee = finish_all_but_fay()
+    id = held_for(propose(referee, ruling_on(4, cut_the_course)), ["touched_ruling"])
+    stale = review_of(referee, id)
+    expect amend(referee, "k", 4, `{"name":"Zoe"}`).text_at("status") == "applied"
+    expect refusal_of(accept(referee, id, stale)) == "review_changed"
+    expect placings(referee)[3] == "4 Zoe 2760000"
+
+    dea = `[{"id":4,"runner":{"name":"Dea","gender":"female","age":35,"course":"10k"},"bibs":[4],"chips":{"c4":{"bib":4}}}]`
+    expect stale.json_at("review.runners") == dea
+    shown = review_of(referee, id)
+    expect shown.json_at("review.runners") == dea.replace("Dea", "Zoe")
+    expect accept(referee, id, shown).text_at("status") == "accepted"
+  })
+}
+
+test "an edit that was waiting doesn't overwrite a later one that the referee wasn't shown" {
+  with_server(() => {
+    referee = finish_all_but_fay()
+    id = held_for(amend(referee, "older", 4, `{"name":"Dee","age":45}`), ["changed_awards"])
+    stale = review_of(referee, id)
+    expect amend(referee, "later", 4, `{"name":"Dea Lee"}`).text_at("status") == "applied"
+    expect refusal_of(accept(referee, id, stale)) == "review_changed"
+
+    shown = review_of(referee, id)
+    expect shown.text_at("review.runners.0.runner.name") == "Dea Lee"
+    expect accept(referee, id, shown).status() == 200
+      and details_of(referee, 4) == "Dee female 45 -"
+  })
+}
+
+test "a digest outlasts its runner's finish, and an edit of someone else" {
+  with_server(() => {
+    referee = finish_all_but_fay()
+    id = held_for(propose(referee, ruling_on(6, cut_the_course)), ["touched_ruling"])
+    shown = review_of(referee, id)
+    expect send(referee, [seen("c6", "finish", 50m)]).int_at("added") == 1
+    expect amend(referee, "k", 5, `{"age":36}`).text_at("status") == "applied"
+    expect accept(referee, id, shown).text_at("status") == "accepted"
+  })
+}
+
+test "a second desk's copy of a swap isn't accepted on a review from before the first" {
+  with_server(() => {
+    referee = finish_all_but_fay()
+    carry_out(referee, ruling_on(4, cut_the_course))
+    ids = List.filled_by(2, _ => {
+      held_for(propose(referee, `{"type":"swap_bibs","a":4,"b":5}`), ["touched_ruling"])
+    })
+
+    shown = ids.map(id => review_of(referee, id))
+    expect accept(referee, ids[0], shown[0]).status() == 200
+    expect placings(referee)[3] == "4 Eve 2760000"
+    expect refusal_of(accept(referee, ids[1], shown[1])) == "review_changed"
+    expect referee.get("/events/1/corrections/{ids[1]}").text_at("status") == "pending"
+    expect placings(referee)[3] == "4 Eve 2760000"
+    for reply in shown {
+      expect reply.int_at("review.runners.size") == 2
+      expect [0, 1].map(at => reply.int_at("review.runners.{at}.id")) == [4, 5]
+    }
+  })
+}
+
 // ## Against a plain model
 
 type Minute = Int where -10 <= it <= 300
