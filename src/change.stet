@@ -186,7 +186,7 @@ spec fn ruling_after(roster: Roster, change: Change, id: RunnerId) -> Ruling? {
   }
 }
 
-spec fn carries(roster: Roster, id: RunnerId, chip: Chip) -> Bool {
+pub spec fn carries(roster: Roster, id: RunnerId, chip: Chip) -> Bool {
   roster.fittings.get(chip) is some(fitting) and roster.wearers.get(fitting.bib) == id
 }
 

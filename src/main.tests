@@ -2388,6 +2388,7 @@ test "whatever happens after a review, accepting it moves just the awards that i
 
     take_rulings(referee, edit plain, rulings)
     at_review = plain.fixed(fix) else return
+    named = plain.runners_named(fix)
     recorded = send_fix(referee, plain, "first", fix)
     if recorded.text_at("status") != "pending" { return }
     shown = review_of(referee, recorded.int_at("id"))
@@ -2398,6 +2399,7 @@ test "whatever happens after a review, accepting it moves just the awards that i
     for index, step in meanwhile { take_step(referee, edit plain, "{index}", step) }
     status = accept(referee, recorded.int_at("id"), shown).status()
     if plain.fixed(fix) is some(next)
+        and plain.runners_named(fix) == named
         and awards_at_stake(plain, next) == stakes
         and plain.rulings_at_stake(fix, next) == rulings_in(shown)
         and plain.finishers_lost(next) == shown.int_at("review.finishers_lost") {

@@ -155,6 +155,16 @@ pub fn Model.rulings_at_stake(self, fix: Fix, next: Model) -> List<(Int, Ruling?
     .filter(((id, before, after)) => @is_named(fix, id) and (before else after) is not none)
 }
 
+// Each runner whom this fix names, with their details, bibs and chips.
+pub fn Model.runners_named(self, fix: Fix) -> List<Text> {
+  @entered.filter(id => @is_named(fix, id)).map(id => {
+    bibs = [1, 2, 3, 4].filter(bib => @wearers[bib - 1] == id)
+    chips = @worn.filter(each => bibs.has(each.bib)).sorted_by(each => each.chip)
+    team = @teams[id - 1]?.spelling else "-"
+    "{id} {@names[id - 1]} {@genders[id - 1]} {@ages[id - 1].years} {team} {@course(id)} {bibs} {chips}"
+  })
+}
+
 fn Model.reads_of(self, id: Int) -> List<Read> {
   @reads.filter(
     each => each.minute >= 0 and @worn.any(worn => {

@@ -6,7 +6,7 @@ import ./awards { Award }
 import ./change { Change }
 import ./event { Course, Name }
 import ./results { Race, has_plausible_run }
-import ./roster { Reading, Roster, Ruling, RunnerId }
+import ./roster { Bib, Chip, Reading, Roster, Ruling, RunnerId }
 import ./timing { Problem, Timing }
 
 // `after` is none for an entry that's merged into another.
@@ -62,6 +62,40 @@ pub proof fn digest_stands_for_the_stakes(one: Review, other: Review) {
   claim if json.encode(one.stakes()) == json.encode(other.stakes()) {
     json.try_decode<Review>(json.encode(one.stakes())) == one.stakes()
       and have_same_stakes(one, other)
+  }
+}
+
+// The runner has the same details, bibs and chips in both.
+spec fn is_unchanged(then: Roster, now: Roster, id: RunnerId) -> Bool {
+  then.runners.get(id) == now.runners.get(id)
+    and (every bib: Bib {
+      (then.wearers.get(bib) == id) == (now.wearers.get(bib) == id)
+    })
+    and every chip: Chip {
+      if change.carries(then, id, chip) or change.carries(now, id, chip) {
+        then.fittings.get(chip) == now.fittings.get(chip)
+      }
+    }
+}
+
+// Whatever happens after a review, its stakes only stay the same while the correction names the
+// same runners, and they're as they were.
+pub proof fn stakes_cover_the_named_runners(
+  proposed: Change,
+  then: Race,
+  corrected_then: Roster,
+  now: Race,
+  corrected_now: Roster,
+) {
+  claim if have_same_stakes(
+    review(then, proposed, corrected_then),
+    review(now, proposed, corrected_now),
+  ) {
+    every id: RunnerId {
+      is_named = change.concerns(now.roster, proposed, id)
+      is_named == change.concerns(then.roster, proposed, id)
+        and (not is_named or is_unchanged(then.roster, now.roster, id))
+    }
   }
 }
 
