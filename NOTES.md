@@ -2,7 +2,7 @@
 
 ## Open questions about the spec
 
-- Should any edit of a runner skip the referee? The ticket for edits doesn't mention referees, but an edit is a correction, and rule 4 covers those. So for now one that changes an award waits, even if it only respells the winner's name or team. So does one of a runner who has a ruling, since new details could make it someone else's (rule 12).
+None.
 
 ## Rules that must always hold
 
@@ -23,6 +23,7 @@
 15. An edit never changes anyone's id, course, bibs, chips, readings or time.
 16. A new race is about as quick as an old one, with no upkeep of the database by hand.
 17. No correction leaves fewer finishers, unless a referee has seen how many. Here a finisher is a runner who has a time from their readings, whatever their ruling.
+18. A correction is accepted only while the runners that it names have the details, bibs and chips that the referee saw.
 
 ## Other rules
 
@@ -60,13 +61,14 @@
 - A merge keeps the details and course of the entry that's kept, and gives it the other's bibs and ruling. To undo one, register the runner again and assign their chips.
 - A problem that a runner already has, with the same stretch and times, doesn't hold up a correction. But one more of their readings being out of order or too fast is a new problem, even if a worse one hides it from the runner's own list. The review then shows the earliest, unless it has another new problem of theirs.
 - A time from the readings that's under the course's whole distance at its `fastest_pace` is a new problem, unless the runner already had that very time, in milliseconds, on that course. If the review has no other new problem of theirs, it shows an `impossible_pace` from the course's first checkpoint to its last, with the two moments that they'd be timed between. That isn't added to the runner's own list.
-- A pending correction applies to the links as they are when it's accepted. If it no longer can, it stays pending until it's rejected.
+- A pending correction applies to the links as they are when it's accepted. If it no longer can, as when its runner was merged into another, accepting it is 409 with that reason and not `review_changed`, and it stays pending until it's rejected.
+- New readings spoil a digest only if they change its problems, awards or `finishers_lost`.
 - An account's `Idempotency-Key` stays with its correction for good. A repeat gets the first reply for a day, and after that the correction as it now stands. The same change under another key, or from another account, is a new correction.
 - A referee may accept a correction that they recorded.
 
 **Edits**
-- An edit of a runner's name, gender, age or team is a correction, and every rule on corrections holds for it. It needs an `Idempotency-Key`, for rule 7, and an account's edits and other corrections share one set of keys.
-- An edit that has to wait for a referee waits whole. Once it's accepted, it sets the fields that were sent, even if a later edit has set them since, and leaves the others as they then are.
+- An edit of a runner's name, gender, age or team is a correction, and every rule on corrections holds for it. None skips the referee, even one that only respells a winner's name. It needs an `Idempotency-Key`, for rule 7, and an account's edits and other corrections share one set of keys.
+- An edit that has to wait for a referee waits whole. A later edit of that runner spoils its digest. Once it's accepted on a new review, it sets the fields that were sent, even those that the later edit set, and leaves the others as they then are.
 - An edit is only recorded by its own route. Sent as a `change` to the list of corrections, it's 400.
 - A name or a team with a NUL character is 400, since Postgres can't store one.
 

@@ -64,7 +64,7 @@ Each account is a `reader` (a checkpoint's device), `crew`, a `referee` or an `a
 | `GET …/awards` | crew | Age group and team awards |
 | `POST …/corrections` | crew | Records a `change`, as `applied` or `pending`. It needs an `Idempotency-Key` header |
 | `GET …/corrections?status=`, `GET …/corrections/:id` | crew | What was corrected, by whom and when |
-| `GET …/corrections/:id/review` | crew | The times, problems and awards that a pending one would change now, the `rulings` that it touches, its `finishers_lost`, and a `digest` |
+| `GET …/corrections/:id/review` | crew | The `runners` that a pending one names, the times, problems and awards that it would change now, the `rulings` that it touches, its `finishers_lost`, and a `digest` |
 | `POST …/corrections/:id/accept` | referee only | Applies it, given that `digest`. It's 409 if anything in the review but its `retimed` has changed |
 | `POST …/corrections/:id/reject` | referee only | Rejects it |
 
@@ -82,6 +82,8 @@ Filters are optional. Lists of runners, readings and corrections come in pages: 
 | `disqualify` | `runner_id`, `reason` | The runner has no time, place or award, and scores for no team |
 | `set_time` | `runner_id`, `reason`, `time_ms` | This hand time counts, in place of any from the readings |
 | `lift_ruling` | `runner_id`, `reason` | The readings decide again |
+
+A review's `runners` has each runner whom the correction names, or whose bib or chip it names, once each and in order of id. Each has the `id`, `runner`, `bibs` and `chips` that their page shows now. If that list has changed since the review was read, accepting is 409 `review_changed`, and the correction stays pending.
 
 An event's `age_groups` are the ages at which a group begins (20, 30 and so on to 70, unless given). `award_places` and `team_size` are 3 unless given. A course's `fastest_pace` is in seconds for each kilometer, and is 150 unless given.
 
@@ -155,8 +157,10 @@ The proofs are about the code that works out an answer from an event's runners, 
   - Give a runner a time that beats their course's fastest pace, unless they already had that time on that course.
 - **Reviews.** A review lists exactly the awards that would differ, and the rulings, before and after, of those whom the correction names. No other ruling changes. It says exactly how many fewer finishers there would be.
   - It lists each problem that would be new to a runner, and all of a runner's problems if their ruling is lifted. It has at least one for each runner who would get a bad reading or time, as above, and none for anyone else.
-  - An acceptance needs the digest of the review as it is at that moment. Two reviews share a digest just if their problems, awards, rulings and lost finishers are the same, barring a collision of SHA-256. So a runner's time, name or course can change between a review and its acceptance, if those stay the same.
-  - The times that it shows, which problem it picks for a bad reading or time, and that its rulings come once each and in order, are only tested.
+  - It lists just the runners whom the correction names, with the details, bibs and chips that they have now.
+  - An acceptance needs the digest of the review as it is at that moment. Two reviews only share a digest if their runners, problems, awards, rulings and lost finishers are the same, barring a collision of SHA-256. So a correction is only accepted while it names the same runners, and they have the details, bibs and chips that were shown. Their times can change meanwhile.
+  - Nothing else spoils a digest, so long as a runner's bibs and chips are loaded in the same order. That they are is only tested.
+  - The times that it shows, which problem it picks for a bad reading or time, and that its runners and rulings come once each and in order, are only tested.
 - **Registration.** New runners are let in just when nobody already has their bibs or chips, and those chips haven't been read since the gun. They start with no time and no flag, and change nobody else's. That they change no award, and that they don't share a bib or a chip among themselves, are only tested.
 
 **Proved of every route:**

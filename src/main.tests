@@ -2092,6 +2092,42 @@ test "a second desk's copy of a swap isn't accepted on a review from before the 
   })
 }
 
+test "a review lists a runner once, with all of her bibs and chips in order" {
+  with_server(() => {
+    referee = finish_all_but_fay()
+    for change in [
+      `{"type":"merge_entries","keep":6,"duplicate":5}`,
+      `{"type":"replace_chip","broken":"c6","spare":"a","at":"2027-03-01T08:20:00Z"}`,
+    ] {
+      expect propose(referee, change).text_at("status") == "applied"
+    }
+
+    carry_out(referee, ruling_on(6, cut_the_course))
+    shown = review_of(referee, propose(referee, `{"type":"swap_bibs","a":6,"b":5}`).int_at("id"))
+    expect_runners(referee, shown, [6])
+    expect shown.json_at("review.runners.0.bibs") == "[5,6]"
+    expect shown.json_at("review.runners.0.chips")
+      == `{"a":{"bib":6,"since":"2027-03-01T08:20:00.000Z"},"c5":{"bib":5},"c6":{"bib":6,"until":"2027-03-01T08:20:00.000Z"}}`
+  })
+}
+
+test "an acceptance and an edit that come at once never rule on a name that wasn't shown" {
+  edit_first = each(false, true)
+  with_server(() => {
+    referee = finish_all_but_fay()
+    id = held_for(propose(referee, ruling_on(4, cut_the_course)), ["touched_ruling"])
+    shown = review_of(referee, id)
+    statuses = statuses_behind_lock(2s, 2, i => {
+      if (i == 0) != edit_first { return accept(referee, id, shown) }
+      amend(referee, "k", 4, `{"name":"Zoe"}`)
+    })
+
+    dea = referee.get("/events/1/runners/4")
+    outcome = (statuses.sorted(), dea.text_at("runner.name"), dea.contains("disqualify"))
+    expect outcome == ([200, 200], "Dea", true) or outcome == ([200, 409], "Zoe", false)
+  })
+}
+
 // ## Against a plain model
 
 type Minute = Int where -10 <= it <= 300
@@ -2175,6 +2211,17 @@ fn rulings_in(shown: Reply) -> List<(Int, model.Ruling?, model.Ruling?)> {
     .map(each => (Int(each.runner_id), in_model(each.before), in_model(each.after)))
 }
 
+// Expects a review to have just these runners, as their pages show them.
+fn expect_runners(client: TestClient, shown: Reply, ids: [Int]) {
+  expect shown.int_at("review.runners.size") == ids.size
+  for at, id in ids {
+    page = client.get("/events/1/runners/{id}")
+    for field in ["id", "runner", "bibs", "chips"] {
+      expect shown.json_at("review.runners.{at}.{field}") == page.json_at(field)
+    }
+  }
+}
+
 fn as_readings(reads: [model.Read]) -> List<Reading> {
   reads.map(each => seen("c{each.chip}", each.checkpoint, 1m * each.minute))
 }
@@ -2216,6 +2263,7 @@ fn take_fix(referee: TestClient, edit plain: Model, key: Str, fix: model.Fix, ac
   id = reply.int_at("id")
   if is_held {
     shown = review_of(referee, id)
+    expect_runners(referee, shown, plain.entered.filter(each => plain.is_named(fix, each)))
     expect rulings_in(shown) == rulings and shown.int_at("review.finishers_lost") == lost
     decision = if accepts { accept(referee, id, shown) } else { reject(referee, id) }
     expect decision.status() == 200

@@ -134,7 +134,7 @@ pub fn Model.fixed(self, fix: Fix) -> Model? {
   next
 }
 
-fn Model.is_named(self, fix: Fix, id: Int) -> Bool {
+pub fn Model.is_named(self, fix: Fix, id: Int) -> Bool {
   bibs = [1, 2, 3, 4].filter(bib => @wearers[bib - 1] == id)
   chips = @worn.filter(each => bibs.has(each.bib)).map(each => each.chip)
   match fix {

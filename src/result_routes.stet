@@ -1,5 +1,6 @@
 // The results and the awards, as they stand.
 import error
+import format { Flat }
 import json { Json }
 import server/http
 import server/slots
@@ -8,7 +9,7 @@ import ./access { Crew }
 import ./awards { Award }
 import ./event { Code }
 import ./results { Race, Standing }
-import ./roster { Bib, Chip, Fitting, Ruling, Runner, RunnerId }
+import ./roster { Profile, Ruling, RunnerId }
 import ./saved
 import ./timing { Split, Timing }
 import ./turns
@@ -29,10 +30,7 @@ pub fn add_routes(edit router: http.Router<Text>) {
 }
 
 data RunnerView is Json {
-  id: RunnerId,
-  runner: Runner,
-  bibs: List<Bib>,
-  chips: Map<Chip, Fitting>,
+  profile: Flat<Profile>,
   splits: List<Split>,
   timing: Timing,
   ruling: Ruling?,
@@ -47,10 +45,7 @@ fn show_runner(_: Crew, event_id: Int, id: RunnerId) -> RunnerView {
   course = results.course_of(race.event, runner)
   readings = race.readings.filter(reading => race.roster.owner(reading) == id)
   RunnerView {
-    id,
-    runner,
-    bibs: race.roster.wearers.keys(),
-    chips: race.roster.fittings,
+    profile: Flat(race.roster.profile(id)),
     splits: timing.splits_of(course, race.event.starts_at, readings),
     timing: timing.time_run(course, race.event.starts_at, readings),
     ruling: race.roster.rulings.get(id),

@@ -6,7 +6,7 @@ import ./awards { Award }
 import ./change { Change }
 import ./event { Course, Name }
 import ./results { Race, has_plausible_run }
-import ./roster { Bib, Chip, Reading, Roster, Ruling, RunnerId }
+import ./roster { Bib, Chip, Profile, Reading, Roster, Ruling, RunnerId, is_profile }
 import ./timing { Problem, Timing }
 
 // `after` is none for an entry that's merged into another.
@@ -16,6 +16,7 @@ pub data TouchedRuling { runner_id: RunnerId, before: Ruling?, after: Ruling? }
 
 // An award whose winner, place, time or flag changes is both withdrawn and granted.
 pub data Review is Json {
+  runners: List<Profile>,  // Those whom the correction names, as they are now.
   retimed: List<Retiming>,
   new_problems: List<NewProblem>,
   awards_withdrawn: List<Award>,
@@ -43,18 +44,22 @@ fn Review.stakes(self) -> Review { Review { ..self, retimed: [] } }
 pub fn Review.digest(self) -> Text { codec.hex(sha256.sha256(json.encode(@stakes()))) }
 
 pub spec fn have_same_stakes(one: Review, other: Review) -> Bool {
-  one.new_problems == other.new_problems
+  one.runners == other.runners
+    and one.new_problems == other.new_problems
     and one.awards_withdrawn == other.awards_withdrawn
     and one.awards_granted == other.awards_granted
     and one.rulings == other.rulings
     and one.finishers_lost == other.finishers_lost
 }
 
-// Two reviews share a digest just if they show the same, apart from `retimed`, or else
-// someone has found two texts with the same SHA-256. The texts differ because they can be read
-// back.
+// Two reviews share a digest just if they show the same, apart from `retimed`, or else someone has
+// found two texts with the same SHA-256. The texts differ because they can be read back.
 pub proof fn digest_stands_for_the_stakes(one: Review, other: Review) {
-  claim if have_same_stakes(one, other) { one.digest() == other.digest() }
+  // `==` ignores the order of a runner's chips. A race is always loaded with those in one order.
+  claim if have_same_stakes(one, other) and identical(one.runners, other.runners) {
+    one.digest() == other.digest()
+  }
+
   claim if one.digest() == other.digest() {
     sha256.sha256(json.encode(one.stakes())) == sha256.sha256(json.encode(other.stakes()))
   }
@@ -78,6 +83,14 @@ spec fn is_unchanged(then: Roster, now: Roster, id: RunnerId) -> Bool {
     }
 }
 
+spec fn names_the_same(proposed: Change, then: Roster, now: Roster) -> Bool {
+  every id: RunnerId {
+    is_named = change.concerns(now, proposed, id)
+    is_named == change.concerns(then, proposed, id)
+      and (not is_named or is_unchanged(then, now, id))
+  }
+}
+
 // Whatever happens after a review, its stakes only stay the same while the correction names the
 // same runners, and they're as they were.
 pub proof fn stakes_cover_the_named_runners(
@@ -87,16 +100,39 @@ pub proof fn stakes_cover_the_named_runners(
   now: Race,
   corrected_now: Roster,
 ) {
-  claim if have_same_stakes(
-    review(then, proposed, corrected_then),
-    review(now, proposed, corrected_now),
-  ) {
-    every id: RunnerId {
-      is_named = change.concerns(now.roster, proposed, id)
-      is_named == change.concerns(then.roster, proposed, id)
-        and (not is_named or is_unchanged(then.roster, now.roster, id))
+  claim if review(then, proposed, corrected_then) returns seen {
+    if review(now, proposed, corrected_now) returns due and have_same_stakes(seen, due) {
+      names_the_same(proposed, then.roster, now.roster)
     }
   }
+
+  if review(then, proposed, corrected_then) returns seen {
+    if review(now, proposed, corrected_now) returns due and have_same_stakes(seen, due) {
+      same_profiles_mean_same_runners(proposed, then.roster, seen.runners, now.roster, due.runners)
+    }
+  }
+}
+
+spec fn are_those_named(profiles: [Profile], roster: Roster, proposed: Change) -> Bool {
+  opaque
+  (every shown in profiles { is_profile(shown, roster) }) and every id: RunnerId {
+    profiles.any(shown => shown.id == id) == change.concerns(roster, proposed, id)
+  }
+}
+
+proof fn same_profiles_mean_same_runners(
+  proposed: Change,
+  then: Roster,
+  seen: [Profile],
+  now: Roster,
+  due: [Profile],
+) {
+  require are_those_named(seen, then, proposed), are_those_named(due, now, proposed), seen == due
+
+  claim names_the_same(proposed, then, now)
+
+  prove every at in 0..due.size { seen[at].id == due[at].id }
+  prove every at in 0..due.size { is_unchanged(then, now, due[at].id) }
 }
 
 fn timings_under(race: Race, roster: Roster) -> Map<RunnerId, Timing> {
@@ -194,6 +230,9 @@ pub fn review(race: Race, proposed: Change, corrected: Roster) -> Review {
     result.rulings.has(shown) == is_touched(shown, race.roster, proposed, corrected)
   }
 
+  // And just those runners, with the details, bibs and chips that they have now.
+  claim are_those_named(result.runners, race.roster, proposed)
+
   // The referee is shown exactly how many fewer finishers there would be.
   claim result.finishers_lost
     == max(finishers_under(race, race.roster) - finishers_under(race, corrected), 0)
@@ -245,12 +284,35 @@ pub fn review(race: Race, proposed: Change, corrected: Roster) -> Review {
     the_plausible_gain_no_suspect(race, corrected, id)
   }
 
-  problems = with_hidden_problems(race, corrected, after, new_problems(proposed, before, after))
+  prove every id, _ in race.roster.runners {
+    before.get(id) is some(run)
+      and run.problems.is_empty() == has_plausible_run(race.event, race.roster, race.readings, id)
+  }
+
+  prove every id, _ in corrected.runners {
+    after.get(id) is some(run)
+      and run.problems.is_empty() == has_plausible_run(race.event, corrected, race.readings, id)
+  }
+
+  listed = new_problems(proposed, before, after)
+  prove every id, _ in corrected.runners {
+    if listed.is_empty()
+        and race.roster.runners.has(id)
+        and has_plausible_run(race.event, race.roster, race.readings, id) {
+      has_plausible_run(race.event, corrected, race.readings, id)
+    }
+  }
+
+  spec first_found = listed
+  with_hidden = with_hidden_problems(race, corrected, after, listed)
+  problems = with_impossible_times(race, corrected, before, after, with_hidden)
+  prove first_found.is_empty() or problems.has(first_found[0])
   awards_before = awards_under(race, race.roster, before)
   awards_after = awards_under(race, corrected, after)
   Review {
+    runners: named_profiles(race.roster, proposed),
     retimed: retimed(race.roster, before, after),
-    new_problems: with_impossible_times(race, corrected, before, after, problems),
+    new_problems: problems,
     awards_withdrawn: missing_from(awards_after, awards_before),
     awards_granted: missing_from(awards_before, awards_after),
     rulings: touched_rulings(race.roster, proposed, corrected),
@@ -259,6 +321,12 @@ pub fn review(race: Race, proposed: Change, corrected: Roster) -> Review {
       0,
     ),
   }
+}
+
+fn named_profiles(roster: Roster, proposed: Change) -> List<Profile> {
+  claim are_those_named(result, roster, proposed)
+
+  change.named_runners(roster, proposed).map(id => roster.profile(id))
 }
 
 fn count_finishers(race: Race, roster: Roster, timings: Map<RunnerId, Timing>) -> Size {

@@ -54,6 +54,35 @@ pub fn Roster.owner(self, reading: Reading) -> RunnerId? {
   if fitting.covers(reading.at) { @wearers.get(fitting.bib) } else { none }
 }
 
+// Who a runner is, and what they wear.
+pub data Profile { id: RunnerId, runner: Runner, bibs: List<Bib>, chips: Map<Chip, Fitting> }
+
+// The bibs and chips are in the roster's order.
+pub fn Roster.profile(self, id: RunnerId) -> Profile {
+  claim is_profile(result, self) and result.id == id
+
+  Profile {
+    id,
+    runner: @runners[id],
+    bibs: @wearers.keys().filter(bib => @wearers[bib] == id),
+    chips: @fittings.filter((_, fitting) => @wearers.get(fitting.bib) == id),
+  }
+}
+
+pub spec fn is_profile(shown: Profile, roster: Roster) -> Bool {
+  roster.runners.get(shown.id) == shown.runner
+    and (every bib: Bib { shown.bibs.has(bib) == (roster.wearers.get(bib) == shown.id) })
+    and every chip: Chip {
+      shown.chips.get(chip)
+        == if roster.fittings.get(chip) is some(fitting)
+            and roster.wearers.get(fitting.bib) == shown.id {
+              some(fitting)
+            } else {
+              none
+            }
+    }
+}
+
 // Gives each runner their readings. Someone who has none is left out.
 pub fn Roster.share_out(self, readings: [Reading]) -> Map<RunnerId, List<Reading>> {
   claim every id: RunnerId {
