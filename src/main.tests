@@ -1059,6 +1059,18 @@ test "from two million readings, only a chip's later ones at a checkpoint are tu
   })
 }
 
+test "a chip test doesn't cost a runner her finish in a nearly full event" {
+  with_server(() => {
+    crew = open_rivals()
+    _ = send(crew, lying("a1", -600, 100) + lying("b1", 0, 100))
+    pretend_to_hold(2_000_000)
+    expect receipt_for(crew, [seen("a1", "finish", -1ms)]) == [0, 0, 1]
+    expect receipt_for(crew, [seen("a1", "finish", 4h)]) == [1, 0, 0]
+    expect anns_time(crew) == 14_400_000
+    expect receipt_for(crew, [seen("b1", "finish", 4h)]) == [0, 0, 1]
+  })
+}
+
 test "readings with wild times are told from repeats, and turned away like any other" {
   with_server(() => {
     crew = open_rivals()
