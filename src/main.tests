@@ -2474,24 +2474,28 @@ test "whatever happens after a review, accepting it moves just the awards that i
   })
 }
 
-type Spot = Int where 0 <= it <= 3  // One of two chips, at one of two checkpoints.
+// One of two chips, at one of two checkpoints, before the gun or since.
+type Spot = Int where 0 <= it <= 7
+
 type Near = Int where 0 <= it <= 4
 type Batch = [(Spot, Near); 3]
 
-fn read_at(spot: Int, minute: Int) -> model.Read {
-  model.Read { chip: spot / 2, checkpoint: ["start", "finish"][spot % 2], minute }
+// The minutes count away from the gun, and 0 is the nearest to it on either side.
+fn read_at(spot: Int, minutes: Int) -> model.Read {
+  minute = if spot % 2 == 0 { minutes } else { -1 - minutes }
+  model.Read { chip: spot / 4, checkpoint: ["start", "finish"][spot / 2 % 2], minute }
 }
 
 test "a nearly full event stores just what the model does, and every first reading that fits" (
   is_almost_full: Bool,
   room: Near,
-  had: [Near; 4],
+  had: [Near; 8],
   batches: [Batch; 8],
 ) {
   set_time_limit(5m)
   with_server(() => {
     crew = open_rivals()
-    reads = [0, 1, 2, 3].flat_map(spot => {
+    reads = [0, 1, 2, 3, 4, 5, 6, 7].flat_map(spot => {
       List.filled_by([100, 99, 0, 101, 98][had[spot]], minute => read_at(spot, minute))
     })
 
@@ -2513,6 +2517,25 @@ test "a nearly full event stores just what the model does, and every first readi
 
     stored = json.decode<List<Reading>>(crew.get("/events/1/readings").json_at("items"))
     expect Set.of(stored) == Set.of(as_readings(plain.reads))
+  })
+}
+
+// This asks nothing of the model, which could share a mistake of the rule's.
+test "whatever else was read, a chip's first reading at a checkpoint since the gun is kept" (
+  is_almost_full: Bool,
+  had: [Near; 7],
+  minutes: Near,
+) {
+  set_time_limit(5m)
+  with_server(() => {
+    crew = open_rivals()
+    others = [1, 2, 3, 4, 5, 6, 7].flat_map(spot => {
+      List.filled_by([100, 99, 0, 101, 300][had[spot - 1]], n => read_at(spot, n))
+    })
+
+    _ = send(crew, as_readings(others))
+    pretend_to_hold(if is_almost_full { 2_999_999 } else { 2_000_000 })
+    expect receipt_for(crew, as_readings([read_at(0, minutes)])) == [1, 0, 0]
   })
 }
 

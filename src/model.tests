@@ -319,7 +319,12 @@ pub data Store { reads: List<Read>, others: Int }
 pub fn Store.receive(edit self, batch: [Read]) -> [Int; 3]? {
   var next = @reads, receipt = [0; 3]
   for sent in batch {
-    had = @reads.count(each => each.chip == sent.chip and each.checkpoint == sent.checkpoint)
+    had = @reads.count(each => {
+      each.chip == sent.chip
+        and each.checkpoint == sent.checkpoint
+        and (each.minute < 0) == (sent.minute < 0)
+    })
+
     if next.has(sent) {
       receipt[1] += 1
     } else if @others + @reads.size >= 2_000_000 and had >= 100 {
