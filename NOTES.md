@@ -15,7 +15,7 @@ None.
 7. A correction is applied once at most, even if it's sent again or two people act at the same time.
 8. How runners space or capitalize their team's name never changes a team's scorers, time or place, or which team wins an award. Case goes by Unicode's default folding, with no rule for Turkish, so `Işık` and `IŞIK` are two teams.
 9. Readings never wait for an event's queue of corrections, or for another event's. Nor do they queue behind lists or searches, however many are running. A steady stream of readings or lookups never starves a correction. A batch may share a core with a correction, even another event's, and is then held up while that one computes. README.md has the limit.
-10. Until an event is full, a chip's first reading at a checkpoint is never turned away.
+10. Until an event is full, a chip's first reading at a checkpoint is never turned away, and nor is its first there since the gun. That's the first to arrive, which may not be the earliest.
 11. A disqualified runner has no place or award, and scores for no team, whatever is read or corrected, until a referee lifts or replaces the ruling.
 12. No ruling is made, changed, moved or lost unless a referee has seen that very change.
 13. Lifting a ruling gives the results that the same links and readings would give without it.

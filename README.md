@@ -117,7 +117,7 @@ This rule has a limit: it only counts. Passing a time to a runner who had none l
 
 ## An event that's nearly full
 
-An event holds 3,000,000 readings, and keeps the last million places for those that matter. If it holds 2,000,000 or more when a batch comes, a new reading is turned away if its chip already had 100 or more stored at that checkpoint before this batch. The rest of the batch is stored, and the reply is still 200. A reading that's already stored counts as `repeated`, and a receipt's three numbers add up to the batch's size. A batch whose stored readings would take the event past 3,000,000 is refused whole, with 409 `event_full`.
+An event holds 3,000,000 readings, and keeps the last million places for those that matter. If it holds 2,000,000 or more when a batch comes, a new reading is turned away if its chip already had 100 or more stored at that checkpoint before this batch. Readings from before the gun are counted apart from those at or after it, with 100 for each, so a chip test before the gun never costs a runner their finish. The rest of the batch is stored, and the reply is still 200. A reading that's already stored counts as `repeated`, and a receipt's three numbers add up to the batch's size. A batch whose stored readings would take the event past 3,000,000 is refused whole, with 409 `event_full`.
 
 This rule has a limit: in so full an event, a runner who lingers by a mat can lose their later readings there. At the start, they're then timed from the last one that was kept.
 

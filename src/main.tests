@@ -1082,7 +1082,7 @@ test "readings with wild times are told from repeats, and turned away like any o
       at: time.parse(at) else panic("a time"),
     })
 
-    _ = send(crew, lying("s0", 0, 100) + batch)
+    _ = send(crew, lying("s0", -100, 200) + batch)
     pretend_to_hold(3_000_000)
     later = batch.map(reading => Reading { ..reading, at: reading.at + 1us })
     expect receipt_for(crew, batch + later + later) == [0, 3, 6]

@@ -21,6 +21,7 @@ pub fn add_routes(edit router: http.Router<Text>) {
 const max_readings = 3_000_000
 
 // From here on, the rest are kept for chips that have had fewer than `plenty` at the checkpoint.
+// Readings from before the gun are counted apart, so that chip tests can't use up a finisher's.
 const nearly_full = 2_000_000
 const plenty = 100
 
@@ -75,21 +76,29 @@ fn add_to_tally(edit tx: Tx, event: OpenEvent, added: Int) -> Int {
     """))
 }
 
-// Returns those that are new, and whose chips already have plenty at their checkpoints. Each lookup
-// goes by the primary key, and stops short of counting a chip that may have a million.
+// Returns those that are new, and whose chips already have plenty at their checkpoints, on their
+// side of the gun. Each lookup goes by the primary key, and stops short of counting a chip that may
+// have a million.
 fn find_surplus(edit tx: Tx, event: OpenEvent, readings: [Reading]) -> Set<Reading> {
   chips = readings.map(reading => reading.chip)
   checkpoints = readings.map(reading => reading.checkpoint)
   times = readings.map(reading => reading.at)
+  gun = event.setup.starts_at
+
+  // A bitmap scan can't stop short, and Postgres would pick one if it expected few readings.
+  _ = tx.one<Text>("select set_config('enable_bitmapscan', 'off', true)")
   Set.of(tx.all<Reading>("""
     with crowded as materialized (
       select chip, checkpoint, array_agg(at) as times
       from unnest({chips}::text[], {checkpoints}::text[], {times}::timestamptz[])
         as sent (chip, checkpoint, at)
-      group by chip, checkpoint
+      join (values ('-infinity', {gun}::timestamptz), ({gun}::timestamptz, 'infinity'))
+        as side (since, until) on side.since <= sent.at and sent.at < side.until
+      group by chip, checkpoint, side.since, side.until
       having exists (
         select 1 from {event.readings()}
         where reading.chip = sent.chip and reading.checkpoint = sent.checkpoint
+          and side.since <= reading.at and reading.at < side.until
         order by reading.at offset {plenty - 1} limit 1))
     select chip, checkpoint, moment.at from crowded, unnest(times) moment(at)
     where (

@@ -214,6 +214,8 @@ def leave_spare_chips_by_the_mat():
     def send_box(ticks):
         return send([tick(f"s{chip}", n) for n in ticks for chip in range(100)])
 
+    # The finisher's chip was tested there before the gun.
+    assert send([tick("CHIP00000001", -n) for n in range(2, 102)]) == (100, 0, 0)
     batches = in_batches(30_000, 50)
     with ThreadPoolExecutor(4) as pool:
         with timed("store 2,000,000 readings"):
@@ -221,6 +223,7 @@ def leave_spare_chips_by_the_mat():
         with timed("turn away 1,000,000"):
             assert set(pool.map(send_box, batches[400:])) == {(0, 0, 5000)}
 
+    assert send([tick("CHIP00000001", -1), tick("s0", -1)]) == (1, 0, 1)
     mixed = [reading(1, STOPS[-1]), tick("s0", 1), tick("s0", 0), tick("s0", 0, STOPS[0]), tick("x", 0)]
     assert send(mixed) == (3, 1, 1) and send(mixed) == (0, 4, 1)
     assert call(crew, f"{event}/runners/1")["timing"]["time_ms"] == 20 + time_ms(1)
