@@ -53,6 +53,28 @@ test "only an admin hands out tokens, and a new token ends the last one" {
   })
 }
 
+test "the first admin's token is a setting, so the route refuses to issue one" {
+  with_server(() => {
+    for client in [admin(), hire("ada", :admin)] {
+      expect refusal_of(client.post("/accounts/1/token", "")) == "token_is_setting"
+    }
+
+    expect admin().post("/events", city_marathon).status() == 201
+  })
+}
+
+test "a token that an older build issued for the first admin no longer works" {
+  issued: [sql.Sql] = [
+    "update account set token_hash = sha256('leaked') where id = 1",
+    "insert into account (name, role, token_hash) values ('ada', 'admin', sha256('kept'))",
+  ]
+
+  test_db.run(main, database.Migrations.steps[..16], inserts: issued, () => {
+    expect with_token("ada", "kept").post("/events", city_marathon).status() == 201
+    expect with_token("thief", "leaked").get("/events/1").status() == 401
+  })
+}
+
 test "an event that makes no sense is refused" {
   with_server(() => {
     for (right, wrong) in [
