@@ -75,6 +75,28 @@ test "a token that an older build issued for the first admin no longer works" {
   })
 }
 
+// Account 1, and then one of each role.
+type AccountId = Int where 1 <= it <= 5
+
+test "whoever's token is replaced, each account has just one that works" (asked: [AccountId; 6]) {
+  with_server(() => {
+    _ = admin().post("/events", city_marathon)
+    var latest = [admin()] + Role.all.map(role => hire(role.name, role))
+    var ended = List<TestClient>()
+    for id in asked {
+      reply = latest[0].post("/accounts/{id}/token", "")
+      if reply.status() == 201 {
+        ended.push(replace(edit latest[id - 1], with_token("{id}", reply.text_at("token"))))
+      } else {
+        expect id == 1 and reply.status() == 409
+      }
+
+      expect latest.all(client => send(client, []).status() == 200)
+      expect ended.all(client => send(client, []).status() == 401)
+    }
+  })
+}
+
 test "an event that makes no sense is refused" {
   with_server(() => {
     for (right, wrong) in [
