@@ -24,12 +24,13 @@ None.
 16. A new race is about as quick as an old one, with no upkeep of the database by hand.
 17. No correction leaves fewer finishers, unless a referee has seen how many. Here a finisher is a runner who has a time from their readings, whatever their ruling.
 18. A correction is accepted only while the runners that it names have the details, bibs and chips that the referee saw.
+19. An account has one token at most that works. Only `ADMIN_TOKEN` signs in as account 1.
 
 ## Other rules
 
 **Events and entries**
 - One timing company runs the service, so every account reaches every event. Nothing is public.
-- A token is checked when a request arrives, so a request that's already queued is still carried out if its token is replaced.
+- A token is checked when a request arrives, so a change that's already queued is still carried out if its token is replaced. A list or a lookup is checked again every 30 s while it waits.
 - An event's setup can't be changed. A runner's `age` is their age on race day.
 - A course passes each checkpoint once. Laps, or one mat as both start and finish, aren't supported.
 - Chips, checkpoints and courses are compared exactly, case included.

@@ -12,6 +12,10 @@ Postgres 14 or later has to be installed. This runs the service on a development
 
 To ship it, build with `stet release`, and set `DATABASE_URL` and `ADMIN_TOKEN`. It listens on `HOST` and `PORT`, which are 127.0.0.1 and 8080 unless you set them, and `HOSTS` lists the names that it answers to.
 
+`ADMIN_TOKEN` signs in as account 1, the first admin, and no other token does. To change it, as after a leak, set it to a new value of at least 16 bytes, and restart every copy of the server. The old one works on each copy until then.
+
+When you upgrade, stop the older build. While it runs it keeps its own rules, so it may apply a correction that should wait, or accept a token that it issued for account 1. A pending correction carries on, but its review has to be read again.
+
 Once it's ready, this has Ann and Bo finish in each other's bibs, and puts that right:
 
     call() { curl -s "127.0.0.1:8080$2" -H "Authorization: Bearer $1" "${@:3}"; echo; }
@@ -51,7 +55,7 @@ Each account is a `reader` (a checkpoint's device), `crew`, a `referee` or an `a
 | Route | Who | What |
 |-|-|-|
 | `POST /accounts` | admin | Adds an account with a `name` and a `role` |
-| `POST /accounts/:id/token` | admin | Issues its token, and ends the last one |
+| `POST /accounts/:id/token` | admin | Issues its token, and ends the last one. For account 1 it's 409 `token_is_setting` |
 | `POST /events` | admin | Sets up an event, as in src/city_marathon.json |
 | `GET …` | crew | The event's setup |
 | `POST …/runners` | crew | Registers up to 1,000 runners, and returns their ids |

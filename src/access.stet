@@ -39,8 +39,8 @@ pub Referee is verbs.Caller<Text> {
   }
 }
 
-// The first migration adds this account.
-const admin_id: Str = "1"
+// The first migration adds this account. Only ADMIN_TOKEN signs in as it.
+pub const first_admin_id = 1
 
 data TokenOwner is Row { id: Int, role: Role }
 
@@ -51,11 +51,14 @@ pub fn sign_in(request: http.SignInRequest, admin_token: keys.Key) -> auth.SignI
   }
 
   if proof is not none {
-    return auth.by_proof_lookup(proof, _ => :found(copy admin_id, Int(Role.admin)))
+    return auth.by_proof_lookup(proof, _ => :found("{first_admin_id}", Int(Role.admin)))
   }
 
   auth.by_hash(request.bearer(), hash => {
     owner = Accounts.whole().find_by_token<TokenOwner>("token_hash", hash) else return :unknown
+
+    // An older build may have issued one.
+    if owner.id == first_admin_id { return :unknown }
     :found("{owner.id}", Int(owner.role))
   })
 }
