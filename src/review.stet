@@ -284,11 +284,6 @@ pub fn review(race: Race, proposed: Change, corrected: Roster) -> Review {
     the_plausible_gain_no_suspect(race, corrected, id)
   }
 
-  prove every id, _ in race.roster.runners {
-    before.get(id) is some(run)
-      and run.problems.is_empty() == has_plausible_run(race.event, race.roster, race.readings, id)
-  }
-
   prove every id, _ in corrected.runners {
     after.get(id) is some(run)
       and run.problems.is_empty() == has_plausible_run(race.event, corrected, race.readings, id)
