@@ -30,7 +30,7 @@ None.
 
 **Events and entries**
 - One timing company runs the service, so every account reaches every event. Nothing is public.
-- A token is checked when a request arrives, so a change that's already queued is still carried out if its token is replaced. A list or a lookup is checked again every 30 s while it waits.
+- A token is checked when a request arrives, so a change that's already queued is still carried out if its token is replaced. A list or a lookup is checked again within 30 s, and gets 401 if its token has ended by then.
 - An event's setup can't be changed. A runner's `age` is their age on race day.
 - A course passes each checkpoint once. Laps, or one mat as both start and finish, aren't supported.
 - Chips, checkpoints and courses are compared exactly, case included.
@@ -69,7 +69,7 @@ None.
 
 **Edits**
 - An edit of a runner's name, gender, age or team is a correction, and every rule on corrections holds for it. None skips the referee, even one that only respells a winner's name. It needs an `Idempotency-Key`, for rule 7, and an account's edits and other corrections share one set of keys.
-- An edit that has to wait for a referee waits whole. A later edit of that runner spoils its digest. Once it's accepted on a new review, it sets the fields that were sent, even those that the later edit set, and leaves the others as they then are.
+- An edit that has to wait for a referee waits whole. A later edit that changes that runner spoils its digest. Once it's accepted on a new review, it sets the fields that were sent, even those that the later edit set, and leaves the others as they then are.
 - An edit is only recorded by its own route. Sent as a `change` to the list of corrections, it's 400.
 - A name or a team with a NUL character is 400, since Postgres can't store one.
 

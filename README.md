@@ -174,7 +174,7 @@ The proofs are about the code that works out an answer from an event's runners, 
 
 **Checked by the database on every write:** a reading can't be updated or deleted, a chip is on one bib and a bib on one runner, an account's key records one correction in an event, and a pending correction can be decided only once, by a referee's account.
 
-**Only tested,** besides the above: the roles; that the change and the digest that get checked are those that were sent; which readings are turned away; the results' filters; that two desks keep each other's edits; and that a correction is applied once despite retries, crashes and people acting at once. The server is also compared with a plain model, on generated ages, readings, rulings, edits and other corrections, on acceptances that come after the race has moved on, and on batches for an event that's nearly full.
+**Only tested,** besides the above: the roles, and which tokens work; that the change and the digest that get checked are those that were sent; which readings are turned away; the results' filters; that two desks keep each other's edits; and that a correction is applied once despite retries, crashes and people acting at once. The server is also compared with a plain model, on generated ages, readings, rulings, edits and other corrections, on acceptances that come after the race has moved on, and on batches for an event that's nearly full.
 
 **Size.** Results aren't stored, so a correction, even an edit of a name, or a request for results reads the whole event. On four cores that has taken from 0.6 to 3 s, depending on the machine, with 50,000 runners and 500,000 readings (test/marathon.py, whose default is 30,000 runners). At an event's quotas of 100,000 entries and 3,000,000 readings it has taken from 3 to 20 s, and the server used 2.4 GB (slow/largest.sh). With 100 checkpoints it took up to 27 s, which is close to the limit of 30 s on a request's CPU time.
 

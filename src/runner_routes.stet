@@ -102,7 +102,6 @@ fn list_runners(
     }
 
     page = tx.page<RunnerRow>(rows, "id", paging.page())
-
     first = page.items.first() else return Page { items: [], next: page.next }
     last = page.items[page.items.size - 1]
 

@@ -58,8 +58,8 @@ pub fn look_up<R: Owned>(
   }))
 }
 
-// For a route that calls `search`. With a time limit of its own, a request that's queued doesn't
-// count among the 512 that the server runs at once, as batches of readings do.
+// For a route that calls `search`. With a time limit of its own, a request that's queued isn't
+// among the 512 that the server runs at once, so it can't take a batch's place there.
 pub const listing = http.Options { time_limit }
 
 // Runs a list or a search on a snapshot. It doesn't wait for the correction in hand.
