@@ -1,7 +1,6 @@
 // These tests run the real server beside an empty database, on a simulated network and clock.
 import error
 import json { Json }
-import keys { FakeKeys }
 import sql
 import tasks
 import time
@@ -18,15 +17,7 @@ import ./roster { Gender, Reading, Ruling }
 import ./samples { after_gun, city_marathon, marathon_run, seen }
 import ./timing { Problem }
 
-with scenarios
-
-const admin_token: Str = "the admin's token for tests"
-
-// The test database accepts any client, so its password is empty.
-with Keys, KeyChecks =
-  FakeKeys.with_keys([("DATABASE_URL", "".bytes), ("ADMIN_TOKEN", admin_token.bytes)])
-
-fn with_server(scene: fn()) { test_db.run(main, database.Migrations.steps, scene) }
+with main
 
 fn with_token(name: Str, token: Str) -> TestClient {
   as_user(name).with_header("authorization", "Bearer {token}")
@@ -43,26 +34,6 @@ fn hire(name: Str, role: Role) -> TestClient {
 
 // ## Accounts and events
 
-test "only an admin hands out tokens, and a new token ends the last one" {
-  with_server(() => {
-    crew = hire("cy", :crew)
-    expect anonymous().post("/accounts/2/token", "").status() == 401
-    expect crew.post("/accounts/2/token", "").status() == 403
-    expect admin().post("/accounts/2/token", "").status() == 201
-    expect crew.post("/accounts/2/token", "").status() == 401
-  })
-}
-
-test "the first admin's token is a setting, so the route refuses to issue one" {
-  with_server(() => {
-    for client in [admin(), hire("ada", :admin)] {
-      expect refusal_of(client.post("/accounts/1/token", "")) == "token_is_setting"
-    }
-
-    expect admin().post("/events", city_marathon).status() == 201
-  })
-}
-
 test "a token that an older build issued for the first admin no longer works" {
   issued: [sql.Sql] = [
     "update account set token_hash = sha256('leaked') where id = 1",
@@ -72,46 +43,6 @@ test "a token that an older build issued for the first admin no longer works" {
   test_db.run(main, database.Migrations.steps[..16], inserts: issued, () => {
     expect with_token("ada", "kept").post("/events", city_marathon).status() == 201
     expect with_token("thief", "leaked").get("/events/1").status() == 401
-  })
-}
-
-// Account 1, and then one of each role.
-type AccountId = Int where 1 <= it <= 5
-
-test "whoever's token is replaced, each account has just one that works" (asked: [AccountId; 6]) {
-  with_server(() => {
-    _ = admin().post("/events", city_marathon)
-    var latest = [admin()] + Role.all.map(role => hire(role.name, role))
-    var ended = List<TestClient>()
-    for id in asked {
-      reply = latest[0].post("/accounts/{id}/token", "")
-      if reply.status() == 201 {
-        ended.push(replace(edit latest[id - 1], with_token("{id}", reply.text_at("token"))))
-      } else {
-        expect id == 1 and reply.status() == 409
-      }
-
-      expect latest.all(client => send(client, []).status() == 200)
-      expect ended.all(client => send(client, []).status() == 401)
-    }
-  })
-}
-
-test "an event that makes no sense is refused" {
-  with_server(() => {
-    for (right, wrong) in [
-      (`"meters": 0`, `"meters": 5`),
-      (`"meters": 30000`, `"meters": 10000`),
-      (`"30k"`, `"10k"`),
-      (`"30k"`, `"30 k"`),
-      (`"half"`, `"marathon"`),
-      ("[30, 40]", "[40, 30]"),
-      (`"team_size": 2`, `"team_size": 0`),
-    ] {
-      expect admin().post("/events", city_marathon.replace(right, wrong)).status() == 400
-    }
-
-    expect admin().post("/events", city_marathon).int_at("id") == 1
   })
 }
 
@@ -147,57 +78,6 @@ fn open_marathon() -> TestClient {
   spouses = [entry("Ann", "female", 101, "c1"), entry("Bo", "male", 102, "c2")]
   expect register(crew, spouses).json_at("ids") == "[1,2]"
   crew
-}
-
-test "a registration with a taken bib or chip, or an unknown course, adds nobody" {
-  with_server(() => {
-    crew = open_marathon()
-    di = entry("Di", "female", 103, "c3")
-    for (other, code) in [
-      (entry("Ed", "male", 101, "c4"), "bib_taken"),
-      (entry("Ed", "male", 103, "c4"), "bib_taken"),
-      (entry("Ed", "male", 104, "c1"), "chip_taken"),
-      (entry("Ed", "male", 104, "c3"), "chip_taken"),
-      (entry("Ed", "male", 104, "c4", course: "ultra"), "unknown_course"),
-    ] {
-      expect register(crew, [di, other]).text_at("code") == code
-    }
-
-    expect crew.get("/events/1/runners").int_at("items.size") == 2
-    expect crew.get("/events/1/runners?bib=102").text_at("items.0.name") == "Bo"
-    expect crew.get("/events/2/runners").status() == 404
-  })
-}
-
-test "desks that register at once get different ids, and only one gets a bib that both want" {
-  with_server(() => {
-    crew = open_marathon()
-    statuses = tasks.map_index(3, i => {
-      register(crew, [entry("Di", "female", [103, 103, 104][i], "d{i}")]).status()
-    })
-
-    expect statuses.sorted() == [201, 201, 409]
-    expect crew.get("/events/1/runners").int_at("items.3.id") == 4
-  })
-}
-
-test "the list of runners has each one's details and bibs, in pages" {
-  with_server(() => {
-    crew = open_marathon()
-    _ = register(crew, [
-      with_team(entry("Di", "female", 7, "c3"), "Owls"),
-      entry("Ed", "male", 8, "c4"),
-    ])
-    _ = correct(crew, "k", `{"type":"merge_entries","keep":3,"duplicate":2}`)
-    ann = `{"id":1,"name":"Ann","gender":"female","age":35,"course":"marathon","bibs":[101]}`
-    di = `{"id":3,"name":"Di","gender":"female","age":35,"team":"Owls","course":"marathon","bibs":[7,102]}`
-    first = crew.get("/events/1/runners?limit=2")
-    expect first.json_at("items") == "[{ann},{di}]"
-    expect crew.get("/events/1/runners?after={first.text_at("next")}").json_at("items.0.bibs")
-      == "[8]"
-    expect crew.get("/events/1/runners?bib=102").json_at("items") == "[{di}]"
-    expect crew.get("/events/1/runners?bib=9").json_at("items") == "[]"
-  })
 }
 
 // ## Readings
@@ -252,42 +132,6 @@ test "the database refuses to edit or delete a reading" {
     }
 
     expect crew.get("/events/1/readings").json_at("items") == json.encode(batch)
-  })
-}
-
-test "a late entry can't bring a chip that's been read since the gun" {
-  with_server(() => {
-    crew = open_marathon()
-    _ = send(crew, [seen("tested", "start", -1h), seen("running", "start", 0s)])
-    expect register(crew, [entry("Di", "female", 103, "running")]).text_at("code")
-      == "chip_already_read"
-    expect register(crew, [entry("Di", "female", 103, "tested")]).status() == 201
-  })
-}
-
-test "one chip that's been read stops a whole registration, wherever it is in it" {
-  with_server(() => {
-    crew = open_marathon()
-    _ = send(crew, [seen("d1", "start", -1h), seen("e2", "start", -1h), seen("e2", "finish", 3h)])
-    di = entry("Di", "female", 103, "d1")
-    ed = entry("Ed", "male", 104, "e1")
-    expect register(crew, [di, ed.replace(`["e1"]`, `["e1","e2"]`)]).text_at("code")
-      == "chip_already_read"
-    expect register(crew, [di, ed]).json_at("ids") == "[3,4]"
-    expect crew.get("/events/1/awards").json_at("awards") == "[]"
-  })
-}
-
-test "a finisher's chip can't be registered to someone else, even once it's on no bib" {
-  with_server(() => {
-    (crew, referee) = (open_marathon(), hire("ref", :referee))
-    _ = send(crew, marathon_run("c1", 3h))
-    di = entry("Di", "female", 103, "c1")
-    expect register(crew, [di]).text_at("code") == "chip_taken"
-    _ = correct(crew, "k", `{"type":"remove_chip","chip":"c1"}`)
-    expect accept(referee, 1, review_of(referee, 1)).status() == 200
-    expect register(crew, [di]).text_at("code") == "chip_already_read"
-    expect crew.get("/events/1/awards").json_at("awards") == "[]"
   })
 }
 

@@ -1,0 +1,16 @@
+// The tests in scenes/ run the real server beside a new database, on a simulated network and clock.
+// Each of their files says `with main`, to get these fakes.
+import keys { FakeKeys }
+import server/db { Schema }
+import server/scenarios
+import server/test_db
+
+pub const admin_token: Str = "the admin's token for tests"
+
+with scenarios
+
+// The test database accepts any client, so its password is empty.
+with Keys, KeyChecks =
+  FakeKeys.with_keys([("DATABASE_URL", "".bytes), ("ADMIN_TOKEN", admin_token.bytes)])
+
+pub fn with_server(scene: fn()) { test_db.run(main, database.Migrations.steps, scene) }

@@ -1,0 +1,82 @@
+// Who calls the server in a scene, and a method for each thing that they ask of it.
+import json
+import server/scenarios { Reply, TestClient, anonymous, as_user }
+import /src/access { Role }
+import /src/main { admin_token }
+import /src/roster { Reading }
+
+// Someone who works on one event. That's the first that the scene sets up, until `in_event`.
+pub data Caller { client: TestClient, event_id: Int = 1 }
+
+pub fn with_token(name: Str, token: Str) -> Caller {
+  Caller { client: as_user(name).with_header("authorization", "Bearer {token}") }
+}
+
+pub fn admin() -> Caller { with_token("admin", admin_token) }
+pub fn stranger() -> Caller { Caller { client: anonymous() } }
+
+pub fn hire(name: Str, role: Role) -> Caller {
+  account = json.object().put("name", name).put("role", role).finish()
+  id = admin().client.post("/accounts", account).int_at("id")
+  with_token(name, admin().issue_token(id).text_at("token"))
+}
+
+// Returns its id.
+pub fn add_event(setup: Str) -> Int {
+  reply = admin().post_event(setup)
+  expect reply.status() == 201
+  reply.int_at("id")
+}
+
+pub fn Caller.in_event(self, event_id: Int) -> Caller { Caller { ..self, event_id } }
+
+pub fn Caller.with_timeout(self, limit: Duration) -> Caller {
+  Caller { ..self, client: @client.with_timeout(limit) }
+}
+
+// Each path is within the caller's event, as in "runners/1".
+pub fn Caller.call(self, method: Str, path: Str, body: Str = "") -> Reply {
+  @client.call(method, "/events/{@event_id}/{path}", body)
+}
+
+pub fn Caller.get(self, path: Str) -> Reply { @call("GET", path) }
+pub fn Caller.post(self, path: Str, body: Str) -> Reply { @call("POST", path, body) }
+
+// ## Accounts and events
+
+pub fn Caller.issue_token(self, account_id: Int) -> Reply {
+  @client.post("/accounts/{account_id}/token", "")
+}
+
+pub fn Caller.post_event(self, setup: Str) -> Reply { @client.post("/events", setup) }
+
+// ## Runners and readings
+
+pub fn Caller.register(self, entries: [Text]) -> Reply {
+  @post("runners", `{"runners":[` + entries.join(",") + "]}")
+}
+
+pub fn Caller.send(self, readings: [Reading]) -> Reply {
+  @post("readings", json.object().put("readings", readings).finish())
+}
+
+// ## Corrections
+
+pub fn Caller.correct(self, key: Str, change: Str) -> Reply {
+  @with_key(key).post("corrections", `{"change":` + change + "}")
+}
+
+fn Caller.with_key(self, key: Str) -> Caller {
+  Caller { ..self, client: @client.with_header("idempotency-key", key) }
+}
+
+// ## Referees
+
+pub fn Caller.review(self, id: Int) -> Reply { @get("corrections/{id}/review") }
+
+pub fn Caller.accept(self, id: Int, seen_review: Reply) -> Reply {
+  body = json.object().put("digest", seen_review.text_at("digest")).finish()
+  @post("corrections/{id}/accept", body)
+}
+
+pub fn Caller.reject(self, id: Int) -> Reply { @post("corrections/{id}/reject", "") }
