@@ -1,5 +1,8 @@
 // The JSON that scenes send.
 import json
+import /src/model
+import /src/roster { Reading }
+import /src/samples { seen }
 
 pub fn entry(
   name: Str,
@@ -13,4 +16,8 @@ pub fn entry(
   var fields = json.object().put("name", name).put("gender", gender).put("age", age)
   if team is some(club) { fields = fields.put("team", club) }
   fields.put("course", course).put("bib", bib).put("chips", [chip]).finish()
+}
+
+pub fn as_readings(reads: [model.Read]) -> List<Reading> {
+  reads.map(each => seen("c{each.chip}", each.checkpoint, 1m * each.minute))
 }

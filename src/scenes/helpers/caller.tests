@@ -60,6 +60,17 @@ pub fn Caller.send(self, readings: [Reading]) -> Reply {
   @post("readings", json.object().put("readings", readings).finish())
 }
 
+// Returns how many were added, repeated and turned away.
+pub fn Caller.receipt_for(self, readings: [Reading]) -> [Int; 3] {
+  reply = @send(readings)
+  [reply.int_at("added"), reply.int_at("repeated"), reply.int_at("turned_away")]
+}
+
+// Returns the time that a runner's readings give.
+pub fn Caller.time_of(self, runner_id: Int) -> Int {
+  @get("runners/{runner_id}").int_at("timing.time_ms")
+}
+
 // ## Corrections
 
 pub fn Caller.correct(self, key: Str, change: Str) -> Reply {
