@@ -85,45 +85,6 @@ fn send(client: TestClient, readings: [Reading]) -> Reply {
   client.post("/events/1/readings", json.object().put("readings", readings).finish())
 }
 
-// ## Results
-
-test "results follow the readings as they arrive, in any order" {
-  with_server(() => {
-    crew = open_marathon()
-    _ = send(crew, [seen("c2", "finish", 3h)])
-    expect crew.get("/events/1/results?flagged=true").text_at("results.0.name") == "Bo"
-    expect crew.get("/events/1/runners/2").json_at("timing.missed") == `["start","10k","30k"]`
-
-    _ = send(crew, marathon_run("c1", 4h) + marathon_run("c2", 3h))
-    results = crew.get("/events/1/results?course=marathon")
-    expect results.text_at("results.1.name") == "Ann" and results.int_at("results.1.place") == 2
-    expect results.int_at("results.1.time_ms") == (4h).ms()
-    expect crew.get("/events/1/results?flagged=true").int_at("results.size") == 0
-    expect crew.get("/events/1/results?course=half").int_at("results.size") == 0
-    expect crew.get("/events/1/results?course=ultra").status() == 404
-
-    awards = crew.get("/events/1/awards")
-    expect awards.int_at("awards.size") == 2 and awards.text_at("awards.1.category") == "male 30-39"
-
-    ann = crew.get("/events/1/runners/1")
-    expect ann.int_at("splits.size") == 4 and ann.int_at("chips.c1.bib") == 101
-    expect crew.get("/events/1/runners/3").status() == 404
-  })
-}
-
-test "events that use the same bibs and chips are kept apart" {
-  with_server(() => {
-    crew = open_marathon()
-    _ = admin().post("/events", city_marathon)
-    di = entry("Di", "female", 101, "c1")
-    _ = send(crew, marathon_run("c1", 4h))
-    expect crew.post("/events/2/runners", `{"runners":[` + di + "]}").json_at("ids") == "[1]"
-    expect crew.get("/events/2/runners/1").int_at("splits.size") == 0
-    expect not crew.get("/events/2/results").contains("time_ms")
-    expect crew.get("/events/1/results").int_at("results.size") == 2
-  })
-}
-
 // ## Corrections
 
 const swap_spouses: Str = `{"type":"swap_bibs","a":101,"b":102}`
@@ -846,41 +807,8 @@ test "a correction may leave exactly the fastest possible time, and none that's 
 
 // ## Teams
 
-const five_km: Str = `
-  {
-    "name": "Park Race",
-    "starts_at": "2027-03-01T08:00:00Z",
-    "courses": [{"name": "5k", "stops": [
-      {"checkpoint": "start", "meters": 0},
-      {"checkpoint": "finish", "meters": 5000}
-    ]}],
-    "team_size": 2
-  }
-  `
-
 fn with_team(runner: Str, team: Str) -> Text {
   runner.replace(`"age"`, `"team":` + json.quote(team) + `,"age"`)
-}
-
-// Ann of Road Runners, Bo, Cy and Di are runners 1 to 4, with bibs 1 to 4. They finish event 1 in
-// 20, 21, 22 and 23 minutes. Returns a member of its crew.
-fn finish_five_km(bos_team: Str, cy_and_dis_team: Str = "Harriers") -> TestClient {
-  crew = hire("crew", :crew)
-  expect admin().post("/events", five_km).status() == 201
-  for index, (name, gender, team) in [
-    ("Ann", "female", "Road Runners"),
-    ("Bo", "male", bos_team),
-    ("Cy", "male", cy_and_dis_team),
-    ("Di", "female", cy_and_dis_team),
-  ] {
-    chip = "c{index + 1}"
-    runner = with_team(entry(name, gender, index + 1, chip, course: "5k"), team)
-    expect register(crew, [runner]).status() == 201
-    run = [seen(chip, "start", 0s), seen(chip, "finish", 20m + 1m * index)]
-    expect send(crew, run).status() == 200
-  }
-
-  crew
 }
 
 fn team_awards_at(reply: Reply, path: Str) -> List<Text> {
@@ -891,50 +819,6 @@ fn team_awards_at(reply: Reply, path: Str) -> List<Text> {
 
 fn team_awards(client: TestClient) -> List<Text> {
   team_awards_at(client.get("/events/1/awards"), "awards")
-}
-
-test "a team wins however its name is spaced, and each runner's spelling is kept" {
-  team = each(
-    "RoadRunners",
-    "road  RUNNERS",
-    "road\tRUNNERS",
-    "road\u{a0}RUNNERS",
-    "road\u{3000}RUNNERS",
-  )
-
-  with_server(() => {
-    crew = finish_five_km(team)
-    expect team_awards(crew) == ["1 Road Runners [1, 2] 2460000", "2 Harriers [3, 4] 2700000"]
-    expect crew.get("/events/1/results").text_at("results.1.team") == team
-    expect crew.get("/events/1/runners").text_at("items.1.team") == team
-    expect crew.get("/events/1/runners/2").text_at("runner.team") == team
-  })
-}
-
-test "punctuation and accents tell teams apart" {
-  team = each("Road-Runners", "Róad Runners")
-  with_server(() => {
-    expect team_awards(finish_five_km(team)) == ["1 Harriers [3, 4] 2700000"]
-  })
-}
-
-test "a team doesn't take a second place under another spelling" {
-  with_server(() => {
-    crew = finish_five_km("Road Runners", cy_and_dis_team: "RoadRunners")
-    expect team_awards(crew) == ["1 Road Runners [1, 2] 2460000"]
-  })
-}
-
-test "a review shows a team's award under the spelling of its new fastest scorer" {
-  with_server(() => {
-    crew = finish_five_km("RoadRunners")
-    expect correct(crew, "swap", `{"type":"swap_bibs","a":1,"b":4}`).text_at("status") == "pending"
-    shown = review_of(crew, 1)
-    expect team_awards_at(shown, "review.awards_withdrawn")
-      == ["1 Road Runners [1, 2] 2460000", "2 Harriers [3, 4] 2700000"]
-    expect team_awards_at(shown, "review.awards_granted")
-      == ["1 Harriers [4, 3] 2520000", "2 RoadRunners [2, 1] 2640000"]
-  })
 }
 
 // ## Rulings

@@ -4,6 +4,7 @@ import server/scenarios { Reply, TestClient, anonymous, as_user }
 import /src/access { Role }
 import /src/main { admin_token }
 import /src/roster { Reading }
+import ./replies { team_awards_at }
 
 // Someone who works on one event. That's the first that the scene sets up, until `in_event`.
 pub data Caller { client: TestClient, event_id: Int = 1 }
@@ -70,6 +71,10 @@ pub fn Caller.receipt_for(self, readings: [Reading]) -> [Int; 3] {
 pub fn Caller.time_of(self, runner_id: Int) -> Int {
   @get("runners/{runner_id}").int_at("timing.time_ms")
 }
+
+// ## Results
+
+pub fn Caller.team_awards(self) -> List<Text> { team_awards_at(@get("awards"), "awards") }
 
 // ## Corrections
 
