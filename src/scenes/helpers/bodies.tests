@@ -21,3 +21,5 @@ pub fn entry(
 pub fn as_readings(reads: [model.Read]) -> List<Reading> {
   reads.map(each => seen("c{each.chip}", each.checkpoint, 1m * each.minute))
 }
+
+pub const swap_spouses: Str = `{"type":"swap_bibs","a":101,"b":102}`

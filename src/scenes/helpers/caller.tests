@@ -57,6 +57,8 @@ pub fn Caller.register(self, entries: [Text]) -> Reply {
   @post("runners", `{"runners":[` + entries.join(",") + "]}")
 }
 
+pub fn Caller.bibs_of(self, runner_id: Int) -> Text { @get("runners/{runner_id}").json_at("bibs") }
+
 pub fn Caller.send(self, readings: [Reading]) -> Reply {
   @post("readings", json.object().put("readings", readings).finish())
 }
@@ -81,6 +83,8 @@ pub fn Caller.team_awards(self) -> List<Text> { team_awards_at(@get("awards"), "
 pub fn Caller.correct(self, key: Str, change: Str) -> Reply {
   @with_key(key).post("corrections", `{"change":` + change + "}")
 }
+
+pub fn Caller.count_corrections(self) -> Int { @get("corrections").int_at("items.size") }
 
 fn Caller.with_key(self, key: Str) -> Caller {
   Caller { ..self, client: @client.with_header("idempotency-key", key) }
