@@ -1,7 +1,7 @@
 // The races that scenes begin from.
 import /src/roster { Reading }
-import /src/samples { city_marathon, seen }
-import ./bodies { entry }
+import /src/samples { city_marathon, marathon_run, seen }
+import ./bodies { entry, swap_spouses }
 import ./caller { Caller, add_event, hire }
 
 // Sets up the city marathon, where Ann is runner 1 with bib 101 and chip c1, and Bo is runner 2
@@ -11,6 +11,15 @@ pub fn open_marathon() -> Caller {
   spouses = [entry("Ann", "female", 101, "c1"), entry("Bo", "male", 102, "c2")]
   expect crew.register(spouses).json_at("ids") == "[1,2]"
   crew
+}
+
+// Ann and Bo have finished in each other's bibs, and correction 1 waits to swap them back. Returns
+// a member of the crew, and a referee.
+pub fn finish_swapped() -> (Caller, Caller) {
+  crew = open_marathon()
+  _ = crew.send(marathon_run("c1", 3h) + marathon_run("c2", 4h))
+  expect crew.correct("swap", swap_spouses).text_at("status") == "pending"
+  (crew, hire("ref", :referee).in_event(crew.event_id))
 }
 
 // Sets up the city marathon, where Ann is runner 1 with bib 1 and chip a1, and Bea is runner 2 with
