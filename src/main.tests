@@ -152,125 +152,6 @@ fn statuses_behind_lock(
   })[..count]
 }
 
-test "changes to links wait out a long queue, and readings don't wait at all" {
-  with_server(() => {
-    (crew, referee) = finish_swapped()
-    shown = review_of(referee, 1)
-    to_reject = correct(crew, "again", swap_spouses).int_at("id")
-    (desk, judge) = (crew.with_timeout(5m), referee.with_timeout(5m))
-    expect statuses_behind_lock(110s, 5, i => match i {
-      0 => correct(desk, "spare", `{"type":"assign_chip","chip":"spare","bib":101}`)
-      1 => register(desk, [entry("Di", "female", 103, "c3")])
-      2 => accept(judge, 1, shown)
-      3 => reject(judge, to_reject)
-      else => send(crew.with_timeout(1s), [seen("stray", "10k", 1h)])
-    }) == [201, 201, 200, 200, 200]
-  })
-}
-
-test "a correction that's already queued is carried out, even if its token is replaced" {
-  with_server(() => {
-    crew = open_marathon()
-    expect statuses_behind_lock(10s, 3, i => {
-      wait(1s * i)
-      if i < 2 { correct(crew, "{i}", swap_spouses) } else { admin().post("/accounts/2/token", "") }
-    }) == [201, 201, 201]
-
-    expect correct(crew, "late", swap_spouses).status() == 401
-  })
-}
-
-test "a correction whose turn doesn't come is refused, and can be sent again" {
-  with_server(() => {
-    crew = open_marathon().with_timeout(5m)
-    expect statuses_behind_lock(130s, 1, _ => correct(crew, "k", swap_spouses)) == [503]
-    expect bibs_of(crew, 1) == "[101]"
-    expect correct(crew, "k", swap_spouses).int_at("id") == 1 and bibs_of(crew, 1) == "[102]"
-  })
-}
-
-// Holds up `count` of these calls with a lock, which is more than the server has connections.
-// Expects a mat to be answered at once meanwhile, and returns the calls' statuses.
-fn crowd_behind(
-  lock: sql.Statement,
-  mat: TestClient,
-  count: Int = 30,
-  call: concurrent fn(Int) -> Reply,
-) -> List<Int> {
-  tasks.map_index(count + 2, i => {
-    if i == count + 1 {
-      hold_lock(lock, 10s)
-    } else if i == count {
-      wait(5s)
-      expect send(mat.with_timeout(1s), [seen("stray", "10k", 1h)]).end is :status(200)
-    } else {
-      wait(1s)
-      return call(i).status()
-    }
-
-    0
-  })[..count]
-}
-
-test "a long queue of corrections doesn't keep readings out" {
-  with_server(() => {
-    crew = open_marathon()
-    statuses = crowd_behind(
-      "select id from event where id = 1 for no key update",
-      crew,
-      i => correct(crew, "{i}", swap_spouses),
-    )
-    expect statuses.all(status => status == 201) and bibs_of(crew, 1) == "[101]"
-  })
-}
-
-// The lock makes each review as slow to load as a large event's.
-test "a crowd who read a review don't keep readings out" {
-  with_server(() => {
-    (crew, _) = finish_swapped()
-    statuses = crowd_behind("lock table bib", crew, _ => review_of(crew, 1))
-    expect statuses.all(status => status == 200)
-  })
-}
-
-test "a crowd who search for a bib don't keep readings out" {
-  with_server(() => {
-    crew = open_marathon()
-    statuses = crowd_behind("lock table bib", crew, _ => crew.get("/events/1/runners?bib=101"))
-    expect statuses.all(status => status == 200)
-  })
-}
-
-test "a request for awards waits a minute for those ahead of it, and is then refused" {
-  (ahead, third) = each((55s, 200), (65s, 503))
-  with_server(() => {
-    crew = open_marathon().with_timeout(5m)
-    statuses = tasks.map_index(4, i => {
-      wait(1s * i)
-      if i > 0 { return crew.get("/events/1/awards").status() }
-      hold_lock("lock table bib", ahead)
-      0
-    })
-
-    expect statuses[1..] == [200, 200, third]
-  })
-}
-
-test "a list waits a minute for the four ahead of it, and is then refused" {
-  (ahead, fifth) = each((55s, 200), (70s, 503))
-  with_server(() => {
-    crew = open_marathon().with_timeout(5m)
-    statuses = tasks.map_index(6, i => {
-      wait(1s * i)
-      if i > 0 { return crew.get("/events/1/runners").status() }
-      hold_lock("lock table bib", ahead)
-      0
-    })
-
-    expect statuses[1..] == [200, 200, 200, 200, fifth]
-  })
-}
-
 // A locked bib stops the swap just before it's saved.
 test "readings that arrive while a correction is worked out count as later than it" {
   with_server(() => {
@@ -379,85 +260,6 @@ test "each lookup answers HEAD" {
       reply = crew.call("HEAD", "/events/1/{path}", "")
       expect reply.status() == 200 and reply.body == ""
     }
-  })
-}
-
-test "a crowd of pages waits for one correction alone, and holds up no reading or other event" {
-  with_server(() => {
-    crew = open_rivals()
-    _ = register(crew, [entry("Di", "female", 3, "d1")])
-    _ = admin().post("/events", city_marathon)
-    _ = crew.post("/events/2/runners", `{"runners":[` + entry("Ed", "male", 1, "e1") + "]}")
-    (hurried, patient) = (crew.with_timeout(500ms), crew.with_timeout(5s))
-    _ = tasks.map_index(36, i => {
-      wait([0s, 0s, 1s, 2s, 4s, 4s].get(i) else 3s)
-      match i {
-        0 => hold_lock("select bib from bib where bib = 1 for no key update", 6s)
-        1 => hold_lock("select bib from bib where bib = 3 for no key update", 20s)
-        2 => expect correct(crew, "first", swap_rivals).status() == 201
-        3 => expect correct(crew, "next", `{"type":"swap_bibs","a":2,"b":3}`).status() == 201
-        4 => expect send(hurried, [seen("a1", "10k", 1h)]).end is :status(200)
-        5 => expect hurried.get("/events/2/runners/1").end is :status(200)
-        else => expect bibs_of(patient, 1) == "[2]"
-      }
-    })
-  })
-}
-
-// The lock makes each correction as slow as a large event's.
-test "corrections in many events, and the pages that wait for them, don't keep readings out" {
-  with_server(() => {
-    crew = open_marathon()
-    spouses = [entry("Ann", "female", 101, "c1"), entry("Bo", "male", 102, "c2")].join(",")
-    events =
-      List.filled_by(15, _ => "/events/{admin().post("/events", city_marathon).int_at("id")}")
-    for event in events {
-      _ = crew.post("{event}/runners", `{"runners":[` + spouses + "]}")
-    }
-
-    statuses = crowd_behind("lock table bib", crew, i => {
-      if i >= 15 { return crew.get("{events[i - 15]}/runners/1") }
-      crew.with_header("idempotency-key", "{i}")
-        .post("{events[i]}/corrections", `{"change":` + swap_spouses + "}")
-    })
-
-    expect statuses == List.filled(15, 201) + List.filled(15, 200)
-  })
-}
-
-// The lock makes everything slow but a batch, and a list of readings that has no filter.
-fn all_but_readings() -> sql.Statement { "lock table runner, bib, chip, correction" }
-
-const lists: [Str] = [
-  "runners", "runners?bib=101", "readings?unlinked=true", "readings?chip=c1&unlinked=true",
-  "corrections", "corrections?status=pending",
-]
-
-// 600 is more than the server runs of its ordinary requests at once.
-test "however many ask for a list, they don't keep readings out" {
-  (path, count) = each((each(lists), 30), ("runners", 600))
-  with_server(() => {
-    crew = open_marathon()
-    statuses = crowd_behind(all_but_readings(), crew, count, _ => crew.get("/events/1/{path}"))
-    expect statuses.all(status => status == 200)
-  })
-}
-
-test "lists, lookups and corrections that all come at once don't keep readings out" {
-  with_server(() => {
-    (crew, _) = finish_swapped()
-    others = List.filled_by(4, _ => admin().post("/events", city_marathon).int_at("id"))
-    paths = ["1/runners/1", "2/runners/1", "1/results", "1/corrections/1/review"]
-      + lists.map(path => "1/{path}")
-
-    statuses = crowd_behind(all_but_readings(), crew, 44, i => {
-      if i < 40 { return crew.get("/events/{paths[i % 10]}") }
-      correct(crew, "{i}", swap_spouses, others[i - 40])
-    })
-
-    // The other events have no runners.
-    expect statuses
-      == List.filled_by(44, i => if i >= 40 { 409 } else if i % 10 == 1 { 404 } else { 200 })
   })
 }
 

@@ -23,3 +23,4 @@ pub fn as_readings(reads: [model.Read]) -> List<Reading> {
 }
 
 pub const swap_spouses: Str = `{"type":"swap_bibs","a":101,"b":102}`
+pub const swap_rivals: Str = `{"type":"swap_bibs","a":1,"b":2}`
