@@ -13,7 +13,6 @@ import ./results { Standing }
 import ./review { NewProblem, Review }
 import ./roster { Gender, Reading, Ruling }
 import ./samples { after_gun, city_marathon, marathon_run, seen }
-import ./timing { Problem }
 
 with main
 
@@ -263,12 +262,6 @@ test "each lookup answers HEAD" {
   })
 }
 
-// ## Impossible times
-
-fn anns_time(client: TestClient) -> Int {
-  client.get("/events/1/runners/1").int_at("timing.time_ms")
-}
-
 // ## Teams
 
 fn with_team(runner: Str, team: Str) -> Text {
@@ -286,55 +279,6 @@ fn team_awards(client: TestClient) -> List<Text> {
 }
 
 // ## Rulings
-
-const small_marathon: Str = `
-  {
-    "name": "Small Marathon",
-    "starts_at": "2027-03-01T08:00:00Z",
-    "courses": [
-      {"name": "marathon", "stops": [
-        {"checkpoint": "start", "meters": 0},
-        {"checkpoint": "30k", "meters": 30000},
-        {"checkpoint": "finish", "meters": 42195}
-      ]},
-      {"name": "half", "stops": [
-        {"checkpoint": "start", "meters": 0},
-        {"checkpoint": "finish", "meters": 21098}
-      ]}
-    ],
-    "award_places": 1,
-    "team_size": 2
-  }
-  `
-
-// Each woman's team, and when she passed 30k and the finish.
-const seven_women: [(Str, Str?, Duration?, Duration?)] = [
-  ("Ann", "Owls", none, 100m),
-  ("Bea", "Foxes", 120m, 180m),
-  ("Cat", "Foxes", 130m, 190m),
-  ("Dee", "Owls", 140m, 200m),
-  ("Eve", "Owls", 150m, 210m),
-  ("Fay", none, 115m, none),
-  ("Gil", none, 180m, 270m),
-]
-
-// Runs event 1, where runner n has bib n and chip cn. Returns one of its crew, and a referee.
-fn finish_seven() -> (TestClient, TestClient) {
-  crew = hire("cy", :crew)
-  expect admin().post("/events", small_marathon).status() == 201
-  var runners = List<Text>(), readings = List<Reading>()
-  for index, (name, team, at_30k, finish) in seven_women {
-    chip = "c{index + 1}"
-    runner = entry(name, "female", index + 1, chip)
-    runners.push(if team is some(club) { with_team(runner, club) } else { runner })
-    readings.push(seen(chip, "start", 0s))
-    if at_30k is some(elapsed) { readings.push(seen(chip, "30k", elapsed)) }
-    if finish is some(elapsed) { readings.push(seen(chip, "finish", elapsed)) }
-  }
-
-  expect register(crew, runners).status() == 201 and send(crew, readings).status() == 200
-  (crew, hire("ref", :referee))
-}
 
 // Returns each line of the results, as "1 Bea 10800000", or as just a name if it has no place.
 fn placings(client: TestClient, query: Str = "") -> List<Text> {
@@ -386,243 +330,6 @@ fn approve(referee: TestClient, id: Int) {
 
 fn carry_out(referee: TestClient, change: Str) {
   approve(referee, propose(referee, change).int_at("id"))
-}
-
-test "a ruling is shown on its runner's page and line, and `ruled` changes no place" {
-  with_server(() => {
-    (crew, referee) = finish_seven()
-    expect not crew.get("/events/1/results").contains("ruling")
-    carry_out(referee, ruling_on(1, cut_the_course))
-    carry_out(referee, ruling_on(7, hand_time(16_000_000)))
-    expect crew.get("/events/1/runners/1").json_at("ruling") == cut_the_course
-    expect crew.get("/events/1/runners/7").json_at("ruling") == hand_time(16_000_000)
-    expect not crew.get("/events/1/runners/2").contains("ruling")
-    expect crew.get("/events/1/results").json_at("results.4.ruling") == hand_time(16_000_000)
-    expect placings(crew, "?ruled=true") == ["5 Gil 16000000", "Ann"]
-    expect placings(crew, "?ruled=true&flagged=true&course=marathon") == ["Ann"]
-    expect placings(crew, "?ruled=true&course=half").is_empty()
-    expect placings(crew, "?ruled=false") == placings(crew)
-  })
-}
-
-test "a disqualification waits for a referee, and then moves the others up and rescores the team" {
-  with_server(() => {
-    (crew, referee) = finish_seven()
-    original = crew.get("/events/1/results").body
-    id = held_for(propose(crew, ruling_on(1, cut_the_course)), ["changed_awards", "touched_ruling"])
-    expect crew.get("/events/1/results").body == original
-
-    shown = review_of(referee, id)
-    expect shown.json_at("review.rulings") == `[{"runner_id":1,"after":` + cut_the_course + "}]"
-    expect shown.json_at("review.retimed") == "[]"
-    expect awards_at(shown, "review.awards_withdrawn")
-      == ["marathon female 30-39 1 [1] 6000000 true", "marathon teams 1 [1, 4] 18000000 true"]
-    expect awards_at(shown, "review.awards_granted")
-      == ["marathon female 30-39 1 [2] 10800000 false", "marathon teams 1 [2, 3] 22200000 false"]
-
-    expect accept(referee, id, shown).status() == 200
-    kill()
-    start([])
-    expect placings(crew) == [
-      "1 Bea 10800000", "2 Cat 11400000", "3 Dee 12000000", "4 Eve 12600000", "5 Gil 16200000",
-      "Ann", "Fay",
-    ]
-    expect crew.get("/events/1/awards").json_at("awards") == shown.json_at("review.awards_granted")
-    expect placings(crew, "?flagged=true") == ["Ann"] and placings(crew, "?ruled=true") == ["Ann"]
-    expect crew.get("/events/1/runners/1").json_at("ruling") == cut_the_course
-    expect anns_time(crew) == 6_000_000
-  })
-}
-
-test "a lift shows the runner's problems afresh, and restores the results and the awards" {
-  with_server(() => {
-    (crew, referee) = finish_seven()
-    original = (crew.get("/events/1/results").body, crew.get("/events/1/awards").body)
-    carry_out(referee, ruling_on(1, cut_the_course))
-    id = held_for(propose(crew, lift(1)), ["was_implausible", "changed_awards", "touched_ruling"])
-    problem = Problem {
-      kind: :impossible_pace,
-      from: "start",
-      to: "finish",
-      meters: 42_195,
-      left_at: after_gun(0s),
-      reached_at: after_gun(100m),
-    }
-
-    shown = json.decode<Review>(review_of(referee, id).json_at("review"))
-    expect shown.new_problems == [NewProblem { runner_id: 1, problem }] and shown.retimed.is_empty()
-    approve(referee, id)
-    expect (crew.get("/events/1/results").body, crew.get("/events/1/awards").body) == original
-    expect refusal_of(propose(crew, lift(1))) == "no_ruling"
-
-    // Neither another runner's lift, nor a ruling in place of her own, makes her problem new.
-    carry_out(referee, ruling_on(1, cut_the_course))
-    carry_out(referee, ruling_on(7, cut_the_course))
-    _ = held_for(propose(crew, lift(7)), ["touched_ruling"])
-    _ = held_for(propose(crew, ruling_on(1, hand_time(18_000_000))), ["touched_ruling"])
-  })
-}
-
-test "a hand time counts in place of the readings, until it's lifted" {
-  with_server(() => {
-    (crew, referee) = finish_seven()
-    carry_out(referee, ruling_on(1, cut_the_course))
-    carry_out(referee, ruling_on(6, hand_time(10_800_000)))
-    expect placings(crew)[..3] == ["1 Bea 10800000", "1 Fay 10800000", "3 Cat 11400000"]
-    expect awards_at(crew.get("/events/1/awards"), "awards")[..2] == [
-      "marathon female 30-39 1 [2] 10800000 false",
-      "marathon female 30-39 1 [6] 10800000 false",
-    ]
-
-    by_hand = crew.get("/events/1/results").body
-    _ = send(crew, [seen("c6", "finish", 170m)])
-    expect crew.get("/events/1/results").body == by_hand
-    expect crew.get("/events/1/runners/6").int_at("timing.time_ms") == 10_200_000
-    carry_out(referee, lift(6))
-    expect placings(crew)[..2] == ["1 Fay 10200000", "2 Bea 10800000"]
-  })
-}
-
-test "a disqualification stays with the person, and whatever names her bib waits for a referee" {
-  with_server(() => {
-    (crew, referee) = finish_seven()
-    approve(referee, held_for(propose(crew, ruling_on(7, cut_the_course)), ["touched_ruling"]))
-    original = crew.get("/events/1/results").body
-    swap = `{"type":"swap_bibs","a":6,"b":7}`
-    id = held_for(propose(crew, swap), ["touched_ruling"])
-    expect review_of(referee, id).json_at("review.rulings")
-      == `[{"runner_id":7,"before":` + cut_the_course + `,"after":` + cut_the_course + "}]"
-
-    approve(referee, id)
-    expect placings(crew)[5..] == ["6 Fay 16200000", "Gil"]
-    expect crew.get("/events/1/runners/7").json_at("ruling") == cut_the_course
-    carry_out(referee, swap)
-    expect crew.get("/events/1/results").body == original
-
-    assign = `{"type":"assign_chip","chip":"new","bib":7}`
-    _ = held_for(propose(crew, assign), ["touched_ruling"])
-    applied = propose(crew, assign.replace("7", "5"))
-    expect applied.text_at("status") == "applied" and applied.json_at("touched_ruling") == "false"
-  })
-}
-
-test "a ruling doesn't replace one that the referee wasn't shown" {
-  with_server(() => {
-    (crew, referee) = finish_seven()
-    id = propose(crew, ruling_on(7, hand_time(16_000_000))).int_at("id")
-    stale = review_of(referee, id)
-    carry_out(referee, ruling_on(7, cut_the_course))
-    expect refusal_of(accept(referee, id, stale)) == "review_changed"
-    shown = review_of(referee, id)
-    expect shown.json_at("review.rulings.0.before") == cut_the_course
-    expect accept(referee, id, shown).status() == 200 and placings(crew)[5] == "6 Gil 16000000"
-  })
-}
-
-fn merge_into_gil(duplicate: Int) -> Text {
-  json.object().put("type", "merge_entries").put("keep", 7).put("duplicate", duplicate).finish()
-}
-
-test "a merge moves the duplicate's ruling to the entry that's kept" {
-  with_server(() => {
-    (crew, referee) = finish_seven()
-    carry_out(referee, ruling_on(1, cut_the_course))
-    id = held_for(propose(crew, merge_into_gil(1)), [
-      "was_implausible", "touched_ruling", "lost_finishers",
-    ])
-    expect review_of(referee, id).json_at("review.rulings")
-      == `[{"runner_id":1,"before":`
-        + cut_the_course
-        + `},{"runner_id":7,"after":`
-        + cut_the_course
-        + "}]"
-
-    approve(referee, id)
-    expect placings(crew, "?ruled=true") == ["Gil"]
-    expect crew.get("/events/1/runners/7").json_at("ruling") == cut_the_course
-    expect refusal_of(propose(crew, lift(1))) == "unknown_runner"
-  })
-}
-
-test "two entries that both have a ruling aren't merged, and a merge that was waiting stays pending" {
-  with_server(() => {
-    (crew, referee) = finish_seven()
-    carry_out(referee, ruling_on(1, cut_the_course))
-    id = propose(crew, merge_into_gil(1)).int_at("id")
-    stale = review_of(referee, id)
-    carry_out(referee, ruling_on(7, hand_time(16_000_000)))
-    for reply in [
-      propose(crew, merge_into_gil(1)),
-      review_of(referee, id),
-      accept(referee, id, stale),
-    ] {
-      expect refusal_of(reply) == "both_ruled"
-    }
-
-    expect crew.get("/events/1/corrections/{id}").text_at("status") == "pending"
-  })
-}
-
-test "no change leaves a hand time that beats its course's fastest pace" {
-  with_server(() => {
-    (crew, referee) = finish_seven()
-    expect refusal_of(propose(crew, ruling_on(6, hand_time(6_329_249)))) == "impossible_time"
-    id = held_for(propose(crew, ruling_on(6, hand_time(6_329_250))), ["touched_ruling"])
-    expect reject(referee, id).status() == 200
-
-    to_half = `{"type":"change_course","runner_id":6,"course":"half"}`
-    expect propose(crew, to_half).text_at("status") == "applied"
-    carry_out(referee, ruling_on(6, hand_time(6_000_000)))
-    expect awards_at(crew.get("/events/1/awards"), "awards")[0]
-      == "half female 30-39 1 [6] 6000000 true"
-    expect refusal_of(propose(crew, to_half.replace("half", "marathon"))) == "impossible_time"
-    expect refusal_of(propose(crew, merge_into_gil(6))) == "impossible_time"
-  })
-}
-
-test "of referees who accept different rulings on one runner at once, only one succeeds" {
-  with_server(() => {
-    (crew, referee) = finish_seven()
-    rulings = [cut_the_course, hand_time(16_000_000), hand_time(17_000_000)]
-    ids = rulings.map(ruling => propose(crew, ruling_on(7, ruling)).int_at("id"))
-    reviews = ids.map(id => review_of(referee, id))
-    statuses = tasks.map_index(3, i => accept(referee, ids[i], reviews[i]).status())
-    expect statuses.sorted() == [200, 409, 409]
-    winner = statuses.find(200) else panic("one was accepted")
-    expect crew.get("/events/1/runners/7").json_at("ruling") == rulings[winner]
-  })
-}
-
-test "a ruling that's malformed or names nobody is refused, and only a referee accepts one" {
-  with_server(() => {
-    (crew, referee) = finish_seven()
-    for change in [ruling_on(1, cut_the_course), ruling_on(1, hand_time(10_800_000)), lift(1)] {
-      reason = `,"reason":` + json.quote(json.parse(change).at("reason").text())
-      expect propose(crew, change.replace(reason, "")).status() == 400
-      for bad in ["", "   ", "\u{a0}\n", "x".repeat(501)] {
-        expect propose(crew, change.replace(reason, `,"reason":` + json.quote(bad))).status() == 400
-      }
-
-      expect refusal_of(propose(crew, change.replace(`"runner_id":1`, `"runner_id":99`)))
-        == "unknown_runner"
-    }
-
-    for bad in ["0", "-1", "604800001", "10800000.5", `"10800000"`, "null"] {
-      expect propose(crew, ruling_on(1, hand_time(777).replace("777", bad))).status() == 400
-    }
-
-    expect propose(crew, ruling_on(1, hand_time(10_800_000).replace("set_time", "disqualify")))
-        .status()
-      == 400
-    expect propose(crew, ruling_on(1, cut_the_course.replace("Cut", `\u0000`))).status() == 400
-
-    longest = hand_time(604_800_000).replace("Chip died", "🏃".repeat(500))
-    id = held_for(propose(referee, ruling_on(7, longest)), ["touched_ruling"])
-    expect accept(crew, id, review_of(crew, id)).status() == 403
-    approve(referee, id)
-    expect crew.get("/events/1/runners/7").json_at("ruling") == longest
-    _ = held_for(propose(referee, ruling_on(7, cut_the_course)), ["touched_ruling"])
-  })
 }
 
 // An event that an older build stored, where a correction waits to give Ann her chip.
@@ -1385,10 +1092,6 @@ fn expect_same(client: TestClient, plain: Model) {
 
 fn summary_of(award: Award) -> Text {
   "{award.course} {award.category} {award.place} {award.runner_ids} {award.time_ms} {award.is_flagged}"
-}
-
-fn awards_at(reply: Reply, path: Str) -> List<Text> {
-  json.decode<List<Award>>(reply.json_at(path)).map(summary_of).sorted()
 }
 
 // Like `awards_at`, with each winner's name.

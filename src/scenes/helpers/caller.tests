@@ -3,6 +3,7 @@ import json
 import server/scenarios { Reply, TestClient, anonymous, as_user }
 import /src/access { Role }
 import /src/main { admin_token }
+import /src/results { Standing }
 import /src/roster { Reading }
 import ./replies { team_awards_at }
 
@@ -76,6 +77,18 @@ pub fn Caller.time_of(self, runner_id: Int) -> Int {
 
 // ## Results
 
+pub fn Caller.lines(self, query: Str = "") -> List<Standing> {
+  json.decode<List<Standing>>(@get("results{query}").json_at("results"))
+}
+
+// Returns each line of the results, as "1 Bea 10800000", or as just a name if it has no place.
+pub fn Caller.placings(self, query: Str = "") -> List<Text> {
+  @lines(query).map(line => match (line.place, line.age_group_place, line.time_ms) {
+    (none, none, none) => "{line.name}"
+    else => "{line.place else 0} {line.name} {line.time_ms else 0}"
+  })
+}
+
 pub fn Caller.team_awards(self) -> List<Text> { team_awards_at(@get("awards"), "awards") }
 
 // ## Corrections
@@ -83,6 +96,9 @@ pub fn Caller.team_awards(self) -> List<Text> { team_awards_at(@get("awards"), "
 pub fn Caller.correct(self, key: Str, change: Str) -> Reply {
   @with_key(key).post("corrections", `{"change":` + change + "}")
 }
+
+// Records a change under a key of its own.
+pub fn Caller.propose(self, change: Str) -> Reply { @correct("{@count_corrections()}", change) }
 
 pub fn Caller.count_corrections(self) -> Int { @get("corrections").int_at("items.size") }
 
@@ -100,3 +116,10 @@ pub fn Caller.accept(self, id: Int, seen_review: Reply) -> Reply {
 }
 
 pub fn Caller.reject(self, id: Int) -> Reply { @post("corrections/{id}/reject", "") }
+
+// Accepts a correction on a new review.
+pub fn Caller.approve(self, id: Int) {
+  expect @accept(id, @review(id)).text_at("status") == "accepted"
+}
+
+pub fn Caller.carry_out(self, change: Str) { @approve(@propose(change).int_at("id")) }
