@@ -92,10 +92,6 @@ fn correct(client: TestClient, key: Str, change: Str, event_id: Int = 1) -> Repl
     .post("/events/{event_id}/corrections", `{"change":` + change + "}")
 }
 
-fn bibs_of(client: TestClient, runner_id: Int) -> Text {
-  client.get("/events/1/runners/{runner_id}").json_at("bibs")
-}
-
 // ## Referees
 
 fn review_of(client: TestClient, id: Int) -> Reply {
@@ -268,16 +264,6 @@ fn with_team(runner: Str, team: Str) -> Text {
   runner.replace(`"age"`, `"team":` + json.quote(team) + `,"age"`)
 }
 
-fn team_awards_at(reply: Reply, path: Str) -> List<Text> {
-  json.decode<List<Award>>(reply.json_at(path))
-    .filter(award => award.category == "teams")
-    .map(award => "{award.place} {award.winner} {award.runner_ids} {award.time_ms}")
-}
-
-fn team_awards(client: TestClient) -> List<Text> {
-  team_awards_at(client.get("/events/1/awards"), "awards")
-}
-
 // ## Rulings
 
 // Returns each line of the results, as "1 Bea 10800000", or as just a name if it has no place.
@@ -382,58 +368,12 @@ test "the statistics that an older build left on each event's size are dropped" 
 
 // ## Edits
 
-const ten_km: Str = `
-  {
-    "name": "Town Race",
-    "starts_at": "2027-03-01T08:00:00Z",
-    "courses": [{"name": "10k", "stops": [
-      {"checkpoint": "start", "meters": 0},
-      {"checkpoint": "finish", "meters": 10000}
-    ]}],
-    "award_places": 1,
-    "team_size": 2
-  }
-  `
-
-// Each runner's name, gender, age, team and time.
-const six_runners: [(Str, Str, Int, Str?, Duration?)] = [
-  ("Ann", "female", 35, "Owls", 40m),
-  ("Bea", "female", 45, "Owls", 42m),
-  ("Cal", "male", 35, "Foxes", 44m),
-  ("Dea", "female", 35, "Foxes", 50m),
-  ("Eve", "female", 35, none, 55m),
-  ("Fay", "female", 35, none, none),
-]
-
-// Runs event 1, where runner n has bib n and chip cn. Returns one of its crew, who has account 2.
-fn finish_ten_km() -> TestClient {
-  crew = hire("cy", :crew)
-  expect admin().post("/events", ten_km).status() == 201
-  var runners = List<Text>(), readings = List<Reading>()
-  for index, (name, gender, age, team, finish) in six_runners {
-    chip = "c{index + 1}"
-    runner = entry(name, gender, index + 1, chip, course: "10k", age: age)
-    runners.push(if team is some(club) { with_team(runner, club) } else { runner })
-    readings.push(seen(chip, "start", 0s))
-    if finish is some(elapsed) { readings.push(seen(chip, "finish", elapsed)) }
-  }
-
-  expect register(crew, runners).status() == 201 and send(crew, readings).status() == 200
-  crew
-}
-
 fn amend(client: TestClient, key: Str, runner_id: Int, fields: Str, event_id: Int = 1) -> Reply {
   client.with_header("idempotency-key", key).patch("/events/{event_id}/runners/{runner_id}", fields)
 }
 
 fn lines_of(client: TestClient) -> List<Standing> {
   json.decode<List<Standing>>(client.get("/events/1/results").json_at("results"))
-}
-
-// Returns a runner's gender, age group and place in it.
-fn group_of(client: TestClient, runner_id: Int) -> Text {
-  line = lines_of(client).first_where(each => each.runner_id == runner_id) else panic("no line")
-  "{line.gender} {line.age_group} {line.age_group_place else 0}"
 }
 
 data Person is Json { name: Text, gender: Gender, age: Int, team: Text? }
@@ -452,259 +392,6 @@ fn details_of(client: TestClient, runner_id: Int) -> Text {
   )
 
   "{name} {gender} {age} {team else "-"}"
-}
-
-fn count_corrections(client: TestClient) -> Int {
-  client.get("/events/1/corrections").int_at("items.size")
-}
-
-test "a new name is listed as a correction, shows everywhere, and outlasts a restart" {
-  with_server(() => {
-    crew = finish_ten_km()
-    reply = amend(crew, "k", 4, `{"name": "Dee"}`)
-    expect reply.status() == 200 and reply.text_at("status") == "applied"
-    expect reply.int_at("recorded_by") == 2
-    expect reply.json_at("change") == `{"type":"edit_runner","runner_id":4,"name":"Dee"}`
-    expect crew.get("/events/1/corrections").json_at("items") == "[{reply.body}]"
-    expect details_of(crew, 4) == "Dee female 35 Foxes"
-    expect bibs_of(crew, 4) == "[4]" and placings(crew)[3] == "4 Dee 3000000"
-
-    kill()
-    start([])
-    expect details_of(crew, 4) == "Dee female 35 Foxes"
-  })
-}
-
-test "a new age moves a runner to another group, and changes no overall place or time" {
-  with_server(() => {
-    crew = finish_ten_km()
-    before = placings(crew)
-    expect group_of(crew, 5) == "female 30-39 3"
-    expect amend(crew, "k", 4, `{"age": 40}`).text_at("status") == "applied"
-    expect group_of(crew, 4) == "female 40-49 2" and group_of(crew, 5) == "female 30-39 2"
-    expect placings(crew) == before
-  })
-}
-
-test "a team that's left out stays, and one that's null goes" {
-  with_server(() => {
-    crew = finish_ten_km()
-    _ = amend(crew, "first", 5, `{"gender": "male", "team": "foxes"}`)
-    expect group_of(crew, 5) == "male 30-39 2" and details_of(crew, 5) == "Eve male 35 foxes"
-    _ = amend(crew, "second", 5, `{"age": 36}`)
-    expect details_of(crew, 5) == "Eve male 36 foxes"
-    expect amend(crew, "third", 5, `{"team": null}`).json_at("change")
-      == `{"type":"edit_runner","runner_id":5,"team":null}`
-    expect details_of(crew, 5) == "Eve male 36 -"
-  })
-}
-
-test "a runner who's edited on the course finishes in her new group" {
-  with_server(() => {
-    crew = finish_ten_km()
-    _ = amend(crew, "k", 6, `{"age": 45}`)
-    _ = send(crew, [seen("c6", "finish", 70m)])
-    expect placings(crew)[5] == "6 Fay 4200000" and group_of(crew, 6) == "female 40-49 2"
-  })
-}
-
-test "desks that edit one runner at once keep each other's fields, and a repeat is listed too" {
-  with_server(() => {
-    desks = [finish_ten_km(), hire("di", :crew)]
-    edits = [`{"name": "Evie"}`, `{"age": 36}`]
-    expect statuses_behind_lock(2s, 2, i => amend(desks[i], "k", 5, edits[i])) == [200, 200]
-    expect details_of(desks[0], 5) == "Evie female 36 -"
-
-    before = lines_of(desks[0])
-    expect amend(desks[1], "again", 5, edits[1]).status() == 200
-    expect details_of(desks[0], 5) == "Evie female 36 -" and lines_of(desks[0]) == before
-    expect count_corrections(desks[0]) == 3
-  })
-}
-
-test "an edit stays with the person through swaps" {
-  with_server(() => {
-    crew = finish_ten_km()
-    _ = amend(crew, "k", 4, `{"name": "Dee"}`)
-    original = crew.get("/events/1/results").body
-    swap = `{"type":"swap_bibs","a":4,"b":5}`
-    expect propose(crew, swap).text_at("status") == "applied"
-    expect details_of(crew, 4) == "Dee female 35 Foxes" and placings(crew)[4] == "5 Dee 3300000"
-    expect propose(crew, swap).text_at("status") == "applied"
-    expect crew.get("/events/1/results").body == original
-  })
-}
-
-test "an edit that's malformed, a reader's or of nobody changes nothing" {
-  with_server(() => {
-    (crew, evie) = (finish_ten_km(), `{"name": "Evie"}`)
-    too_long = json.quote("x".repeat(101))
-    for bad in [
-      `{}`,
-      `{"age": 131}`,
-      `{"name": " "}`,
-      `{"name": null}`,
-      `{"gender": "f"}`,
-      `{"name": "Evie", "course": "10k"}`,
-      `{"bib": 7}`,
-      `{"age": 36, "runner_id": 4}`,
-      `{"age": 36, "type": "edit_runner"}`,
-      `{"age": 36, "gender": null}`,
-      `{"name": "Evie", "age": null}`,
-      `{"age": 36, "name": null}`,
-      `{"age": 36, "course": null}`,
-      `{"age": -1}`,
-      `{"age": "36"}`,
-      `{"age": 36.5}`,
-      `{"team": ""}`,
-      `{"name": "E\u0000"}`,
-      `{"team": "O\u0000"}`,
-      `{"name":` + too_long + "}",
-      `{"team":` + too_long + "}",
-      `[]`,
-      `null`,
-      "",
-    ] {
-      expect amend(crew, "k", 5, bad).status() == 400
-    }
-
-    expect amend(hire("mat", :reader), "k", 5, evie).status() == 403
-    for nobody in [99, 0, 1_000_000_000] { expect amend(crew, "k", nobody, evie).status() == 404 }
-    expect amend(crew, "k", 5, evie, event_id: 2).status() == 404
-    expect details_of(crew, 5) == "Eve female 35 -" and count_corrections(crew) == 0
-
-    _ = propose(crew, `{"type":"merge_entries","keep":5,"duplicate":6}`)
-    expect amend(crew, "k", 6, evie).status() == 404
-    expect details_of(crew, 5) == "Eve female 35 -" and count_corrections(crew) == 1
-  })
-}
-
-test "an edit can't be posted as a correction" {
-  with_server(() => {
-    crew = open_marathon()
-    expect correct(crew, "k", `{"type":"edit_runner","runner_id":1,"age":40}`).status() == 400
-    expect crew.get("/events/1/corrections").int_at("items.size") == 0
-  })
-}
-
-test "an edit that changes an award waits whole, and then does what the referee was shown" {
-  (runner_id, fields, details) = each(
-    (4, `{"name":"Dee","age":50}`, "Dee female 50 Foxes"),
-    (5, `{"gender":"nonbinary"}`, "Eve nonbinary 35 -"),
-    (1, `{"team":"Foxes"}`, "Ann female 35 Foxes"),
-    (2, `{"team":null}`, "Bea female 45 -"),
-    (1, `{"name":"Anne"}`, "Anne female 35 Owls"),
-    (1, `{"team":"OWLS"}`, "Ann female 35 OWLS"),
-  )
-
-  with_server(() => {
-    (crew, referee) = (finish_ten_km(), hire("ref", :referee))
-    (lines, awards) = (lines_of(crew), crew.get("/events/1/awards").body)
-    reply = amend(crew, "k", runner_id, fields)
-    id = held_for(reply, ["changed_awards"])
-    expect reply.status() == 200
-    expect lines_of(crew) == lines and crew.get("/events/1/awards").body == awards
-
-    shown = review_of(referee, id)
-    expect shown.json_at("change") == reply.json_at("change")
-    expect accept(referee, id, shown).status() == 200 and details_of(crew, runner_id) == details
-
-    review = json.decode<Review>(shown.json_at("review"))
-    held = json.parse(awards).at("awards").decode<List<Award>>()
-    due = held.filter(award => not review.awards_withdrawn.has(award)) + review.awards_granted
-    given = json.decode<List<Award>>(crew.get("/events/1/awards").json_at("awards"))
-    expect Set.of(given) == Set.of(due) and given != held and review.retimed.is_empty()
-  })
-}
-
-test "a winner's edit applies at once if it leaves the awards as they are" {
-  with_server(() => {
-    crew = finish_ten_km()
-    expect amend(crew, "first", 1, `{"name":"Ann","age":39}`).text_at("status") == "applied"
-    expect amend(crew, "second", 2, `{"team":"o wls"}`).text_at("status") == "applied"
-    expect details_of(crew, 1) == "Ann female 39 Owls"
-    expect team_awards(crew) == ["1 Owls [1, 2] 4920000"]
-  })
-}
-
-test "an edit that's accepted keeps what was edited meanwhile, once the referee has seen that" {
-  with_server(() => {
-    (crew, referee) = (finish_ten_km(), hire("ref", :referee))
-    id = held_for(amend(crew, "older", 5, `{"age":50}`), ["changed_awards"])
-    stale = review_of(referee, id)
-    expect amend(crew, "k", 5, `{"name":"Evie","age":36}`).text_at("status") == "applied"
-    expect refusal_of(accept(referee, id, stale)) == "review_changed"
-    approve(referee, id)
-    expect details_of(crew, 5) == "Evie female 50 -"
-  })
-}
-
-test "an edit that was waiting stays pending if its runner is merged into another" {
-  with_server(() => {
-    (crew, referee) = (finish_ten_km(), hire("ref", :referee))
-    id = held_for(amend(crew, "k", 5, `{"age":50}`), ["changed_awards"])
-    shown = review_of(referee, id)
-    _ = propose(crew, `{"type":"merge_entries","keep":6,"duplicate":5}`)
-    expect refusal_of(accept(referee, id, shown)) == "unknown_runner"
-    expect reject(referee, id).status() == 200 and details_of(crew, 6) == "Fay female 35 -"
-  })
-}
-
-test "an edit of a runner who has a ruling waits for a referee, and keeps the ruling" {
-  ruling = each("{cut_the_course}", hand_time(3_400_000))
-  with_server(() => {
-    (crew, referee) = (finish_ten_km(), hire("ref", :referee))
-    carry_out(referee, ruling_on(5, ruling))
-    id = held_for(amend(crew, "k", 5, `{"name":"Evie"}`), ["touched_ruling"])
-    expect details_of(crew, 5) == "Eve female 35 -"
-    approve(referee, id)
-    expect details_of(crew, 5) == "Evie female 35 -"
-    expect crew.get("/events/1/runners/5").json_at("ruling") == ruling
-  })
-}
-
-test "an edit that's sent again doesn't undo a later one, however much later" {
-  later = each(1h, 25h)
-  with_server(() => {
-    (crew, no_team) = (finish_ten_km(), `{"age":36,"team":null}`)
-    expect crew.patch("/events/1/runners/5", no_team).status() == 400
-    first = amend(crew, "k", 5, no_team).body
-    _ = amend(crew, "next", 5, `{"age":37,"team":"Owls"}`)
-    wait(later)
-    for reply in [
-      amend(crew, "k", 5, `{"age":36}`),
-      amend(crew, "k", 6, no_team),
-      correct(crew, "k", `{"type":"swap_bibs","a":4,"b":5}`),
-    ] {
-      expect refusal_of(reply) == "key_reused"
-    }
-
-    again = amend(crew, "k", 5, no_team)
-    expect again.status() == 200 and again.body == first
-    expect details_of(crew, 5) == "Eve female 37 Owls" and count_corrections(crew) == 2
-  })
-}
-
-test "an edit changes no course, link or reading, and nobody in another event" {
-  with_server(() => {
-    crew = open_marathon()
-    _ = admin().post("/events", city_marathon)
-    _ = crew.post("/events/2/runners", `{"runners":[` + entry("Di", "female", 101, "c1") + "]}")
-    _ = send(crew, [seen("c1", "start", 0s), seen("c1", "10k", 1m)])
-    paths = ["1/runners/1", "1/runners/2", "1/readings", "2/runners/1"]
-    before = paths.map(path => crew.get("/events/{path}").body)
-
-    // The course changes while the edit waits for its turn.
-    expect statuses_behind_lock(3s, 2, i => {
-      wait(1s * i)
-      if i == 1 { return amend(crew, "k", 1, `{"name":"Anne"}`) }
-      correct(crew, "drop", `{"type":"change_course","runner_id":1,"course":"half"}`)
-    }) == [201, 200]
-
-    after = paths.map(path => crew.get("/events/{path}").body)
-    expect after[0] == before[0].replace("Ann", "Anne").replace("marathon", "half")
-    expect after[1..] == before[1..]
-  })
 }
 
 test "nobody sees a finisher whom an edit then moves to another group with no referee" {

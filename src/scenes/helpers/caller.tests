@@ -1,10 +1,10 @@
 // Who calls the server in a scene, and a method for each thing that they ask of it.
-import json
+import json { Json }
 import server/scenarios { Reply, TestClient, anonymous, as_user }
 import /src/access { Role }
 import /src/main { admin_token }
 import /src/results { Standing }
-import /src/roster { Reading }
+import /src/roster { Gender, Reading }
 import ./replies { team_awards_at }
 
 // Someone who works on one event. That's the first that the scene sets up, until `in_event`.
@@ -89,6 +89,24 @@ pub fn Caller.placings(self, query: Str = "") -> List<Text> {
   })
 }
 
+data Person is Json { name: Text, gender: Gender, age: Int, team: Text? }
+
+// Returns a runner's name, gender, age and team. Expects the list, their page and the results to
+// agree on those.
+pub fn Caller.details_of(self, runner_id: Int) -> Text {
+  page = @get("runners/{runner_id}")
+  runner = json.decode<Person>(page.json_at("runner"))
+  listed = @get("runners?bib={page.int_at("bibs.0")}")
+  expect json.decode<Person>(listed.json_at("items.0")) == runner
+
+  Person { name, gender, age, team } = runner
+  expect @lines().any(
+    line => (line.runner_id, line.name, line.gender, line.team) == (runner_id, name, gender, team)
+  )
+
+  "{name} {gender} {age} {team else "-"}"
+}
+
 pub fn Caller.team_awards(self) -> List<Text> { team_awards_at(@get("awards"), "awards") }
 
 // ## Corrections
@@ -99,6 +117,10 @@ pub fn Caller.correct(self, key: Str, change: Str) -> Reply {
 
 // Records a change under a key of its own.
 pub fn Caller.propose(self, change: Str) -> Reply { @correct("{@count_corrections()}", change) }
+
+pub fn Caller.amend(self, key: Str, runner_id: Int, fields: Str) -> Reply {
+  @with_key(key).call("PATCH", "runners/{runner_id}", fields)
+}
 
 pub fn Caller.count_corrections(self) -> Int { @get("corrections").int_at("items.size") }
 
