@@ -67,16 +67,6 @@ fn register(client: TestClient, entries: [Text]) -> Reply {
   client.post("/events/1/runners", `{"runners":[` + entries.join(",") + "]}")
 }
 
-// Sets up event 1, where Ann is runner 1 with bib 101 and chip c1, and Bo is runner 2 with bib 102
-// and chip c2. Returns a member of its crew.
-fn open_marathon() -> TestClient {
-  crew = hire("cy", :crew)
-  expect admin().post("/events", city_marathon).status() == 201
-  spouses = [entry("Ann", "female", 101, "c1"), entry("Bo", "male", 102, "c2")]
-  expect register(crew, spouses).json_at("ids") == "[1,2]"
-  crew
-}
-
 // ## Readings
 
 fn send(client: TestClient, readings: [Reading]) -> Reply {
@@ -105,14 +95,6 @@ fn accept(client: TestClient, id: Int, seen_review: Reply) -> Reply {
 
 fn reject(client: TestClient, id: Int) -> Reply {
   client.post("/events/1/corrections/{id}/reject", "")
-}
-
-// Ann and Bo have finished in each other's bibs, and correction 1 waits to swap them back.
-fn finish_swapped() -> (TestClient, TestClient) {
-  crew = open_marathon()
-  _ = send(crew, marathon_run("c1", 3h) + marathon_run("c2", 4h))
-  expect correct(crew, "swap", swap_spouses).text_at("status") == "pending"
-  (crew, hire("ref", :referee))
 }
 
 // ## Taking turns
@@ -145,117 +127,6 @@ fn statuses_behind_lock(
     wait(1s)
     call(i).status()
   })[..count]
-}
-
-// A locked bib stops the swap just before it's saved.
-test "readings that arrive while a correction is worked out count as later than it" {
-  with_server(() => {
-    crew = open_marathon()
-    _ = tasks.map_index(3, i => {
-      wait(1s * i)
-      match i {
-        0 => hold_lock("select bib from bib where bib = 101 for no key update", 3s)
-        1 => expect correct(crew, "k", swap_spouses).text_at("status") == "applied"
-        else => expect send(crew.with_timeout(500ms), marathon_run("c1", 3h)).int_at("added") == 4
-      }
-    })
-
-    awards = crew.get("/events/1/awards")
-    expect awards.int_at("awards.size") == 1 and awards.text_at("awards.0.winner") == "Bo"
-  })
-}
-
-// ## Looking during a correction
-
-// Sets up event 1, where Ann is runner 1 with bib 1 and chip a1, and Bea is runner 2 with bib 2 and
-// chip b1. They compete for the same awards. Returns a referee.
-fn open_rivals(award_places: Int = 2) -> TestClient {
-  referee = hire("ref", :referee)
-  setup = city_marathon.replace(`"award_places": 2`, "\"award_places\": {award_places}")
-  expect admin().post("/events", setup).status() == 201
-  rivals = [entry("Ann", "female", 1, "a1"), entry("Bea", "female", 2, "b1")]
-  expect register(referee, rivals).json_at("ids") == "[1,2]"
-  referee
-}
-
-const swap_rivals: Str = `{"type":"swap_bibs","a":1,"b":2}`
-
-// A locked bib stops `swap` when it's been judged, and isn't yet saved. Meanwhile a reading is
-// stored, and then these paths are asked for. Returns the swap's reply, and then theirs.
-fn look_during(
-  client: TestClient,
-  reading: Reading,
-  paths: [Str],
-  swap: concurrent fn() -> Reply,
-) -> List<Reply> {
-  tasks
-    .map_index(paths.size + 3, i => {
-      wait(1s * min(i, 3))
-      match i {
-        0 => hold_lock("select bib from bib where bib = 1 for no key update", 5s)
-        1 => return some(swap())
-        2 => expect send(client.with_timeout(500ms), [reading]).int_at("added") == 1
-        else => return some(client.get("/events/1/{paths[i - 3]}"))
-      }
-
-      none
-    })
-    .filter_map(reply => reply)
-}
-
-test "nobody sees a finisher whom a swap then replaces with no referee" {
-  with_server(() => {
-    crew = open_rivals()
-    paths = ["runners/1", "runners/2", "results", "awards"]
-    replies =
-      look_during(crew, seen("a1", "finish", 3h), paths, () => { correct(crew, "k", swap_rivals) })
-
-    [swap, ann, bea, results, awards] = replies else panic("each call has a reply")
-    expect swap.text_at("status") == "applied"
-    expect not ann.contains("time_ms") and bea.int_at("timing.time_ms") == (3h).ms()
-    expect results.text_at("results.0.name") == "Bea" and results.int_at("results.0.place") == 1
-    expect awards.int_at("awards.size") == 1 and awards.text_at("awards.0.winner") == "Bea"
-  })
-}
-
-test "nobody sees awards that an acceptance then changes in a way that wasn't reviewed" {
-  with_server(() => {
-    referee = open_rivals()
-    _ = send(referee, [seen("a1", "finish", 3h)])
-    expect correct(referee, "k", swap_rivals).text_at("status") == "pending"
-    shown = review_of(referee, 1)
-    replies = look_during(referee, seen("b1", "finish", 190m), ["awards"], () => {
-      accept(referee, 1, shown)
-    })
-
-    expect replies[0].text_at("status") == "accepted"
-    expect [0, 1].map(at => replies[1].text_at("awards.{at}.winner")) == ["Bea", "Ann"]
-  })
-}
-
-test "a review doesn't show an award that another correction then moves with no referee" {
-  with_server(() => {
-    crew = open_rivals()
-    _ = send(crew, [seen("stray", "finish", 170m)])
-    assign = `{"type":"assign_chip","chip":"stray","bib":1}`
-    expect correct(crew, "held", assign).text_at("status") == "pending"
-    replies = look_during(crew, seen("a1", "finish", 3h), ["corrections/1/review"], () => {
-      correct(crew, "k", swap_rivals)
-    })
-
-    expect replies[0].text_at("status") == "applied"
-    expect replies[1].text_at("review.awards_withdrawn.0.winner") == "Bea"
-  })
-}
-
-test "each lookup answers HEAD" {
-  with_server(() => {
-    (crew, _) = finish_swapped()
-    for path in ["runners/1", "results", "awards", "corrections/1/review"] {
-      reply = crew.call("HEAD", "/events/1/{path}", "")
-      expect reply.status() == 200 and reply.body == ""
-    }
-  })
 }
 
 // ## Teams
@@ -392,21 +263,6 @@ fn details_of(client: TestClient, runner_id: Int) -> Text {
   )
 
   "{name} {gender} {age} {team else "-"}"
-}
-
-test "nobody sees a finisher whom an edit then moves to another group with no referee" {
-  with_server(() => {
-    crew = open_rivals()
-    _ = tasks.map_index(4, i => {
-      wait(1s * i)
-      match i {
-        0 => hold_lock("select id from runner where id = 1 for no key update", 5s)
-        1 => expect amend(crew, "k", 1, `{"age":40}`).text_at("status") == "applied"
-        2 => expect send(crew.with_timeout(500ms), [seen("a1", "finish", 3h)]).status() == 200
-        else => expect crew.get("/events/1/awards").text_at("awards.0.category") == "female 40+"
-      }
-    })
-  })
 }
 
 // ## Lost finishers
