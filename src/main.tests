@@ -97,38 +97,6 @@ fn reject(client: TestClient, id: Int) -> Reply {
   client.post("/events/1/corrections/{id}/reject", "")
 }
 
-// ## Taking turns
-
-fn hold_lock(lock: sql.Statement, time: Duration) {
-  var connection = test_db.of_scene()
-  connection.idle_transaction_timeout = none
-  with Db = connection {
-    db.bulk_transaction(tx => {
-      tx.execute(lock)
-      _ = tx.one<Int>("select 1")  // A write is only sent with the next read.
-      _ = Timer.sleep(time)
-    })
-  }
-}
-
-// Keeps event 1 locked for this long, as a queue of large corrections would. It starts `count`
-// calls a second into that, and returns their statuses.
-fn statuses_behind_lock(
-  time: Duration,
-  count: Int,
-  call: concurrent fn(Int) -> Reply,
-) -> List<Int> {
-  tasks.map_index(count + 1, i => {
-    if i == count {
-      hold_lock("select id from event where id = 1 for no key update", time)
-      return 0
-    }
-
-    wait(1s)
-    call(i).status()
-  })[..count]
-}
-
 // ## Teams
 
 fn with_team(runner: Str, team: Str) -> Text {
@@ -159,34 +127,6 @@ fn ruling_on(runner_id: Int, ruling: Str) -> Text {
 
 fn lift(runner_id: Int) -> Text {
   ruling_on(runner_id, `{"type":"lift_ruling","reason":"Appeal"}`)
-}
-
-// Records a change under a key of its own.
-fn propose(client: TestClient, change: Str) -> Reply {
-  correct(client, "{client.get("/events/1/corrections").int_at("items.size")}", change)
-}
-
-// Expects the correction to be pending for just these reasons, and returns its id.
-fn held_for(recorded: Reply, reasons: [Str]) -> Int {
-  expect recorded.text_at("status") == "pending"
-  for reason in ["was_implausible", "changed_awards", "touched_ruling", "lost_finishers"] {
-    expect recorded.json_at(reason) == "{reasons.has(reason)}"
-  }
-
-  recorded.int_at("id")
-}
-
-fn refusal_of(reply: Reply) -> Text {
-  expect reply.status() == 409
-  reply.text_at("code")
-}
-
-fn approve(referee: TestClient, id: Int) {
-  expect accept(referee, id, review_of(referee, id)).text_at("status") == "accepted"
-}
-
-fn carry_out(referee: TestClient, change: Str) {
-  approve(referee, propose(referee, change).int_at("id"))
 }
 
 // An event that an older build stored, where a correction waits to give Ann her chip.
@@ -263,210 +203,6 @@ fn details_of(client: TestClient, runner_id: Int) -> Text {
   )
 
   "{name} {gender} {age} {team else "-"}"
-}
-
-// ## Lost finishers
-
-const two_courses: Str = `
-  {
-    "name": "Park Races",
-    "starts_at": "2027-03-01T08:00:00Z",
-    "courses": [
-      {"name": "10k", "stops": [
-        {"checkpoint": "start", "meters": 0},
-        {"checkpoint": "finish", "meters": 10000}
-      ]},
-      {"name": "5k", "stops": [
-        {"checkpoint": "start", "meters": 0},
-        {"checkpoint": "finish5", "meters": 5000}
-      ]}
-    ],
-    "award_places": 1
-  }
-  `
-
-// Runs event 1, where runner n has bib n and chip cn. All but Fay have finished the 10k, from 40
-// minutes to 48. Returns a referee.
-fn finish_all_but_fay() -> TestClient {
-  referee = hire("ref", :referee)
-  expect admin().post("/events", two_courses).status() == 201
-  var runners = List<Text>(), readings = List<Reading>()
-  for index, name in ["Ann", "Bea", "Cat", "Dea", "Eve", "Fay"] {
-    chip = "c{index + 1}"
-    runners.push(entry(name, "female", index + 1, chip, course: "10k"))
-    readings.push(seen(chip, "start", 0s))
-    if name != "Fay" { readings.push(seen(chip, "finish", 40m + 2m * index)) }
-  }
-
-  expect register(referee, runners).status() == 201 and send(referee, readings).status() == 200
-  referee
-}
-
-const replace_c4: Str =
-  `{"type":"replace_chip","broken":"c4","spare":"s","at":"2027-03-01T08:20:00Z"}`
-
-const replace_c6: Str =
-  `{"type":"replace_chip","broken":"c6","spare":"s","at":"2027-03-01T08:20:00Z"}`
-
-test "a correction that would leave a finisher fewer waits for a referee, who is shown that" {
-  change = each(
-    replace_c4,
-    `{"type":"assign_chip","chip":"c4","bib":5,"since":"2027-03-01T09:00:00Z"}`,
-    `{"type":"remove_chip","chip":"c4"}`,
-    `{"type":"merge_entries","keep":5,"duplicate":4}`,
-    `{"type":"change_course","runner_id":4,"course":"5k"}`,
-  )
-
-  with_server(() => {
-    referee = finish_all_but_fay()
-    lines = lines_of(referee)
-    id = held_for(propose(referee, change), ["lost_finishers"])
-    expect review_of(referee, id).int_at("review.finishers_lost") == 1
-    expect lines_of(referee) == lines
-
-    approve(referee, id)
-    expect referee.get("/events/1/corrections/{id}").json_at("lost_finishers") == "true"
-    if change == replace_c4 {
-      expect placings(referee)[3..] == ["4 Eve 2880000", "Dea", "Fay"]
-    }
-  })
-}
-
-test "a correction that passes a time to a runner who had none, or takes none, applies at once" {
-  (change, last_lines) = each(
-    (`{"type":"swap_bibs","a":4,"b":6}`, "4 Fay 2760000, 5 Eve 2880000, Dea"),
-    (`{"type":"merge_entries","keep":6,"duplicate":5}`, "4 Dea 2760000, 5 Fay 2880000"),
-    (replace_c6, "4 Dea 2760000, 5 Eve 2880000, Fay"),
-  )
-
-  with_server(() => {
-    referee = finish_all_but_fay()
-    reply = propose(referee, change)
-    expect reply.text_at("status") == "applied" and reply.json_at("lost_finishers") == "false"
-    expect placings(referee)[3..].join(", ") == last_lines
-  })
-}
-
-test "a referee has to look again if a reading means that a finisher would be lost" {
-  with_server(() => {
-    referee = finish_all_but_fay()
-    carry_out(referee, ruling_on(6, cut_the_course))
-    id = held_for(propose(referee, replace_c6), ["touched_ruling"])
-    stale = review_of(referee, id)
-    expect stale.int_at("review.finishers_lost") == 0
-
-    _ = send(referee, [seen("c6", "finish", 50m)])
-    expect refusal_of(accept(referee, id, stale)) == "review_changed"
-    shown = review_of(referee, id)
-    expect shown.int_at("review.finishers_lost") == 1
-
-    // The entry stays as it was recorded.
-    accepted = accept(referee, id, shown)
-    expect accepted.text_at("status") == "accepted"
-      and accepted.json_at("lost_finishers") == "false"
-  })
-}
-
-// ## The runners that a referee saw
-
-test "a disqualification isn't accepted for a runner who's been renamed since its review" {
-  with_server(() => {
-    referee = finish_all_but_fay()
-    id = held_for(propose(referee, ruling_on(4, cut_the_course)), ["touched_ruling"])
-    stale = review_of(referee, id)
-    expect amend(referee, "k", 4, `{"name":"Zoe"}`).text_at("status") == "applied"
-    expect refusal_of(accept(referee, id, stale)) == "review_changed"
-    expect placings(referee)[3] == "4 Zoe 2760000"
-
-    dea = `[{"id":4,"runner":{"name":"Dea","gender":"female","age":35,"course":"10k"},"bibs":[4],"chips":{"c4":{"bib":4}}}]`
-    expect stale.json_at("review.runners") == dea
-    shown = review_of(referee, id)
-    expect shown.json_at("review.runners") == dea.replace("Dea", "Zoe")
-    expect accept(referee, id, shown).text_at("status") == "accepted"
-  })
-}
-
-test "an edit that was waiting doesn't overwrite a later one that the referee wasn't shown" {
-  with_server(() => {
-    referee = finish_all_but_fay()
-    id = held_for(amend(referee, "older", 4, `{"name":"Dee","age":45}`), ["changed_awards"])
-    stale = review_of(referee, id)
-    expect amend(referee, "later", 4, `{"name":"Dea Lee"}`).text_at("status") == "applied"
-    expect refusal_of(accept(referee, id, stale)) == "review_changed"
-
-    shown = review_of(referee, id)
-    expect shown.text_at("review.runners.0.runner.name") == "Dea Lee"
-    expect accept(referee, id, shown).status() == 200
-      and details_of(referee, 4) == "Dee female 45 -"
-  })
-}
-
-test "a digest outlasts its runner's finish, and an edit of someone else" {
-  with_server(() => {
-    referee = finish_all_but_fay()
-    id = held_for(propose(referee, ruling_on(6, cut_the_course)), ["touched_ruling"])
-    shown = review_of(referee, id)
-    expect send(referee, [seen("c6", "finish", 50m)]).int_at("added") == 1
-    expect amend(referee, "k", 5, `{"age":36}`).text_at("status") == "applied"
-    expect accept(referee, id, shown).text_at("status") == "accepted"
-  })
-}
-
-test "a second desk's copy of a swap isn't accepted on a review from before the first" {
-  with_server(() => {
-    referee = finish_all_but_fay()
-    carry_out(referee, ruling_on(4, cut_the_course))
-    ids = List.filled_by(2, _ => {
-      held_for(propose(referee, `{"type":"swap_bibs","a":4,"b":5}`), ["touched_ruling"])
-    })
-
-    shown = ids.map(id => review_of(referee, id))
-    expect accept(referee, ids[0], shown[0]).status() == 200
-    expect placings(referee)[3] == "4 Eve 2760000"
-    expect refusal_of(accept(referee, ids[1], shown[1])) == "review_changed"
-    expect referee.get("/events/1/corrections/{ids[1]}").text_at("status") == "pending"
-    expect placings(referee)[3] == "4 Eve 2760000"
-    for reply in shown {
-      expect reply.int_at("review.runners.size") == 2
-      expect [0, 1].map(at => reply.int_at("review.runners.{at}.id")) == [4, 5]
-    }
-  })
-}
-
-test "a review lists a runner once, with all of her bibs and chips in order" {
-  with_server(() => {
-    referee = finish_all_but_fay()
-    for change in [
-      `{"type":"merge_entries","keep":6,"duplicate":5}`,
-      `{"type":"replace_chip","broken":"c6","spare":"a","at":"2027-03-01T08:20:00Z"}`,
-    ] {
-      expect propose(referee, change).text_at("status") == "applied"
-    }
-
-    carry_out(referee, ruling_on(6, cut_the_course))
-    shown = review_of(referee, propose(referee, `{"type":"swap_bibs","a":6,"b":5}`).int_at("id"))
-    expect_runners(referee, shown, [6])
-    expect shown.json_at("review.runners.0.bibs") == "[5,6]"
-    expect shown.json_at("review.runners.0.chips")
-      == `{"a":{"bib":6,"since":"2027-03-01T08:20:00.000Z"},"c5":{"bib":5},"c6":{"bib":6,"until":"2027-03-01T08:20:00.000Z"}}`
-  })
-}
-
-test "an acceptance and an edit that come at once never rule on a name that wasn't shown" {
-  edit_first = each(false, true)
-  with_server(() => {
-    referee = finish_all_but_fay()
-    id = held_for(propose(referee, ruling_on(4, cut_the_course)), ["touched_ruling"])
-    shown = review_of(referee, id)
-    statuses = statuses_behind_lock(2s, 2, i => {
-      if (i == 0) != edit_first { return accept(referee, id, shown) }
-      amend(referee, "k", 4, `{"name":"Zoe"}`)
-    })
-
-    dea = referee.get("/events/1/runners/4")
-    outcome = (statuses.sorted(), dea.text_at("runner.name"), dea.contains("disqualify"))
-    expect outcome == ([200, 200], "Dea", true) or outcome == ([200, 409], "Zoe", false)
-  })
 }
 
 // ## Against a plain model

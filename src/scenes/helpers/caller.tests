@@ -145,3 +145,14 @@ pub fn Caller.approve(self, id: Int) {
 }
 
 pub fn Caller.carry_out(self, change: Str) { @approve(@propose(change).int_at("id")) }
+
+// Expects a review to have just these runners, as their pages show them.
+pub fn Caller.expect_runners(self, shown: Reply, ids: [Int]) {
+  expect shown.int_at("review.runners.size") == ids.size
+  for at, id in ids {
+    page = @get("runners/{id}")
+    for field in ["id", "runner", "bibs", "chips"] {
+      expect shown.json_at("review.runners.{at}.{field}") == page.json_at(field)
+    }
+  }
+}

@@ -91,3 +91,17 @@ pub fn run_race(course: Str, entrants: [Entrant], award_places: Int = 1) -> (Cal
   expect crew.register(entries).status() == 201 and crew.send(readings).status() == 200
   (crew, hire("ref", :referee).in_event(crew.event_id))
 }
+
+// Returns a referee.
+pub fn run_all_but_fay() -> Caller {
+  entrants = [
+    Entrant { name: "Ann", finish: 40m },
+    Entrant { name: "Bea", finish: 42m },
+    Entrant { name: "Cat", finish: 44m },
+    Entrant { name: "Dea", finish: 46m },
+    Entrant { name: "Eve", finish: 48m },
+    Entrant { name: "Fay" },
+  ]
+
+  run_race("10k", entrants).1
+}
