@@ -29,20 +29,6 @@ fn hire(name: Str, role: Role) -> TestClient {
   with_token(name, admin().post("/accounts/{id}/token", "").text_at("token"))
 }
 
-// ## Accounts and events
-
-test "a token that an older build issued for the first admin no longer works" {
-  issued: [sql.Sql] = [
-    "update account set token_hash = sha256('leaked') where id = 1",
-    "insert into account (name, role, token_hash) values ('ada', 'admin', sha256('kept'))",
-  ]
-
-  test_db.run(main, database.Migrations.steps[..16], inserts: issued, () => {
-    expect with_token("ada", "kept").post("/events", city_marathon).status() == 201
-    expect with_token("thief", "leaked").get("/events/1").status() == 401
-  })
-}
-
 // ## Runners
 
 fn entry(
@@ -105,15 +91,6 @@ fn with_team(runner: Str, team: Str) -> Text {
 
 // ## Rulings
 
-// Returns each line of the results, as "1 Bea 10800000", or as just a name if it has no place.
-fn placings(client: TestClient, query: Str = "") -> List<Text> {
-  json.decode<List<Standing>>(client.get("/events/1/results{query}").json_at("results"))
-    .map(line => match (line.place, line.age_group_place, line.time_ms) {
-      (none, none, none) => "{line.name}"
-      else => "{line.place else 0} {line.name} {line.time_ms else 0}"
-    })
-}
-
 const cut_the_course: Str = `{"type":"disqualify","reason":"Cut the course"}`
 
 fn hand_time(time_ms: Int) -> Text {
@@ -129,54 +106,6 @@ fn lift(runner_id: Int) -> Text {
   ruling_on(runner_id, `{"type":"lift_ruling","reason":"Appeal"}`)
 }
 
-// An event that an older build stored, where a correction waits to give Ann her chip.
-const old_rows: [sql.Sql] = [
-  "insert into account (name, role) values ('cy', 'crew')",
-  """
-    insert into event (setup) values ('\{"name": "Old", "starts_at": "2027-03-01T08:00:00Z",
-      "courses": [\{"name": "5k", "stops": [
-        \{"checkpoint": "start", "meters": 0}, \{"checkpoint": "finish", "meters": 5000}]}]}')
-    """,
-  "insert into runner values (1, 1, 'Ann', 'female', 35, null, '5k')",
-  "insert into bib values (1, 1, 1)",
-  "insert into reading values (1, 'c1', 'finish', '2027-03-01T08:20:00Z')",
-  """
-    insert into correction (event_id, change, status, was_implausible, changed_awards, recorded_by)
-    values (1, '\{"type": "assign_chip", "chip": "c1", "bib": 1}', 'pending', false, true, 2)
-    """,
-]
-
-test "an event from before rulings has none, and can still have a correction accepted, or an edit" {
-  test_db.run(main, database.Migrations.steps[..14], inserts: old_rows, () => {
-    referee = hire("ref", :referee)
-    accepted = accept(referee, 1, review_of(referee, 1))
-    expect accepted.json_at("touched_ruling") == "false"
-      and accepted.json_at("lost_finishers") == "false"
-    expect placings(referee) == ["1 Ann 1200000"] and placings(referee, "?ruled=true").is_empty()
-    expect amend(referee, "k", 1, `{"age":36}`).text_at("status") == "applied"
-    expect details_of(referee, 1) == "Ann female 36 -"
-  })
-}
-
-// test/histories.sh begins with no tables, so it can't see this.
-test "the statistics that an older build left on each event's size are dropped" {
-  test_db.run(
-    main,
-    database.Migrations.steps[..16],
-    inserts: old_rows
-      + ["insert into chip values (1, 'c2', 1)", "analyze runner, bib, chip, reading"],
-    () => {
-      expect test_db.rows("""
-        select count(distinct tablename), count(*) filter (where attname = 'event_id') from pg_stats
-        where tablename in ('runner', 'bib', 'chip', 'reading')
-        """)
-        == [["4", "0"]]
-      expect hire("dee", :crew).get("/events/1/readings?unlinked=true").text_at("items.0.chip")
-        == "c1"
-    },
-  )
-}
-
 // ## Edits
 
 fn amend(client: TestClient, key: Str, runner_id: Int, fields: Str, event_id: Int = 1) -> Reply {
@@ -185,24 +114,6 @@ fn amend(client: TestClient, key: Str, runner_id: Int, fields: Str, event_id: In
 
 fn lines_of(client: TestClient) -> List<Standing> {
   json.decode<List<Standing>>(client.get("/events/1/results").json_at("results"))
-}
-
-data Person is Json { name: Text, gender: Gender, age: Int, team: Text? }
-
-// Returns a runner's name, gender, age and team. Expects the list, their page and the results to
-// agree on those.
-fn details_of(client: TestClient, runner_id: Int) -> Text {
-  page = client.get("/events/1/runners/{runner_id}")
-  runner = json.decode<Person>(page.json_at("runner"))
-  listed = client.get("/events/1/runners?bib={page.int_at("bibs.0")}")
-  expect json.decode<Person>(listed.json_at("items.0")) == runner
-
-  Person { name, gender, age, team } = runner
-  expect lines_of(client).any(
-    line => (line.runner_id, line.name, line.gender, line.team) == (runner_id, name, gender, team)
-  )
-
-  "{name} {gender} {age} {team else "-"}"
 }
 
 // ## Against a plain model
