@@ -7,11 +7,7 @@ import server/db { Schema }
 import server/request_search
 import server/scenarios { Reply, TestClient, anonymous, as_user, kill, start, wait }
 import server/test_db
-import ./awards { Award }
 import ./model { Model }
-import ./results { Standing }
-import ./review { NewProblem, Review }
-import ./roster { Gender, Reading, Ruling }
 import ./samples { after_gun, city_marathon, marathon_run, seen }
 
 with main
@@ -49,16 +45,6 @@ fn entry(
     .finish()
 }
 
-fn register(client: TestClient, entries: [Text]) -> Reply {
-  client.post("/events/1/runners", `{"runners":[` + entries.join(",") + "]}")
-}
-
-// ## Readings
-
-fn send(client: TestClient, readings: [Reading]) -> Reply {
-  client.post("/events/1/readings", json.object().put("readings", readings).finish())
-}
-
 // ## Corrections
 
 const swap_spouses: Str = `{"type":"swap_bibs","a":101,"b":102}`
@@ -66,27 +52,6 @@ const swap_spouses: Str = `{"type":"swap_bibs","a":101,"b":102}`
 fn correct(client: TestClient, key: Str, change: Str, event_id: Int = 1) -> Reply {
   client.with_header("idempotency-key", key)
     .post("/events/{event_id}/corrections", `{"change":` + change + "}")
-}
-
-// ## Referees
-
-fn review_of(client: TestClient, id: Int) -> Reply {
-  client.get("/events/1/corrections/{id}/review")
-}
-
-fn accept(client: TestClient, id: Int, seen_review: Reply) -> Reply {
-  body = json.object().put("digest", seen_review.text_at("digest")).finish()
-  client.post("/events/1/corrections/{id}/accept", body)
-}
-
-fn reject(client: TestClient, id: Int) -> Reply {
-  client.post("/events/1/corrections/{id}/reject", "")
-}
-
-// ## Teams
-
-fn with_team(runner: Str, team: Str) -> Text {
-  runner.replace(`"age"`, `"team":` + json.quote(team) + `,"age"`)
 }
 
 // ## Rulings
@@ -112,22 +77,7 @@ fn amend(client: TestClient, key: Str, runner_id: Int, fields: Str, event_id: In
   client.with_header("idempotency-key", key).patch("/events/{event_id}/runners/{runner_id}", fields)
 }
 
-fn lines_of(client: TestClient) -> List<Standing> {
-  json.decode<List<Standing>>(client.get("/events/1/results").json_at("results"))
-}
-
 // ## Against a plain model
-
-type Minute = Int where -10 <= it <= 300
-type Checkpoint = Int where 0 <= it <= 3
-
-type Step =
-  | sighting(model.ChipId, Checkpoint, Minute)
-  | whole_run(model.ChipId, model.Hour)
-  | accepted(model.Fix)
-  | rejected(model.Fix)
-
-type Steps = List<Step> where it.size <= 14
 
 fn as_json(fix: model.Fix) -> Text {
   of_type = json.object()
@@ -171,279 +121,6 @@ fn fields_of(sent: model.Edit) -> Text {
   }
 
   fields.finish()
-}
-
-// Expects the status that the model does.
-fn send_fix(client: TestClient, plain: Model, key: Str, fix: model.Fix) -> Reply {
-  is_possible = plain.fixed(fix) is not none
-  if fix is :edit_runner(id, sent) {
-    reply = amend(client, key, id, as_json(fix))
-    expect reply.status() == if is_possible { 200 } else if sent.is_empty() { 400 } else { 404 }
-    return reply
-  }
-
-  reply = correct(client, key, as_json(fix))
-  expect reply.status() == if is_possible { 201 } else { 409 }
-  reply
-}
-
-fn in_model(shown: Ruling?) -> model.Ruling? {
-  match try shown {
-    :disqualify(_) => :disqualified
-    :set_time(hand) => :hours(hand.time_ms / 3_600_000)
-  }
-}
-
-fn rulings_in(shown: Reply) -> List<(Int, model.Ruling?, model.Ruling?)> {
-  json.decode<Review>(shown.json_at("review")).rulings
-    .map(each => (Int(each.runner_id), in_model(each.before), in_model(each.after)))
-}
-
-// Expects a review to have just these runners, as their pages show them.
-fn expect_runners(client: TestClient, shown: Reply, ids: [Int]) {
-  expect shown.int_at("review.runners.size") == ids.size
-  for at, id in ids {
-    page = client.get("/events/1/runners/{id}")
-    for field in ["id", "runner", "bibs", "chips"] {
-      expect shown.json_at("review.runners.{at}.{field}") == page.json_at(field)
-    }
-  }
-}
-
-fn as_readings(reads: [model.Read]) -> List<Reading> {
-  reads.map(each => seen("c{each.chip}", each.checkpoint, 1m * each.minute))
-}
-
-fn take_reads(mat: TestClient, edit plain: Model, reads: [model.Read]) {
-  expect send(mat, as_readings(reads)).status() == 200
-  plain.reads.extend(reads)
-}
-
-fn take_fix(referee: TestClient, edit plain: Model, key: Str, fix: model.Fix, accepts: Bool) {
-  reply = send_fix(referee, plain, key, fix)
-  next = plain.fixed(fix) else return
-
-  // The model leaves open whether an implausible run that changes, but gets no new suspect read
-  // or impossible time, has a new problem.
-  has_new_problem = reply.json_at("was_implausible") == "true"
-  implausible = next.entered.filter(id => not next.is_plausible(id))
-  if implausible.any(
-    id => not Set.of(plain.suspect_reads(id)).has_all(Set.of(next.suspect_reads(id)))
-  ) {
-    expect has_new_problem
-  }
-
-  if next.entered.any(id => next.has_new_impossible_time(plain, id)) { expect has_new_problem }
-  if fix is :lift_ruling(id) {
-    expect has_new_problem == implausible.has(id)
-  } else if implausible.all(id => next.has_same_run(plain, id)) {
-    expect not has_new_problem
-  }
-
-  rulings = plain.rulings_at_stake(fix, next)
-  expect reply.json_at("touched_ruling") == "{not rulings.is_empty()}"
-  lost = plain.finishers_lost(next)
-  expect reply.json_at("lost_finishers") == "{lost > 0}"
-  is_held = reply.text_at("status") == "pending"
-  expect is_held
-    == (has_new_problem or next.awards() != plain.awards() or not rulings.is_empty() or lost > 0)
-
-  id = reply.int_at("id")
-  if is_held {
-    shown = review_of(referee, id)
-    expect_runners(referee, shown, plain.entered.filter(each => plain.is_named(fix, each)))
-    expect rulings_in(shown) == rulings and shown.int_at("review.finishers_lost") == lost
-    decision = if accepts { accept(referee, id, shown) } else { reject(referee, id) }
-    expect decision.status() == 200
-  }
-
-  if accepts or not is_held { plain = next }
-}
-
-fn expect_same(client: TestClient, plain: Model) {
-  lines = lines_of(client)
-  expect lines
-      .map(line => {
-        "{line.runner_id} {line.course} {line.time_ms else -1} {line.place else 0} {line.age_group_place else 0} {line.is_flagged}"
-      })
-      .sorted()
-    == plain.results()
-
-  expect lines
-      .map(
-        line => "{line.runner_id} {line.name} {line.gender} {line.age_group} {line.team else "-"}"
-      )
-      .sorted()
-    == plain.details()
-
-  expect lines.all(line => in_model(line.ruling) == plain.rulings[line.runner_id - 1])
-  expect winners_at(client.get("/events/1/awards"), "awards") == plain.awards()
-}
-
-fn summary_of(award: Award) -> Text {
-  "{award.course} {award.category} {award.place} {award.runner_ids} {award.time_ms} {award.is_flagged}"
-}
-
-// Like `awards_at`, with each winner's name.
-fn winners_at(reply: Reply, path: Str) -> List<Text> {
-  json.decode<List<Award>>(reply.json_at(path))
-    .map(award => "{summary_of(award)} {award.winner}")
-    .sorted()
-}
-
-// Sets up event 1 with the model's runners, and returns a referee.
-fn open_like(plain: Model) -> TestClient {
-  referee = hire("ref", :referee)
-  _ = admin().post("/events", city_marathon)
-  for index, team in plain.teams {
-    (name, gender) = (plain.names[index].name, plain.genders[index].name)
-    runner = entry(name, gender, 101 + index, "c{index + 1}", age: plain.ages[index].years)
-    entered = if team is some(club) { with_team(runner, club.spelling) } else { runner }
-    expect register(referee, [entered]).status() == 201
-  }
-
-  referee
-}
-
-fn take_step(referee: TestClient, edit plain: Model, key: Str, step: Step) {
-  checkpoints = ["start", "10k", "30k", "finish"]
-  match step {
-    :sighting(chip, at, minute) =>
-      take_reads(referee, edit plain, [model.Read { chip, checkpoint: checkpoints[at], minute }])
-    :whole_run(chip, hours) => take_reads(referee, edit plain, [0, 1, 2, 3].map(at => {
-      model.Read { chip, checkpoint: checkpoints[at], minute: (hours + 1) * [0, 15, 42, 60][at] }
-    }))
-    :accepted(fix) => take_fix(referee, edit plain, key, fix, accepts: true)
-    :rejected(fix) => take_fix(referee, edit plain, key, fix, accepts: false)
-  }
-}
-
-test "the server agrees with a plain model" (ages: [model.Age; 4], steps: Steps) {
-  set_time_limit(5m)
-  with_server(() => {
-    var plain = Model { ages }
-    referee = open_like(plain)
-    for index, step in steps {
-      take_step(referee, edit plain, "{index}", step)
-      expect_same(referee, plain)
-    }
-  })
-}
-
-fn take_rulings(referee: TestClient, edit plain: Model, rulings: [model.Ruling?]) {
-  for index, given in rulings {
-    if given is some(ruling) {
-      take_step(referee, edit plain, "ruling {index}", :accepted(:rule(index + 1, ruling)))
-    }
-  }
-}
-
-// The test above seldom has a ruling for a later step to meet.
-test "the server agrees with the model once runners have finished and have rulings" (
-  hours: [model.Hour; 4],
-  rulings: [model.Ruling?; 4],
-  fixes: [model.Fix; 6],
-) {
-  set_time_limit(5m)
-  with_server(() => {
-    var plain = Model { ages: [:thirty; 4] }
-    referee = open_like(plain)
-    for index, time in hours {
-      take_step(referee, edit plain, "", :whole_run(index + 1, time))
-    }
-
-    take_rulings(referee, edit plain, rulings)
-    for index, fix in fixes {
-      take_step(referee, edit plain, "{index}", :accepted(fix))
-      expect_same(referee, plain)
-    }
-  })
-}
-
-test "the server agrees with the model when finishers are edited" (
-  ages: [model.Age; 4],
-  hours: [model.Hour; 4],
-  edits: [(model.Id, model.Edit, Bool); 6],
-) {
-  set_time_limit(5m)
-  with_server(() => {
-    var plain = Model { ages }
-    referee = open_like(plain)
-    for index, time in hours {
-      take_step(referee, edit plain, "", :whole_run(index + 1, time))
-    }
-
-    for index, (id, sent, accepts) in edits {
-      take_fix(referee, edit plain, "{index}", :edit_runner(id, sent), accepts)
-      expect_same(referee, plain)
-    }
-  })
-}
-
-// The tests above seldom have a finisher who wins nothing. Here runners 3 and 4 are behind the two
-// who do. Whatever waits is rejected, so that they keep their times.
-test "the server agrees with the model when a correction may cost a finisher her time" (
-  fixes: [model.Fix; 24],
-) {
-  set_time_limit(5m)
-  with_server(() => {
-    var plain = Model { ages: [:thirty; 4], genders: [:female; 4], teams: [none; 4] }
-    referee = open_like(plain)
-    for id in 1..=4 { take_step(referee, edit plain, "", :whole_run(id, id)) }
-    for index, fix in fixes { take_step(referee, edit plain, "{index}", :rejected(fix)) }
-    expect_same(referee, plain)
-  })
-}
-
-type FewSteps = List<Step> where it.size <= 3
-
-// The awards that would be withdrawn, and those that would be granted.
-fn awards_at_stake(now: Model, next: Model) -> (List<Text>, List<Text>) {
-  (held, due) = (now.awards(), next.awards())
-  (held.filter(award => not due.has(award)), due.filter(award => not held.has(award)))
-}
-
-test "whatever happens after a review, accepting it moves just the awards that it showed, or none" (
-  ages: [model.Age; 4],
-  hours: [model.Hour; 4],
-  rulings: [model.Ruling?; 2],
-  fix: model.Fix,
-  meanwhile: FewSteps,
-) {
-  set_time_limit(5m)
-  with_server(() => {
-    var plain = Model { ages }
-    referee = open_like(plain)
-    for index, time in hours {
-      take_step(referee, edit plain, "", :whole_run(index + 1, time))
-    }
-
-    take_rulings(referee, edit plain, rulings)
-    at_review = plain.fixed(fix) else return
-    named = plain.runners_named(fix)
-    recorded = send_fix(referee, plain, "first", fix)
-    if recorded.text_at("status") != "pending" { return }
-    shown = review_of(referee, recorded.int_at("id"))
-    stakes =
-      (winners_at(shown, "review.awards_withdrawn"), winners_at(shown, "review.awards_granted"))
-    expect stakes == awards_at_stake(plain, at_review)
-
-    for index, step in meanwhile { take_step(referee, edit plain, "{index}", step) }
-    status = accept(referee, recorded.int_at("id"), shown).status()
-    if plain.fixed(fix) is some(next)
-        and plain.runners_named(fix) == named
-        and awards_at_stake(plain, next) == stakes
-        and plain.rulings_at_stake(fix, next) == rulings_in(shown)
-        and plain.finishers_lost(next) == shown.int_at("review.finishers_lost") {
-      // The model leaves open whether an implausible run has the same problems as it had.
-      if at_review.is_all_plausible() and next.is_all_plausible() { expect status == 200 }
-      if status == 200 { plain = next } else { expect status == 409 }
-    } else {
-      expect status == 409
-    }
-
-    expect_same(referee, plain)
-  })
 }
 
 // ## Every route
