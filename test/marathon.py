@@ -300,7 +300,7 @@ def correct_a_busy_race():
         print(f"{seconds:6.2f} s  the slowest {what}")
     assert swaps == ["applied"] * 10
 
-    # This leaves room for a busy machine. The scenes in src/main.tests say exactly who waits.
+    # This leaves room for a busy machine. The scenes in src/scenes/waiting.tests say exactly who waits.
     assert max(slowest["batch"], slowest["batch for another event"]) < all_ten / 3
 
 

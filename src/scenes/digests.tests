@@ -91,16 +91,18 @@ test "a review lists a runner once, with all of her bibs and chips in order" {
   })
 }
 
+type Request = acceptance | renaming
+
 test "an acceptance and an edit that come at once never rule on a name that wasn't shown" {
-  calls = each(["accept", "edit"], ["edit", "accept"])
+  requests: [Request; 2] = each([:acceptance, :renaming], [:renaming, :acceptance])
   with_server(() => {
     referee = run_all_but_fay()
     id = held_for(referee.propose(ruling_on(4, cut_the_course)), ["touched_ruling"])
     shown = referee.review(id)
     statuses = behind_lock(event_row(referee), 2s, () => {
-      tasks.map(calls, call => match call {
-        "accept" => referee.accept(id, shown).status()
-        else => referee.amend("k", 4, `{"name":"Zoe"}`).status()
+      tasks.map(requests, request => match request {
+        :acceptance => referee.accept(id, shown).status()
+        :renaming => referee.amend("k", 4, `{"name":"Zoe"}`).status()
       })
     })
 
