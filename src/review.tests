@@ -147,6 +147,42 @@ test "an impossible time is only shown for a runner who has no other new problem
   expect problems_of(race, swap_spouses) == ["2 start 10k 10000 -5340000"]
 }
 
+// Ann and Bo are both already too fast, which hides what each gains from the other's second chip.
+fn both_too_fast(anns_chip: Str, bos_chip: Str) -> Race {
+  readings = [
+    seen("c1", "10k", 10m),
+    seen("c2", "10k", 10m),
+    seen(anns_chip, "10k", 15m),
+    seen(bos_chip, "10k", 20m),
+  ]
+
+  var race = Race { event: sample_event(), roster: spouses(), readings }
+  for (chip, bib) in [(anns_chip, 101), (bos_chip, 102)].sorted() {
+    race.roster.fittings[chip] = Fitting { bib }
+  }
+
+  race
+}
+
+const swap_x_and_y: Change = :swap_chips(ChipSwap { a: "x", b: "y" })
+
+// A digest covers the order, so a change to it would spoil those that referees are holding.
+test "listed problems come first, then hidden ones in order of chip, and then impossible times" {
+  (anns, bos) = ("1 start 10k 10000 1200000", "2 start 10k 10000 900000")
+  expect problems_of(both_too_fast("y", "x"), swap_x_and_y) == [anns, bos]
+  expect problems_of(both_too_fast("x", "y"), swap_x_and_y) == [bos, anns]
+
+  var race = both_too_fast("y", "x")
+  race.readings.retain(reading => reading.chip != "c2")
+  expect problems_of(race, swap_x_and_y) == [bos, anns]
+
+  // Bo's own list hides his new finish, and Ann is left timed to her later one.
+  race = walked_back([seen("c3", "finish", 150m), seen("c1", "finish", 160m)])
+  race.readings += [seen("c2", "finish", 60m), seen("c2", "start", 145m)]
+  expect problems_of(race, :assign_chip(Assignment { chip: "c3", bib: 102 }))
+    == ["2 start finish 42195 300000", "1 start finish 42195 2460000"]
+}
+
 // Nobody has been read. Ann has a second bib, 103, and a chip on it whose period is over.
 fn with_rulings(rulings: [(RunnerId, Ruling)]) -> Race {
   var roster = Roster { ..spouses(), rulings: Map.of_pairs(rulings) }

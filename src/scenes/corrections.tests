@@ -9,7 +9,8 @@ import /src/main { with_server }
 import /src/samples { after_gun, seen }
 import ./helpers/bodies { entry, swap_spouses }
 import ./helpers/caller { hire }
-import ./helpers/races { open_marathon }
+import ./helpers/races { open_marathon, run_all_but_fay }
+import ./helpers/replies { refusal_of }
 
 with main
 
@@ -121,6 +122,20 @@ test "a swap that's sent again isn't undone, however much later" {
         select event_id, change, status, false, false, recorded_by, key_hash from correction
         """) fails error.Error { .. }
     }
+  })
+}
+
+test "a retry has to send the same bytes" {
+  with_server(() => {
+    referee = run_all_but_fay()
+    swap = `{"type":"swap_bibs","a":4,"b":5}`
+    first = referee.correct("k", swap)
+    expect first.status() == 201
+    expect refusal_of(referee.correct("k", `{"b":5,"a":4,"type":"swap_bibs"}`)) == "key_reused"
+
+    again = referee.correct("k", swap)
+    expect again.status() == 201 and again.body == first.body
+    expect referee.count_corrections() == 1 and referee.time_of(5) == 2_760_000
   })
 }
 

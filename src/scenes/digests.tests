@@ -111,3 +111,20 @@ test "an acceptance and an edit that come at once never rule on a name that wasn
     expect outcome == ([200, 200], "Dea", true) or outcome == ([200, 409], "Zoe", false)
   })
 }
+
+test "a swap that's waiting follows the bibs, once the referee has seen who has them now" {
+  with_server(() => {
+    referee = run_all_but_fay()
+    id = held_for(referee.propose(`{"type":"swap_bibs","a":1,"b":5}`), ["changed_awards"])
+    stale = referee.review(id)
+    expect referee.propose(`{"type":"swap_bibs","a":5,"b":6}`).text_at("status") == "applied"
+    expect refusal_of(referee.accept(id, stale)) == "review_changed"
+
+    shown = referee.review(id)
+    referee.expect_runners(shown, [1, 6])
+    expect referee.accept(id, shown).status() == 200
+    expect referee.placings() == [
+      "1 Fay 2400000", "2 Bea 2520000", "3 Cat 2640000", "4 Dea 2760000", "5 Ann 2880000", "Eve",
+    ]
+  })
+}

@@ -71,3 +71,18 @@ test "a referee has to look again if a reading means that a finisher would be lo
       and accepted.json_at("lost_finishers") == "false"
   })
 }
+
+test "a reading outside its chip's period counts for nobody, and isn't listed as unlinked" {
+  with_server(() => {
+    referee = run_all_but_fay()
+    expect referee.propose(replace_c6).text_at("status") == "applied"
+    _ = referee.send([seen("c6", "finish", 50m)])
+    expect referee.placings()[5] == "Fay"
+    expect referee.get("readings?unlinked=true").json_at("items") == "[]"
+    expect referee.get("readings?chip=c6").int_at("items.size") == 2
+
+    expect referee.propose(`{"type":"assign_chip","chip":"c6","bib":6}`).text_at("status")
+      == "applied"
+    expect referee.placings()[5] == "6 Fay 3000000"
+  })
+}

@@ -8,9 +8,10 @@ import /src/main { with_server }
 import /src/review { NewProblem, Review }
 import /src/samples { after_gun, marathon_run, seen }
 import /src/timing { Problem }
-import ./helpers/bodies { entry, swap_spouses }
+import ./helpers/bodies { cut_the_course, entry, ruling_on, swap_spouses }
 import ./helpers/caller { Caller, admin, hire }
-import ./helpers/races { finish_swapped, open_marathon, open_rivals }
+import ./helpers/races { finish_swapped, open_marathon, open_rivals, run_all_but_fay }
+import ./helpers/replies { held_for }
 
 with main
 
@@ -218,5 +219,31 @@ test "a correction may leave exactly the fastest possible time, and none that's 
     referee = finish_twice(walked_back)
     expect referee.correct("k", remove_a2).text_at("status") == status
     expect referee.time_of(1) == time
+  })
+}
+
+// ## Every reason at once
+
+test "a merge can wait for all four reasons, and its review shows each" {
+  with_server(() => {
+    referee = run_all_but_fay()
+    referee.carry_out(ruling_on(4, cut_the_course))
+    _ = referee.send([seen("c4", "start", 50m)])
+    id = held_for(referee.propose(`{"type":"merge_entries","keep":1,"duplicate":4}`), [
+      "was_implausible", "changed_awards", "touched_ruling", "lost_finishers",
+    ])
+
+    reply = referee.review(id)
+    shown = json.decode<Review>(reply.json_at("review"))
+    referee.expect_runners(reply, [1, 4])
+    expect shown.new_problems.map(each => (each.runner_id, each.problem.kind))
+      == [(1, :out_of_order)]
+    expect shown.awards_withdrawn.map(award => award.winner) == ["Ann"]
+    expect shown.awards_granted.map(award => award.winner) == ["Bea"]
+    expect shown.finishers_lost == 1
+
+    // A referee may be holding this when the server is upgraded.
+    expect reply.text_at("digest")
+      == "75648e14eadc6334cf75816d2ee54dd1f37990ff1fc414777f3c305e1d427f52"
   })
 }

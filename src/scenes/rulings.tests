@@ -8,7 +8,7 @@ import /src/samples { after_gun, seen }
 import /src/timing { Problem }
 import ./helpers/bodies { cut_the_course, hand_time, lift, ruling_on }
 import ./helpers/caller { Caller }
-import ./helpers/races { Entrant, run_race }
+import ./helpers/races { Entrant, run_all_but_fay, run_race }
 import ./helpers/replies { awards_at, held_for, refusal_of }
 
 with main
@@ -118,6 +118,17 @@ test "a hand time counts in place of the readings, until it's lifted" {
     expect crew.get("runners/6").int_at("timing.time_ms") == 10_200_000
     referee.carry_out(lift(6))
     expect crew.placings()[..2] == ["1 Fay 10200000", "2 Bea 10800000"]
+  })
+}
+
+test "a lift doesn't bring back a hand time that a disqualification replaced" {
+  with_server(() => {
+    referee = run_all_but_fay()
+    referee.carry_out(ruling_on(6, hand_time(3_000_000)))
+    expect referee.placings()[5] == "6 Fay 3000000"
+    referee.carry_out(ruling_on(6, cut_the_course))
+    referee.carry_out(lift(6))
+    expect referee.placings()[5] == "Fay" and referee.placings("?ruled=true").is_empty()
   })
 }
 

@@ -4,7 +4,8 @@ import /src/main { with_server }
 import /src/samples { marathon_run, seen }
 import ./helpers/bodies { entry }
 import ./helpers/caller { hire }
-import ./helpers/races { open_marathon }
+import ./helpers/locks { after }
+import ./helpers/races { open_marathon, run_all_but_fay }
 
 with main
 
@@ -25,6 +26,18 @@ test "a registration with a taken bib or chip, or an unknown course, adds nobody
     expect crew.get("runners").int_at("items.size") == 2
     expect crew.get("runners?bib=102").text_at("items.0.name") == "Bo"
     expect crew.in_event(2).get("runners").status() == 404
+  })
+}
+
+test "a body may have 1 MiB, and not a byte more" {
+  with_server(() => {
+    referee = run_all_but_fay()
+    body = `{"runners":[` + entry("Gil", "female", 7, "c7", course: "10k") + "]}"
+    expect referee.post("runners", body.pad_end(1_048_577)).status() == 413
+    expect referee.get("runners").int_at("items.size") == 6
+
+    largest = referee.post("runners", body.pad_end(1_048_576))
+    expect largest.status() == 201 and largest.json_at("ids") == "[7]"
   })
 }
 

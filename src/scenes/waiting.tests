@@ -4,10 +4,11 @@ import tasks
 import server/scenarios { Reply }
 import /src/main { with_server }
 import /src/samples { city_marathon, seen }
-import ./helpers/bodies { entry, swap_rivals, swap_spouses }
+import ./helpers/bodies { cut_the_course, entry, ruling_on, swap_rivals, swap_spouses }
 import ./helpers/caller { Caller, add_event, admin }
 import ./helpers/locks { after, all_bibs, behind_lock, bib_row, event_row, statuses_of }
-import ./helpers/races { finish_swapped, open_marathon, open_rivals }
+import ./helpers/races { finish_swapped, open_marathon, open_rivals, run_all_but_fay }
+import ./helpers/replies { held_for }
 
 with main
 
@@ -65,6 +66,28 @@ test "a request for awards waits a minute for those ahead of it, and is then ref
     crew = open_marathon().with_timeout(5m)
     expect behind_lock(all_bibs(), ahead, () => statuses_of(3, apart: 1s, _ => crew.get("awards")))
       == [200, 200, third]
+  })
+}
+
+test "a review waits a minute for the two ahead of it, and is then refused" {
+  (ahead, third) = each((55s, 200), (70s, 503))
+  with_server(() => {
+    referee = run_all_but_fay().with_timeout(5m)
+    id = held_for(referee.propose(ruling_on(4, cut_the_course)), ["touched_ruling"])
+    (statuses, (last, waited)) = behind_lock(all_bibs(), ahead, () => {
+      tasks.all(
+        () => statuses_of(2, apart: 1s, _ => referee.review(id)),
+        () => after(2s, () => {
+          began = Clock.now()
+          (referee.review(id), Clock.now() - began)
+        }),
+      )
+    })
+
+    expect statuses == [200, 200] and last.status() == third
+    if third == 503 {
+      expect last.text_at("code") == "busy" and waited.seconds() == 60
+    }
   })
 }
 
