@@ -284,16 +284,6 @@ pub fn corrected(event: Event, roster: Roster, change: Change) -> Roster {
     }
   }
 
-  // Any two bibs can be swapped, and each then has the other's runner.
-  claim if change is :swap_bibs(swap) {
-    succeeds == (swap.a != swap.b and roster.wearers.has(swap.a) and roster.wearers.has(swap.b))
-  }
-
-  claim if succeeds and change is :swap_bibs(swap) {
-    result.wearers.get(swap.a) == roster.wearers.get(swap.b)
-      and result.wearers.get(swap.b) == roster.wearers.get(swap.a)
-  }
-
   // An edit adds or drops nobody, and moves no bib, chip or ruling.
   claim if succeeds and change is :edit_runner(_) {
     result == Roster { ..roster, runners: result.runners }

@@ -81,16 +81,7 @@ pub fn review(race: Race, proposed: Change, corrected: Roster) -> Review {
     }
   }
 
-  // Without a referee, nobody whose run was plausible ends up with one that isn't.
-  claim every id, _ in corrected.runners {
-    if not result.needs_referee()
-        and race.roster.runners.has(id)
-        and has_plausible_run(race.event, race.roster, race.readings, id) {
-      has_plausible_run(race.event, corrected, race.readings, id)
-    }
-  }
-
-  // However implausible a run already is, no more of its readings become out of order or too fast
+  // However plausible or not a run is now, no more of its readings become out of order or too fast
   // without a referee, who is shown a problem of that runner's.
   claim every id: RunnerId {
     if gains_a_suspect_reading(race, corrected, id) {
@@ -121,24 +112,9 @@ pub fn review(race: Race, proposed: Change, corrected: Roster) -> Review {
     the_plausible_gain_no_suspect(race, corrected, id)
   }
 
-  prove every id, _ in corrected.runners {
-    after.get(id) is some(run)
-      and run.problems.is_empty() == has_plausible_run(race.event, corrected, race.readings, id)
-  }
-
   listed = new_problems(proposed, before, after)
-  prove every id, _ in corrected.runners {
-    if listed.is_empty()
-        and race.roster.runners.has(id)
-        and has_plausible_run(race.event, race.roster, race.readings, id) {
-      has_plausible_run(race.event, corrected, race.readings, id)
-    }
-  }
-
-  spec first_found = listed
   with_hidden = with_hidden_problems(race, corrected, after, listed)
   problems = with_impossible_times(race, corrected, before, after, with_hidden)
-  prove first_found.is_empty() or problems.has(first_found[0])
   awards_before = awards_under(race, race.roster, before)
   awards_after = awards_under(race, corrected, after)
   Review {

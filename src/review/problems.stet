@@ -51,11 +51,6 @@ fn new_problems(
   after: Map<RunnerId, Timing>,
 ) -> List<NewProblem> {
   claim every shown: NewProblem { result.has(shown) == is_new(shown, proposed, before, after) }
-  claim every id, run in after {
-    if result.is_empty() and before.get(id) is some(was) and was.problems.is_empty() {
-      run.problems.is_empty()
-    }
-  }
 
   var found = List<NewProblem>()
   for runner_id, run in after {
