@@ -1,7 +1,7 @@
 // What a correction can do to a roster. Nothing here can reach a reading.
 import format { Flat }
 import json { Json }
-import ./event { Age, Code, Event, Name }
+import ./event { Age, Code, Event, Name, course_named }
 import ./results { Race, course_of }
 import ./roster {
   Bib, Chip, Disqualification, Fitting, Gender, HandTime, HandTimeMs, Reading, Reason, Roster,
@@ -75,7 +75,7 @@ pub spec fn is_connected(event: Event, roster: Roster) -> Bool {
 // It's a hand time that's under this course's whole distance at its fastest pace.
 spec fn is_too_fast(ruling: Ruling?, event: Event, course_name: Code) -> Bool {
   ruling is some(:set_time(hand))
-    and event.courses.first_where(each => each.name == course_name) is some(course)
+    and course_named(event, course_name) is some(course)
     and hand.time_ms < timing.finish_of(course).meters * course.fastest_pace
 }
 

@@ -61,6 +61,11 @@ pub fn Event.course(self, name: Str) -> read Course? {
   @courses.first_where(course => course.name == name)
 }
 
+// For claims, which don't rely on `Event.course`.
+pub spec fn course_named(event: Event, name: Code) -> Course? {
+  event.courses.first_where(course => course.name == name)
+}
+
 pub fn Course.has(self, checkpoint: Str) -> Bool {
   @stops.any(stop => stop.checkpoint == checkpoint)
 }

@@ -1,7 +1,7 @@
 // An event's results. They're never stored, but worked out from the roster and the readings each
 // time, so they can't be out of date.
 import json { Json }
-import ./event { Code, Course, Event, Name }
+import ./event { Code, Course, Event, Name, course_named }
 import ./roster { Gender, Reading, Roster, Ruling, Runner, RunnerId }
 import ./timing { Timing }
 
@@ -42,6 +42,11 @@ pub fn course_of(event: Event, runner: Runner) -> read Course {
   event.course(runner.course) else panic("a runner is only ever put on one of the event's courses")
 }
 
+// The course that this runner is on, if the roster has them.
+pub spec fn course_run_by(event: Event, roster: Roster, id: RunnerId) -> Course? {
+  course_named(event, (try roster.runners.get(id)).course)
+}
+
 pub spec fn has_plausible_run(
   event: Event,
   roster: Roster,
@@ -49,8 +54,7 @@ pub spec fn has_plausible_run(
   id: RunnerId,
 ) -> Bool {
   opaque
-  runner = roster.runners.get(id) else return false
-  course = event.courses.first_where(each => each.name == runner.course) else return false
+  course = course_run_by(event, roster, id) else return false
   timing.is_plausible(
     course,
     event.starts_at,

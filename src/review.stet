@@ -5,7 +5,7 @@ import sha256
 import ./awards { Award }
 import ./change { Change }
 import ./event { Course, Name }
-import ./results { Race, has_plausible_run }
+import ./results { Race, course_run_by, has_plausible_run }
 import ./roster { Bib, Chip, Profile, Reading, Roster, Ruling, RunnerId, is_profile }
 import ./timing { Problem, Timing }
 
@@ -150,8 +150,8 @@ spec fn time_on(course: Course, race: Race, roster: Roster, id: RunnerId) -> Int
 }
 
 spec fn has_times_of(race: Race, roster: Roster, timings: Map<RunnerId, Timing>) -> Bool {
-  every id, runner in roster.runners {
-    race.event.courses.first_where(each => each.name == runner.course) is some(course)
+  every id, _ in roster.runners {
+    course_run_by(race.event, roster, id) is some(course)
       and timings.get(id) is some(run)
       and run.time_ms == time_on(course, race, roster, id)
   }

@@ -2,8 +2,7 @@
 part of review
 
 spec fn has_finished(race: Race, roster: Roster, id: RunnerId) -> Bool {
-  runner = roster.runners.get(id) else return false
-  course = race.event.courses.first_where(each => each.name == runner.course) else return false
+  course = course_run_by(race.event, roster, id) else return false
   time_on(course, race, roster, id) is not none
 }
 

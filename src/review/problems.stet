@@ -20,8 +20,7 @@ spec fn is_new(
 
 // Under this roster, the reading counts for this runner, and can't be squared with their run.
 spec fn is_suspect_for(race: Race, roster: Roster, id: RunnerId, reading: Reading) -> Bool {
-  runner = roster.runners.get(id) else return false
-  course = race.event.courses.first_where(each => each.name == runner.course) else return false
+  course = course_run_by(race.event, roster, id) else return false
   own = race.readings.filter(each => roster.owner(each) == id)
   roster.owner(reading) == id and timing.is_suspect(course, race.event.starts_at, own, reading)
 }
@@ -36,12 +35,11 @@ spec fn gains_a_suspect_reading(race: Race, corrected: Roster, id: RunnerId) -> 
 // Under the corrected roster, the runner's time is under their course's whole distance at its
 // fastest pace. They don't now have that very time on that course.
 spec fn gains_an_impossible_time(race: Race, corrected: Roster, id: RunnerId) -> Bool {
-  runner = corrected.runners.get(id) else return false
-  course = race.event.courses.first_where(each => each.name == runner.course) else return false
+  course = course_run_by(race.event, corrected, id) else return false
   time = time_on(course, race, corrected, id) else return false
   time < timing.finish_of(course).meters * course.fastest_pace
     and not (race.roster.runners.get(id) is some(was)
-      and was.course == runner.course
+      and was.course == course.name
       and time_on(course, race, race.roster, id) == time)
 }
 
