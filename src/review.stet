@@ -106,21 +106,12 @@ pub fn review(race: Race, proposed: Change, corrected: Roster) -> Review {
 
   before = timings_under(race, race.roster)
   after = timings_under(race, corrected)
-  prove every id, run in after {
-    if run.problems.is_empty() { not gains_a_suspect_reading(race, corrected, id) }
-  } by {
-    the_plausible_gain_no_suspect(race, corrected, id)
-  }
-
-  listed = new_problems(proposed, before, after)
-  with_hidden = with_hidden_problems(race, corrected, after, listed)
-  problems = with_impossible_times(race, corrected, before, after, with_hidden)
   awards_before = awards_under(race, race.roster, before)
   awards_after = awards_under(race, corrected, after)
   Review {
     runners: named_profiles(race.roster, proposed),
     retimed: retimed(race.roster, before, after),
-    new_problems: problems,
+    new_problems: new_problems(race, proposed, corrected, before, after),
     awards_withdrawn: missing_from(awards_after, awards_before),
     awards_granted: missing_from(awards_before, awards_after),
     rulings: touched_rulings(race.roster, proposed, corrected),
@@ -149,16 +140,17 @@ spec fn time_on(course: Course, race: Race, roster: Roster, id: RunnerId) -> Int
   timing.time_due(course, race.event.starts_at, own).map(time => time.ms())
 }
 
-spec fn has_times_of(race: Race, roster: Roster, timings: Map<RunnerId, Timing>) -> Bool {
+spec fn are_timings_under(race: Race, roster: Roster, timings: Map<RunnerId, Timing>) -> Bool {
   every id, _ in roster.runners {
     course_run_by(race.event, roster, id) is some(course)
       and timings.get(id) is some(run)
       and run.time_ms == time_on(course, race, roster, id)
+      and run.problems.is_empty() == has_plausible_run(race.event, roster, race.readings, id)
   }
 }
 
 fn timings_under(race: Race, roster: Roster) -> Map<RunnerId, Timing> {
-  claim has_times_of(race, roster, result)
+  claim are_timings_under(race, roster, result)
 
   results.time_everyone(race.event, roster, race.readings)
 }

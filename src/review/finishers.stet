@@ -12,7 +12,7 @@ pub spec fn finishers_under(race: Race, roster: Roster) -> Int {
 }
 
 fn count_finishers(race: Race, roster: Roster, timings: Map<RunnerId, Timing>) -> Size {
-  proved require has_times_of(race, roster, timings)
+  proved require are_timings_under(race, roster, timings)
   claim result == finishers_under(race, roster)
 
   roster.runners.keys().count(id => timings[id].time_ms is not none)

@@ -3,6 +3,8 @@ part of review
 
 pub data NewProblem { runner_id: RunnerId, problem: Problem }
 
+// ## What counts as new
+
 spec fn has_problem(timings: Map<RunnerId, Timing>, shown: NewProblem) -> Bool {
   timings.get(shown.runner_id) is some(run) and run.problems.has(shown.problem)
 }
@@ -43,7 +45,65 @@ spec fn gains_an_impossible_time(race: Race, corrected: Roster, id: RunnerId) ->
       and time_on(course, race, race.roster, id) == time)
 }
 
+// ## Finding them
+
+// Returns what's new in each runner's own list of problems. A runner who has nothing new there gets
+// one hidden problem, or else an impossible time, if they'd gain either. The digest covers this
+// order.
 fn new_problems(
+  race: Race,
+  proposed: Change,
+  corrected: Roster,
+  before: Map<RunnerId, Timing>,
+  after: Map<RunnerId, Timing>,
+) -> List<NewProblem> {
+  proved require are_timings_under(race, race.roster, before),
+    are_timings_under(race, corrected, after)
+
+  claim every shown: NewProblem {
+    if is_new(shown, proposed, before, after) { result.has(shown) }
+  }
+
+  claim every shown in result {
+    is_new(shown, proposed, before, after)
+      or gains_a_suspect_reading(race, corrected, shown.runner_id)
+      or gains_an_impossible_time(race, corrected, shown.runner_id)
+  }
+
+  claim every id: RunnerId {
+    if gains_a_suspect_reading(race, corrected, id) { result.any(shown => shown.runner_id == id) }
+  }
+
+  claim every id: RunnerId {
+    if gains_an_impossible_time(race, corrected, id) { result.any(shown => shown.runner_id == id) }
+  }
+
+  var found = listed_problems(proposed, before, after)
+  add_for_the_rest(edit found, affected_runners(race, corrected), id => {
+    hidden_problem(race, corrected, after, id)
+  })
+
+  add_for_the_rest(edit found, corrected.runners.keys(), id => {
+    impossible_time(race, corrected, before, after, id)
+  })
+
+  found
+}
+
+// Adds what `find` returns for each of these runners who has no problem in `found` yet.
+fn add_for_the_rest(edit found: List<NewProblem>, ids: [RunnerId], find: fn(RunnerId) -> Problem?) {
+  claim every shown in old found { found.has(shown) }
+  claim every shown in found { (old found).has(shown) or find(shown.runner_id) is not none }
+  claim every id in ids {
+    find(id) is none or found.any(shown => shown.runner_id == id)
+  }
+
+  known = Set.of(found.map(shown => shown.runner_id))
+  rest = ids.filter(id => not known.has(id))
+  found += rest.filter_map(id => NewProblem { runner_id: id, problem: try find(id) })
+}
+
+fn listed_problems(
   proposed: Change,
   before: Map<RunnerId, Timing>,
   after: Map<RunnerId, Timing>,
@@ -70,96 +130,15 @@ fn new_problems(
   found
 }
 
-// A worse problem that a runner already has can hide a new one from their `Timing`. This adds one
-// such for each runner who has no other new problem.
-fn with_hidden_problems(
-  race: Race,
-  corrected: Roster,
-  after: Map<RunnerId, Timing>,
-  take found: List<NewProblem>,
-) -> List<NewProblem> {
-  proved require every id, run in after {
-    if run.problems.is_empty() { not gains_a_suspect_reading(race, corrected, id) }
-  }
-
-  claim every shown in old found { result.has(shown) }
-  claim every shown in result {
-    (old found).has(shown) or gains_a_suspect_reading(race, corrected, shown.runner_id)
-  }
-
-  claim every id: RunnerId {
-    if gains_a_suspect_reading(race, corrected, id) { result.any(shown => shown.runner_id == id) }
-  }
-
-  affected = affected_runners(race.roster, corrected)
-  prove every id: RunnerId {
-    if not affected.has(id) { not gains_a_suspect_reading(race, corrected, id) }
-  }
-
-  for done, runner_id in affected {
-    invariant every id in affected[..done] {
-      if gains_a_suspect_reading(race, corrected, id) { found.any(shown => shown.runner_id == id) }
-    }
-
-    if after.get(runner_id) is some(run) and run.problems.is_empty() { continue }
-    if found.any(shown => shown.runner_id == runner_id) { continue }
-    if first_new_suspect(race, corrected, runner_id) is some(problem) {
-      found.push(NewProblem { runner_id, problem })
-    }
-  }
-
-  found
-}
-
-// A runner can be left timed between two readings that were both already at fault. This adds that
-// time, if it's impossible, for each runner who has no other new problem.
-fn with_impossible_times(
-  race: Race,
-  corrected: Roster,
-  before: Map<RunnerId, Timing>,
-  after: Map<RunnerId, Timing>,
-  take found: List<NewProblem>,
-) -> List<NewProblem> {
-  proved require has_times_of(race, race.roster, before), has_times_of(race, corrected, after)
-
-  claim every shown in old found { result.has(shown) }
-  claim every shown in result {
-    (old found).has(shown) or gains_an_impossible_time(race, corrected, shown.runner_id)
-  }
-
-  claim every id: RunnerId {
-    if gains_an_impossible_time(race, corrected, id) { result.any(shown => shown.runner_id == id) }
-  }
-
-  for runner_id, runner in corrected.runners {
-    invariant every id: RunnerId {
-      if gains_an_impossible_time(race, corrected, id) and not _rest.has(id) {
-        found.any(shown => shown.runner_id == id)
-      }
-    }
-
-    had_that_time = race.roster.runners.get(runner_id) is some(was)
-      and was.course == runner.course
-      and before[runner_id].time_ms == after[runner_id].time_ms
-
-    if had_that_time or found.any(shown => shown.runner_id == runner_id) { continue }
-    own = race.readings.filter(reading => corrected.owner(reading) == runner_id)
-    course = results.course_of(race.event, runner)
-    if timing.problem_with_time(course, race.event.starts_at, own) is some(problem) {
-      found.push(NewProblem { runner_id, problem })
-    }
-  }
-
-  found
-}
+// ## Hidden problems
 
 // Those who would have another course, or may gain a reading. It spares a search of everyone's.
-fn affected_runners(roster: Roster, corrected: Roster) -> List<RunnerId> {
-  claim every id, runner in corrected.runners { result.has(id) or roster.runners.get(id) == runner }
-  claim every reading: Reading {
-    if corrected.owner(reading) is some(id) { result.has(id) or roster.owner(reading) == id }
+fn affected_runners(race: Race, corrected: Roster) -> List<RunnerId> {
+  claim every id: RunnerId {
+    result.has(id) or not gains_a_suspect_reading(race, corrected, id)
   }
 
+  roster = race.roster
   moved = corrected.runners.filter_map((id, runner) => if roster.runners.get(id) != runner {
     some(id)
   } else {
@@ -178,23 +157,21 @@ fn affected_runners(roster: Roster, corrected: Roster) -> List<RunnerId> {
   Set.of(moved + refitted).keys()
 }
 
-proof fn the_plausible_gain_no_suspect(race: Race, corrected: Roster, id: RunnerId) {
-  claim if has_plausible_run(race.event, corrected, race.readings, id) {
-    not gains_a_suspect_reading(race, corrected, id)
+// A worse problem that a runner already has can hide a new one from their own list. This returns a
+// problem of their earliest reading that would become suspect.
+fn hidden_problem(
+  race: Race,
+  corrected: Roster,
+  after: Map<RunnerId, Timing>,
+  id: RunnerId,
+) -> Problem? {
+  claim if are_timings_under(race, corrected, after) {
+    (result is not none) == gains_a_suspect_reading(race, corrected, id)
   }
 
-  spec own = race.readings.filter(each => corrected.owner(each) == id)
-  prove every course in race.event.courses {
-    timing.is_plausible(course, race.event.starts_at, own)
-      == not own.any(reading => timing.is_suspect(course, race.event.starts_at, own, reading))
-  } by {
-    timing.plausible_runs_have_no_suspect(course, race.event.starts_at, own)
-  }
-}
-
-// Returns a problem of the runner's earliest reading that would become suspect.
-fn first_new_suspect(race: Race, corrected: Roster, id: RunnerId) -> Problem? {
-  claim (result is not none) == gains_a_suspect_reading(race, corrected, id)
+  // An empty list hides nothing.
+  proof the_plausible_gain_no_suspect(race, corrected, id)
+  if (try after.get(id)).problems.is_empty() { return none }
 
   known = Set.of(suspects_under(race, race.roster, id))
   new = suspects_under(race, corrected, id).filter(reading => not known.has(reading))
@@ -215,4 +192,45 @@ fn suspects_under(race: Race, roster: Roster, id: RunnerId) -> List<Reading> {
   runner = roster.runners.get(id) else return []
   own = race.readings.filter(reading => roster.owner(reading) == id)
   timing.suspects(results.course_of(race.event, runner), race.event.starts_at, own)
+}
+
+proof fn the_plausible_gain_no_suspect(race: Race, corrected: Roster, id: RunnerId) {
+  claim if has_plausible_run(race.event, corrected, race.readings, id) {
+    not gains_a_suspect_reading(race, corrected, id)
+  }
+
+  spec own = race.readings.filter(each => corrected.owner(each) == id)
+  prove every course in race.event.courses {
+    timing.is_plausible(course, race.event.starts_at, own)
+      == not own.any(reading => timing.is_suspect(course, race.event.starts_at, own, reading))
+  } by {
+    timing.plausible_runs_have_no_suspect(course, race.event.starts_at, own)
+  }
+}
+
+// ## Impossible times
+
+// A runner can be left timed between two readings that were both already at fault. This returns
+// their whole course as one stretch, if that time is new and impossible.
+fn impossible_time(
+  race: Race,
+  corrected: Roster,
+  before: Map<RunnerId, Timing>,
+  after: Map<RunnerId, Timing>,
+  id: RunnerId,
+) -> Problem? {
+  claim if are_timings_under(race, race.roster, before)
+      and are_timings_under(race, corrected, after) {
+    (result is not none) == gains_an_impossible_time(race, corrected, id)
+  }
+
+  runner = try corrected.runners.get(id)
+  had_that_time = race.roster.runners.get(id) is some(was)
+    and was.course == runner.course
+    and before[id].time_ms == after[id].time_ms
+
+  if had_that_time { return none }
+  own = race.readings.filter(reading => corrected.owner(reading) == id)
+  course = results.course_of(race.event, runner)
+  timing.problem_with_time(course, race.event.starts_at, own)
 }
