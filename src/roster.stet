@@ -55,17 +55,49 @@ pub fn Roster.owner(self, reading: Reading) -> RunnerId? {
 }
 
 // Who a runner is, and what they wear.
-pub data Profile { id: RunnerId, runner: Runner, bibs: List<Bib>, chips: Map<Chip, Fitting> }
+pub data Profile { id: RunnerId, runner: Runner, bibs: BibsInOrder, chips: ChipsInOrder }
 
-// The bibs and chips are in the roster's order.
+// A profile goes into a review's digest, so it must not depend on the order that a roster is in.
+pub type BibsInOrder = List<Bib> where every i in 1..it.size { it[i - 1] < it[i] }
+pub type ChipsInOrder = Map<Chip, Fitting> where it.keys().is_sorted()
+
 pub fn Roster.profile(self, id: RunnerId) -> Profile {
   claim is_profile(result, self) and result.id == id
 
+  chips = @fittings.filter((_, fitting) => @wearers.get(fitting.bib) == id)
   Profile {
     id,
     runner: @runners[id],
-    bibs: @wearers.keys().filter(bib => @wearers[bib] == id),
-    chips: @fittings.filter((_, fitting) => @wearers.get(fitting.bib) == id),
+    bibs: @wearers.keys().filter(bib => @wearers[bib] == id).sorted(),
+    chips: Map.of(chips.keys().sorted(), chip => (chip, chips[chip])),
+  }
+}
+
+// Profiles that are equal are written alike, though `==` ignores the order of a Map.
+pub proof fn equal_profiles_are_identical(one: Profile, other: Profile) {
+  claim if one == other { identical(one, other) }
+
+  maps_go_by_entries()
+  if one == other {
+    same_members_sorted(one.chips.keys(), other.chips.keys(), (a, b) => a < b)
+    prove identical(one.chips.entry_list(), other.chips.entry_list())
+  }
+}
+
+// However a roster was loaded, a runner has just one profile in it.
+pub proof fn profiles_ignore_order(one: Roster, other: Roster, id: RunnerId) {
+  claim if one == other and one.profile(id) returns first {
+    if other.profile(id) returns second { first == second }
+  }
+
+  if one == other and one.profile(id) returns first and other.profile(id) returns second {
+    same_members_sorted(first.bibs, second.bibs, (a, b) => a < b)
+    prove first.id == second.id and is_profile(first, one) and is_profile(second, other)
+    prove every bib: Bib { one.wearers.get(bib) == other.wearers.get(bib) }
+    prove every chip: Chip { one.fittings.get(chip) == other.fittings.get(chip) }
+    prove every chip: Chip { first.chips.get(chip) == second.chips.get(chip) }
+    prove first.chips == second.chips
+    prove first.runner == second.runner
   }
 }
 

@@ -19,9 +19,10 @@ pub spec fn have_same_stakes(one: Review, other: Review) -> Bool {
 // Two reviews share a digest just if they show the same, apart from `retimed`, or else someone has
 // found two texts with the same SHA-256. The texts differ because they can be read back.
 pub proof fn digest_stands_for_the_stakes(one: Review, other: Review) {
-  // `==` ignores the order of a runner's chips. A race is always loaded with those in one order.
-  claim if have_same_stakes(one, other) and identical(one.runners, other.runners) {
-    one.digest() == other.digest()
+  claim if have_same_stakes(one, other) { one.digest() == other.digest() } by {
+    prove every at in 0..one.runners.size { identical(one.runners[at], other.runners[at]) } by {
+      roster.equal_profiles_are_identical(one.runners[at], other.runners[at])
+    }
   }
 
   claim if one.digest() == other.digest() {
