@@ -160,13 +160,11 @@ fn retimed(
   before: Map<RunnerId, Timing>,
   after: Map<RunnerId, Timing>,
 ) -> List<Retiming> {
-  before.filter_map((runner_id, was) => {
-    if after.get(runner_id) == was { return none }
-    Retiming {
-      runner_id,
-      name: roster.runners[runner_id].name,
-      before: was,
-      after: after.get(runner_id),
-    }
+  ids = before.filter_map((id, was) => if after.get(id) != was { some(id) } else { none })
+  ids.sorted().map(runner_id => Retiming {
+    runner_id,
+    name: roster.runners[runner_id].name,
+    before: before[runner_id],
+    after: after.get(runner_id),
   })
 }

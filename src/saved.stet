@@ -28,13 +28,14 @@ fn roster_from(runners: [RunnerRow], bibs: [BibRow], chips: [ChipRow]) -> Roster
 }
 
 // The readings come in one statement, so a batch that's arriving is either all there or all absent.
-// A registration may be saved between a lookup's statements. In this order, every chip still leads
-// to a runner, and the worst is a newcomer who has no time yet.
+// A registration may be saved between a lookup's statements. With them in this order, every chip
+// still leads to a runner, and the worst is a newcomer who has no time yet. The rows may come in
+// any order.
 pub fn load_race(edit tx: Tx, event: OpenEvent) -> Race {
   readings = tx.all<Reading>("select chip, checkpoint, at from {event.readings()}")
-  chips = tx.all<ChipRow>("select * from {event.chips()} order by chip")
-  bibs = tx.all<BibRow>("select * from {event.bibs()} order by bib")
-  runners = tx.all<RunnerRow>("select * from {event.runners()} order by id")
+  chips = tx.all<ChipRow>("select * from {event.chips()}")
+  bibs = tx.all<BibRow>("select * from {event.bibs()}")
+  runners = tx.all<RunnerRow>("select * from {event.runners()}")
   Race { event: event.setup, roster: roster_from(runners, bibs, chips), readings }
 }
 
@@ -52,9 +53,9 @@ pub fn load_locked(edit tx: Tx, locked: LockedEvent) -> Race {
 // Like `load_race`, with only one runner, their ruling and links, and the readings of their chips.
 pub fn load_runner(edit tx: Tx, event: OpenEvent, id: RunnerId) -> Race {
   runners = tx.all<RunnerRow>("select * from {event.runners()} where id = {id}")
-  bibs = tx.all<BibRow>("select * from {event.bibs()} where runner_id = {id} order by bib")
+  bibs = tx.all<BibRow>("select * from {event.bibs()} where runner_id = {id}")
   numbers = bibs.map(each => each.bib)
-  chips = tx.all<ChipRow>("select * from {event.chips()} where bib = any({numbers}) order by chip")
+  chips = tx.all<ChipRow>("select * from {event.chips()} where bib = any({numbers})")
   codes = chips.map(each => each.chip)
   readings =
     tx.all<Reading>("select chip, checkpoint, at from {event.readings()} where chip = any({codes})")

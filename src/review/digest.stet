@@ -16,15 +16,20 @@ pub spec fn have_same_stakes(one: Review, other: Review) -> Bool {
     and one.finishers_lost == other.finishers_lost
 }
 
-// Two reviews share a digest just if they show the same, apart from `retimed`, or else someone has
-// found two texts with the same SHA-256. The texts differ because they can be read back.
-pub proof fn digest_stands_for_the_stakes(one: Review, other: Review) {
-  claim if have_same_stakes(one, other) { one.digest() == other.digest() } by {
+// Two reviews that show the same, apart from `retimed`, share a digest.
+pub proof fn nothing_else_spoils_a_digest(one: Review, other: Review) {
+  claim if have_same_stakes(one, other) { one.digest() == other.digest() }
+
+  if have_same_stakes(one, other) {
     prove every at in 0..one.runners.size { identical(one.runners[at], other.runners[at]) } by {
       roster.equal_profiles_are_identical(one.runners[at], other.runners[at])
     }
   }
+}
 
+// No others do, or else someone has found two texts with the same SHA-256. The texts differ because
+// they can be read back.
+pub proof fn digest_stands_for_the_stakes(one: Review, other: Review) {
   claim if one.digest() == other.digest() {
     sha256.sha256(json.encode(one.stakes())) == sha256.sha256(json.encode(other.stakes()))
   }

@@ -48,8 +48,8 @@ spec fn gains_an_impossible_time(race: Race, corrected: Roster, id: RunnerId) ->
 // ## Finding them
 
 // Returns what's new in each runner's own list of problems. A runner who has nothing new there gets
-// one hidden problem, or else an impossible time, if they'd gain either. The digest covers this
-// order.
+// one hidden problem, or else an impossible time, if they'd gain either. The digest covers their
+// order, so each kind is sorted, and none follows the order that the race was loaded in.
 fn new_problems(
   race: Race,
   proposed: Change,
@@ -83,7 +83,7 @@ fn new_problems(
     hidden_problem(race, corrected, after, id)
   })
 
-  add_for_the_rest(edit found, corrected.runners.keys(), id => {
+  add_for_the_rest(edit found, corrected.runners.keys().sorted(), id => {
     impossible_time(race, corrected, before, after, id)
   })
 
@@ -127,34 +127,36 @@ fn listed_problems(
       .map(problem => NewProblem { runner_id, problem })
   }
 
-  found
+  found.sorted_by(shown => shown.runner_id)
 }
 
 // ## Hidden problems
 
-// Those who would have another course, or may gain a reading. It spares a search of everyone's.
+// Those who would have another course, and then those who may gain a reading, in order of the chip
+// that would bring it. It spares a search of everyone's readings.
 fn affected_runners(race: Race, corrected: Roster) -> List<RunnerId> {
   claim every id: RunnerId {
     result.has(id) or not gains_a_suspect_reading(race, corrected, id)
   }
 
   roster = race.roster
-  moved = corrected.runners.filter_map((id, runner) => if roster.runners.get(id) != runner {
-    some(id)
-  } else {
-    none
+  moved = corrected.runners.filter((id, runner) => roster.runners.get(id) != runner)
+  refitted = corrected.fittings.filter((chip, fitting) => {
+    roster.fittings.get(chip) != fitting
+      or roster.wearers.get(fitting.bib) != corrected.wearers.get(fitting.bib)
   })
 
-  refitted = corrected.fittings.filter_map((chip, fitting) => {
-    id = try corrected.wearers.get(fitting.bib)
-    if roster.fittings.get(chip) != fitting or roster.wearers.get(fitting.bib) != id {
-      some(id)
-    } else {
-      none
-    }
-  })
+  carriers = refitted.keys().sorted().filter_map(chip => corrected.wearers.get(refitted[chip].bib))
+  affected = Set.of(moved.keys().sorted() + carriers).keys()
+  prove every id, runner in corrected.runners {
+    affected.has(id) or roster.runners.get(id) == runner
+  }
 
-  Set.of(moved + refitted).keys()
+  prove every reading: Reading {
+    if corrected.owner(reading) is some(id) { affected.has(id) or roster.owner(reading) == id }
+  }
+
+  affected
 }
 
 // A worse problem that a runner already has can hide a new one from their own list. This returns a

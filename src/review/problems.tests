@@ -118,3 +118,16 @@ test "listed problems come first, then hidden ones in order of chip, and then im
   expect problems_of(race, :assign_chip(Assignment { chip: "c3", bib: 102 }))
     == ["2 start finish 42195 300000", "1 start finish 42195 2460000"]
 }
+
+// Both walked back over the start. Neither x nor y finishes in the other's period, so each runner
+// is left timed to a later finish.
+test "two impossible times come in order of id, in whatever order the runners were loaded" {
+  var race = walked_back([seen("x", "finish", 150m), seen("c1", "finish", 160m)])
+  race.readings += [seen("c2", "10k", 30m), seen("c2", "start", 190m)]
+  race.readings += [seen("y", "finish", 210m), seen("c2", "finish", 220m)]
+  race.roster.fittings["x"] = Fitting { bib: 101, until: after_gun(3h) }
+  race.roster.fittings["y"] = Fitting { bib: 102, since: after_gun(3h) }
+  race.roster.runners = Map.of([2, 1], id => (RunnerId(id), race.roster.runners[id]))
+  expect problems_of(race, swap_x_and_y)
+    == ["1 start finish 42195 2460000", "2 start finish 42195 1800000"]
+}
