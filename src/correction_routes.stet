@@ -10,12 +10,11 @@ import server/http { Created }
 import server/owned
 import server/row
 import server/row_ids { Id }
-import server/slots
 import server/verbs { Verbs }
 import ./access { Corrections, Crew, LockedEvent, OpenEvent, Referee }
 import ./change { Change, Details, Edit, Refusal }
 import ./permit
-import ./result_routes { lookup, whole_event }
+import ./results { Race }
 import ./review { Review }
 import ./roster { RunnerId }
 import ./saved
@@ -27,7 +26,7 @@ pub fn add_routes(edit router: http.Router<Text>) {
     group => group.read("GET /events/:event_id/corrections", list_corrections),
   )
   router.query("GET /events/:event_id/corrections/:id", show_correction)
-  router.with(whole_event, group => {
+  router.with(turns.whole_event, group => {
     // A retried swap would undo the first, and a retried edit a later one, so a client has to say
     // which requests are retries.
     turns.change(edit group, "POST /events/:event_id/corrections", add_correction, key: :required)
@@ -35,7 +34,7 @@ pub fn add_routes(edit router: http.Router<Text>) {
     turns.change(edit group, "POST /events/:event_id/corrections/:id/accept", accept)
   })
 
-  router.with(lookup, group => {
+  router.with(turns.lookup, group => {
     group.write("GET HEAD /events/:event_id/corrections/:id/review", show_review)
   })
 
@@ -188,24 +187,18 @@ fn pending_change(edit tx: Tx, event: OpenEvent, id: Int) -> Change {
 
 data ReviewView is Json { change: Change, review: Review, digest: Text }
 
-// Readings and other corrections keep arriving, so this is worked out afresh each time. Reviews
-// have slots of their own, so that a referee doesn't wait behind a crowd who refresh the results.
+// Readings and other corrections keep arriving, so this is worked out afresh each time.
 fn show_review(_: Crew, request: http.Request, event_id: Int, id: Int) -> ReviewView {
-  slots.run_when_free("reviews", () => 2, 1m, () => {
-    (proposed, race) = turns.look_up(event_id, (tx, event) => {
-      (pending_change(edit tx, event, id), saved.load_race(edit tx, event))
-    })
+  turns.review(request, event_id, (tx, event) => pending_change(edit tx, event, id), view_review)
+}
 
-    effects = request.compute(() => {
-      corrected = change.corrected(race.event, race.roster, proposed) catch refusal {
-        fail refuse(refusal)
-      }
+fn view_review(race: Race, proposed: Change) -> ReviewView {
+  corrected = change.corrected(race.event, race.roster, proposed) catch refusal {
+    fail refuse(refusal)
+  }
 
-      review.review(race, proposed, corrected)
-    })
-
-    ReviewView { change: proposed, digest: effects.digest(), review: effects }
-  }) else fail error.unavailable("too many reviews are being worked out", code: "busy")
+  effects = review.review(race, proposed, corrected)
+  ReviewView { change: proposed, digest: effects.digest(), review: effects }
 }
 
 data Acceptance is Json { digest: Text }

@@ -1,7 +1,6 @@
-// Changes to an event's links take turns. They queue here, before they take a connection, so that a
-// long queue leaves the connections to readings. It's still `access.lock_event` that keeps them
-// apart, since another copy of the server has a queue of its own. Lookups, which show what's been
-// worked out from the readings, go between corrections.
+// Who waits, and for how long. Changes to an event's roster, lookups and lists all queue here
+// before they take a connection, so that no crowd can take those that readings need. A lookup shows
+// what's worked out from the readings: a runner's page, the results, the awards or a review.
 import error
 import json
 import serving
@@ -14,38 +13,116 @@ import server/row_ids
 import server/slots
 import server/verbs { Caller, Outcome }
 import ./access { OpenEvent }
+import ./change { Change }
+import ./results { Race }
+import ./roster { RunnerId }
+import ./saved
+
+// ## Queues
 
 // A large event's correction takes several seconds, so a few of those would use up the usual 30 s.
-pub const time_limit = 2m
+const time_limit = 2m
 
-// Like `router.change`, for a route that locks the event that's named by its `:event_id`.
-pub fn change<W: Caller<Text>, A: record of Input, O: row_ids.Searchable + Outcome of db.Recorded>(
-  edit router: http.Router<Text>,
-  route: Route<W, A>,
-  handler: pure fn(W, edit Tx, ..A) -> O fails error.Error | json.Error allowing marks.InTx,
-  key: repeats.Use = :optional,
-) {
-  from handler
+// Each copy of the server has 16 connections, and transactions may use 14 of them.
+const for_transactions = 14
+const kept_for_readings = 2
 
-  key_use = router.use_of_keys<O>(key)
-  router.with(http.Options { time_limit }, group => group.writes(route.planned, call => {
-    event_id = call.sent().param_int("event_id")
-    sent_key = repeats.key_sent(call, key_use)
-    in_slot("links of event {event_id}", 1, () => {
-      // Pages that queued behind the last change go first, or they'd wait for every one after it.
-      in_page_queue(event_id, () => {})
-      in_slot("changes", 4, () => with_connection(() => {
-        verbs.change_once<http.Router<Text>, W, A, O>(call, sent_key, key_use, (caller, tx) => {
-          handler(caller, edit tx, ..call.inputs<A>())
-        })
-      }))
-    })
+// How many requests each queue runs at once, and how long another waits before it gets 503.
+// - Each event has its own `event_changes` and `event_pages`.
+// - `rebuilds` are of results and awards, which also take the cores and the memory that corrections
+//   need. Reviews are apart from them, so that a referee doesn't wait behind a crowd.
+// - The others add up to more than there are connections, so every request queues for one last.
+table Queue     | slots: Int                           | patience: Duration {
+  event_changes | 1                                    | time_limit
+  changes       | 4                                    | time_limit
+  event_pages   | 2                                    | time_limit
+  pages         | 4                                    | time_limit
+  rebuilds      | 2                                    | 1m
+  reviews       | 2                                    | 1m
+  lists         | 4                                    | 1m
+  connections   | for_transactions - kept_for_readings | time_limit
+}
+
+fn in_queue<R, E>(queue: Queue, event_id: Int? = none, work: fn() -> R fails E) -> R {
+  key = if event_id is some(id) { "{queue.name} {id}" } else { "{queue.name}" }
+  slots.run_when_free(key, () => queue.slots, queue.patience, work)
+    else fail error.unavailable("the request's turn among the {queue} didn't come", code: "busy")
+}
+
+// This is the last slot to take, so that nobody holds it while they queue for another.
+fn with_connection<R, E>(work: fn() -> R fails E) -> R { in_queue(:connections, work) }
+
+// ## Each kind of route's limits
+
+// With a time limit of its own, a request that's queued isn't among the 512 that the server runs at
+// once, so it can't take a batch's place there.
+pub const listing = http.Options { time_limit }
+
+// For a route that loads a whole event.
+pub const whole_event = http.Options { cpu: 30s, memory: 2 << 30, time_limit }
+
+// A lookup saves nothing, so it needn't go on once its caller has gone.
+pub const lookup = http.Options { ..whole_event, cancel_on_disconnect: true }
+
+// ## Lists
+
+// Runs a list or a search on a snapshot. It doesn't wait for the correction in hand.
+pub fn search<R: Owned>(
+  event_id: Int,
+  find: readonly fn(edit Tx, OpenEvent) -> R fails error.Error allowing serving.Reads,
+) -> R {
+  in_queue(:lists, () => with_connection(() => {
+    db.snapshot(tx => find(edit tx, access.open_event(edit tx, event_id)))
   }))
+}
+
+// ## Lookups
+
+// Returns what `saved.load_runner` does.
+pub fn look_up_runner(event_id: Int, id: RunnerId) -> Race {
+  in_queue(:event_pages, event_id, () => in_queue(:pages, () => {
+    look_up(event_id, (tx, event) => saved.load_runner(edit tx, event, id))
+  }))
+}
+
+// Works out the results or the awards from the whole race.
+pub fn rebuild<R: Copy + Owned>(
+  request: http.Request,
+  event_id: Int,
+  work: pure fn(Race) -> R fails error.Error,
+) -> R {
+  work_out(:rebuilds, request, event_id, (_, _) => (), (race, _) => work(race))
+}
+
+// Like `rebuild`, for the review of the change that `find` returns.
+pub fn review<R: Copy + Owned>(
+  request: http.Request,
+  event_id: Int,
+  find: pure fn(edit Tx, OpenEvent) -> Change fails error.Error allowing marks.InTx,
+  work: pure fn(Race, Change) -> R fails error.Error,
+) -> R {
+  work_out(:reviews, request, event_id, find, work)
+}
+
+// It keeps its slot while it computes, but not its connection.
+fn work_out<F: Owned, R: Copy + Owned>(
+  queue: Queue,
+  request: http.Request,
+  event_id: Int,
+  find: pure fn(edit Tx, OpenEvent) -> F fails error.Error allowing marks.InTx,
+  work: pure fn(Race, F) -> R fails error.Error,
+) -> R {
+  in_queue(queue, () => {
+    (found, race) =
+      look_up(event_id, (tx, event) => { (find(edit tx, event), saved.load_race(edit tx, event)) })
+
+    request.compute(() => work(race, found))
+  })
 }
 
 // Runs `load` once the correction that's being worked out has been saved, and before the next. It
 // can't be a snapshot, which would be taken before that wait. So its route has to be a `write`.
-pub fn look_up<R: Owned>(
+fn look_up<R: Owned>(
   event_id: Int,
   load: pure fn(edit Tx, OpenEvent) -> R fails error.Error allowing marks.InTx,
 ) -> R {
@@ -58,36 +135,32 @@ pub fn look_up<R: Owned>(
   }))
 }
 
-// For a route that calls `search`. With a time limit of its own, a request that's queued isn't
-// among the 512 that the server runs at once, so it can't take a batch's place there.
-pub const listing = http.Options { time_limit }
+// ## Changes
 
-// Runs a list or a search on a snapshot. It doesn't wait for the correction in hand.
-pub fn search<R: Owned>(
-  event_id: Int,
-  find: readonly fn(edit Tx, OpenEvent) -> R fails error.Error allowing serving.Reads,
-) -> R {
-  slots.run_when_free("lists", () => 4, 1m, () => with_connection(() => {
-    db.snapshot(tx => find(edit tx, access.open_event(edit tx, event_id)))
-  })) else fail error.unavailable("too many lists are being read", code: "busy")
-}
+// Like `router.change`, for a route that locks the event that's named by its `:event_id`. It's
+// still `access.lock_event` that keeps changes apart, since another copy has queues of its own.
+pub fn change<W: Caller<Text>, A: record of Input, O: row_ids.Searchable + Outcome of db.Recorded>(
+  edit router: http.Router<Text>,
+  route: Route<W, A>,
+  handler: pure fn(W, edit Tx, ..A) -> O fails error.Error | json.Error allowing marks.InTx,
+  key: repeats.Use = :optional,
+) {
+  from handler
 
-// Runners' pages that wait for a correction hold connections, so a crowd of them queues here.
-pub fn in_page_slot<R: Owned>(event_id: Int, work: fn() -> R fails error.Error) -> R {
-  in_page_queue(event_id, () => in_slot("pages", 4, work))
-}
-
-fn in_page_queue<R: Owned>(event_id: Int, work: fn() -> R fails error.Error) -> R {
-  in_slot("pages of event {event_id}", 2, work)
-}
-
-// However busy the server is, this leaves readings 2 of the 14 connections that transactions may
-// use. It's the last slot to take, so that nobody holds one while they queue for another.
-fn with_connection<R, E>(work: fn() -> R fails E) -> R { in_slot("connections", 12, work) }
-
-fn in_slot<R, E>(name: Str, count: Int, work: fn() -> R fails E) -> R {
-  slots.run_when_free(name, () => count, time_limit, work)
-    else fail error.unavailable("the request's turn didn't come", code: "busy")
+  key_use = router.use_of_keys<O>(key)
+  router.with(http.Options { time_limit }, group => group.writes(route.planned, call => {
+    event_id = call.sent().param_int("event_id")
+    sent_key = repeats.key_sent(call, key_use)
+    in_queue(:event_changes, event_id, () => {
+      // Pages that queued behind the last change go first, or they'd wait for every one after it.
+      in_queue(:event_pages, event_id, () => {})
+      in_queue(:changes, () => with_connection(() => {
+        verbs.change_once<http.Router<Text>, W, A, O>(call, sent_key, key_use, (caller, tx) => {
+          handler(caller, edit tx, ..call.inputs<A>())
+        })
+      }))
+    })
+  }))
 }
 
 // A method and a path, which are checked against the handler as a `verbs.Route` is.
