@@ -15,7 +15,7 @@ import ./access { Corrections, Crew, LockedEvent, OpenEvent, Referee }
 import ./change { Change, Details, Edit, Refusal }
 import ./permit
 import ./results { Race }
-import ./review { Review }
+import ./review { Reasons, Review }
 import ./roster { RunnerId }
 import ./saved
 import ./turns
@@ -49,12 +49,7 @@ data Correction is Json, Row {
   id: Id<Corrections>,
   change: json.AsText<Change>,
   status: Status,
-
-  // Why it had to wait, as things stood when it was recorded.
-  was_implausible: Bool,
-  changed_awards: Bool,
-  touched_ruling: Bool,
-  lost_finishers: Bool,
+  reasons: Flat<Reasons>,  // As things stood when it was recorded.
   recorded_by: Int,
   recorded_at: Moment,
   decided_by: Int?,
@@ -113,45 +108,54 @@ fn edit_runner(
 
 fn record(crew: Crew, edit tx: Tx, event_id: Int, sent: Sent, proposed: Change) -> Correction {
   locked = access.lock_event(edit tx, event_id)
-  account_id = access.account_id(crew.caller)
-
-  // The library forgets a key after a day, so a correction keeps its own. It's hashed, since it may
-  // be too long for an index.
-  key_hash = codec.hex(sha256.sha256(sent.idempotency_key))
-  earlier = tx.one<Correction>("""
-    select * from {locked.corrections()}
-    where recorded_by = {account_id} and key_hash = {key_hash}
-    """)
-
-  if earlier is some(first) {
+  key = key_of(crew, sent)
+  if find_by_key(edit tx, locked, key) is some(first) {
     if first.change.value == proposed { return first }
     fail error.conflict("That key was used for another correction.", code: "key_reused")
   }
 
+  (status, reasons) = apply_or_hold(edit tx, locked, proposed)
+  change = json.AsText(proposed)
+  tx.insert(locked.corrections(), NewEntry { event_id, change, status, reasons, key })
+  row.required(find_by_key(edit tx, locked, key))
+}
+
+data NewEntry is Row {
+  event_id: Int,
+  change: json.AsText<Change>,
+  status: Status,
+  reasons: Reasons,
+  key: Key,
+}
+
+// The library forgets an idempotency key after a day, so a correction keeps its own. It's hashed,
+// since it may be too long for an index.
+data Key is Row { recorded_by: Int, key_hash: Text }
+
+fn key_of(crew: Crew, sent: Sent) -> Key {
+  Key {
+    recorded_by: access.account_id(crew.caller),
+    key_hash: codec.hex(sha256.sha256(sent.idempotency_key)),
+  }
+}
+
+fn find_by_key(edit tx: Tx, locked: LockedEvent, key: Key) -> Correction? {
+  tx.one<Correction>("""
+    select * from {locked.corrections()}
+    where recorded_by = {key.recorded_by} and key_hash = {key.key_hash}
+    """)
+}
+
+// Saves the change, unless it needs a referee.
+fn apply_or_hold(edit tx: Tx, locked: LockedEvent, proposed: Change) -> (Status, Reasons) {
   race = saved.load_locked(edit tx, locked)
-  verdict = permit.without_referee(race, proposed)
-  (status, was_implausible, changed_awards, touched_ruling, lost_finishers) = match verdict {
+  match permit.without_referee(race, proposed) {
     :allowed(allowed) => {
       saved.save_roster(edit tx, locked, allowed)
-      (Status.applied, false, false, false, false)
+      (:applied, Reasons {})
     }
-    :held(review) => (
-      Status.pending,
-      review.is_implausible(),
-      review.changes_awards(),
-      review.touches_ruling(),
-      review.loses_finishers(),
-    )
+    :held(review) => (:pending, review.reasons())
   }
-
-  row.required(tx.execute_one<Correction>("""
-    insert into {locked.corrections()}
-      (event_id, change, status, was_implausible, changed_awards, touched_ruling, lost_finishers,
-        recorded_by, key_hash)
-    values ({event_id}, {json.AsText(proposed)}, {status}, {was_implausible}, {changed_awards},
-      {touched_ruling}, {lost_finishers}, {account_id}, {key_hash})
-    returning *
-    """))
 }
 
 data Filter is http.Query { status: Status? = none }

@@ -2,6 +2,7 @@
 import codec
 import json { Json }
 import sha256
+import sql { Row }
 import ./awards { Award }
 import ./change { Change }
 import ./event { Course, Name }
@@ -25,17 +26,24 @@ pub data Review is Json {
   finishers_lost: Int,  // How many fewer runners would have a time from their readings.
 }
 
-pub fn Review.changes_awards(self) -> Bool {
-  not (@awards_withdrawn.is_empty() and @awards_granted.is_empty())
+// Why a correction has to wait for a referee. These are also the columns and the JSON of its entry.
+pub data Reasons is Json, Row {
+  was_implausible: Bool = false,
+  changed_awards: Bool = false,
+  touched_ruling: Bool = false,
+  lost_finishers: Bool = false,
 }
 
-pub fn Review.is_implausible(self) -> Bool { not @new_problems.is_empty() }
-pub fn Review.touches_ruling(self) -> Bool { not @rulings.is_empty() }
-pub fn Review.loses_finishers(self) -> Bool { @finishers_lost > 0 }
-
-pub fn Review.needs_referee(self) -> Bool {
-  @is_implausible() or @changes_awards() or @touches_ruling() or @loses_finishers()
+pub fn Review.reasons(self) -> Reasons {
+  Reasons {
+    was_implausible: not @new_problems.is_empty(),
+    changed_awards: not (@awards_withdrawn.is_empty() and @awards_granted.is_empty()),
+    touched_ruling: not @rulings.is_empty(),
+    lost_finishers: @finishers_lost > 0,
+  }
 }
+
+pub fn Review.needs_referee(self) -> Bool { @reasons() != Reasons {} }
 
 // Compares the race as it is with the race under the roster that the proposed change makes.
 pub fn review(race: Race, proposed: Change, corrected: Roster) -> Review {

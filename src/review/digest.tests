@@ -20,7 +20,7 @@ test "the digest changes with a new problem alone, and with whose it is and when
   ]
 
   reviews = sightings.map(readings => review_of(readings, swap_spouses))
-  expect reviews.all(each => not each.changes_awards())
+  expect reviews.all(each => not each.reasons().changed_awards)
   expect Set.of(reviews.map(each => each.digest())).size == reviews.size
 }
 
