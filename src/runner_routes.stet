@@ -1,8 +1,6 @@
 // The crew registers runners, each with a bib and the chips that are on it.
 import error
-import format { Flat }
 import json { Json }
-import sql { Row }
 import server/db { Page, Tx }
 import server/http { Created }
 import server/owned
@@ -12,7 +10,7 @@ import ./entries { Clash }
 import ./event { Age, Code, Name }
 import ./permit
 import ./roster { Bib, Chip, Fitting, Gender, Roster, Runner, RunnerId }
-import ./saved
+import ./saved { Listed }
 import ./turns
 
 pub fn add_routes(edit router: http.Router<Text>) {
@@ -83,10 +81,6 @@ table explain(clash: Clash) -> error.Sentence {
 
 fn refuse(clash: Clash) -> error.Error { error.conflict(explain(clash), code: "{clash}") }
 
-data Listed is Json { id: RunnerId, runner: Flat<Runner>, bibs: List<Bib> }
-data RunnerRow is Row { id: RunnerId, runner: Runner }
-data BibRow is Row { bib: Bib, runner_id: RunnerId }
-
 data Search is http.Query { bib: Bib? = none }
 
 fn list_runners(
@@ -96,28 +90,6 @@ fn list_runners(
   paging: owned.Wanted<1000>,
 ) -> Page<Listed> {
   turns.search(event_id, (tx, event) => {
-    var rows = event.runners()
-    if search.bib is some(number) {
-      rows = rows.where("id = (select bib.runner_id from {event.bibs()} where bib.bib = {number})")
-    }
-
-    page = tx.page<RunnerRow>(rows, "id", paging.page())
-    first = page.items.first() else return Page { items: [], next: page.next }
-    last = page.items[page.items.size - 1]
-
-    // In a subquery, Postgres might go through all of the event's bibs for each runner.
-    worn = tx.all<BibRow>("""
-      select * from {event.bibs()} where runner_id between {first.id} and {last.id} order by bib
-      """)
-
-    var bibs = Map<RunnerId, List<Bib>>()
-    for each in worn { bibs.get_or_insert(each.runner_id, []).push(each.bib) }
-    items = page.items.map(each => Listed {
-      id: each.id,
-      runner: Flat(each.runner),
-      bibs: bibs.get(each.id) else [],
-    })
-
-    Page { items, next: page.next }
+    saved.list_runners(edit tx, event, search.bib, paging.page())
   })
 }

@@ -1,7 +1,8 @@
 // An event's roster, as rows. No other module may write them, and each write here takes a permit.
-import json
+import format { Flat }
+import json { Json }
 import sql { Row }
-import server/db { Tx }
+import server/db { Page, Tx }
 import server/row
 import ./access { LockedEvent, OpenEvent }
 import ./permit { EntryPermit, Permit }
@@ -76,6 +77,43 @@ pub fn load_clashes(edit tx: Tx, locked: LockedEvent, newcomers: Roster) -> Race
     """)
 
   Race { event: event.setup, roster: roster_from([], bibs, chips), readings }
+}
+
+pub data Listed is Json { id: RunnerId, runner: Flat<Runner>, bibs: List<Bib> }
+
+// Returns a page of the event's runners, or just the one who wears this bib.
+pub fn list_runners(
+  edit tx: Tx,
+  event: OpenEvent,
+  bib: Bib?,
+  wanted: db.PageRequest,
+) -> Page<Listed> {
+  var rows = event.runners()
+  if bib is some(number) {
+    rows = rows.where("id = (select bib.runner_id from {event.bibs()} where bib.bib = {number})")
+  }
+
+  page = tx.page<RunnerRow>(rows, "id", wanted)
+  bibs = bibs_of(edit tx, event, page.items)
+  items = page.items.map(each => Listed {
+    id: each.id,
+    runner: Flat(each.runner),
+    bibs: (bibs.get(each.id) else []).map(worn => worn.bib),
+  })
+
+  Page { items, next: page.next }
+}
+
+// Takes runners in order of id. This is a statement of its own, since in a subquery Postgres might
+// go through all of the event's bibs for each runner.
+fn bibs_of(edit tx: Tx, event: OpenEvent, runners: [RunnerRow]) -> Map<RunnerId, List<BibRow>> {
+  first = runners.first() else return Map()
+  last = runners[runners.size - 1]
+  worn = tx.all<BibRow>("""
+    select * from {event.bibs()} where runner_id between {first.id} and {last.id} order by bib
+    """)
+
+  worn.group_by(each => each.runner_id)
 }
 
 // Counts merged entries too. It's 0 if there are no entries.
