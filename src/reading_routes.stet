@@ -38,33 +38,49 @@ fn add_readings(_: SignedIn<Text>, edit tx: Tx, event_id: Int, batch: Batch) -> 
     }
   }
 
-  if add_if_roomy(edit tx, event, batch.readings) is some(added) {
-    return Receipt { added, repeated: batch.readings.size - added, turned_away: 0 }
+  sent = batch.readings
+  stored = store_all(edit tx, event, sent) else store_sparingly(edit tx, event, sent)
+  Receipt {
+    added: stored.added,
+    repeated: stored.kept - stored.added,
+    turned_away: sent.size - stored.kept,
   }
+}
 
-  // This locks the tally, so that the batch is judged on all that came before it.
-  _ = add_to_tally(edit tx, event, 0)
-  surplus = find_surplus(edit tx, event, batch.readings)
-  kept = batch.readings.filter(reading => not surplus.has(reading))
+// How many of a batch weren't turned away, and how many of those were new.
+data Stored { kept: Int, added: Int }
+
+// Stores nothing, and returns none, if the event is nearly full. It locks the tally last, so that
+// batches are stored side by side, and backs out if others took the room first.
+fn store_all(edit tx: Tx, event: OpenEvent, readings: [Reading]) -> Stored? {
+  held = tx.one<Int>("select readings from {event.tally()}") else 0
+  if held >= nearly_full { return none }
+  tx.savepoint(nested => {
+    added = event.add_readings(edit nested, readings)
+    held_before = add_to_tally(edit nested, event, added) - added
+    if held_before < nearly_full { return some(Stored { kept: readings.size, added }) }
+    nested.rollback()
+    none
+  })
+}
+
+// For an event that's nearly full. It locks the tally first, so that the batch is judged on all
+// that came before it.
+fn store_sparingly(edit tx: Tx, event: OpenEvent, readings: [Reading]) -> Stored {
+  lock_tally(edit tx, event)
+  surplus = find_surplus(edit tx, event, readings)
+  kept = readings.filter(reading => not surplus.has(reading))
   added = event.add_readings(edit tx, kept)
   if add_to_tally(edit tx, event, added) > max_readings {
     fail error.conflict("An event can have {max_readings} readings.", code: "event_full")
   }
 
-  Receipt { added, repeated: kept.size - added, turned_away: batch.readings.size - kept.size }
+  Stored { kept: kept.size, added }
 }
 
-// Stores them all and returns how many were new, unless the event is nearly full. It locks the
-// tally last, so that batches are stored side by side, and backs out if others took the room first.
-fn add_if_roomy(edit tx: Tx, event: OpenEvent, readings: [Reading]) -> Int? {
-  held = tx.one<Int>("select readings from {event.tally()}") else 0
-  if held >= nearly_full { return none }
-  tx.savepoint(nested => {
-    added = event.add_readings(edit nested, readings)
-    if add_to_tally(edit nested, event, added) - added < nearly_full { return some(added) }
-    nested.rollback()
-    none
-  })
+// The event has to have had a batch, or there's no row to lock.
+fn lock_tally(edit tx: Tx, event: OpenEvent) {
+  _ = row.required(tx.one<Int>("select readings from {event.tally()} for no key update"))
 }
 
 // Returns the new total.
@@ -86,7 +102,7 @@ fn find_surplus(edit tx: Tx, event: OpenEvent, readings: [Reading]) -> Set<Readi
   gun = event.setup.starts_at
 
   // A bitmap scan can't stop short, and Postgres would pick one if it expected few readings.
-  _ = tx.one<Text>("select set_config('enable_bitmapscan', 'off', true)")
+  avoid_plan(edit tx, :bitmapscan)
   Set.of(tx.all<Reading>("""
     with crowded as materialized (
       select chip, checkpoint, array_agg(at) as times
@@ -122,10 +138,19 @@ fn list_readings(
     if search.unlinked {
       // Postgres doesn't know how large the event is. Looking up each reading's chip would take six
       // times as long, in the largest, as going through the chips and the readings side by side.
-      _ = tx.one<Text>("select set_config('enable_nestloop', 'off', true)")
+      avoid_plan(edit tx, :nestloop)
       rows = rows.where("not exists (select 1 from {event.chips()} where chip.chip = reading.chip)")
     }
 
     tx.page<Reading>(rows, "chip, checkpoint, at", paging.page())
   })
+}
+
+type Plan = bitmapscan | nestloop
+
+// Has Postgres avoid this kind of plan until the transaction ends. So it covers the statements that
+// come later in it too, but not the next request to use the connection.
+fn avoid_plan(edit tx: Tx, plan: Plan) {
+  setting = "enable_{plan}"
+  _ = tx.one<Text>("select set_config({setting}, 'off', true)")
 }
