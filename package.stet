@@ -9,7 +9,7 @@ limits src/main.stet
   only src/access may use server/tables
   nobody may use db.unchecked
 
-  // One file writes an event's links, and it asks for a permit.
+  // One file writes an event's roster, and it asks for a permit.
   only src/saved may use src/access.LockedEvent.runners, src/access.LockedEvent.bibs
   only src/saved may use src/access.LockedEvent.chips
 

@@ -99,8 +99,9 @@ pub fn open_event(edit tx: Tx, id: Int) -> OpenEvent {
   OpenEvent { id, setup: found.setup.value }
 }
 
-// An event whose links nobody else can change until this transaction ends. Only this can write
-// them, so what a handler has worked out from the links is still true when it commits.
+// An event whose roster (its runners' details, links and rulings) nobody else can change until this
+// transaction ends. Only this can write it, so what a handler has worked out from the roster is
+// still true when it commits.
 pub check LockedEvent { pub readonly event: OpenEvent }
 
 pub fn lock_event(edit tx: Tx, id: Int) -> LockedEvent {

@@ -94,7 +94,7 @@ fn main() {
   // Check the settings first, since a migration can't be undone.
   http_config.validate(host)
 
-  // Changes to an event's links take turns by `access.lock_event`. A correction takes long enough
+  // Changes to an event's roster take turns by `access.lock_event`. A correction takes long enough
   // to work out that a crew's serializable transactions would keep running each other again.
   var opened = db.open_from_settings(db.all_read_committed())
 

@@ -1,4 +1,5 @@
-// Links can only be saved with a permit, and only this module can make one.
+// Runners' details, links and rulings can only be saved with a permit, and only this module can
+// make one.
 import ./access { Referee }
 import ./change { Change }
 import ./entries

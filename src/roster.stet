@@ -1,6 +1,6 @@
-// The links of one event. A chip is on a bib, and a bib is worn by a runner, so a reading counts
-// for whoever is at the end of that chain. Corrections change these links and the runners' details
-// and rulings, and never a reading.
+// One event's runners, their rulings, and the links that lead to them. A chip is on a bib, and a
+// bib is worn by a runner, so a reading counts for whoever is at the end of that chain. Corrections
+// change the roster, and never a reading.
 import json { Json }
 import sql { Row }
 import ./event { Age, Code, Name }

@@ -40,7 +40,7 @@ pub fn load_race(edit tx: Tx, event: OpenEvent) -> Race {
   Race { event: event.setup, roster: roster_from(runners, bibs, chips), readings }
 }
 
-// Loads a race whose links can't change before a correction is saved.
+// Loads a race whose roster can't change before a correction is saved.
 pub fn load_locked(edit tx: Tx, locked: LockedEvent) -> Race {
   // Nobody sees a reading that's missing from it until then.
   claim before load_race(_, event) {
