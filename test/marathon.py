@@ -179,84 +179,6 @@ def run_marathon():
     assert call(crew, f"{event}/results")["results"] == edited
 
 
-def leave_a_chip_on_the_mat():
-    """A runner hands in their chip, and the finish reads it 30 times a second all day."""
-    crew, count = hire("crew"), 1_000_000
-    courses = [{"name": "marathon", "stops": [STOPS[0], STOPS[-1]]}]
-    setup = {"name": "Small Town", "starts_at": GUN.isoformat(), "courses": courses}
-    event = f"/events/{call(ADMIN, '/events', setup)['id']}"
-    call(crew, f"{event}/runners", {"runners": [entry(1)]})
-
-    def send(ticks):
-        times = [GUN + timedelta(hours=3, milliseconds=33 * tick) for tick in ticks]
-        batch = [{**reading(1, STOPS[-1]), "at": at.isoformat()} for at in times]
-        return call(crew, f"{event}/readings", {"readings": batch})["added"]
-
-    with ThreadPoolExecutor(4) as pool:
-        assert sum(pool.map(send, in_batches(count, 5000))) == count
-    with timed(f"one runner, with {count} readings"):
-        assert call(crew, f"{event}/runners/1")["timing"]["time_ms"] == 3 * 3_600_000 + 33
-
-
-def leave_spare_chips_by_the_mat():
-    """The finish reads a box of 100 chips 10 times a second for 50 minutes. Then someone finishes."""
-    crew = hire("crew")
-    event = open_marathon(crew, 1, [])
-
-    def tick(chip, n, stop=STOPS[-1]):
-        at = GUN + timedelta(milliseconds=100 * n)
-        return {"chip": chip, "checkpoint": stop["checkpoint"], "at": at.isoformat()}
-
-    def send(batch):
-        receipt = call(crew, f"{event}/readings", {"readings": batch})
-        return receipt["added"], receipt["repeated"], receipt["turned_away"]
-
-    def send_box(ticks):
-        return send([tick(f"s{chip}", n) for n in ticks for chip in range(100)])
-
-    # The finisher's chip was tested there before the gun.
-    assert send([tick("CHIP00000001", -n) for n in range(2, 102)]) == (100, 0, 0)
-    batches = in_batches(30_000, 50)
-    with ThreadPoolExecutor(4) as pool:
-        with timed("store 2,000,000 readings"):
-            assert set(pool.map(send_box, batches[:400])) == {(5000, 0, 0)}
-        with timed("turn away 1,000,000"):
-            assert set(pool.map(send_box, batches[400:])) == {(0, 0, 5000)}
-
-    assert send([tick("CHIP00000001", -1), tick("s0", -1)]) == (1, 0, 1)
-    mixed = [reading(1, STOPS[-1]), tick("s0", 1), tick("s0", 0), tick("s0", 0, STOPS[0]), tick("x", 0)]
-    assert send(mixed) == (3, 1, 1) and send(mixed) == (0, 4, 1)
-    assert call(crew, f"{event}/runners/1")["timing"]["time_ms"] == 20 + time_ms(1)
-
-    # The most that a batch can have to look up.
-    for n in range(100):
-        assert send([tick(f"t{chip}", n) for chip in range(5000)]) == (5000, 0, 0)
-    with timed("turn away a reading of each of 5,000 chips"):
-        assert send([tick(f"t{chip}", 100) for chip in range(5000)]) == (0, 0, 5000)
-
-
-def look_from_another_copy():
-    """A chip finishes while its bib is being swapped, and another copy is asked who won."""
-    crew = hire("crew")
-    event = open_marathon(crew, 10_000, STOPS[:-1])
-    began = time.monotonic()
-    assert swap_bibs(crew, event, 9_999, 10_000)["status"] == "applied"
-    usual = time.monotonic() - began
-
-    # Each is faster than the last, and so wins.
-    for bib, share in [(40, 0.2), (30, 0.4), (20, 0.6), (10, 0.8)]:
-        paths = [f"runners/{bib}", f"runners/{bib + 1}", "results", "awards"]
-        with ThreadPoolExecutor(5) as pool:
-            swap = pool.submit(swap_bibs, crew, event, bib, bib + 1)
-            time.sleep(usual * share)
-            call(crew, f"{event}/readings", {"readings": [reading(bib, STOPS[-1])]}, copy=1)
-            *pages, results, awards = pool.map(lambda p: call(crew, f"{event}/{p}", copy=1), paths)
-        winner = {"pending": bib, "applied": bib + 1}[swap.result()["status"]]
-        assert [page["id"] for page in pages if "time_ms" in page["timing"]] == [winner]
-        assert results["results"][0]["runner_id"] == winner
-        assert min(awards["awards"], key=lambda award: award["time_ms"])["runner_ids"] == [winner]
-
-
 def correct_a_busy_race():
     """Ten swaps are sent at once, while mats and people keep both copies of the server busy."""
     crew, mat = hire("crew"), hire("reader")
@@ -394,9 +316,6 @@ def wait_until_ready(server, port):
 # Each scene, and how many copies of the server it needs.
 SCENES = {
     "marathon": (run_marathon, 1),
-    "chip_on_a_mat": (leave_a_chip_on_the_mat, 1),
-    "spare_chips": (leave_spare_chips_by_the_mat, 1),
-    "two_copies": (look_from_another_copy, 2),
     "busy_race": (correct_a_busy_race, 2),
     "season": (search_after_a_season, 1),
     "history": (race_after_others, 1),

@@ -28,7 +28,7 @@ test "a reading is stored once, however many readers send it, and even for a str
   })
 }
 
-// Makes the caller's event count as holding this many readings. slow/spare_chips.sh stores as many.
+// Makes the caller's event count as holding this many readings. slow/spare_chips.py stores as many.
 fn pretend_to_hold(caller: Caller, readings: Int) {
   with Db = test_db.of_scene() {
     _ = db.execute("""
