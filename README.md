@@ -178,7 +178,7 @@ The proofs are about the code that works out an answer from an event's runners, 
 
 **Size.** Results aren't stored, so a correction, even an edit of a name, or a request for results reads the whole event. On four cores that has taken from 0.6 to 3 s, depending on the machine, with 50,000 runners and 500,000 readings (test/marathon.py, whose default is 30,000 runners). At an event's quotas of 100,000 entries and 3,000,000 readings it has taken from 3 to 20 s, and the server used 2.4 GB (slow/largest.sh). With 100 checkpoints it took up to 27 s, which is close to the limit of 30 s on a request's CPU time.
 
-A new race is as quick as an old one, with no upkeep of the database, because the migrations turn off Postgres's statistics on `event_id`. Leave them off. That's tested after 15 races of 20,000 runners (test/season.sh), and after races of other sizes (test/histories.sh). Both scripts need `psql`.
+A new race is as quick as an old one, with no upkeep of the database, because the migrations turn off Postgres's statistics on `event_id`. Leave them off. That's tested after 15 races of 20,000 runners (test/season.py), and after races of other sizes (test/histories.py). Both scripts need `psql`.
 
 ## Who waits
 

@@ -1,4 +1,4 @@
 #!/bin/sh
-# test/busy_race.sh, with 50,000 runners and 500,000 readings. It needs what largest.sh does.
+# test/busy_race.py, with 50,000 runners and 500,000 readings. It needs what largest.sh does.
 set -e
-SCENE=busy_race exec "$(dirname "$0")/../test/marathon.py" 50000 10 150
+exec "$(dirname "$0")/../test/busy_race.py" --runners 50000

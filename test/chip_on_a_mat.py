@@ -1,6 +1,6 @@
 #!/usr/bin/env python3
-"""A runner hands in their chip, and the finish reads it 30 times a second all day. They can still be
-looked up after a million readings.
+"""A runner hands in their chip, and the finish reads it 30 times a second all day. They can still
+be looked up after a million readings.
 """
 from concurrent.futures import ThreadPoolExecutor
 
@@ -17,7 +17,8 @@ def leave_a_chip_on_the_mat(staff):
     crew, finish = marathon.open(staff).crew, marathon.stops[-1]
 
     def read_chip(ticks):
-        return crew.send([seen(chip_of(1), finish, THREE_HOURS_MS + 33 * n) for n in ticks])["added"]
+        batch = [seen(chip_of(1), finish, THREE_HOURS_MS + 33 * n) for n in ticks]
+        return crew.send(batch)["added"]
 
     with ThreadPoolExecutor(4) as pool:
         assert sum(pool.map(read_chip, in_batches(READINGS, 5000))) == READINGS

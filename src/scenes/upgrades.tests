@@ -52,7 +52,7 @@ test "an event from before rulings has none, and can still have a correction acc
   })
 }
 
-// test/histories.sh begins with no tables, so it can't see this.
+// test/histories.py begins with no tables, so it can't see this.
 test "the statistics that an older build left on each event's size are dropped" {
   rows = old_rows + ["insert into chip values (1, 'c2', 1)", "analyze runner, bib, chip, reading"]
   with_old_database(before_statistics_were_off(), rows, () => {

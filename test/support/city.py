@@ -56,7 +56,8 @@ class Marathon:
         """Takes each field from an option, such as --runners."""
         parser = argparse.ArgumentParser(description=description)
         for field in fields(cls):
-            parser.add_argument(f"--{field.name.replace('_', '-')}", type=int, default=field.default)
+            option = "--" + field.name.replace("_", "-")
+            parser.add_argument(option, type=int, default=field.default)
         return cls(**vars(parser.parse_args()))
 
     @property
@@ -67,7 +68,8 @@ class Marathon:
     def open(self, staff):
         """Sets up the event and registers its runners. Returns its staff."""
         course = {"name": "marathon", "stops": self.stops, "fastest_pace": self.fastest_pace}
-        event = staff.add_event({"name": "Big City", "starts_at": GUN.isoformat(), "courses": [course]})
+        setup = {"name": "Big City", "starts_at": GUN.isoformat(), "courses": [course]}
+        event = staff.add_event(setup)
         with timed(f"register {self.runners} runners"):
             for bibs in in_batches(self.runners, 1000):
                 event.crew.register([entry(bib) for bib in bibs])
@@ -77,8 +79,10 @@ class Marathon:
         """Sends every runner's reading at each of these stops."""
 
         def read_everyone(stop):
-            batches = ([reading(bib, stop) for bib in bibs] for bibs in in_batches(self.runners, 5000))
-            return sum(event.mat.send(batch)["added"] for batch in batches)
+            return sum(
+                event.mat.send([reading(bib, stop) for bib in bibs])["added"]
+                for bibs in in_batches(self.runners, 5000)
+            )
 
         count = self.runners * len(stops)
         with timed(f"send {count} readings"), ThreadPoolExecutor(4) as pool:
