@@ -148,6 +148,8 @@ fn affected_runners(race: Race, corrected: Roster) -> List<RunnerId> {
 
   carriers = refitted.keys().sorted().filter_map(chip => corrected.wearers.get(refitted[chip].bib))
   affected = Set.of(moved.keys().sorted() + carriers).keys()
+
+  // Anyone else keeps their course, and gains no reading.
   prove every id, runner in corrected.runners {
     affected.has(id) or roster.runners.get(id) == runner
   }
@@ -180,6 +182,8 @@ fn hidden_problem(
   first = try new.min_by(reading => (reading.at, reading.checkpoint[..]))
   (course, gun) = (results.course_of(race.event, corrected.runners[id]), race.event.starts_at)
   own = race.readings.filter(reading => corrected.owner(reading) == id)
+
+  // That reading is suspect, so the search for its problem finds one.
   prove new.has(first) and is_suspect_for(race, corrected, id, first)
   proof timing.every_suspect_has_a_problem(course, gun, own, first)
   timing.problem_of(course, gun, timing.splits_of(course, gun, own), first)

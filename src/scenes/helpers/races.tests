@@ -92,7 +92,7 @@ pub fn run_race(course: Str, entrants: [Entrant], award_places: Int = 1) -> (Cal
   (crew, hire("ref", :referee).in_event(crew.event_id))
 }
 
-// Returns a referee.
+// Five women finish the 10k, and the sixth is still on the course. Returns a referee.
 pub fn run_all_but_fay() -> Caller {
   entrants = [
     Entrant { name: "Ann", finish: 40m },
