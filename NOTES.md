@@ -17,7 +17,7 @@ None.
 5. Swapping bibs, changing course or combining duplicate entries loses nobody's readings.
 6. An edit changes only the fields that were sent, and only for that runner, even if two desks edit them at once. It never changes anyone's id, course, bibs, chips, readings or time.
 7. A disqualified runner has no place or award, and scores for no team, whatever is read or corrected, until a referee lifts or replaces the ruling. Lifting any ruling gives the results that the same links and readings would give without it.
-8. How runners space or capitalize their team's name never changes a team's scorers, time or place, or which team wins an award.
+8. How runners space or capitalize their team's name never changes a team's scorers, time or place, or which team wins an award. README.md's limits say what counts as whitespace and as case.
 9. Readings never queue behind any event's corrections, or behind lists and searches, however many are running. A steady stream of readings or lookups never starves a correction.
 10. Until an event is full, a chip's first reading at a checkpoint is never turned away, and nor is its first there since the gun. That's the first to arrive, which may not be the earliest.
 11. A new race is about as quick as an old one, with no upkeep of the database by hand.
@@ -37,7 +37,7 @@ SPEC.md and README.md give the rest.
 - A chip that's been read since the gun can't come with a registration. It has to be assigned by a correction, so that it's reviewed.
 
 **Readings and times**
-- A reading for an unknown chip is kept, and one for an unknown checkpoint is refused.
+- A reading that's sent again is stored once. One for an unknown chip is kept, and one for an unknown checkpoint is refused.
 - Batches that come at once are judged as if they'd come in turn. A reading that's twice in one batch and is turned away counts as turned away twice.
 - The gun is the event's `starts_at`, even for a later wave. Times are in whole milliseconds.
 - Every reading since the gun counts toward order and pace, so walking back over an earlier mat is a problem. `assign_chip` with `since` or `until` leaves such readings out.
